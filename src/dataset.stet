@@ -1,0 +1,104 @@
+// Reads the input file, in whole passes or a record at a time, without holding it in memory.
+import io
+
+// This is small enough that a block is still in the processor's cache when it's parsed.
+const default_block_bytes = 256 * 1024
+
+// Most records are found by one read of this many bytes on each side of an offset.
+const first_reach = 256
+
+pub type Dataset {
+  file: io.File,
+  stat: io.Stat,
+  block_bytes: Size,
+
+  // This counts the line feed that's added if the last line has none.
+  pub readonly total_bytes: Size,
+}
+
+// `line` has no line feed, and `end` is the offset of the next record.
+pub data Record { line: List<u8>, end: Size }
+
+pub fn open(path: Path, block_bytes: Size = default_block_bytes) -> Dataset {
+  require block_bytes > 0
+
+  file = io.open(path)
+  stat = file.stat()
+  if stat.kind is :folder { fail file.error(:is_folder) }
+  if stat.kind is not :file { fail file.error(:not_file) }
+
+  var total_bytes = Size.of(stat.size) else fail file.error(:too_large)
+  if total_bytes > 0 {
+    last = file.read_exact(total_bytes - 1, 1) else fail file.error(:changed)
+    if last[0] != '\n' { total_bytes += 1 }
+  } else if file.read_exact(0, 1) is not none {
+    // Files such as those in /proc give their size as 0, whatever they hold.
+    fail file.error(:not_file)
+  }
+
+  Dataset { file, stat, block_bytes, total_bytes }
+}
+
+// The failure for when two passes disagree.
+pub fn Dataset.changed(self) -> io.Error { @file.error(:changed) }
+
+// Makes one pass over the file. Each block holds whole records, and comes with its offset.
+pub fn Dataset.each_block<E>(self, visit: fn([u8], Size) fails E | io.Error) {
+  var buffer = List.filled(min(@block_bytes, @total_bytes), u8(0))
+  var offset: Size = 0  // Where the buffer's first byte is in the file.
+  var held: Size = 0    // The bytes of an unfinished record, at the buffer's start.
+  while offset < @total_bytes {
+    left = @total_bytes - offset
+    if held == left { fail @changed() }  // The last line feed has gone.
+    filled = min(held + @block_bytes, left)
+    buffer.grow_to(filled, 0)
+    @read(offset + held, edit buffer[held..filled])
+
+    if buffer[held..filled].find_last('\n') is some(last) {
+      whole = held + last + 1
+      visit(buffer[..whole], offset)
+      buffer.copy_items(whole, 0, filled - whole)
+      offset += whole
+      held = filled - whole
+    } else {
+      held = filled
+    }
+  }
+
+  if @file.stat() != @stat { fail @changed() }
+}
+
+// Returns the record that the byte at this offset belongs to.
+pub fn Dataset.record_at(self, offset: Size) -> Record {
+  require offset < @total_bytes
+
+  var reach: Size = first_reach
+  loop {
+    from = max(offset - reach, 0)
+    to = min(offset + reach, @total_bytes)
+    var window = List.filled(to - from, u8(0))
+    @read(from, edit window)
+
+    previous = window[..offset - from].find_last('\n')
+    if window[offset - from..].find('\n') is some(distance) {
+      if previous is not none or from == 0 {
+        start = if previous is some(at) { at + 1 } else { 0 }
+        end = offset + distance
+        return Record { line: window[start..end - from], end: end + 1 }
+      }
+    } else if to == @total_bytes {
+      fail @changed()
+    }
+
+    reach *= 2
+  }
+}
+
+// Fills `into`, as if the file ended with a line feed.
+fn Dataset.read(self, offset: Size, edit into: [u8]) {
+  require offset + into.size <= @total_bytes
+
+  stored = min(into.size, @stat.size - offset)
+  if @file.read_at(offset, edit into[..stored]) < stored { fail @changed() }
+  into[stored..].fill('\n')
+}

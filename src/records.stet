@@ -1,0 +1,28 @@
+// A record is a line with its line feed, and its key is one of its fields.
+
+must not panic
+
+pub data KeyField {
+  number: Size = 1,  // Fields count from 1, and 0 stands for the whole line.
+  delimiter: u8 = '\t',
+}
+
+// Returns where the key starts and ends in a line that has no line feed. A line with too few fields
+// has the empty key, as it does for sort(1).
+pub inline fn KeyField.bounds(self, line: [u8]) -> (Size, Size) {
+  claim result.0 <= result.1 <= line.size
+
+  if @number == 0 { return (0, line.size) }
+  var start: Size = 0
+  for _ in 1..@number {
+    size = line[start..].find(@delimiter) else return (line.size, line.size)
+    start += size + 1
+  }
+
+  (start, start + line[start..].find_or_end(@delimiter))
+}
+
+pub fn KeyField.key(self, line: [u8]) -> [u8] {
+  (start, end) = @bounds(line)
+  line[start..end]
+}
