@@ -1,0 +1,37 @@
+import system { FakeDisk }
+
+with Fs, Disk, FileInfo, FileControl = FakeDisk.new()
+
+fn survey_of(text: Str, keys: [Str], mark_spacings: List<Size?>) -> Survey {
+  Fs.files["in"] = text.bytes
+  var rng = random.new(1)
+  proposal = Proposal { keys: keys.map(key => copy key.bytes), mark_spacings }
+  count(dataset.open("in"), KeyField {}, proposal, edit rng)
+}
+
+test "a pass finds each key's place in the sorted order" {
+  survey = survey_of("m\t1\nz\na\nm\nb\nm\t123", ["m", "x"], [none, none, none])
+  expect survey.spans == [
+    Span { start: 0, end: 4, contents: :gap },
+    Span { start: 4, end: 16, contents: :one_key(4, 6) },
+    Span { start: 16, end: 16, contents: :gap },
+    Span { start: 16, end: 16, contents: :one_key(0, 0) },
+    Span { start: 16, end: 18, contents: :gap },
+  ]
+  expect survey.marks.is_empty()
+  expect survey.position_of("m") == 4 and survey.position_of("x") == 16
+  expect [0, 3, 4, 15, 16].map(at => survey.slot_at(at)) == [0, 0, 1, 1, 4]
+  expect survey.cut_for(Goal { target: 9, low: 9, high: 9 }) == Cut { at: 9, kind: :divides_key }
+}
+
+// The search would never end if a gap could be left with nothing to sample.
+test "a gap that's to be marked always has a mark, and no other slot has" {
+  survey = survey_of("m\nz\na\nb\n", ["m"], [1_000_000, none])
+  expect survey.marks == [Mark { slot: 0, offset: 4 }]
+}
+
+test "marks are spread through a gap" {
+  marks = survey_of("a\n".repeat(5000), [], [100]).marks
+  expect 80 <= marks.size <= 120
+  for i in 1..marks.size { expect 0 < marks[i].offset - marks[i - 1].offset <= 202 }
+}
