@@ -1,0 +1,15 @@
+import system { FakeDisk }
+
+test "each slice of the file gives one offset" (seed: u8) {
+  var rng = random.new(seed)
+  expect random_offsets(100, 4, edit rng).map(offset => offset / 25) == [0, 1, 2, 3]
+  expect random_offsets(3, 3, edit rng) == [0, 1, 2]
+  expect random_offsets(0, 0, edit rng).is_empty()
+}
+
+test "a key counts once for each offset in its records"
+    with Fs, Disk, FileInfo, FileControl = FakeDisk.new() {
+  Fs.files["in"] = "b\tlong\na\nb\nc".bytes
+  expect draw(dataset.open("in"), KeyField {}, [0, 3, 6, 7, 9])
+    == [Drawn { key: "a".bytes, times: 1 }, Drawn { key: "b".bytes, times: 4 }]
+}
