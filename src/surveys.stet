@@ -86,3 +86,26 @@ pub fn Survey.position_of(self, key: [u8]) -> Size {
   if @keys[number][..] != key { panic("the key wasn't counted") }
   @spans[2 * number + 1].start
 }
+
+// Forgets what these goals have no use for, so that the next pass has few keys to search. Only the
+// spans that hold their targets are left as they were, with their marks. The rest become gaps.
+pub fn Survey.narrowed_to(self, goals: [Goal]) -> Survey {
+  var is_wanted = List.filled(@spans.size, false)
+  for goal in goals { is_wanted[@slot_at(goal.target)] = true }
+
+  var keys = List<List<u8>>(), spans = List<Span>(), new_slots = List<Size>()
+  var gap_start: Size = 0
+  for slot, span in @spans {
+    new_slots.push(spans.size)
+    if is_key(slot) and is_wanted[slot - 1..slot + 2].has(true) {
+      keys.push(@keys[slot / 2])
+      spans.push(Span { start: gap_start, end: span.start, contents: :gap })
+      spans.push(span)
+      gap_start = span.end
+    }
+  }
+
+  spans.push(Span { start: gap_start, end: @spans[@spans.size - 1].end, contents: :gap })
+  marks = @marks.filter(mark => is_wanted[mark.slot])
+  Survey { keys, spans, marks: marks.map(mark => Mark { ..mark, slot: new_slots[mark.slot] }) }
+}

@@ -35,3 +35,11 @@ test "marks are spread through a gap" {
   expect 80 <= marks.size <= 120
   for i in 1..marks.size { expect 0 < marks[i].offset - marks[i - 1].offset <= 202 }
 }
+
+test "narrowing keeps the span of each target, and the keys beside it" {
+  survey = survey_of("a\nb\nc\nd\ne\nf\ng\n", ["b", "d", "f"], [0, 0, 0, 0])
+  narrowed = survey.narrowed_to([Goal { target: 9, low: 9, high: 9 }])
+  expect narrowed.keys == [copy "d".bytes, copy "f".bytes]
+  expect narrowed.spans.map(span => span.end) == [6, 8, 10, 12, 14]
+  expect narrowed.marks == [Mark { slot: 2, offset: 8 }]
+}
