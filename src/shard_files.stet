@@ -26,7 +26,7 @@ pub fn name_of(shard: Size, shards: Size) -> Text { "part-{shard.zero_pad("{shar
 pub fn save_with<E>(
   parent: Path,
   shards: ShardCount,
-  memory_bytes: Size,
+  memory_bytes: Int,
   fill: fn(edit Writer) fails E | io.Error,
 ) -> List<ShardSize> {
   require memory_bytes >= shards
@@ -54,7 +54,7 @@ pub fn save_with<E>(
 // The folder that holds unfinished shards. Anything in it is removed by the next run.
 pub fn draft_in(parent: Path) -> Path { "{parent}/.unfinished-shards" }
 
-fn Writer.new(folder: Path, shards: ShardCount, memory_bytes: Size) -> Writer {
+fn Writer.new(folder: Path, shards: ShardCount, memory_bytes: Int) -> Writer {
   require memory_bytes >= shards
   claim if succeeds { result.buffers.size <= memory_bytes }
 

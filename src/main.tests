@@ -1,0 +1,125 @@
+// These tests run the real main on a simulated machine.
+import random
+import server/scenarios {
+  CommandResult, check_all_or_nothing, check_concurrent, read_file, read_file_bytes, run_command,
+  write_file,
+}
+import ./model
+
+fn with_input(input: [u8], scene: fn()) {
+  scenarios.run(main, autostart: false, files: [("in", input)], scene)
+}
+
+fn shards_in(folder: Str, count: Int) -> List<List<u8>> {
+  List.filled_by(count, shard => {
+    name = "{folder}/shards/part-{shard.zero_pad(if count > 10 { 2 } else { 1 })}"
+    read_file_bytes(name) else panic("{name} is missing")
+  })
+}
+
+type Shards = Int where 1 <= it <= 12
+type Records = Int where 0 <= it <= 250
+
+table Skew {
+  distinct
+  few_keys
+  one_hot_key
+  one_key
+  long_common_start
+  ascending
+  odd_bytes
+}
+
+fn make_key(skew: Skew, number: Int, edit rng: random.Rng) -> List<u8> {
+  match skew {
+    :distinct => "{rng.below(100_000)}".bytes
+    :few_keys => "a".repeat(rng.below(4)).bytes
+    :one_hot_key => if rng.chance(0.6) { "5".bytes } else { "{rng.below(100)}".bytes }
+    :one_key => "k".bytes
+    :long_common_start => "https://example.org/{rng.below(3)}/some/long/path/{rng.below(20)}".bytes
+    :ascending => (number / 3).zero_pad(3).bytes
+    :odd_bytes => List.filled_by(rng.below(3), _ => [u8(0), '\r', 255][rng.below(3)])
+  }
+}
+
+// Most records are short, and a few may be longer than a shard.
+fn make_input(skew: Skew, records: Int, edit rng: random.Rng) -> List<u8> {
+  var input = List<u8>()
+  for number in 0..records {
+    input.extend(make_key(skew, number, edit rng))
+    if rng.chance(0.9) { input.extend("\t{number}") }
+    if rng.chance(0.02) { input.extend("\t".repeat(rng.below(600))) }
+    input.push('\n')
+  }
+
+  if rng.chance(0.3) { _ = input.pop() }
+  input
+}
+
+test "the spec's promises hold for every kind of skew" (shards: Shards, records: Records, seed: u16)
+    with scenarios {
+  set_time_limit(120s)
+  with_input("", () => {
+    var rng = random.new(seed)
+    for skew in Skew.all {
+      input = make_input(skew, records, edit rng)
+      percent = [0, 1, 10, 60, 100][rng.below(5)]
+      options = "-n {shards} -e {percent} --samples {1 + rng.below(3)} --memory 1K --seed {seed}"
+      write_file("in", input)
+      expect run_command("in {skew.name} {options}").exit_code == 0
+      model.check_shards(input, shards_in(skew.name, shards), percent)
+    }
+  })
+}
+
+test "the key can be any field, or the whole line" with scenarios {
+  with_input("b,1\na,4\na,3\na,2\n", () => {
+    expect run_command("in second -n 2 -t , -k 2").exit_code == 0
+    expect read_file("second/shards/part-0") == "b,1\na,2\n"
+    expect run_command("in whole -n 2 -t , -k 0").exit_code == 0
+    expect read_file("whole/shards/part-0") == "a,3\na,2\n"
+  })
+}
+
+test "a wrong option exits with 2" with scenarios {
+  with_input("a\n", () => {
+    for options in [
+      "-n 0", "-e 100.1", "-e=-1", "-k=-1", "-t ab", "-t é", "--samples 0", "--memory lots",
+      "--memory 15",
+    ] {
+      expect run_command("in out {options}").exit_code == 2
+    }
+
+    expect read_file("out/shards/part-00") is none
+  })
+}
+
+test "a file that can't be used exits with 1" with scenarios {
+  with_input("a\n", () => {
+    expect run_command("missing out") == CommandResult {
+      exit_code: 1,
+      stderr: "even-shards: \"missing\": no such file or folder\n",
+    }
+
+    expect run_command("in in").exit_code == 1
+    expect run_command("in out").exit_code == 0
+    expect run_command("in out").exit_code == 1
+    expect read_file("in") == "a\n"
+  })
+}
+
+test "an input among a killed run's leftovers isn't removed" with scenarios {
+  with_input("", () => {
+    write_file("out/.unfinished-shards/part-0", "a\n")
+    expect run_command("out/.unfinished-shards/part-0 out").exit_code == 2
+    expect read_file("out/.unfinished-shards/part-0") == "a\n"
+  })
+}
+
+test "whatever fails, there are all of the shards or none" with scenarios {
+  with_input("c\nb\nd\na\n", () => check_all_or_nothing("in out -n 2 --memory 6"))
+}
+
+test "two runs into one folder don't mix their shards" with scenarios {
+  with_input("c\nb\nd\na\n", () => check_concurrent("in out -n 2", "in out -n 3", busy: ["busy"]))
+}
