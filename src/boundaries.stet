@@ -101,7 +101,6 @@ pub fn decide(goal: Goal, span: Span) -> Cut {
 pub proof fn cuts_keep_their_order(earlier: Goal, later: Goal, span: Span) {
   require span.start <= earlier.target <= later.target <= span.end
   require earlier.low <= later.low <= span.end, earlier.high <= later.high
-  require decide(earlier, span).kind is not :missed, decide(later, span).kind is not :missed
   claim decide(earlier, span).at <= decide(later, span).at
 }
 

@@ -4,6 +4,7 @@ import settings
 import ./boundaries { ShardCount }
 import ./dataset
 import ./records { KeyField }
+import ./report
 import ./shard_files
 import ./sharding { SampleCount, Settings }
 
@@ -68,9 +69,7 @@ fn run(input: Path, out: Path, chosen: Settings) {
     )
   }
 
-  for shard, size in sharding.run(data, out, chosen) {
-    Console.print("{shard_files.name_of(shard, chosen.shards)} {size.bytes}")
-  }
+  Console.print(report.text(sharding.run(data, out, chosen), chosen.tolerance))
 }
 
 fn main() -> u8 {

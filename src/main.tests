@@ -123,3 +123,36 @@ test "whatever fails, there are all of the shards or none" with scenarios {
 test "two runs into one folder don't mix their shards" with scenarios {
   with_input("c\nb\nd\na\n", () => check_concurrent("in out -n 2", "in out -n 3", busy: ["busy"]))
 }
+
+// Every byte of so small a file is sampled. Sorted, its keys are 0 1 2 2 2 2 2 2 2 2 3 4 5 6 7 8.
+// Equal ranges cut at 2, 4 and 6, and the sample's quartiles are 2, 2 and 5.
+test "the report, worked by hand" with scenarios {
+  with_input("8\n2\n2\n0\n2\n7\n2\n3\n2\n1\n2\n6\n2\n5\n2\n4\n", () => {
+    expect run_command("in out -n 4 -e 0.5") == CommandResult {
+      stdout: """
+        Cut 16 records and 32 bytes into 4 shards, in 2 passes.
+        An even shard has 8 bytes, and a boundary may miss by 0.5% of that, give or take a record.
+
+        method             new keys  missed  worst miss  fullest shard
+        equal key ranges                         75.00%         2.250x  ######################
+        one-shot sampling                       150.00%         2.500x  ########################
+        round 1                   9       0       0.00%         1.000x  ##########
+        as written                                0.00%         1.000x  ##########
+
+        shard   records  bytes    size  starts
+        part-0        4      8  1.000x
+        part-1        4      8  1.000x  inside "2", which is divided
+        part-2        4      8  1.000x  inside "2", which is divided
+        part-3        4      8  1.000x  at "5"
+
+        """,
+    }
+  })
+}
+
+test "an empty file makes empty shards" with scenarios {
+  with_input("", () => {
+    expect run_command("in out -n 2").stdout.starts_with("Cut 0 records and 0 bytes into 2 shards")
+    expect shards_in("out", 2) == [[], []]
+  })
+}

@@ -11,7 +11,7 @@ fn plan_halves(data: Dataset) -> Plan {
 }
 
 fn scatter_to_halves(data: Dataset, plan: Plan) {
-  _ = shard_files.save_with(
+  shard_files.save_with(
     "out",
     2,
     64,

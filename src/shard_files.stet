@@ -23,12 +23,12 @@ pub fn name_of(shard: Size, shards: Size) -> Text { "part-{shard.zero_pad("{shar
 
 // Makes `parent`/shards from what `fill` writes, and never replaces an earlier one. The buffers
 // take at most `memory_bytes` in all.
-pub fn save_with<E>(
+pub fn save_with<T: Owned, E>(
   parent: Path,
   shards: ShardCount,
   memory_bytes: Int,
-  fill: fn(edit Writer) fails E | io.Error,
-) -> List<ShardSize> {
+  fill: fn(edit Writer) -> T fails E | io.Error,
+) -> T {
   require memory_bytes >= shards
 
   finished: Path = "{parent}/shards"
@@ -40,10 +40,10 @@ pub fn save_with<E>(
 
   {
     var writer = Writer(draft, shards, memory_bytes)
-    fill(edit writer)
-    sizes = writer.finish()
+    filled = fill(edit writer)
+    writer.finish()
     io.rename_new(draft, finished)
-    sizes
+    filled
   } catch failure {
     // The first failure is the one to report, and the next run removes whatever is left.
     io.remove_tree(draft) catch _ {}
@@ -104,10 +104,13 @@ fn Writer.flush(edit self, shard: Size) {
   @shards[shard] = Shard { records, written: written + held, held: 0 }
 }
 
-fn Writer.finish(edit self) -> List<ShardSize> {
+pub fn Writer.sizes(self) -> List<ShardSize> {
+  @shards.map(shard => ShardSize { records: shard.records, bytes: shard.written + shard.held })
+}
+
+fn Writer.finish(edit self) {
   for shard in 0..@shards.size { @flush(shard) }
   io.sync_all(List.filled_by(@shards.size, shard => @path_of(shard)) + [@folder])
-  @shards.map(shard => ShardSize { records: shard.records, bytes: shard.written })
 }
 
 fn Writer.path_of(self, shard: Size) -> Path { "{@folder}/{name_of(shard, @shards.size)}" }

@@ -18,6 +18,7 @@ test "each shard gets its records in order, whatever the buffers' size" (
   sizes = save_with("out", 3, memory_bytes, (edit writer) => {
     for (shard, record) in records { writer.add(shard, record) }
     expect writer.buffers.size <= memory_bytes
+    writer.sizes()
   })
 
   expect io.list_names("out") == ["shards"]
@@ -29,12 +30,12 @@ test "each shard gets its records in order, whatever the buffers' size" (
   }
 }
 
-fn save_one(record: Str) -> List<ShardSize> {
+fn save_one(record: Str) {
   save_with("out", 1, 4, (edit writer) => writer.add(0, record))
 }
 
 test "earlier shards are never replaced" {
-  _ = save_one("old\n")
+  save_one("old\n")
   expect save_one("new\n") fails io.Error { reason: :exists, .. }
   expect io.read_text("out/shards/part-0") == "old\n"
 }
@@ -42,7 +43,7 @@ test "earlier shards are never replaced" {
 test "nothing of a killed run gets into the next one's shards" {
   io.make_folders(draft_in("out"))
   for name in ["part-0", "part-1"] { io.save("{draft_in("out")}/{name}", "left over\n") }
-  _ = save_one("a\n")
+  save_one("a\n")
   expect io.list_names("out/shards") == ["part-0"]
   expect io.read_text("out/shards/part-0") == "a\n"
 }

@@ -1,6 +1,7 @@
 // One whole run: sample, refine and scatter.
 import random
-import ./boundaries { Goal, ShardCount, Tolerance }
+import ./baselines
+import ./boundaries { ShardCount, Tolerance }
 import ./dataset { Dataset }
 import ./records { KeyField }
 import ./samples
@@ -19,22 +20,38 @@ pub data Settings {
   seed: Int,
 } where memory_bytes >= shards
 
-pub fn run(data: Dataset, out: Path, settings: Settings) -> List<ShardSize> {
-  Settings { field, shards, tolerance, memory_bytes, .. } = settings
+// The positions at which the simpler methods would have cut.
+pub data Baselines { equal_ranges: List<Size>, one_shot: List<Size> }
 
+pub data Outcome { baselines: Baselines, plan: Plan, shards: List<ShardSize> }
+
+pub fn run(data: Dataset, out: Path, settings: Settings) -> Outcome {
   // The search is inside the save, so that an output that can't be used is noticed first.
-  shard_files.save_with(out, shards, memory_bytes, (edit writer) => {
-    goals =
-      List.filled_by(shards - 1, i => boundaries.goal(data.total_bytes, shards, i + 1, tolerance))
-    scatter.scatter(data, field, find_plan(data, goals, settings), edit writer)
+  shard_files.save_with(out, settings.shards, settings.memory_bytes, (edit writer) => {
+    (compared, plan) = find_boundaries(data, settings)
+    scatter.scatter(data, settings.field, plan, edit writer)
+    Outcome { baselines: compared, plan, shards: writer.sizes() }
   })
 }
 
-fn find_plan(data: Dataset, goals: [Goal], settings: Settings) -> Plan {
+fn find_boundaries(data: Dataset, settings: Settings) -> (Baselines, Plan) {
+  Settings { field, shards, tolerance, .. } = settings
   var rng = random.new(settings.seed)
-  draws = min(settings.shards * settings.samples_per_shard, data.total_bytes)
-  sample =
-    samples.draw(data, settings.field, samples.random_offsets(data.total_bytes, draws, edit rng))
-  first = search.first_survey(data, settings.field, sample.map(drawn => drawn.key), edit rng)
-  search.refine(data, settings.field, goals, first, edit rng)
+  draws = min(shards * settings.samples_per_shard, data.total_bytes)
+  sample = samples.draw(data, field, samples.random_offsets(data.total_bytes, draws, edit rng))
+
+  // The first pass counts the equal ranges' keys too, which measures them without another pass.
+  range_keys = baselines.equal_range_keys(sample, shards)
+  var keys = sample.map(drawn => drawn.key) + range_keys
+  keys.sort()
+  keys.dedup()
+  first = search.first_survey(data, field, keys, edit rng)
+  compared = Baselines {
+    equal_ranges: range_keys.map(key => first.position_of(key)),
+    one_shot: baselines.one_shot_keys(sample, shards).map(key => first.position_of(key)),
+  }
+
+  goals =
+    List.filled_by(shards - 1, i => boundaries.goal(data.total_bytes, shards, i + 1, tolerance))
+  (compared, search.refine(data, field, goals, first, edit rng))
 }
