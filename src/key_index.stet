@@ -4,7 +4,10 @@
 // itself. The index is a trie that takes seven bytes at a step, so it compares whole numbers, and
 // keys with a long common start, such as URLs, cost little more than others.
 
+import hint
+
 const step_bytes = 7
+const lanes = 64  // How many keys are searched for side by side.
 
 pub type KeyIndex { nodes: List<Node>, words: List<u64>, branches: List<Branch> }
 
@@ -64,27 +67,102 @@ fn shared_bytes(keys: [List<u8>], depth: Size) -> List<u8> {
 
 // Packs a step's bytes into a number that sorts as the keys do. The lowest byte has the key's size,
 // or 8 if it goes on, so that "a" and "a\0" differ.
-inline fn word_of(key: [u8]) -> u64 {
-  (key.load_le64_padded().swap_bytes() & ~u64(0xff)) | u64(min(key.size, step_bytes + 1))
+fn word_of(key: [u8]) -> u64 { word_at(key, 0, key.size) }
+
+// The word of text[start..end]. Loading past the key's end and masking saves a branch on its size.
+inline fn word_at(text: [u8], start: Size, end: Size) -> u64 {
+  require start <= end <= text.size
+
+  loaded = if start + 8 <= text.size {
+    text.load_be64(start)
+  } else {
+    text[start..].load_le64_padded().swap_bytes()
+  }
+
+  kept = ~(u64.max_value() >> (8 * min(end - start, step_bytes)))
+  (loaded & kept) | u64(min(end - start, step_bytes + 1))
 }
 
-pub fn KeyIndex.slot_of(self, key: [u8]) -> Size {
-  var node_number: Size = 0, depth: Size = 0
-  loop {
-    node = @nodes[node_number]
-    if not key[depth..].starts_with(node.shared) {
-      return 2 * if key[depth..].less(node.shared) { node.first_key } else { node.end_key }
+// Where a key is in some text.
+pub data Extent { start: Size = 0, end: Size = 0 }
+
+// Finds the slots of several keys, which are parts of `text`.
+//
+// One binary search spends its time waiting for loads. So the root, which settles most keys, is
+// searched for several keys side by side.
+pub fn KeyIndex.find_slots(self, text: [u8], keys: [Extent], edit slots: [Size]) {
+  require slots.size == keys.size
+
+  root = @nodes[0]
+  root_words = @words[..root.word_count]
+  skipped = root.shared.size
+  var words = [u64(0); lanes], places = [0; lanes]
+  for first in 0..keys.size by lanes {
+    group = keys[first..min(first + lanes, keys.size)]
+    for lane, key in group {
+      words[lane] = word_at(text, min(key.start + skipped, key.end), key.end)
     }
 
-    depth += node.shared.size
-    word = word_of(key[depth..])
-    words = @words[node.first_word..node.first_word + node.word_count]
-    at = node.first_word + words.partition_point(other => other < word)
-    branch = @branches[at]
-    if @words[at] != word { return 2 * branch.first_key }
-    if key.size - depth <= step_bytes { return 2 * branch.first_key + 1 }
+    find_places(root_words, words, edit places)
+
+    for lane, key in group {
+      Extent { start, end } = key
+      place = places[lane]
+      is_equal = root_words[place] == words[lane]
+      slots[first + lane] = if skipped > 0 and not text[start..end].starts_with(root.shared) {
+        root.slot_outside(text[start..end])
+      } else if is_equal & (end - start > skipped + step_bytes) {
+        @slot_below(@branches[place].child, text, start + skipped + step_bytes, end)
+      } else {
+        2 * @branches[place].first_key + Int(is_equal)
+      }
+    }
+  }
+}
+
+// For each word, finds the first of the sorted ones that isn't below it. The last never is.
+fn find_places(sorted: [u64], words: [u64; lanes], edit places: [Int; lanes]) {
+  hint.no_inline()  // By itself, the loop has the registers that it needs.
+  places.fill(0)
+  var size = sorted.size
+  while size > 1 {
+    half = size / 2
+    middles = sorted[half - 1..]
+    for lane in 0..lanes {
+      place = places[lane]
+      places[lane] = if middles[place] < words[lane] { place + half } else { place }
+    }
+
+    size -= half
+  }
+}
+
+// Finds one key's slot, starting from a node. The nodes above it have matched all before `from`.
+fn KeyIndex.slot_below(self, first_node: Size, text: [u8], from: Size, end: Size) -> Size {
+  var node_number = first_node, start = from
+  loop {
+    node = @nodes[node_number]
+    if not text[start..end].starts_with(node.shared) { return node.slot_outside(text[start..end]) }
+
+    start += node.shared.size
+    word = word_at(text, start, end)
+    var place = node.first_word, size = node.word_count
+    while size > 1 {
+      half = size / 2
+      place += half * Int(@words[place + half - 1] < word)
+      size -= half
+    }
+
+    branch = @branches[place]
+    is_equal = @words[place] == word
+    if not (is_equal & (end - start > step_bytes)) { return 2 * branch.first_key + Int(is_equal) }
 
     node_number = branch.child
-    depth += step_bytes
+    start += step_bytes
   }
+}
+
+// The slot of a key whose rest doesn't start with the node's shared bytes.
+fn Node.slot_outside(self, rest: [u8]) -> Size {
+  2 * if rest.less(@shared) { @first_key } else { @end_key }
 }

@@ -14,6 +14,18 @@ fn plain_slot(keys: [List<u8>], key: [u8]) -> Int {
   2 * keys.count(other => other.less(key)) + keys.count(other => other[..] == key)
 }
 
+fn slots_of(index: KeyIndex, keys: [List<u8>]) -> List<Size> {
+  var text = List<u8>(), extents = List<Extent>()
+  for key in keys {
+    extents.push(Extent { start: text.size, end: text.size + key.size })
+    text.extend(key)
+  }
+
+  var slots: List<Size> = List.filled(keys.size, 0)
+  index.find_slots(text, extents, edit slots)
+  slots
+}
+
 test "the index agrees with counting the smaller keys" (pieces: List<List<Piece>>) {
   var keys = pieces.map(key_of).sorted()
   keys.dedup()
@@ -21,24 +33,20 @@ test "the index agrees with counting the smaller keys" (pieces: List<List<Piece>
 
   // Try each key, each start of one, and the ways to go on from there.
   for key in keys + [[]] {
+    var tries = List<List<u8>>()
     for size in 0..=min(key.size, 30) {
-      expect index.slot_of(key[..size]) == plain_slot(keys, key[..size])
-      for piece in Piece.all {
-        longer = concat([key[..size], piece.bytes])
-        expect index.slot_of(longer) == plain_slot(keys, longer)
-      }
+      tries.push(key[..size])
+      for piece in Piece.all { tries.push(concat([key[..size], piece.bytes])) }
     }
 
-    expect index.slot_of(key) == plain_slot(keys, key)
+    tries.push(key)
+    expect slots_of(index, tries) == tries.map(other => plain_slot(keys, other))
   }
 }
 
 test "thousands of keys with a long common start" {
-  keys = List.filled_by(3000, i => copy "https://example.org/{(2 * i + 1).zero_pad(9)}".bytes)
-  index = KeyIndex(keys)
-  for n in 0..=6000 {
-    expect index.slot_of("https://example.org/{n.zero_pad(9)}") == n
-  }
-
-  expect index.slot_of("http") == 0 and index.slot_of("z") == 6000
+  urls = List.filled_by(6001, n => copy "https://example.org/{n.zero_pad(9)}".bytes)
+  index = KeyIndex(List.filled_by(3000, i => urls[2 * i + 1]))
+  expect slots_of(index, urls) == List.filled_by(6001, n => n)
+  expect slots_of(index, ["http".bytes, "z".bytes]) == [0, 6000]
 }

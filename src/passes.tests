@@ -1,0 +1,46 @@
+import random
+import system { FakeDisk }
+
+with Fs, Disk, FileInfo, FileControl = FakeDisk.new()
+
+// Each record with its offset and slot, found one at a time.
+fn plain_pass(text: [u8], number: Size, keys: [List<u8>]) -> List<(List<u8>, Int, Int)> {
+  var visits = List<(List<u8>, Int, Int)>(), offset = 0
+  for record in text.split_inclusive('\n') {
+    line = record[..record.size - 1]
+    key = if number == 0 { line } else { line.split(',').get(number - 1) else [] }
+    slot = 2 * keys.count(other => other.less(key)) + keys.count(other => other[..] == key)
+    visits.push((record, offset, slot))
+    offset += record.size
+  }
+
+  visits
+}
+
+fn check_pass(text: [u8], number: Size, block_bytes: Size) {
+  keys = [0, 1, 7, 8, 63, 64, 65].map(size => copy "a".repeat(size).bytes)
+  Fs.files["in"] = text
+  var visits = List<(List<u8>, Int, Int)>()
+  field = KeyField { number, delimiter: ',' }
+  each_record(dataset.open("in", block_bytes), field, keys, (record, offset, slot) => {
+    visits.push((record, offset, slot))
+  })
+
+  expect visits == plain_pass(text, number, keys)
+}
+
+test "a pass agrees with a plain one" (seed: u16) {
+  var rng = random.new(seed), text = List<u8>()
+  for _ in 0..rng.below(400) {
+    text.grow_by([0, 0, 1, 6, 7, 8, 62, 63, 64, 65, 66, 200][rng.below(12)], 'a')
+    text.push(if rng.chance(0.5) { ',' } else { '\n' })
+  }
+
+  text.push('\n')
+  check_pass(text, rng.below(3), [1, 100, 9000, 100_000][rng.below(4)])
+}
+
+test "a batch may be all line feeds, or have none" {
+  check_pass("\n".repeat(2 * batch_bytes + 1), 1, 100_000)
+  check_pass("a\n" + "a".repeat(3 * batch_bytes) + "\na,b\n", each(0..3), 100_000)
+}
