@@ -156,3 +156,11 @@ test "an empty file makes empty shards" with scenarios {
     expect shards_in("out", 2) == [[], []]
   })
 }
+
+test "keys that only differ after thousands of bytes are told apart, and divided" with scenarios {
+  input = "cbbbbabbbbbd".chars.map(last => "{"k".repeat(2000)}{last}\n").join("")
+  with_input(input, () => {
+    expect run_command("in out -n 4 -e 0").exit_code == 0
+    model.check_shards(input, shards_in("out", 4), 0)
+  })
+}

@@ -10,6 +10,14 @@ test "each slice of the file gives one offset" (seed: u8) {
 test "a key counts once for each offset in its records"
     with Fs, Disk, FileInfo, FileControl = FakeDisk.new() {
   Fs.files["in"] = "b\tlong\na\nb\nc".bytes
-  expect draw(dataset.open("in"), KeyField {}, [0, 3, 6, 7, 9])
+  expect draw(dataset.open("in"), KeyField {}, [0, 3, 6, 7, 9], [])
     == [Drawn { key: "a".bytes, times: 1 }, Drawn { key: "b".bytes, times: 4 }]
+}
+
+test "a long key is shortened, but never out of its gap" {
+  key = copy "m".repeat(100_000).bytes
+  expect shortened(key, []).size == 1024
+  expect shortened(key, ["a".bytes, "z".bytes]).size == 1024
+  expect shortened(key, ["a".bytes, key[..1024], "z".bytes]).size == 33 * 1024
+  expect shortened(key, [key[..33 * 1024]]) == key[..]
 }

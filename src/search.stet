@@ -1,7 +1,8 @@
 // Finds the boundaries, in rounds of sampling and counting.
 //
 // It always ends. A gap in which a boundary missed has a mark, whose key is counted in the next
-// round, so the gap loses at least that key. In practice it shrinks some twentyfold.
+// round, so the gap loses at least that key. (A very long key may take a few rounds, as more of it
+// is counted in each.) In practice a gap shrinks some twentyfold.
 import random { Rng }
 import ./boundaries { Cut, Goal }
 import ./dataset { Dataset }
@@ -61,7 +62,7 @@ fn sample_again(data: Dataset, field: KeyField, goals: [Goal], survey: Survey) -
   }
 
   offsets = survey.marks.filter(mark => is_missed[mark.slot]).map(mark => mark.offset)
-  sample = samples.draw(data, field, offsets)
+  sample = samples.draw(data, field, offsets, survey.keys)
 
   var keys = List<List<u8>>(), mark_spacings = List<Size?>(), taken: Size = 0
   for gap in 0..=survey.keys.size {

@@ -38,7 +38,8 @@ fn find_boundaries(data: Dataset, settings: Settings) -> (Baselines, Plan) {
   Settings { field, shards, tolerance, .. } = settings
   var rng = random.new(settings.seed)
   draws = min(shards * settings.samples_per_shard, data.total_bytes)
-  sample = samples.draw(data, field, samples.random_offsets(data.total_bytes, draws, edit rng))
+  offsets = samples.random_offsets(data.total_bytes, draws, edit rng)
+  sample = samples.draw(data, field, offsets, [])
 
   // The first pass counts the equal ranges' keys too, which measures them without another pass.
   range_keys = baselines.equal_range_keys(sample, shards)
