@@ -4,8 +4,6 @@
 // itself. The index is a trie that takes seven bytes at a step, so it compares whole numbers, and
 // keys with a long common start, such as URLs, cost little more than others.
 
-import hint
-
 const step_bytes = 7
 const lanes = 64  // How many keys are searched for side by side.
 
@@ -122,7 +120,6 @@ pub fn KeyIndex.find_slots(self, text: [u8], keys: [Extent], edit slots: [Size])
 
 // For each word, finds the first of the sorted ones that isn't below it. The last never is.
 fn find_places(sorted: [u64], words: [u64; lanes], edit places: [Int; lanes]) {
-  hint.no_inline()  // By itself, the loop has the registers that it needs.
   places.fill(0)
   var size = sorted.size
   while size > 1 {

@@ -4,6 +4,8 @@ import ./dataset
 import ./records { KeyField }
 import ./sharding { Settings }
 
+with Fs, Disk, FileInfo, FileControl = FakeDisk.new()
+
 expect balance_of([], 10) == Balance { fullest: 1.0, worst_miss: 0.0 }
 expect balance_of([2, 4, 6], 16) == Balance { fullest: 2.5, worst_miss: 1.5 }
 
@@ -12,8 +14,7 @@ test "a long key is shortened between characters" {
 }
 
 // The keys are the numbers below 2,000, once each, so the key k starts at byte 5k.
-test "each round's row and each shard's start are true" (seed: u8)
-    with Fs, Disk, FileInfo, FileControl = FakeDisk.new() {
+fn check_rows_and_starts(seed: Int) {
   io.save("in", List.filled_by(2000, i => "{(i * 7919 % 2000).zero_pad(4)}\n").join(""))
   settings = Settings {
     field: KeyField {},
@@ -38,3 +39,8 @@ test "each round's row and each shard's start are true" (seed: u8)
     )
   }
 }
+
+test "each round's row and each shard's start are true" (seed: u8) { check_rows_and_starts(seed) }
+
+// With this seed, one of the equal ranges' keys falls exactly on a target.
+test "a boundary isn't named by a made-up key" { check_rows_and_starts(169) }

@@ -1,6 +1,5 @@
 // Writes the shards through buffers of a fixed size, into a folder that appears whole or not at
 // all.
-import hint
 import io
 import ./boundaries { ShardCount }
 
@@ -71,7 +70,6 @@ pub inline fn Writer.add(edit self, shard: Size, record: [u8]) {
   if record.size <= @buffer_bytes - @shards[shard].held {
     @hold(shard, record)
   } else {
-    hint.cold_path()
     @add_in_pieces(shard, record)
   }
 }

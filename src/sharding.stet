@@ -43,7 +43,8 @@ fn find_boundaries(data: Dataset, settings: Settings) -> (Baselines, Plan) {
 
   // The first pass counts the equal ranges' keys too, which measures them without another pass.
   range_keys = baselines.equal_range_keys(sample, shards)
-  var keys = sample.map(drawn => drawn.key) + range_keys
+  sampled_keys = sample.map(drawn => drawn.key)
+  var keys = sampled_keys + range_keys
   keys.sort()
   keys.dedup()
   first = search.first_survey(data, field, keys, edit rng)
@@ -54,5 +55,7 @@ fn find_boundaries(data: Dataset, settings: Settings) -> (Baselines, Plan) {
 
   goals =
     List.filled_by(shards - 1, i => boundaries.goal(data.total_bytes, shards, i + 1, tolerance))
-  (compared, search.refine(data, field, goals, first, edit rng))
+
+  // Most of the equal ranges' keys are made up, and would be puzzling as boundaries in the report.
+  (compared, search.refine(data, field, goals, first.without_absent_keys(sampled_keys), edit rng))
 }

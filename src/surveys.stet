@@ -3,7 +3,6 @@
 // Nobody knows which gaps will need another sample until the pass is over. So it also *marks* a few
 // records in each gap that might, by noting their offsets. Sampling again then takes a few seeks
 // and not another pass.
-import hint
 import random { Rng }
 import ./boundaries { Cut, Goal, Span }
 import ./dataset { Dataset }
@@ -39,7 +38,6 @@ pub fn count(data: Dataset, field: KeyField, take proposal: Proposal, edit rng: 
     tally.bytes += record.size
     tally.last_record_bytes = record.size
     if tally.bytes > tally.next_look {
-      hint.cold_path()
       if tally.bytes == record.size { tally.first_record_bytes = record.size }
       if not is_key(slot) and proposal.mark_spacings[slot / 2] is some(spacing) {
         marks.push(Mark { slot, offset })
@@ -88,16 +86,30 @@ pub fn Survey.position_of(self, key: [u8]) -> Size {
 }
 
 // Forgets what these goals have no use for, so that the next pass has few keys to search. Only the
-// spans that hold their targets are left as they were, with their marks. The rest become gaps.
+// spans that hold their targets are left as they were, with their marks.
 pub fn Survey.narrowed_to(self, goals: [Goal]) -> Survey {
   var is_wanted = List.filled(@spans.size, false)
   for goal in goals { is_wanted[@slot_at(goal.target)] = true }
+  marks = @marks.filter(mark => is_wanted[mark.slot])
+  @keeping(marks, slot => is_wanted[slot - 1..slot + 2].has(true))
+}
 
+// Forgets the keys that no record has, apart from these sorted ones.
+pub fn Survey.without_absent_keys(self, kept: [List<u8>]) -> Survey {
+  @keeping(@marks, slot => {
+    key = @keys[slot / 2]
+    @spans[slot].start < @spans[slot].end
+      or kept.get(kept.partition_point(other => other < key)) == key
+  })
+}
+
+// Keeps the keys in some slots. Each of the others joins the gaps on its two sides.
+fn Survey.keeping(self, marks: [Mark], is_kept: fn(Size) -> Bool) -> Survey {
   var keys = List<List<u8>>(), spans = List<Span>(), new_slots = List<Size>()
   var gap_start: Size = 0
   for slot, span in @spans {
     new_slots.push(spans.size)
-    if is_key(slot) and is_wanted[slot - 1..slot + 2].has(true) {
+    if is_key(slot) and is_kept(slot) {
       keys.push(@keys[slot / 2])
       spans.push(Span { start: gap_start, end: span.start, contents: :gap })
       spans.push(span)
@@ -106,6 +118,5 @@ pub fn Survey.narrowed_to(self, goals: [Goal]) -> Survey {
   }
 
   spans.push(Span { start: gap_start, end: @spans[@spans.size - 1].end, contents: :gap })
-  marks = @marks.filter(mark => is_wanted[mark.slot])
   Survey { keys, spans, marks: marks.map(mark => Mark { ..mark, slot: new_slots[mark.slot] }) }
 }

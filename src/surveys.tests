@@ -43,3 +43,9 @@ test "narrowing keeps the span of each target, and the keys beside it" {
   expect narrowed.spans.map(span => span.end) == [6, 8, 10, 12, 14]
   expect narrowed.marks == [Mark { slot: 2, offset: 8 }]
 }
+
+test "a key that no record has can be forgotten, and its gaps' marks are kept" {
+  survey = survey_of("a\nc\ne\n", ["b", "c", "d"], [0, 0, 0, 0])
+  expect survey.without_absent_keys(["d".bytes]).keys == [copy "c".bytes, copy "d".bytes]
+  expect survey.without_absent_keys([]).marks.map(mark => mark.slot) == [0, 2]
+}
