@@ -16,7 +16,29 @@
 2. Sorting each shard and joining them gives the fully sorted data.
 3. Each boundary falls within the tolerance of its target, give or take one record.
 4. A key is divided between shards only when no boundary between keys is close enough.
-5. The data is never held in memory, and the shards' buffers stay within the size that I set.
+5. The file is never held in memory, and the shards' buffers stay within the size that I set.
 6. A failed or killed run never leaves shards that look finished, and no run harms my input or my
    earlier shards.
 7. The report's numbers are true, for the other methods as well as for this one.
+
+## Other rules
+- The boundary after shard i of n has its target at i/n of the bytes, line feeds included.
+- A last line with no line feed gets one, as it does from sort(1). A carriage return is an ordinary
+  byte, and there's no quoting and no header line.
+- A line with too few fields has the empty key.
+- There are always exactly as many shard files as were asked for, though some may be empty. Each has
+  its records in the input's order.
+- The input has to be a regular file, since it's read several times.
+- DIR is made if it's missing. A run is refused if DIR/shards exists, or another run is using DIR.
+- Unfinished shards are in DIR/.unfinished-shards. A killed run leaves that folder, and the next run
+  removes it, or is refused if its input is in there.
+- A shard's buffer is an equal share of `--memory`, up to 256 KiB. `--memory` doesn't cover the
+  samples, and needs at least a byte for each shard.
+- "Equal key ranges" takes equal steps from the first sample's lowest key to its highest. It reads
+  what follows their common start as digits, using only the bytes that the sample has there.
+- "One-shot sampling" takes the quantiles of the same sample that round 1 counts. Neither it nor
+  equal key ranges divides a key.
+- A round's row counts a missed boundary at the nearest counted position, and a divided key's at its
+  target. "As written" has the sizes of the files.
+- A sampled key is cut to 1,024 bytes at first, so dividing a longer key takes a few more rounds.
+- An empty input gets a report of one line.
