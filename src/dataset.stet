@@ -4,6 +4,9 @@ import io
 // This is small enough that a block is still in the processor's cache when it's parsed.
 const default_block_bytes = 256 * 1024
 
+// A block is followed by this many bytes of no meaning, so that a vector can be loaded at any byte.
+pub const padding = 192
+
 // Most records are found by one read of this many bytes on each side of an offset.
 const first_reach = 256
 
@@ -42,21 +45,22 @@ pub fn open(path: Path, block_bytes: Size = default_block_bytes) -> Dataset {
 // The failure for when two passes disagree.
 pub fn Dataset.changed(self) -> io.Error { @file.error(:changed) }
 
-// Makes one pass over the file. Each block holds whole records, and comes with its offset.
-pub fn Dataset.each_block<E>(self, visit: fn([u8], Size) fails E | io.Error) {
-  var buffer = List.filled(min(@block_bytes, @total_bytes), u8(0))
+// Makes one pass over the file. Each block holds whole records and then padding. It comes with the
+// size of those records, and their offset.
+pub fn Dataset.each_block<E>(self, visit: fn([u8], Size, Size) fails E | io.Error) {
+  var buffer = List.filled(min(@block_bytes, @total_bytes) + padding, u8(0))
   var offset: Size = 0  // Where the buffer's first byte is in the file.
   var held: Size = 0    // The bytes of an unfinished record, at the buffer's start.
   while offset < @total_bytes {
     left = @total_bytes - offset
     if held == left { fail @changed() }  // The last line feed has gone.
     filled = min(held + @block_bytes, left)
-    buffer.grow_to(filled, 0)
+    buffer.grow_to(filled + padding, 0)
     @read(offset + held, edit buffer[held..filled])
 
     if buffer[held..filled].find_last('\n') is some(last) {
       whole = held + last + 1
-      visit(buffer[..whole], offset)
+      visit(buffer[..whole + padding], whole, offset)
       buffer.copy_items(whole, 0, filled - whole)
       offset += whole
       held = filled - whole

@@ -6,7 +6,9 @@ type BlockBytes = Int where 1 <= it <= 20
 
 fn read_pass(data: Dataset) -> List<u8> {
   var seen = List<u8>()
-  data.each_block((block, offset) => {
+  data.each_block((text, size, offset) => {
+    block = text[..size]
+    expect text.size == size + padding
     expect offset == seen.size and block.ends_with("\n")
     seen.extend(block)
   })

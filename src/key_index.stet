@@ -1,165 +1,302 @@
 // Finds where a key falls among some sorted keys. Every pass does this for every record.
 //
 // The n keys make 2n + 1 *slots*: slot 2i is the gap just before key i, and slot 2i + 1 is key i
-// itself. The index is a trie that takes seven bytes at a step, so it compares whole numbers, and
-// keys with a long common start, such as URLs, cost little more than others.
+// itself. The index is a trie with two kinds of node. A *run* has bytes that all of the keys below
+// it go on with, and a *fork* tells keys apart by a *word* of their next seven bytes.
+//
+// One search would spend its time waiting for loads and wrongly guessed branches. So a whole batch
+// of keys takes each step together, in vectors where it can, and no step branches on a key.
+import hint
+import masks
+import cpu/filters
+import cpu/simd
+import cpu/simd512
+import ./dataset { padding }
+import ./columns { Column, Count, Row, WordColumn, gather, lanes, max_batch, row_at, rows_for }
+import ./words { Tree, step_bytes }
 
-const step_bytes = 7
-const lanes = 64  // How many keys are searched for side by side.
+// A run is compared at once, so more bytes than this take a chain of them.
+const run_bytes = 32
 
-pub type KeyIndex { nodes: List<Node>, words: List<u64>, branches: List<Branch> }
+// How far a search has got: the number of a slot, or of a node plus its kind's flag.
+type State = Size
 
-// The keys first_key..end_key, which all go on with `shared`, and then differ.
-data Node {
-  shared: List<u8>,
-  first_key: Size,
-  end_key: Size,
+const run_flag = 1 << 54
+const fork_flag = 1 << 55
 
-  // Its part of `words` and `branches`. The last word is above any key's.
-  first_word: Size,
-  word_count: Size,
+pub type KeyIndex {
+  delimiter: u8,
+  ranks: [u16; 256],  // Bytes in the order that they sort in, with 0 for those that end a key.
+  root: State = 0,
+  runs: List<Run> = [],
+  forks: List<Fork> = [],
+  words: List<u64> = [],
+
+  // Two for each of `words`: where to go from just below it, and from the word itself.
+  branches: List<State> = [],
+  top: Top? = none,
 }
 
-// The keys that have one word. If they're longer than a step, `child` tells them apart.
-data Branch { first_key: Size, child: Size }
+// Each node has a `depth`, which is how many bytes the nodes above it have matched. A run that's
+// the rest of one key ends with a line feed. `next` is for keys below it, in it and above it.
+data Run { bytes: [u8; run_bytes], last: masks.Lane32, depth: Size, next: [State; 3] }
 
-// Keys that need a node, and how many of their bytes the nodes above it have matched.
+// The last word is above any key's.
+data Fork { depth: Size, first_word: Size, last_word: Size }
+
+// Nearly every key goes through fork 0, which is usually by far the largest. So it has a quicker
+// search, unless the `shared` bytes before it are too many for the padding.
+data Top { shared: List<u8>, tree: Tree }
+
+// Keys that need a fork.
 data Group { first_key: Size, end_key: Size, depth: Size }
 
-pub fn KeyIndex.new(keys: [List<u8>]) -> KeyIndex {
+// A key in a text ends at this delimiter or at a line feed, so these keys have neither.
+pub fn KeyIndex.new(keys: [List<u8>], delimiter: u8) -> KeyIndex {
   require every i in 1..keys.size { keys[i - 1] < keys[i] }
 
-  var index = KeyIndex { nodes: [], words: [], branches: [] }
-  var groups: List<Group> = [Group { first_key: 0, end_key: keys.size, depth: 0 }]
-  while index.nodes.size < groups.size {
-    Group { first_key, end_key, depth } = groups[index.nodes.size]
-    shared = shared_bytes(keys[first_key..end_key], depth)
-    start = depth + shared.size
-    first_word = index.words.size
+  var index = KeyIndex { delimiter, ranks: [0; 256] }, groups = List<Group>()
+  for byte in 0..256 {
+    if byte != delimiter and byte != Int('\n') { index.ranks[byte] = u16(byte + 1) }
+  }
 
-    var next = first_key
-    for run in keys[first_key..end_key].chunks_by(key => word_of(key[start..])) {
-      index.words.push(word_of(run[0][start..]))
-      index.branches.push(Branch { first_key: next, child: groups.size })
-      if run[0].size - start > step_bytes {
-        groups.push(Group { first_key: next, end_key: next + run.size, depth: start + step_bytes })
-      }
+  index.root = index.add(keys, Group { first_key: 0, end_key: keys.size, depth: 0 }, edit groups)
+  while index.forks.size < groups.size { index.add_next_fork(keys, edit groups) }
 
-      next += run.size
-    }
-
-    index.words.push(u64.max_value())
-    index.branches.push(Branch { first_key: end_key, child: 0 })
-    word_count = index.words.size - first_word
-    index.nodes.push(Node { shared, first_key, end_key, first_word, word_count })
+  if index.forks.first() is some(fork) and fork.depth + 8 <= padding {
+    index.top = Top { shared: keys[0][..fork.depth], tree: Tree(index.words[..fork.last_word]) }
   }
 
   index
 }
 
-// Returns the bytes from `depth` on that all of these sorted keys begin with.
-fn shared_bytes(keys: [List<u8>], depth: Size) -> List<u8> {
-  if keys.is_empty() { return [] }
-  keys[0][depth..].common_prefix(keys[keys.size - 1][depth..])
-}
-
-// Packs a step's bytes into a number that sorts as the keys do. The lowest byte has the key's size,
-// or 8 if it goes on, so that "a" and "a\0" differ.
-fn word_of(key: [u8]) -> u64 { word_at(key, 0, key.size) }
-
-// The word of text[start..end]. Loading past the key's end and masking saves a branch on its size.
-inline fn word_at(text: [u8], start: Size, end: Size) -> u64 {
-  require start <= end <= text.size
-
-  loaded = if start + 8 <= text.size {
-    text.load_be64(start)
-  } else {
-    text[start..].load_le64_padded().swap_bytes()
+// Returns the state that leads to some keys. If they need a fork, it's queued in `groups`.
+fn KeyIndex.add(edit self, keys: [List<u8>], group: Group, edit groups: List<Group>) -> State {
+  Group { first_key, end_key, depth } = group
+  if first_key == end_key { return 2 * first_key }
+  if first_key + 1 == end_key {
+    return @add_run(group, concat([keys[first_key][depth..], "\n"]), 2 * first_key + 1)
   }
 
-  kept = ~(u64.max_value() >> (8 * min(end - start, step_bytes)))
-  (loaded & kept) | u64(min(end - start, step_bytes + 1))
+  shared = keys[first_key][depth..].common_prefix(keys[end_key - 1][depth..])
+  fork = fork_flag + groups.size
+  groups.push(Group { ..group, depth: depth + shared.size })
+  if shared.is_empty() { fork } else { @add_run(group, shared, fork) }
 }
 
-// Where a key is in some text.
-pub data Extent { start: Size = 0, end: Size = 0 }
-
-// Finds the slots of several keys, which are parts of `text`.
-//
-// One binary search spends its time waiting for loads. So the root, which settles most keys, is
-// searched for several keys side by side.
-pub fn KeyIndex.find_slots(self, text: [u8], keys: [Extent], edit slots: [Size]) {
-  require slots.size == keys.size
-
-  root = @nodes[0]
-  root_words = @words[..root.word_count]
-  skipped = root.shared.size
-  var words = [u64(0); lanes], places = [0; lanes]
-  for first in 0..keys.size by lanes {
-    group = keys[first..min(first + lanes, keys.size)]
-    for lane, key in group {
-      words[lane] = word_at(text, min(key.start + skipped, key.end), key.end)
+fn KeyIndex.add_run(edit self, group: Group, bytes: [u8], inside: State) -> State {
+  first = run_flag + @runs.size
+  for at in 0..bytes.size by run_bytes {
+    piece = bytes[at..].first_items(run_bytes)
+    after = if at + run_bytes < bytes.size { run_flag + @runs.size + 1 } else { inside }
+    var run = Run {
+      bytes: [0; run_bytes],
+      last: piece.size - 1,
+      depth: group.depth + at,
+      next: [2 * group.first_key, after, 2 * group.end_key],
     }
 
-    find_places(root_words, words, edit places)
+    run.bytes[..piece.size].copy_from(piece)
+    @runs.push(run)
+  }
 
-    for lane, key in group {
-      Extent { start, end } = key
-      place = places[lane]
-      is_equal = root_words[place] == words[lane]
-      slots[first + lane] = if skipped > 0 and not text[start..end].starts_with(root.shared) {
-        root.slot_outside(text[start..end])
-      } else if is_equal & (end - start > skipped + step_bytes) {
-        @slot_below(@branches[place].child, text, start + skipped + step_bytes, end)
-      } else {
-        2 * @branches[place].first_key + Int(is_equal)
+  first
+}
+
+fn KeyIndex.add_next_fork(edit self, keys: [List<u8>], edit groups: List<Group>) {
+  Group { first_key, end_key, depth } = groups[@forks.size]
+  first_word = @words.size
+  var next = first_key
+  for alike in keys[first_key..end_key].chunks_by(key => words.of_key(key[depth..])) {
+    below = Group { first_key: next, end_key: next + alike.size, depth: depth + step_bytes }
+    inside = if alike[0].size > below.depth { @add(keys, below, edit groups) } else { 2 * next + 1 }
+    @words.push(words.of_key(alike[0][depth..]))
+    @branches.extend([2 * next, inside])
+    next += alike.size
+  }
+
+  @forks.push(Fork { depth, first_word, last_word: @words.size })
+  @words.push(u64.max_value())
+  @branches.grow_by(2, 2 * end_key)
+}
+
+// Room for a batch's search, which is kept so that it needn't be cleared for each.
+pub type Scratch {
+  chosen: [u32; max_batch] = [0; max_batch],  // The keys that take the current step.
+  words: WordColumn = [0; max_batch],
+  places: Column = [0; max_batch],
+  last_places: Column = [0; max_batch],
+}
+
+pub fn Scratch.new() -> Scratch { Scratch {} }
+
+// Finds the slots of the keys at the first `count` of `starts`, in a text that ends with padding.
+// The other starts have to be in the text too.
+pub fn KeyIndex.find_slots(
+  self,
+  text: [u8],
+  starts: Column,
+  count: Count,
+  edit slots: Column,
+  edit scratch: Scratch,
+) {
+  if @top is some(top) {
+    words.load(text[top.shared.size..], starts, count, edit scratch.words)
+    words.pack(edit scratch.words, count, @delimiter)
+    top.tree.search(scratch.words, count, edit slots)
+    @follow_branches(scratch.words, count, edit slots)
+    send_back_unless_shared(text, starts, count, top.shared, @root, edit slots)
+  } else {
+    slots[..count].fill(@root)
+  }
+
+  loop {
+    at_runs = choose(slots, count, run_flag, edit scratch.chosen)
+    has_more_runs = @step_runs(text, starts, scratch.chosen[..at_runs], edit slots)
+    at_forks = choose(slots, count, fork_flag, edit scratch.chosen)
+    if at_forks > 0 {
+      @step_forks(text, starts, at_forks, edit slots, edit scratch)
+    } else if not has_more_runs {
+      return
+    }
+  }
+}
+
+// The top fork is searched without a look at the bytes before it. The few keys that have other
+// bytes there start again from the root.
+simd fn send_back_unless_shared(
+  text: [u8],
+  starts: Column,
+  count: Count,
+  shared: [u8],
+  root: State,
+  edit states: Column,
+) {
+  simd512.enable()
+  simd.enable_gathers()
+  for depth in 0..shared.size by 8 {
+    piece = shared[depth..].first_items(8)
+    wanted = piece.load_le64_padded()
+    mask = u64.max_value() >> (64 - 8 * piece.size)
+    rest = text[depth..]
+    last: Size = rest.size - 8
+    for row in 0..rows_for(count) {
+      var loaded = [u64(0); lanes]
+      gather(row_at(starts, lanes * row), last, edit loaded, at => rest.load_le64(at))
+      for k in 0..lanes {
+        states[lanes * row + k] = if loaded[k] & mask == wanted {
+          states[lanes * row + k]
+        } else {
+          root
+        }
       }
     }
   }
 }
 
-// For each word, finds the first of the sorted ones that isn't below it. The last never is.
-fn find_places(sorted: [u64], words: [u64; lanes], edit places: [Int; lanes]) {
-  places.fill(0)
-  var size = sorted.size
-  while size > 1 {
-    half = size / 2
-    middles = sorted[half - 1..]
-    for lane in 0..lanes {
-      place = places[lane]
-      places[lane] = if middles[place] < words[lane] { place + half } else { place }
-    }
-
-    size -= half
+// Lists the keys that are at one kind of node, and returns how many there are.
+simd fn choose(states: Column, count: Count, flag: Size, edit chosen: [u32]) -> Count {
+  simd512.enable()
+  var found = 0
+  for block in 0..(count + 15) / 16 {
+    first = 16 * block
+    var mask = u64(masks.bitmask_x16(k => states[first + k] & flag != 0)), keys = [u32(0); 16]
+    if count - first < 16 { mask &= (u64(1) << (count - first)) - 1 }
+    for k in 0..16 { keys[k] = u32(first) + u32(k) }
+    found = filters.append_selected_u32(keys, mask, edit chosen, found)
   }
+
+  found
 }
 
-// Finds one key's slot, starting from a node. The nodes above it have matched all before `from`.
-fn KeyIndex.slot_below(self, first_node: Size, text: [u8], from: Size, end: Size) -> Size {
-  var node_number = first_node, start = from
-  loop {
-    node = @nodes[node_number]
-    if not text[start..end].starts_with(node.shared) { return node.slot_outside(text[start..end]) }
-
-    start += node.shared.size
-    word = word_at(text, start, end)
-    var place = node.first_word, size = node.word_count
-    while size > 1 {
-      half = size / 2
-      place += half * Int(@words[place + half - 1] < word)
-      size -= half
-    }
-
-    branch = @branches[place]
-    is_equal = @words[place] == word
-    if not (is_equal & (end - start > step_bytes)) { return 2 * branch.first_key + Int(is_equal) }
-
-    node_number = branch.child
-    start += step_bytes
+// Returns whether any of the keys has come to another run.
+simd fn KeyIndex.step_runs(
+  self,
+  text: [u8],
+  starts: Column,
+  chosen: [u32],
+  edit states: Column,
+) -> Bool {
+  runs = @runs[..]
+  var reached = 0
+  for key in chosen {
+    run = runs[states[key] ^ run_flag]
+    at = starts[key] + run.depth
+    bytes = text[at..at + run_bytes]
+    same = masks.bitmask_x32(k => bytes[k] == run.bytes[k])
+    deciding = min((~same).trailing_zeros(), run.last)
+    (ours, theirs) = (@ranks[bytes[deciding]], @ranks[run.bytes[deciding]])
+    next = run.next[Int(ours >= theirs) + Int(ours > theirs)]
+    states[key] = next
+    reached |= next
   }
+
+  reached & run_flag != 0
 }
 
-// The slot of a key whose rest doesn't start with the node's shared bytes.
-fn Node.slot_outside(self, rest: [u8]) -> Size {
-  2 * if rest.less(@shared) { @first_key } else { @end_key }
+fn KeyIndex.step_forks(
+  self,
+  text: [u8],
+  starts: Column,
+  count: Count,
+  edit states: Column,
+  edit scratch: Scratch,
+) {
+  widest = enter_forks(@forks, text, starts, count, states, edit scratch)
+  words.pack(edit scratch.words, count, @delimiter)
+  words.search_ranges(
+    @words,
+    scratch.words,
+    count,
+    widest,
+    edit scratch.places,
+    scratch.last_places,
+  )
+  @follow_branches(scratch.words, count, edit scratch.places)
+  for i in 0..count { states[scratch.chosen[i]] = scratch.places[i] }
+
+  // The spare lanes of a later step's last row mustn't take these states for places.
+  scratch.places[..lanes * rows_for(count)].fill(0)
+}
+
+// Loads the chosen keys' next bytes and their forks' places. Returns the most words in any fork.
+fn enter_forks(
+  forks: [Fork],
+  text: [u8],
+  starts: Column,
+  count: Count,
+  states: Column,
+  edit scratch: Scratch,
+) -> Size {
+  hint.no_inline()
+  var widest = 0
+  for i in 0..count {
+    key = scratch.chosen[i]
+    Fork { depth, first_word, last_word } = forks[states[key] ^ fork_flag]
+    scratch.words[i] = text.load_le64(starts[key] + depth)
+    (scratch.places[i], scratch.last_places[i]) = (first_word, last_word)
+    widest = max(widest, last_word - first_word)
+  }
+
+  widest
+}
+
+// Replaces the place that a search found for each word by the state that it leads to.
+simd fn KeyIndex.follow_branches(self, sought: WordColumn, count: Count, edit places: Column) {
+  simd512.enable()
+  simd.enable_gathers()
+  (sorted, branches) = (@words[..], @branches[..])
+  last_word: Size = sorted.size - 1
+  last_branch: Size = branches.size - 1
+  for row in 0..rows_for(count) {
+    first = lanes * row
+    var found = [u64(0); lanes], branch = row_at(places, first), next: Row = [0; lanes]
+    gather(branch, last_word, edit found, at => sorted[at])
+    for k in 0..lanes {
+      branch[k] = 2 * branch[k] + Int(found[k] == sought[first + k])
+    }
+
+    gather(branch, last_branch, edit next, at => branches[at])
+    for k in 0..lanes { places[first + k] = next[k] }
+  }
 }

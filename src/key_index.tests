@@ -15,21 +15,27 @@ fn plain_slot(keys: [List<u8>], key: [u8]) -> Int {
 }
 
 fn slots_of(index: KeyIndex, keys: [List<u8>]) -> List<Size> {
-  var text = List<u8>(), extents = List<Extent>()
-  for key in keys {
-    extents.push(Extent { start: text.size, end: text.size + key.size })
-    text.extend(key)
+  var found = List<Size>(), scratch = Scratch(), slots: Column = [0; max_batch]
+  for batch in keys.chunks(max_batch) {
+    var text = List<u8>(), starts: Column = [0; max_batch]
+    for i, key in batch {
+      starts[i] = text.size
+      text.extend(key)
+      text.push(if i % 2 == 0 { '\t' } else { '\n' })
+    }
+
+    text.grow_by(padding, 'a')
+    index.find_slots(text, starts, batch.size, edit slots, edit scratch)
+    found.extend(slots[..batch.size])
   }
 
-  var slots: List<Size> = List.filled(keys.size, 0)
-  index.find_slots(text, extents, edit slots)
-  slots
+  found
 }
 
 test "the index agrees with counting the smaller keys" (pieces: List<List<Piece>>) {
   var keys = pieces.map(key_of).sorted()
   keys.dedup()
-  index = KeyIndex(keys)
+  index = KeyIndex(keys, '\t')
 
   // Try each key, each start of one, and the ways to go on from there.
   for key in keys + [[]] {
@@ -46,7 +52,23 @@ test "the index agrees with counting the smaller keys" (pieces: List<List<Piece>
 
 test "thousands of keys with a long common start" {
   urls = List.filled_by(6001, n => copy "https://example.org/{n.zero_pad(9)}".bytes)
-  index = KeyIndex(List.filled_by(3000, i => urls[2 * i + 1]))
+  index = KeyIndex(List.filled_by(3000, i => urls[2 * i + 1]), '\t')
   expect slots_of(index, urls) == List.filled_by(6001, n => n)
   expect slots_of(index, ["http".bytes, "z".bytes]) == [0, 6000]
+}
+
+test "a common start or a key's rest may be of any length" {
+  for size in [0, 7, 8, 9, 31, 32, 33, 39, 40, 64, padding - 8, padding - 7, 500] {
+    long = "m".repeat(size)
+    texts = [long + "a", long + "b" + long, long + "c" + long + "1", long + "c" + long + "2"]
+    keys = texts.map(text => copy text.bytes)
+    var tries = List<List<u8>>()
+    for key in keys {
+      for kept in 0..=key.size {
+        for end in ["", "a", "z"] { tries.push(concat([key[..kept], end])) }
+      }
+    }
+
+    expect slots_of(KeyIndex(keys, '\t'), tries) == tries.map(other => plain_slot(keys, other))
+  }
 }

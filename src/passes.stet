@@ -4,96 +4,113 @@
 // turns don't wait for each other, and seldom branch on the data.
 import io
 import masks
+import cpu/simd512
 import ./dataset { Dataset }
-import ./key_index { Extent, KeyIndex }
+import ./key_index { KeyIndex }
 import ./records { KeyField }
+import ./columns { Column, Count, max_batch }
 
-// A batch is looked for in this many bytes, so it's still in the nearest cache for its last stage.
-const batch_bytes = 8192
+// Some records that follow one another. Record i is text[starts[i]..starts[i + 1]].
+pub data Batch {
+  text: [u8],    // This has `dataset.padding` spare bytes after the records.
+  offset: Size,  // Where `text` is in the file.
+  starts: [Size],
+  slots: [Size],
+} where starts.size == slots.size + 1
 
-// Visits each record in the input's order, with its offset and its slot among these sorted keys.
-pub fn each_record<E>(
+// Visits the records in the input's order, with their slots among these sorted keys.
+pub fn each_batch<E>(
   data: Dataset,
   field: KeyField,
   keys: [List<u8>],
-  visit: fn([u8], Size, Size) fails E | io.Error,
+  visit: fn(Batch) fails E | io.Error,
 ) {
-  index = KeyIndex(keys)
-  var line_ends: List<Size> = List.filled(batch_bytes + spare_ends, 0)
-  var extents = List.filled(batch_bytes, Extent {})
-  var slots: List<Size> = List.filled(batch_bytes, 0)
-  data.each_block((block, offset) => {
-    var start: Size = 0
-    for from in 0..block.size by batch_bytes {
-      count = find_line_ends(block[..min(from + batch_bytes, block.size)], from, edit line_ends)
-      find_keys(block, start, line_ends[..count], field, edit extents[..count])
-      index.find_slots(block, extents[..count], edit slots[..count])
-      for i, end in line_ends[..count] {
-        visit(block[start..end + 1], offset + start, slots[i])
-        start = end + 1
-      }
+  index = KeyIndex(keys, if field.number == 0 { '\n' } else { field.delimiter })
+  var lines = Lines {}, scratch = key_index.Scratch()
+  var key_starts: Column = [0; max_batch], slots: Column = [0; max_batch]
+  data.each_block((text, size, offset) => {
+    lines.start_block()
+    loop {
+      count = lines.next_batch(text, size)
+      if count == 0 { break }
+      starts = lines.starts[..count + 1]
+      find_keys(text, starts, field, edit key_starts[..count])
+      key_starts[count..].fill(0)
+      index.find_slots(text, key_starts, count, edit slots, edit scratch)
+      visit(Batch { text, offset, starts, slots: slots[..count] })
     }
   })
 }
 
-const spare_ends = 4
+// Finds a block's lines, 64 bytes at a time. Those beyond a full batch are kept for the next.
+data Lines {
+  starts: [Size; max_batch + 64] = [0; max_batch + 64],
+  found: Size = 0,    // `starts` has this many lines' starts, and the end of the last.
+  scanned: Size = 0,  // How many of the block's bytes have been looked at.
+  are_short: Bool = false,
+}
 
-// Stores the position of each line feed from `from` on, and returns how many there are. It may
-// write `spare_ends` more.
-simd fn find_line_ends(text: [u8], from: Size, edit ends: [Size]) -> Size {
-  var count: Size = 0, at = from
-  while at + 64 <= text.size {
+fn Lines.start_block(edit self) { (@starts[0], @found, @scanned) = (0, 0, 0) }
+
+// Drops the last batch's lines, and returns how many the next one has.
+fn Lines.next_batch(edit self, text: [u8], size: Size) -> Count {
+  taken = min(@found, max_batch)
+  if taken > 0 { @are_short = @starts[taken] - @starts[0] < 32 * taken }
+  @found -= taken
+  @starts.copy_items(taken, 0, @found + 1)
+  if @are_short { scan<8>(edit self, text, size) } else { scan<2>(edit self, text, size) }
+  min(@found, max_batch)
+}
+
+// It stores n starts at a time, wanted or not, which saves a branch that can't be predicted.
+simd fn scan<n>(edit lines: Lines, text: [u8], size: Size) {
+  require size + 64 <= text.size
+
+  simd512.enable()
+  var found: Int = lines.found, at: Size = lines.scanned
+  while at < size and found < max_batch {
     var mask = masks.bitmask_x64(lane => text[at + lane] == '\n')
-    var next = count
-    count += mask.count_ones()
+    if size - at < 64 { mask &= (u64(1) << (size - at)) - 1 }
+    next = found + 1
+    found += mask.count_ones()
+    for k in 0..n {
+      lines.starts[next + k] = at + 1 + masks.first_set_bit(mask)
+      mask = masks.clear_first_set_bit(mask)
+    }
 
-    // Storing a fixed number at a time, wanted or not, saves a branch that can't be predicted.
-    loop {
-      for k in 0..spare_ends {
-        ends[next + k] = at + masks.first_set_bit(mask)
-        mask = masks.clear_first_set_bit(mask)
-      }
-
-      next += spare_ends
-      if mask == 0 { break }
+    var more = next + n
+    while mask != 0 {
+      lines.starts[more] = at + 1 + masks.first_set_bit(mask)
+      mask = masks.clear_first_set_bit(mask)
+      more += 1
     }
 
     at += 64
   }
 
-  for position in at..text.size {
-    ends[count] = position
-    count += Int(text[position] == '\n')
-  }
-
-  count
+  (lines.found, lines.scanned) = (found, at)
 }
 
-// Finds the keys of some lines that follow one another from `first_start`.
-simd fn find_keys(
-  text: [u8],
-  first_start: Size,
-  line_ends: [Size],
-  field: KeyField,
-  edit keys: [Extent],
-) {
-  require keys.size == line_ends.size
+// Finds where each line's key starts. For a line with too few fields, that's its line feed.
+simd fn find_keys(text: [u8], starts: [Size], field: KeyField, edit keys: [Size]) {
+  require starts.size == keys.size + 1
 
-  var start = first_start
-  for i, end in line_ends {
-    keys[i] = short_first_field(text, start, end, field) else {
-      (key_start, key_end) = field.bounds(text[start..end])
-      Extent { start: start + key_start, end: start + key_end }
+  simd512.enable()
+  if field.number <= 1 {
+    keys.copy_from(starts[..keys.size])
+    return
+  }
+
+  KeyField { number, delimiter } = field
+  for i in 0..keys.size {
+    (start, end) = (starts[i], starts[i + 1] - 1)
+    near = text[start..start + 64]
+    var mask = masks.bitmask_x64(lane => near[lane] == delimiter)
+    for _ in 2..min(number, 66) { mask = masks.clear_first_set_bit(mask) }
+    keys[i] = if mask != 0 {
+      min(start + masks.first_set_bit(mask) + 1, end)
+    } else {
+      start + field.bounds(text[start..end]).0
     }
-
-    start = end + 1
   }
-}
-
-// The usual key is found by one comparison of 64 bytes. Returns none for any other.
-inline fn short_first_field(text: [u8], start: Size, end: Size, field: KeyField) -> Extent? {
-  if field.number != 1 or start + 64 > text.size { return none }
-  mask = masks.bitmask_x64(lane => text[start + lane] == field.delimiter)
-  size = min(masks.first_set_bit(mask), end - start)
-  if size < 64 { Extent { start, end: start + size } } else { none }
 }

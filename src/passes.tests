@@ -22,9 +22,15 @@ fn check_pass(text: [u8], number: Size, block_bytes: Size) {
   Fs.files["in"] = text
   var visits = List<(List<u8>, Int, Int)>()
   field = KeyField { number, delimiter: ',' }
-  each_record(dataset.open("in", block_bytes), field, keys, (record, offset, slot) => {
-    visits.push((record, offset, slot))
-  })
+  each_batch(
+    dataset.open("in", block_bytes),
+    field,
+    keys,
+    batch => for i, slot in batch.slots {
+      (start, end) = (batch.starts[i], batch.starts[i + 1])
+      visits.push((batch.text[start..end], batch.offset + start, slot))
+    },
+  )
 
   expect visits == plain_pass(text, number, keys)
 }
@@ -37,10 +43,14 @@ test "a pass agrees with a plain one" (seed: u16) {
   }
 
   text.push('\n')
-  check_pass(text, rng.below(3), [1, 100, 9000, 100_000][rng.below(4)])
+  check_pass(text, rng.below(5), [1, 100, 9000, 100_000][rng.below(4)])
 }
 
 test "a batch may be all line feeds, or have none" {
-  check_pass("\n".repeat(2 * batch_bytes + 1), 1, 100_000)
-  check_pass("a\n" + "a".repeat(3 * batch_bytes) + "\na,b\n", each(0..3), 100_000)
+  check_pass("\n".repeat(2 * 8192 + 1), 1, 100_000)
+  check_pass("a\n" + "a".repeat(3 * 8192) + "\na,b\n", each(0..3), 100_000)
+}
+
+test "a key may come after more delimiters than a vector holds" {
+  for number in 63..69 { check_pass(",".repeat(64) + "a,aa,,a\n,a\n", number, 100) }
 }

@@ -20,16 +20,22 @@ pub fn scatter(data: Dataset, field: KeyField, plan: Plan, edit writer: Writer) 
     shard: cuts.partition_point(cut => cut <= span.start),
   })
 
-  passes.each_record(data, field, plan.survey.keys, (record, _offset, slot) => {
-    edit cursor = cursors[slot]
-    while cursor.shard < cuts.size
-        and boundaries.is_past(cuts[cursor.shard], cursor.position, record.size) {
-      cursor.shard += 1
-    }
+  passes.each_batch(
+    data,
+    field,
+    plan.survey.keys,
+    batch => for i, slot in batch.slots {
+      record = batch.text[batch.starts[i]..batch.starts[i + 1]]
+      edit cursor = cursors[slot]
+      while cursor.shard < cuts.size
+          and boundaries.is_past(cuts[cursor.shard], cursor.position, record.size) {
+        cursor.shard += 1
+      }
 
-    cursor.position += record.size
-    writer.add(cursor.shard, record)
-  })
+      cursor.position += record.size
+      writer.add(cursor.shard, record)
+    },
+  )
 
   // The plan's promises only hold for the data that was counted.
   for slot, cursor in cursors {

@@ -49,3 +49,10 @@ test "a key that no record has can be forgotten, and its gaps' marks are kept" {
   expect survey.without_absent_keys(["d".bytes]).keys == [copy "c".bytes, copy "d".bytes]
   expect survey.without_absent_keys([]).marks.map(mark => mark.slot) == [0, 2]
 }
+
+test "a slot or a record may have more bytes than a countdown holds" {
+  long = "m\t{"x".repeat(each(65_531..65_535))}\n"
+  text = "a\n".repeat(70_000) + "m\n" + long
+  expect survey_of(text, ["m"], [none, none]).spans[1]
+    == Span { start: 140_000, end: text.size, contents: :one_key(2, long.size) }
+}

@@ -1,0 +1,140 @@
+// A *word* packs seven bytes of a key into a number that sorts as the keys do. Its lowest byte has
+// the key's size, or 8 if it goes on, so that "a" and "a\0" differ.
+//
+// These functions make and search for a batch of words, a row at a time.
+import cpu/simd
+import cpu/simd512
+import ./columns { Column, Count, Row, WordColumn, gather, lanes, row_at, rows_for }
+
+pub const step_bytes = 7
+
+pub fn of_key(key: [u8]) -> u64 {
+  key.first_items(step_bytes).load_le64_padded().swap_bytes() | u64(min(key.size, step_bytes + 1))
+}
+
+// Loads eight bytes from each start, for `pack`.
+pub simd fn load(text: [u8], starts: Column, count: Count, edit loaded: WordColumn) {
+  simd512.enable()
+  simd.enable_gathers()
+  last: Size = text.size - 8
+  for row in 0..rows_for(count) {
+    var found = [u64(0); lanes]
+    gather(row_at(starts, lanes * row), last, edit found, at => text.load_le64(at))
+    for k in 0..lanes { loaded[lanes * row + k] = found[k] }
+  }
+}
+
+const each_byte: u64 = 0x0101_0101_0101_0101
+
+// Turns each eight bytes of a text into the word of a key that ends at a delimiter or a line feed.
+pub simd fn pack(edit loaded: WordColumn, count: Count, delimiter: u8) {
+  simd512.enable()
+  delimiters = each_byte * u64(delimiter)
+  for row in 0..rows_for(count) {
+    for k in 0..lanes {
+      bytes = loaded[lanes * row + k]
+      ends = first_zero(bytes ^ delimiters) | first_zero(bytes ^ (each_byte * 10))
+      kept = (ends -% 1) & ~ends
+      loaded[lanes * row + k] =
+        ((bytes & kept).swap_bytes() & ~u64(255)) | (u64(kept.count_ones()) >> 3)
+    }
+  }
+}
+
+// Sets the lowest bit of the first byte that's zero, and no bit before that one.
+inline fn first_zero(bytes: u64) -> u64 { (((bytes -% each_byte) & ~bytes) >> 7) & each_byte }
+
+// Moves each place on to the first of the sorted words that isn't below the one that's sought. The
+// word at its last place never is, and that's at most `widest` further on.
+pub simd fn search_ranges(
+  sorted: [u64],
+  sought: WordColumn,
+  count: Count,
+  widest: Size,
+  edit places: Column,
+  last_places: Column,
+) {
+  simd512.enable()
+  simd.enable_gathers()
+  last: Size = sorted.size - 1
+  for level in reverse 0..u64(widest).bit_width() {
+    reach: Size = (1 << level) - 1
+    for row in 0..rows_for(count) {
+      first = lanes * row
+      var tried: Row = [0; lanes], found = [u64(0); lanes]
+      for k in 0..lanes {
+        tried[k] = min(places[first + k] + reach, last_places[first + k])
+      }
+
+      gather(tried, last, edit found, at => sorted[at])
+      for k in 0..lanes {
+        places[first + k] = if found[k] < sought[first + k] {
+          tried[k] + 1
+        } else {
+          places[first + k]
+        }
+      }
+    }
+  }
+}
+
+// These first levels of a tree are searched in registers.
+const near_levels = 6
+
+// Sorted words as a full binary tree, in which node 1 is the root, and node i has the children 2i
+// and 2i + 1. It's filled up with words that are above any key's.
+pub type Tree { nodes: List<u64>, levels: Size }
+
+pub fn Tree.new(sorted: [u64]) -> Tree {
+  levels = max(u64(sorted.size).bit_width(), near_levels)
+  var nodes = List.filled(1 << levels, u64.max_value())
+  for place, word in sorted {
+    leaf = nodes.size + place + 1
+    nodes[leaf >> (u64(leaf).trailing_zeros() + 1)] = word
+  }
+
+  Tree { nodes, levels }
+}
+
+// Counts the tree's words that are below each one that's sought.
+pub simd fn Tree.search(self, sought: WordColumn, count: Count, edit places: Column) {
+  simd512.enable()
+  simd.enable_gathers()
+  var near = [[u64(0); 16]; 4]
+  for part in 0..4 { near[part].copy_from(@nodes[16 * part..16 * part + 16]) }
+  for row in 0..rows_for(count) {
+    var word = [u64(0); lanes]
+    var node = [u64(1); lanes]
+    var found = [u64(0); lanes]
+    var other = [u64(0); lanes]
+    for k in 0..lanes { word[k] = sought[lanes * row + k] }
+    for level in 0..near_levels - 1 {
+      for k in 0..lanes { found[k] = near[level / 4][Int(node[k] & 15)] }
+      for k in 0..lanes { node[k] = 2 * node[k] + u64(found[k] < word[k]) }
+    }
+
+    for k in 0..lanes { found[k] = near[2][Int(node[k] & 15)] }
+    for k in 0..lanes { other[k] = near[3][Int(node[k] & 15)] }
+    for k in 0..lanes {
+      found[k] = if node[k] & 16 == 0 { found[k] } else { other[k] }
+    }
+
+    for k in 0..lanes {
+      places[lanes * row + k] = 2 * Int(node[k] & 31) + Int(found[k] < word[k])
+    }
+  }
+
+  // A place is counted from the start of its level.
+  for level in near_levels..@levels {
+    nodes = @nodes[1 << level..]
+    last: Size = nodes.size - 1
+    for row in 0..rows_for(count) {
+      first = lanes * row
+      var found = [u64(0); lanes]
+      gather(row_at(places, first), last, edit found, at => nodes[at])
+      for k in 0..lanes {
+        places[first + k] = 2 * places[first + k] + Int(found[k] < sought[first + k])
+      }
+    }
+  }
+}
