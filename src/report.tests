@@ -1,10 +1,11 @@
 import io
 import system { FakeDisk }
+import unix { FakeProcess }
 import ./dataset
 import ./records { KeyField }
 import ./sharding { Settings }
 
-with Fs, Disk, FileInfo, FileControl = FakeDisk.new()
+with Fs, Disk, FileInfo, FileControl = FakeDisk.new(), Process = FakeProcess.new()
 
 expect balance_of([], 10) == Balance { fullest: 1.0, worst_miss: 0.0 }
 expect balance_of([2, 4, 6], 16) == Balance { fullest: 2.5, worst_miss: 1.5 }

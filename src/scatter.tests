@@ -1,8 +1,9 @@
 import io
 import random
 import system { FakeDisk }
+import unix { FakeProcess }
 
-with Fs, Disk, FileInfo, FileControl = FakeDisk.new()
+with Fs, Disk, FileInfo, FileControl = FakeDisk.new(), Process = FakeProcess.new()
 
 fn plan_halves(data: Dataset) -> Plan {
   var rng = random.new(1)

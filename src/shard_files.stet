@@ -1,10 +1,18 @@
 // Writes the shards through buffers of a fixed size, into a folder that appears whole or not at
 // all.
 import io
+import system { Disk }
+import unix { Process }
 import ./boundaries { ShardCount }
 
-// Larger buffers than this fall out of the processor's cache, and save very few writes.
-const max_buffer_bytes = 256 * 1024
+// Larger buffers than this fall out of the processor's cache, and save very little in writes.
+const max_buffer_bytes = 32 * 1024
+
+// With more shards than a process can have open, a write has to open its file, and so costs more.
+const max_reopened_buffer_bytes = 256 * 1024
+
+// This many more files can always be opened beside the shards'.
+const spare_files = 8
 
 pub data ShardSize { records: Size = 0, bytes: Size = 0 }
 
@@ -13,9 +21,11 @@ pub type Writer {
   buffer_bytes: Size,
   buffers: List<u8>,  // Each shard's buffer in turn.
   shards: List<Shard>,
+  files: List<io.File>,  // The first shards' files, as many as can stay open.
 } where buffer_bytes > 0
 
-data Shard { records: Size = 0, written: Size = 0, held: Size = 0 }
+// The free part of its buffer is buffers[next..end].
+data Shard { next: Size, end: Size, records: Int = 0, written: Size = 0 }
 
 // The names are all of one width, so that a shell lists them in order.
 pub fn name_of(shard: Size, shards: Size) -> Text { "part-{shard.zero_pad("{shards - 1}".size)}" }
@@ -58,56 +68,162 @@ fn Writer.new(folder: Path, shards: ShardCount, memory_bytes: Int) -> Writer {
   claim if succeeds { result.buffers.size <= memory_bytes }
 
   io.make_folders(folder, durable: false)
-  buffer_bytes = min(memory_bytes / shards, max_buffer_bytes)
-  buffers = List.filled(buffer_bytes * shards, u8(0))
-  Writer { folder, buffer_bytes, buffers, shards: List.filled(shards, Shard {}) }
-}
-
-pub inline fn Writer.add(edit self, shard: Size, record: [u8]) {
-  claim @buffers.size == old @buffers.size
-
-  @shards[shard].records += 1
-  if record.size <= @buffer_bytes - @shards[shard].held {
-    @hold(shard, record)
-  } else {
-    @add_in_pieces(shard, record)
+  files = open_files(folder, shards)
+  most = if files.size == shards { max_buffer_bytes } else { max_reopened_buffer_bytes }
+  buffer_bytes = min(memory_bytes / shards, most)
+  Writer {
+    folder,
+    buffer_bytes,
+    buffers: List.filled(buffer_bytes * shards, u8(0)),
+    shards: List.filled_by(shards, i => Shard {
+      next: i * buffer_bytes,
+      end: (i + 1) * buffer_bytes,
+    }),
+    files,
   }
 }
 
+fn open_files(folder: Path, shards: ShardCount) -> List<io.File> {
+  var files = List<io.File>()
+  for shard in 0..min(shards, open_file_limit() / 2 - spare_files) {
+    file = io.open_to_write(
+      "{folder}/{name_of(shard, shards)}",
+      durable: false,
+    ) catch io.Error { reason: :too_many, .. } {
+      files.truncate(max(files.size - spare_files, 0))
+      break
+    }
+
+    files.push(file)
+  }
+
+  files
+}
+
+// Reaching the limit would be harmless, but the runtime prints a warning then.
+fn open_file_limit() -> Int {
+  :ok(limit, _) = Process.resource_limit(:files) else return 0
+  min(limit, 1 << 16)
+}
+
+// Asks for the disk space of shards that will end at about these positions, since it's quicker to
+// write into. If that's refused, the writes find out whether there's room.
+pub fn Writer.reserve(self, ends: [Size]) {
+  for shard, file in @files {
+    bytes = ends[shard] - if shard == 0 { 0 } else { ends[shard - 1] }
+    if bytes > @buffer_bytes and Disk.reserve(file.handle, 0, bytes) is :failed(_) { return }
+  }
+}
+
+// Adds each record text[starts[i]..starts[i + 1]] to shards[i].
+pub fn Writer.add_all(edit self, text: [u8], starts: [Size], shards: [Size]) {
+  require starts.size == shards.size + 1
+  claim @buffers.size == old @buffers.size
+
+  longest = longest_record(starts)
+  var done: Size = 0
+  while done < shards.size {
+    (left, to) = (starts[done..], shards[done..])
+    done += match longest {
+      0..=16 => hold_short<16>(text, left, to, edit @shards, edit @buffers)
+      17..=32 => hold_short<32>(text, left, to, edit @shards, edit @buffers)
+      33..=64 => hold_short<64>(text, left, to, edit @shards, edit @buffers)
+      65..=128 => hold_short<128>(text, left, to, edit @shards, edit @buffers)
+      else => hold_short<160>(text, left, to, edit @shards, edit @buffers)
+    }
+
+    if done < shards.size {
+      @add(shards[done], text[starts[done]..starts[done + 1]])
+      done += 1
+    }
+  }
+}
+
+simd fn longest_record(starts: [Size]) -> Int {
+  var longest = 0
+  for i in 1..starts.size { longest = max(longest, starts[i] - starts[i - 1]) }
+  longest
+}
+
+// Copies n bytes for each record whatever its size, so that no branch depends on that. It stops at
+// a record for which that won't do, and returns how many came before it.
+simd fn hold_short<n>(
+  text: [u8],
+  starts: [Size],
+  to: [Size],
+  edit shards: [Shard],
+  edit buffers: [u8],
+) -> Size {
+  require starts.size == to.size + 1
+
+  for i, number in to {
+    edit shard = shards[number]
+    (from, at, bytes) = (starts[i], shard.next, starts[i + 1] - starts[i])
+    if not (0 <= bytes <= n) or at + n > shard.end or from + n > text.size { return i }
+    buffers[at..at + n].copy_from(text[from..from + n])
+    buffers.prefetch(at + n + 64)
+    shard.next = at + bytes
+    shard.records += 1
+  }
+
+  to.size
+}
+
 // Only full buffers are written, so with the usual sizes each write covers whole pages.
-fn Writer.add_in_pieces(edit self, shard: Size, record: [u8]) {
+fn Writer.add(edit self, shard: Size, record: [u8]) {
+  claim @buffers.size == old @buffers.size
+
+  @shards[shard].records += 1
   var rest = record
   while not rest.is_empty() {
-    if @shards[shard].held == @buffer_bytes { @flush(shard) }
-    piece = rest.first_items(@buffer_bytes - @shards[shard].held)
-    @hold(shard, piece)
+    if @held(shard) == @buffer_bytes { @flush(shard) }
+    Shard { next, end, .. } = @shards[shard]
+    piece = rest.first_items(end - next)
+    @buffers[next..next + piece.size].copy_from(piece)
+    @shards[shard].next += piece.size
     rest = rest[piece.size..]
   }
 }
 
-inline fn Writer.hold(edit self, shard: Size, bytes: [u8]) {
-  at = shard * @buffer_bytes + @shards[shard].held
-  @buffers[at..at + bytes.size].copy_from(bytes)
-  @shards[shard].held += bytes.size
+fn Writer.held(self, shard: Size) -> Size {
+  @buffer_bytes - (@shards[shard].end - @shards[shard].next)
 }
 
-// The file is open only for this write, since there may be more shards than a process can have
-// open.
 fn Writer.flush(edit self, shard: Size) {
-  Shard { records, written, held } = @shards[shard]
-  start = shard * @buffer_bytes
-  file = io.open_to_write(@path_of(shard), create: written == 0, durable: false)
-  file.write_at(written, @buffers[start..start + held])
-  file.close()
-  @shards[shard] = Shard { records, written: written + held, held: 0 }
+  Shard { next, end, written, .. } = @shards[shard]
+  start = end - @buffer_bytes
+  if @files.get(shard) is some(file) {
+    file.write_at(written, @buffers[start..next])
+  } else {
+    file = io.open_to_write(@path_of(shard), create: written == 0, durable: false)
+    file.write_at(written, @buffers[start..next])
+    file.close()
+  }
+
+  @shards[shard].written += next - start
+  @shards[shard].next = start
 }
 
 pub fn Writer.sizes(self) -> List<ShardSize> {
-  @shards.map(shard => ShardSize { records: shard.records, bytes: shard.written + shard.held })
+  List.filled_by(@shards.size, i => ShardSize {
+    records: @shards[i].records,
+    bytes: @shards[i].written + @held(i),
+  })
 }
 
 fn Writer.finish(edit self) {
   for shard in 0..@shards.size { @flush(shard) }
+  while @files.pop() is some(file) {
+    shard = @files.size
+
+    // An open file takes writes even after someone has removed it.
+    if not io.exists(@path_of(shard)) { fail file.error(:missing) }
+
+    // Beside a divided key, a little too much may have been reserved.
+    if file.size() > @shards[shard].written { file.resize(@shards[shard].written) }
+    file.close()
+  }
+
   io.sync_all(List.filled_by(@shards.size, shard => @path_of(shard)) + [@folder])
 }
 

@@ -1,6 +1,11 @@
+import random
 import system { FakeDisk }
+import unix { FakeProcess }
 
-with Fs, Disk, FileInfo, FileControl = FakeDisk.new()
+// Two shards' files stay open, and a third is opened for each write.
+fn few_files() -> FakeProcess { FakeProcess { limits: Map.of_pairs([(:files, (20, 20))]) } }
+
+with Fs, Disk, FileInfo, FileControl = FakeDisk.new(), Process = few_files()
 
 type ShardNumber = Int where 0 <= it < 3
 type Memory = Int where 3 <= it <= 60
@@ -52,4 +57,36 @@ test "a full disk leaves nothing behind" {
   Fs.free_bytes = 6
   expect save_one("a long record\n") fails io.Error { reason: :full, .. }
   expect io.list_names("out").is_empty()
+}
+
+test "a batch is written just as its records would be one at a time" (seed: u16) {
+  var rng = random.new(seed), text = List<u8>(), starts: List<Size> = [0], shards = List<Size>()
+  var expected = List.filled(3, List<u8>())
+  longest = [16, 17, 32, 33, 64, 65, 128, 129, 160, 161, 400][rng.below(11)]
+  for _ in 0..rng.below(60) {
+    record = List.filled_by(min(rng.below(2 * longest), longest), _ => u8(rng.below(256)))
+    shard = rng.below(3)
+    text.extend(record)
+    starts.push(text.size)
+    shards.push(shard)
+    expected[shard].extend(record)
+  }
+
+  sizes = save_with("out", 3, 3 + rng.below(2000), (edit writer) => {
+    writer.reserve([1000, 1000, 9000])
+    writer.add_all(text, starts, shards)
+    writer.sizes()
+  })
+
+  for shard in 0..3 {
+    expect io.read("out/shards/part-{shard}") == expected[shard]
+    expect sizes[shard].records == shards.count(other => other == shard)
+  }
+}
+
+test "a shard that's removed meanwhile fails the run" {
+  expect save_with("out", 1, 2, (edit writer) => {
+    writer.add(0, "abc\n")
+    io.remove("{draft_in("out")}/part-0")
+  }) fails io.Error { reason: :missing, .. }
 }

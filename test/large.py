@@ -46,7 +46,9 @@ def is_close_enough(edge, target, slack):
 def check(shards, percent, memory):
     out = f"out-{shards}"
     command = [os.environ["PROGRAM"], "in", out, "-n", str(shards), "-e", percent, "--memory", memory]
-    report = subprocess.check_output(command, text=True, preexec_fn=allow_few_open_files)
+    run = subprocess.run(command, text=True, capture_output=True, preexec_fn=allow_few_open_files)
+    assert (run.returncode, run.stderr) == (0, ""), run.stderr
+    report = run.stdout
     paths = sorted(Path(out, "shards").iterdir())
     assert len(paths) == shards
     assert b"".join(map(sort, paths)) == expected
