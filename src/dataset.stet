@@ -13,7 +13,7 @@ const first_reach = 256
 pub type Dataset {
   file: io.File,
   stat: io.Stat,
-  block_bytes: Size,
+  pub readonly block_bytes: Size,
 
   // This counts the line feed that's added if the last line has none.
   pub readonly total_bytes: Size,
@@ -23,9 +23,12 @@ pub type Dataset {
 pub data Record { line: List<u8>, end: Size }
 
 pub fn open(path: Path, block_bytes: Size = default_block_bytes) -> Dataset {
+  of(io.open(path), block_bytes)
+}
+
+pub fn of(take file: io.File, block_bytes: Size) -> Dataset {
   require block_bytes > 0
 
-  file = io.open(path)
   stat = file.stat()
   if stat.kind is :folder { fail file.error(:is_folder) }
   if stat.kind is not :file { fail file.error(:not_file) }

@@ -7,8 +7,9 @@ with Fs, Disk, FileInfo, FileControl = FakeDisk.new(), Process = FakeProcess.new
 
 fn plan_halves(data: Dataset) -> Plan {
   var rng = random.new(1)
-  first = search.first_survey(data, KeyField {}, [], edit rng)
-  search.refine(data, KeyField {}, [boundaries.goal(data.total_bytes, 2, 1, 0)], first, edit rng)
+  goals = [boundaries.goal(data.total_bytes, 2, 1, 0)]
+  job = search.Job { data, field: KeyField {}, goals, folder: "." }
+  search.refine(job, search.first_survey(job, [], [], edit rng), edit rng)
 }
 
 fn scatter_to_halves(data: Dataset, plan: Plan) {

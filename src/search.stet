@@ -8,6 +8,7 @@ import ./boundaries { Cut, Goal }
 import ./dataset { Dataset }
 import ./records { KeyField }
 import ./samples
+import ./shortlists { Keeper, Shortlist, Stretch }
 import ./surveys { Proposal, Survey }
 
 // How many marks an average gap gets. A target is likelier to be in a wide gap, which gets more.
@@ -19,47 +20,103 @@ pub data Round { new_keys: Size, cuts: List<Cut> }
 // `survey` is narrowed to the targets, and none of the cuts is missed.
 pub data Plan { survey: Survey, cuts: List<Size>, rounds: List<Round> }
 
-// The first round's counting pass. These sorted, distinct keys are spread over the whole file.
+// What every round works from. Its temporary files go in `folder`.
+pub data Job { data: read Dataset, field: KeyField, goals: [Goal], folder: Path }
+
+// What a counting pass found, and what it set aside for the next.
+pub data Counted { survey: Survey, shortlist: Shortlist? }
+
+// The first round's counting pass. Its sorted, distinct keys are spread over the whole file. Those
+// that are `made_up` may be forgotten afterward, so the gaps on their two sides are kept together.
 pub fn first_survey(
-  data: Dataset,
-  field: KeyField,
+  job: Job,
   take keys: List<List<u8>>,
+  made_up: [List<u8>],
   edit rng: Rng,
-) -> Survey {
+) -> Counted {
   gaps = keys.size + 1
-  spacing: Size? = mark_spacing(data.total_bytes, gaps)
-  surveys.count(data, field, Proposal { keys, mark_spacings: List.filled(gaps, spacing) }, edit rng)
+  var stretches = List<Stretch>(), first: Size = 0
+  for gap in 0..gaps {
+    if keys.get(gap) is some(key) and surveys.is_among(key, made_up) { continue }
+    stretches.push(Stretch { first, end: 2 * gap + 1 })
+    first = 2 * gap + 2
+  }
+
+  var keeper = Keeper.guessing(job.data, job.folder, 2 * gaps - 1, stretches, job.goals)
+  spacing: Size? = mark_spacing(job.data.total_bytes, gaps)
+  proposal = Proposal { keys, mark_spacings: List.filled(gaps, spacing) }
+  survey = surveys.count(job.data, job.field, proposal, edit keeper, edit rng)
+  finished(job, survey, keeper)
 }
 
 // Adds rounds until no boundary misses.
-pub fn refine(
-  data: Dataset,
-  field: KeyField,
-  goals: [Goal],
-  take first: Survey,
-  edit rng: Rng,
-) -> Plan {
-  var new_keys: Size = first.keys.size, survey = first, rounds = List<Round>()
+pub fn refine(job: Job, take first: Counted, edit rng: Rng) -> Plan {
+  var new_keys: Size = first.survey.keys.size, counted = first, rounds = List<Round>()
+  var subset: Dataset? = none  // What the last pass read and marked, if it wasn't the input.
   loop {
-    survey = survey.narrowed_to(goals)
-    cuts = goals.map(goal => survey.cut_for(goal))
+    Counted { survey: whole, shortlist } = take counted
+    survey = whole.narrowed_to(job.goals)
+    cuts = job.goals.map(goal => survey.cut_for(goal))
     rounds.push(Round { new_keys, cuts })
-    if not cuts.any(cut => cut.kind is :missed) {
+    missed = missed_slots(job.goals, survey).map(slot => survey.spans[slot])
+    if missed.is_empty() {
       return Plan { survey, cuts: cuts.map(cut => cut.at), rounds }
     }
 
-    proposal = sample_again(data, field, goals, survey)
+    proposal = sample_again(source_of(job, subset), job.field, job.goals, survey)
     new_keys = proposal.keys.size - survey.keys.size
-    survey = surveys.count(data, field, proposal, edit rng)
+    if take shortlist is some(list) and list.covering(missed) is some(records) { subset = records }
+    bytes = missed.sum(gap => gap.end - gap.start)
+    counted = count_again(job, source_of(job, subset), survey, proposal, bytes, edit rng)
   }
+}
+
+fn source_of(job: Job, subset: Dataset?) -> read Dataset {
+  if subset is some(records) { records } else { job.data }
+}
+
+fn missed_slots(goals: [Goal], survey: Survey) -> List<Size> {
+  missed = goals.filter(goal => survey.cut_for(goal).kind is :missed)
+  var slots = missed.map(goal => survey.slot_at(goal.target))
+  slots.dedup()
+  slots
+}
+
+// A later round's counting pass. `source` has at least the records of the missed gaps.
+fn count_again(
+  job: Job,
+  source: Dataset,
+  earlier: Survey,
+  take proposal: Proposal,
+  missed_bytes: Size,
+  edit rng: Rng,
+) -> Counted {
+  var stretches = List<Stretch>()
+  for gap, spacing in proposal.mark_spacings {
+    if spacing is not none { stretches.push(Stretch { first: 2 * gap, end: 2 * gap + 1 }) }
+  }
+
+  var keeper =
+    Keeper.of_known(source, job.folder, 2 * proposal.keys.size + 1, stretches, missed_bytes)
+  var survey = surveys.count(source, job.field, proposal, edit keeper, edit rng)
+  if not survey.complete_from(earlier) { fail job.data.changed() }
+  finished(job, survey, keeper)
+}
+
+fn finished(job: Job, take survey: Survey, take keeper: Keeper?) -> Counted {
+  shortlist = if take keeper is some(kept) {
+    kept.finish(survey.spans, job.data.block_bytes)
+  } else {
+    none
+  }
+
+  Counted { survey, shortlist }
 }
 
 // Proposes the survey's keys again, and new ones from each gap in which a boundary missed.
 fn sample_again(data: Dataset, field: KeyField, goals: [Goal], survey: Survey) -> Proposal {
   var is_missed = List.filled(survey.spans.size, false)
-  for goal in goals {
-    if survey.cut_for(goal).kind is :missed { is_missed[survey.slot_at(goal.target)] = true }
-  }
+  for slot in missed_slots(goals, survey) { is_missed[slot] = true }
 
   offsets = survey.marks.filter(mark => is_missed[mark.slot]).map(mark => mark.offset)
   sample = samples.draw(data, field, offsets, survey.keys)

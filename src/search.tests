@@ -9,7 +9,8 @@ fn plan_for(text: Str, shards: Int, tolerance: Int) -> Plan {
   data = dataset.open("in")
   goals = List.filled_by(shards - 1, i => boundaries.goal(text.size, shards, i + 1, tolerance))
   var rng = random.new(1)
-  refine(data, KeyField {}, goals, first_survey(data, KeyField {}, [], edit rng), edit rng)
+  job = Job { data, field: KeyField {}, goals, folder: "." }
+  refine(job, first_survey(job, [], [], edit rng), edit rng)
 }
 
 // Every number below 10,000, shuffled, in five bytes each.
@@ -32,8 +33,10 @@ test "only the gaps in which a boundary missed are sampled again" {
   Fs.files["in"] = "a\nb\nc\nd\ne\nf\ng\nh\ni\n".bytes
   data = dataset.open("in")
   var rng = random.new(1)
-  survey = first_survey(data, KeyField {}, [copy "d".bytes], edit rng)
   goals = [Goal { target: 5, low: 4, high: 6 }, Goal { target: 12, low: 11, high: 13 }]
+  job = Job { data, field: KeyField {}, goals, folder: "." }
+  counted = first_survey(job, [copy "d".bytes], [], edit rng)
+  survey = counted.survey
 
   proposal = sample_again(data, KeyField {}, goals, survey)
   expect proposal.keys.join(" ".bytes) == "d e f g h i".bytes

@@ -9,6 +9,7 @@ import ./boundaries { Cut, Goal, Span }
 import ./dataset { Dataset }
 import ./passes { Batch }
 import ./records { KeyField }
+import ./shortlists { Keeper }
 
 // Sorted, distinct keys to count. Each gap around them has the average number of bytes between its
 // marks, or none if it isn't to be marked.
@@ -35,7 +36,13 @@ data Tally {
   next_mark: Int = 0,  // The record that takes its bytes past this is marked.
 }
 
-pub fn count(data: Dataset, field: KeyField, take proposal: Proposal, edit rng: Rng) -> Survey {
+pub fn count(
+  data: Dataset,
+  field: KeyField,
+  take proposal: Proposal,
+  edit keeper: Keeper?,
+  edit rng: Rng,
+) -> Survey {
   slots = 2 * proposal.keys.size + 1
   var countdowns = List.filled(slots, Countdown {}), tallies = List.filled(slots, Tally {})
   var marks = List<Mark>()
@@ -60,6 +67,10 @@ pub fn count(data: Dataset, field: KeyField, take proposal: Proposal, edit rng: 
       tally.allowed = bytes + left
       countdowns[slot] = Countdown { left }
       i = count_down(batch, i + 1, edit countdowns)
+    }
+
+    if edit keeper is some(kept) {
+      kept.add(batch, slot => tallies[slot].bytes(countdowns[slot]))
     }
   })
 
@@ -120,6 +131,31 @@ pub fn Survey.position_of(self, key: [u8]) -> Size {
   @spans[2 * number + 1].start
 }
 
+// This survey has the keys of an earlier one and some more, but may have counted only the gaps that
+// those divide. So it takes the other spans from the earlier one. Returns false if the two
+// disagree.
+pub fn Survey.complete_from(edit self, earlier: Survey) -> Bool {
+  var slot: Size = 0
+  for number, whole in earlier.spans {
+    var end = slot + 1
+    while not is_key(number) and @keys.get(end / 2) != earlier.keys.get(number / 2) { end += 2 }
+    counted_start = @spans[slot].start
+    if end == slot + 1 {
+      @spans[slot] = whole
+    } else {
+      for edit span in @spans[slot..end] {
+        shift = whole.start - counted_start
+        span = Span { ..span, start: span.start + shift, end: span.end + shift }
+      }
+    }
+
+    if @spans[end - 1].end != whole.end { return false }
+    slot = end
+  }
+
+  true
+}
+
 // Forgets what these goals have no use for, so that the next pass has few keys to search. Only the
 // spans that hold their targets are left as they were, with their marks.
 pub fn Survey.narrowed_to(self, goals: [Goal]) -> Survey {
@@ -129,13 +165,16 @@ pub fn Survey.narrowed_to(self, goals: [Goal]) -> Survey {
   @keeping(marks, slot => is_wanted[slot - 1..slot + 2].has(true))
 }
 
-// Forgets the keys that no record has, apart from these sorted ones.
-pub fn Survey.without_absent_keys(self, kept: [List<u8>]) -> Survey {
-  @keeping(@marks, slot => {
-    key = @keys[slot / 2]
-    @spans[slot].start < @spans[slot].end
-      or kept.get(kept.partition_point(other => other < key)) == key
-  })
+// Forgets those of these sorted keys that no record has.
+pub fn Survey.without_absent_keys(self, made_up: [List<u8>]) -> Survey {
+  @keeping(
+    @marks,
+    slot => @spans[slot].start < @spans[slot].end or not is_among(@keys[slot / 2], made_up),
+  )
+}
+
+pub fn is_among(key: [u8], sorted: [List<u8>]) -> Bool {
+  sorted.get(sorted.partition_point(other => other.less(key))) is some(found) and found[..] == key
 }
 
 // Keeps the keys in some slots. Each of the others joins the gaps on its two sides.

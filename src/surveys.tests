@@ -4,9 +4,9 @@ with Fs, Disk, FileInfo, FileControl = FakeDisk.new()
 
 fn survey_of(text: Str, keys: [Str], mark_spacings: List<Size?>) -> Survey {
   Fs.files["in"] = text.bytes
-  var rng = random.new(1)
+  var rng = random.new(1), keeper: Keeper? = none
   proposal = Proposal { keys: keys.map(key => copy key.bytes), mark_spacings }
-  count(dataset.open("in"), KeyField {}, proposal, edit rng)
+  count(dataset.open("in"), KeyField {}, proposal, edit keeper, edit rng)
 }
 
 test "a pass finds each key's place in the sorted order" {
@@ -46,8 +46,8 @@ test "narrowing keeps the span of each target, and the keys beside it" {
 
 test "a key that no record has can be forgotten, and its gaps' marks are kept" {
   survey = survey_of("a\nc\ne\n", ["b", "c", "d"], [0, 0, 0, 0])
-  expect survey.without_absent_keys(["d".bytes]).keys == [copy "c".bytes, copy "d".bytes]
-  expect survey.without_absent_keys([]).marks.map(mark => mark.slot) == [0, 2]
+  expect survey.without_absent_keys(["b".bytes, "c".bytes]).keys == [copy "c".bytes, copy "d".bytes]
+  expect survey.without_absent_keys(survey.keys).marks.map(mark => mark.slot) == [0, 2]
 }
 
 test "a slot or a record may have more bytes than a countdown holds" {
@@ -55,4 +55,15 @@ test "a slot or a record may have more bytes than a countdown holds" {
   text = "a\n".repeat(70_000) + "m\n" + long
   expect survey_of(text, ["m"], [none, none]).spans[1]
     == Span { start: 140_000, end: text.size, contents: :one_key(2, long.size) }
+}
+
+test "a count of just the divided gaps is completed from the round before" {
+  text = "a\nb\nc\nd\ne\nf\ng\n"
+  earlier = survey_of(text, ["b", "f"], [none, none, none])
+  var later = survey_of("c\nd\ne\ng\n", ["b", "d", "f"], [none, none, none, none])
+  expect later.complete_from(earlier)
+  expect later.spans == survey_of(text, ["b", "d", "f"], [none, none, none, none]).spans
+
+  var short = survey_of("c\nd\n", ["b", "d", "f"], [none, none, none, none])
+  expect not short.complete_from(earlier)
 }

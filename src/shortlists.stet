@@ -1,0 +1,181 @@
+// A later round only needs the records of the gaps in which a boundary missed. So a counting pass
+// copies those of the likely gaps to a temporary file, a *shortlist*, for the next pass to read.
+//
+// The first pass can only guess at them. It starts with every gap, and drops each as the counts so
+// far put it too far from any target. A wrong guess only costs time: a shortlist isn't used unless
+// it has every record of every missed gap.
+import file_changes
+import hint
+import io
+import ./boundaries { Goal, Span }
+import ./columns { Column, max_batch }
+import ./dataset { Dataset }
+import ./passes { Batch }
+
+// With more than one in this many of a pass's bytes, a shortlist costs more than it saves.
+const least_saving = 3
+
+// How many standard deviations from a target a gap has to be, to be dropped.
+const doubt = 4.25
+
+const buffer_bytes = 64 * 1024
+
+// It has all of the records of these spans, in the input's order, and some others.
+pub type Shortlist { records: Dataset, complete: List<Span> }
+
+// Returns the records, if they include all of those in these gaps.
+pub fn Shortlist.covering(take self, gaps: [Span]) -> Dataset? {
+  for gap in gaps {
+    span = try @complete[..@complete.partition_point(other => other.start <= gap.start)].last()
+    if span.end < gap.end { return none }
+  }
+
+  take @records
+}
+
+// The slots first..end, which are kept or dropped together.
+pub data Stretch { first: Size, end: Size }
+
+// Makes a shortlist during one pass.
+pub type Keeper {
+  file: io.File,
+  stretches: List<Stretch>,  // Those that are still kept. It has none once it has given up.
+  is_kept: List<Bool>,       // For each slot.
+  total_bytes: Size,
+  buffer: List<u8> = [],
+  written: Size = 0,
+  chosen: Column = [0; max_batch],
+
+  // If it's guessing, it does so again when it has seen `next_guess` records.
+  targets: List<Size> = [],
+  records: Size = 0,
+  next_guess: Size = Size.largest(),
+}
+
+// Keeps these stretches, which have `bytes` in all. It's none if that wouldn't pay.
+pub fn Keeper.of_known(
+  data: Dataset,
+  folder: Path,
+  slots: Size,
+  take stretches: List<Stretch>,
+  bytes: Size,
+) -> Keeper? {
+  if bytes > data.total_bytes / least_saving or data.total_bytes <= data.block_bytes { return none }
+  file = file_changes.create_unnamed(folder) catch _ { return none }
+  var keeper = Keeper {
+    file,
+    stretches: [],
+    is_kept: List.filled(slots, false),
+    total_bytes: data.total_bytes,
+  }
+
+  keeper.keep_only(stretches)
+  keeper
+}
+
+// Keeps those of these stretches that seem likely to have a target.
+pub fn Keeper.guessing(
+  data: Dataset,
+  folder: Path,
+  slots: Size,
+  take stretches: List<Stretch>,
+  goals: [Goal],
+) -> Keeper? {
+  if goals.is_empty() { return none }
+  var keeper = try Keeper.of_known(data, folder, slots, stretches, 0)
+  keeper.targets = goals.map(goal => goal.target)
+  keeper.next_guess = slots
+  keeper
+}
+
+// Takes the pass's next batch. `bytes_in` gives a slot's bytes so far, with this batch's.
+pub fn Keeper.add(edit self, batch: Batch, bytes_in: fn(Size) -> Size) {
+  if @stretches.is_empty() { return }
+
+  @copy_kept(batch)
+  @records += batch.slots.size
+  if @records >= @next_guess and not @stretches.is_empty() {
+    @guess(batch.offset + batch.starts[batch.slots.size], bytes_in)
+    @next_guess = @records + max(@records / 16, @is_kept.size)
+  }
+}
+
+fn Keeper.copy_kept(edit self, batch: Batch) {
+  count = choose(batch.slots, @is_kept, edit @chosen)
+  for i in @chosen[..count] {
+    @buffer.extend(batch.text[batch.starts[i]..batch.starts[i + 1]])
+  }
+
+  if @buffer.size >= buffer_bytes { @write(@buffer.size - @buffer.size % buffer_bytes) }
+}
+
+// Lists the records that are kept, and returns how many there are.
+fn choose(slots: [Size], is_kept: [Bool], edit chosen: Column) -> Size {
+  hint.no_inline()
+  var count = 0
+  for i, slot in slots {
+    chosen[count] = i
+    count += Int(is_kept[slot])
+  }
+
+  count
+}
+
+// The run doesn't need a shortlist, so it gives up on one that's too long or can't be written.
+fn Keeper.write(edit self, bytes: Size) {
+  if @written + bytes > @total_bytes / least_saving { return @keep_only([]) }
+  @file.write_at(@written, @buffer[..bytes]) catch _ { return @keep_only([]) }
+  @buffer.remove_range(0, bytes)
+  @written += bytes
+}
+
+// Takes the records so far, which have `seen` bytes, for a random sample of them all.
+fn Keeper.guess(edit self, seen: Size, bytes_in: fn(Size) -> Size) {
+  var likely = List<Stretch>(), slot: Size = 0, position: Size = 0
+  for stretch in @stretches {
+    for between in slot..stretch.first {
+      (start, end) = (position, position + bytes_in(between))
+
+      // A target is now in a gap that was dropped, so the input's order is far from random.
+      if between % 2 == 0 and @has_target_near(start, end, seen, 0.0) { return @keep_only([]) }
+      position = end
+    }
+
+    start = position
+    for inside in stretch.first..stretch.end { position += bytes_in(inside) }
+    if @has_target_near(start, position, seen, doubt) { likely.push(stretch) }
+    slot = stretch.end
+  }
+
+  @keep_only(likely)
+}
+
+// Whether a target is within some standard deviations of start..end, among the `seen` bytes.
+fn Keeper.has_target_near(self, start: Size, end: Size, seen: Size, deviations: F64) -> Bool {
+  total = F64(@total_bytes)
+  (low, high) = (F64(start) / F64(seen), F64(end) / F64(seen))
+  variance = (high * (1.0 - low) + 4.0 / F64(@records)) * (1.0 - F64(seen) / total) / F64(@records)
+  margin = deviations * variance.sqrt()
+  below = @targets.partition_point(target => F64(target) < (low - margin) * total)
+  below < @targets.size and F64(@targets[below]) <= (high + margin) * total
+}
+
+fn Keeper.keep_only(edit self, take stretches: List<Stretch>) {
+  @is_kept.fill(false)
+  for stretch in stretches { @is_kept[stretch.first..stretch.end].fill(true) }
+  @stretches = stretches
+}
+
+// `spans` has the true span of each slot that was kept.
+pub fn Keeper.finish(take self, spans: [Span], block_bytes: Size) -> Shortlist? {
+  if not @stretches.is_empty() { @write(@buffer.size) }
+  if @stretches.is_empty() { return none }
+
+  complete = @stretches.map(stretch => Span {
+    start: spans[stretch.first].start,
+    end: spans[stretch.end - 1].end,
+    contents: :gap,
+  })
+
+  Shortlist { records: dataset.of(take @file, block_bytes), complete }
+}

@@ -1,0 +1,108 @@
+import random
+import system { FakeDisk }
+import ./boundaries
+import ./records { KeyField }
+import ./search { Job, Plan }
+
+with Fs, Disk, FileInfo, FileControl = FakeDisk.new()
+
+table Order {
+  shuffled
+  ascending
+  descending
+  drifting
+  changes_at_the_end
+}
+
+const record_count = 4000
+
+fn make_input(order: Order, seed: Int) {
+  var rng = random.new(seed), text = ""
+  for i in 0..record_count {
+    key = match order {
+      :shuffled => if rng.chance(0.1) { 2000 } else { rng.below(8000) }
+      :ascending => 2 * i
+      :descending => 8000 - 2 * i
+      :drifting => rng.below(7000) + i / 4
+      :changes_at_the_end => rng.below(if i < record_count - 200 { 8000 } else { 100 })
+    }
+
+    text.add("{key.zero_pad(4)}\t{i}\n")
+  }
+
+  io.save("in", text)
+  io.make_folders("temp")
+}
+
+fn goals_of(data: Dataset) -> List<Goal> {
+  [1, 2].map(number => boundaries.goal(data.total_bytes, 3, number, 0))
+}
+
+fn first_round(job: Job, edit rng: random.Rng) -> search.Counted {
+  made_up = List.filled_by(20, i => copy "{(400 * i + 50).zero_pad(4)}x".bytes)
+  keys = List.filled_by(80, i => copy (100 * i).zero_pad(4).bytes) + made_up
+  var first = search.first_survey(job, keys.sorted(), made_up, edit rng)
+  first.survey = first.survey.without_absent_keys(made_up)
+  first
+}
+
+// A file of one block gets no shortlist, so with that every round reads all of the input.
+fn plan_with(block_bytes: Size, folder: Path) -> Plan {
+  data = dataset.open("in", block_bytes)
+  goals = goals_of(data)
+  job = Job { data, field: KeyField {}, goals, folder }
+  var rng = random.new(1)
+  search.refine(job, first_round(job, edit rng), edit rng)
+}
+
+fn check_same_plan(folder: Path) {
+  (quick, plain) = (plan_with(128, folder), plan_with(1 << 20, folder))
+  expect quick.rounds.size > 1 and quick.rounds == plain.rounds
+  expect quick.survey.keys == plain.survey.keys and quick.survey.spans == plain.survey.spans
+  expect io.list_names("temp").is_empty()
+}
+
+test "shortlists change no round, whatever the input's order" (order: Order, seed: u16) {
+  set_time_limit(120s)
+  make_input(order, seed)
+  check_same_plan("temp")
+}
+
+test "the search does without a shortlist that can't be made or written" {
+  make_input(:shuffled, 1)
+  check_same_plan("missing")
+  Fs.free_bytes = 100
+  check_same_plan("temp")
+}
+
+test "a shortlist has the missed gaps of a shuffled input, and is refused if it lacks one" {
+  order = each(Order.all)
+  make_input(order, 1)
+  data = dataset.open("in", 128)
+  goals = goals_of(data)
+  var rng = random.new(1)
+  search.Counted { survey, shortlist } =
+    first_round(Job { data, field: KeyField {}, goals, folder: "temp" }, edit rng)
+
+  gaps = goals
+    .map(goal => survey.spans[survey.slot_at(goal.target)])
+    .filter(span => span.contents is :gap)
+  expect not gaps.is_empty()
+  subset = if take shortlist is some(list) { list.covering(gaps) } else { none }
+  expect (subset is not none) == (order is :shuffled)
+}
+
+test "a gap is only covered by one span that has all of it" {
+  io.save("in", "")
+  for (start, end, is_covered) in [
+    (10, 20, true),
+    (31, 39, true),
+    (9, 20, false),
+    (10, 21, false),
+    (10, 40, false),
+  ] {
+    complete = [10, 30].map(at => Span { start: at, end: at + 10, contents: :gap })
+    list = Shortlist { records: dataset.open("in"), complete }
+    expect (list.covering([Span { start, end, contents: :gap }]) is not none) == is_covered
+  }
+}
