@@ -4,7 +4,7 @@
 pub const lanes = 8
 
 // A batch this small stays in the nearest cache from its first stage to its last.
-pub const max_batch = 256
+pub const max_batch = 512
 
 pub type Count = Int where 0 <= it <= max_batch
 pub type Column = [Size; max_batch]

@@ -2,9 +2,10 @@
 import io
 
 // This is small enough that a block is still in the processor's cache when it's parsed.
-const default_block_bytes = 256 * 1024
+const default_block_bytes = 128 * 1024
 
-// A block is followed by this many bytes of no meaning, so that a vector can be loaded at any byte.
+// A block is followed by this many spare bytes, so that a vector can be loaded at any of its own.
+// None of them is a line feed.
 pub const padding = 192
 
 // Most records are found by one read of this many bytes on each side of an offset.
@@ -60,6 +61,7 @@ pub fn Dataset.each_block<E>(self, visit: fn([u8], Size, Size) fails E | io.Erro
     filled = min(held + @block_bytes, left)
     buffer.grow_to(filled + padding, 0)
     @read(offset + held, edit buffer[held..filled])
+    buffer[filled..filled + padding].fill(0)
 
     if buffer[held..filled].find_last('\n') is some(last) {
       whole = held + last + 1

@@ -8,7 +8,7 @@ fn read_pass(data: Dataset) -> List<u8> {
   var seen = List<u8>()
   data.each_block((text, size, offset) => {
     block = text[..size]
-    expect text.size == size + padding
+    expect text.size == size + padding and not text[size..].has('\n')
     expect offset == seen.size and block.ends_with("\n")
     seen.extend(block)
   })

@@ -78,10 +78,25 @@ fn KeyIndex.add(edit self, keys: [List<u8>], group: Group, edit groups: List<Gro
     return @add_run(group, concat([keys[first_key][depth..], "\n"]), 2 * first_key + 1)
   }
 
-  shared = keys[first_key][depth..].common_prefix(keys[end_key - 1][depth..])
+  shared = worth_skipping(keys[first_key..end_key], depth)
   fork = fork_flag + groups.size
   groups.push(Group { ..group, depth: depth + shared.size })
   if shared.is_empty() { fork } else { @add_run(group, shared, fork) }
+}
+
+// Returns the bytes from `depth` on that these sorted keys share, unless a fork would tell as many
+// of the keys apart without a run before it.
+fn worth_skipping(keys: [List<u8>], depth: Size) -> [u8] {
+  shared = keys[0][depth..].common_prefix(keys[keys.size - 1][depth..])
+  if count_words(keys, depth) == count_words(keys, depth + shared.size) {
+    shared[..0]
+  } else {
+    shared
+  }
+}
+
+fn count_words(keys: [List<u8>], depth: Size) -> Size {
+  keys.chunks_by(key => words.of_key(key[depth..])).size
 }
 
 fn KeyIndex.add_run(edit self, group: Group, bytes: [u8], inside: State) -> State {

@@ -2,6 +2,7 @@
 //
 // It takes a batch of records through one stage at a time. Each stage is then a short loop whose
 // turns don't wait for each other, and seldom branch on the data.
+import hint
 import io
 import masks
 import cpu/simd512
@@ -70,7 +71,6 @@ simd fn scan<n>(edit lines: Lines, text: [u8], size: Size) {
   var found: Int = lines.found, at: Size = lines.scanned
   while at < size and found < max_batch {
     var mask = masks.bitmask_x64(lane => text[at + lane] == '\n')
-    if size - at < 64 { mask &= (u64(1) << (size - at)) - 1 }
     next = found + 1
     found += mask.count_ones()
     for k in 0..n {
@@ -110,7 +110,13 @@ simd fn find_keys(text: [u8], starts: [Size], field: KeyField, edit keys: [Size]
     keys[i] = if mask != 0 {
       min(start + masks.first_set_bit(mask) + 1, end)
     } else {
-      start + field.bounds(text[start..end]).0
+      hint.cold_path()
+      start + far_key(text[start..end], field)
     }
   }
+}
+
+fn far_key(line: [u8], field: KeyField) -> Size {
+  hint.no_inline()
+  field.bounds(line).0
 }

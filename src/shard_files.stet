@@ -3,6 +3,7 @@
 import io
 import system { Disk }
 import unix { Process }
+import cpu/simd512
 import ./boundaries { ShardCount }
 
 // Larger buffers than this fall out of the processor's cache, and save very little in writes.
@@ -128,7 +129,8 @@ pub fn Writer.add_all(edit self, text: [u8], starts: [Size], shards: [Size]) {
       0..=16 => hold_short<16>(text, left, to, edit @shards, edit @buffers)
       17..=32 => hold_short<32>(text, left, to, edit @shards, edit @buffers)
       33..=64 => hold_short<64>(text, left, to, edit @shards, edit @buffers)
-      65..=128 => hold_short<128>(text, left, to, edit @shards, edit @buffers)
+      65..=96 => hold_short<96>(text, left, to, edit @shards, edit @buffers)
+      97..=128 => hold_short<128>(text, left, to, edit @shards, edit @buffers)
       else => hold_short<160>(text, left, to, edit @shards, edit @buffers)
     }
 
@@ -156,12 +158,13 @@ simd fn hold_short<n>(
 ) -> Size {
   require starts.size == to.size + 1
 
+  simd512.enable()
   for i, number in to {
     edit shard = shards[number]
     (from, at, bytes) = (starts[i], shard.next, starts[i + 1] - starts[i])
     if not (0 <= bytes <= n) or at + n > shard.end or from + n > text.size { return i }
     buffers[at..at + n].copy_from(text[from..from + n])
-    buffers.prefetch(at + n + 64)
+    for line in 0..(n + 63) / 64 { buffers.prefetch(at + n + 64 * (line + 1)) }
     shard.next = at + bytes
     shard.records += 1
   }

@@ -102,11 +102,17 @@ pub fn Keeper.add(edit self, batch: Batch, bytes_in: fn(Size) -> Size) {
 
 fn Keeper.copy_kept(edit self, batch: Batch) {
   count = choose(batch.slots, @is_kept, edit @chosen)
-  for i in @chosen[..count] {
-    @buffer.extend(batch.text[batch.starts[i]..batch.starts[i + 1]])
-  }
+  for i in 0..count {
+    var rest = batch.text[batch.starts[@chosen[i]]..batch.starts[@chosen[i] + 1]]
+    while @buffer.size + rest.size > buffer_bytes {
+      piece = rest[..buffer_bytes - @buffer.size]
+      @buffer.extend(piece)
+      rest = rest[piece.size..]
+      if not @flush() { return }
+    }
 
-  if @buffer.size >= buffer_bytes { @write(@buffer.size - @buffer.size % buffer_bytes) }
+    @buffer.extend(rest)
+  }
 }
 
 // Lists the records that are kept, and returns how many there are.
@@ -121,12 +127,18 @@ fn choose(slots: [Size], is_kept: [Bool], edit chosen: Column) -> Size {
   count
 }
 
-// The run doesn't need a shortlist, so it gives up on one that's too long or can't be written.
-fn Keeper.write(edit self, bytes: Size) {
-  if @written + bytes > @total_bytes / least_saving { return @keep_only([]) }
-  @file.write_at(@written, @buffer[..bytes]) catch _ { return @keep_only([]) }
-  @buffer.remove_range(0, bytes)
-  @written += bytes
+// The run doesn't need a shortlist, so it gives up on one that's too long or can't be written, and
+// then returns false.
+fn Keeper.flush(edit self) -> Bool {
+  var is_written = @written + @buffer.size <= @total_bytes / least_saving
+  if is_written {
+    @file.write_at(@written, @buffer) catch _ { is_written = false }
+  }
+
+  if not is_written { @keep_only([]) }
+  @written += @buffer.size
+  @buffer.clear()
+  is_written
 }
 
 // Takes the records so far, which have `seen` bytes, for a random sample of them all.
@@ -168,8 +180,7 @@ fn Keeper.keep_only(edit self, take stretches: List<Stretch>) {
 
 // `spans` has the true span of each slot that was kept.
 pub fn Keeper.finish(take self, spans: [Span], block_bytes: Size) -> Shortlist? {
-  if not @stretches.is_empty() { @write(@buffer.size) }
-  if @stretches.is_empty() { return none }
+  if @stretches.is_empty() or not @flush() { return none }
 
   complete = @stretches.map(stretch => Span {
     start: spans[stretch.first].start,
