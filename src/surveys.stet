@@ -158,33 +158,36 @@ pub fn Survey.complete_from(edit self, earlier: Survey) -> Bool {
 
 // Forgets what these goals have no use for, so that the next pass has few keys to search. Only the
 // spans that hold their targets are left as they were, with their marks.
-pub fn Survey.narrowed_to(self, goals: [Goal]) -> Survey {
+pub fn Survey.narrowed_to(take self, goals: [Goal]) -> Survey {
   var is_wanted = List.filled(@spans.size, false)
   for goal in goals { is_wanted[@slot_at(goal.target)] = true }
-  marks = @marks.filter(mark => is_wanted[mark.slot])
-  @keeping(marks, slot => is_wanted[slot - 1..slot + 2].has(true))
+  @marks = @marks.filter(mark => is_wanted[mark.slot])
+  is_kept = List.filled_by(@keys.size, i => is_wanted[2 * i..2 * i + 3].has(true))
+  @keeping(is_kept)
 }
 
 // Forgets those of these sorted keys that no record has.
-pub fn Survey.without_absent_keys(self, made_up: [List<u8>]) -> Survey {
-  @keeping(
-    @marks,
-    slot => @spans[slot].start < @spans[slot].end or not is_among(@keys[slot / 2], made_up),
-  )
+pub fn Survey.without_absent_keys(take self, made_up: [List<u8>]) -> Survey {
+  is_kept = List.filled_by(@keys.size, i => {
+    span = @spans[2 * i + 1]
+    span.start < span.end or not is_among(@keys[i], made_up)
+  })
+
+  @keeping(is_kept)
 }
 
 pub fn is_among(key: [u8], sorted: [List<u8>]) -> Bool {
   sorted.get(sorted.partition_point(other => other.less(key))) is some(found) and found[..] == key
 }
 
-// Keeps the keys in some slots. Each of the others joins the gaps on its two sides.
-fn Survey.keeping(self, marks: [Mark], is_kept: fn(Size) -> Bool) -> Survey {
+// Keeps some of the keys. Each of the others joins the gaps on its two sides.
+fn Survey.keeping(take self, is_kept: [Bool]) -> Survey {
   var keys = List<List<u8>>(), spans = List<Span>(), new_slots = List<Size>()
   var gap_start: Size = 0
   for slot, span in @spans {
     new_slots.push(spans.size)
-    if is_key(slot) and is_kept(slot) {
-      keys.push(@keys[slot / 2])
+    if is_key(slot) and is_kept[slot / 2] {
+      keys.push(replace(edit @keys[slot / 2], []))
       spans.push(Span { start: gap_start, end: span.start, contents: :gap })
       spans.push(span)
       gap_start = span.end
@@ -192,5 +195,6 @@ fn Survey.keeping(self, marks: [Mark], is_kept: fn(Size) -> Bool) -> Survey {
   }
 
   spans.push(Span { start: gap_start, end: @spans[@spans.size - 1].end, contents: :gap })
-  Survey { keys, spans, marks: marks.map(mark => Mark { ..mark, slot: new_slots[mark.slot] }) }
+  for edit mark in @marks { mark.slot = new_slots[mark.slot] }
+  Survey { keys, spans, marks: take @marks }
 }
