@@ -6,7 +6,6 @@
 //
 // One search would spend its time waiting for loads and wrongly guessed branches. So a whole batch
 // of keys takes each step together, in vectors where it can, and no step branches on a key.
-import hint
 import masks
 import cpu/filters
 import cpu/simd
@@ -275,7 +274,7 @@ fn KeyIndex.step_forks(
 }
 
 // Loads the chosen keys' next bytes and their forks' places. Returns the most words in any fork.
-fn enter_forks(
+simd fn enter_forks(
   forks: [Fork],
   text: [u8],
   starts: Column,
@@ -283,7 +282,6 @@ fn enter_forks(
   states: Column,
   edit scratch: Scratch,
 ) -> Size {
-  hint.no_inline()
   var widest = 0
   for i in 0..count {
     key = scratch.chosen[i]

@@ -1,8 +1,8 @@
 // The loop that counting and scattering share.
 //
 // It takes a batch of records through one stage at a time. Each stage is then a short loop whose
-// turns don't wait for each other, and seldom branch on the data.
-import hint
+// turns don't wait for each other, and seldom branch on the data. Even a stage with no vectors is
+// marked `simd`, which keeps it from being inlined, so that it has the registers to itself.
 import io
 import masks
 import cpu/simd512
@@ -110,13 +110,7 @@ simd fn find_keys(text: [u8], starts: [Size], field: KeyField, edit keys: [Size]
     keys[i] = if mask != 0 {
       min(start + masks.first_set_bit(mask) + 1, end)
     } else {
-      hint.cold_path()
-      start + far_key(text[start..end], field)
+      start + field.bounds(text[start..end]).0
     }
   }
-}
-
-fn far_key(line: [u8], field: KeyField) -> Size {
-  hint.no_inline()
-  field.bounds(line).0
 }

@@ -2,7 +2,6 @@
 //
 // Each slot's records are laid end to end from its span's start, in the input's order. For one key
 // that's their true place in a stable sort. In a gap it isn't, but no cut is inside a gap.
-import hint
 import ./boundaries
 import ./columns { Column, max_batch }
 import ./dataset { Dataset }
@@ -36,10 +35,9 @@ pub fn scatter(data: Dataset, field: KeyField, plan: Plan, edit writer: Writer) 
 }
 
 // `ends` has each shard's cut, and the last one's end.
-fn choose_shards(batch: Batch, ends: [Size], edit cursors: [Cursor], edit shards: [Size]) {
+simd fn choose_shards(batch: Batch, ends: [Size], edit cursors: [Cursor], edit shards: [Size]) {
   require shards.size == batch.slots.size
 
-  hint.no_inline()
   Batch { starts, slots, .. } = batch
   for i, slot in slots {
     edit cursor = cursors[slot]
@@ -48,7 +46,6 @@ fn choose_shards(batch: Batch, ends: [Size], edit cursors: [Cursor], edit shards
     if 0 <= end <= cursor.next_cut {
       cursor.position = end
     } else {
-      hint.cold_path()
       while cursor.shard + 1 < ends.size
           and boundaries.is_past(cursor.next_cut, cursor.position, bytes) {
         cursor.shard += 1

@@ -5,7 +5,6 @@
 // far put it too far from any target. A wrong guess only costs time: a shortlist isn't used unless
 // it has every record of every missed gap.
 import file_changes
-import hint
 import io
 import ./boundaries { Goal, Span }
 import ./columns { Column, max_batch }
@@ -116,8 +115,7 @@ fn Keeper.copy_kept(edit self, batch: Batch) {
 }
 
 // Lists the records that are kept, and returns how many there are.
-fn choose(slots: [Size], is_kept: [Bool], edit chosen: Column) -> Size {
-  hint.no_inline()
+simd fn choose(slots: [Size], is_kept: [Bool], edit chosen: Column) -> Size {
   var count = 0
   for i, slot in slots {
     chosen[count] = i

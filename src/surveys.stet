@@ -3,7 +3,6 @@
 // Nobody knows which gaps will need another sample until the pass is over. So it also *marks* a few
 // records in each gap that might, by noting their offsets. Sampling again then takes a few seeks
 // and not another pass.
-import hint
 import random { Rng }
 import ./boundaries { Cut, Goal, Span }
 import ./dataset { Dataset }
@@ -79,8 +78,7 @@ pub fn count(
 
 // Counts records from `first` on, and returns the number of the one that needs a closer look. If
 // none does, that's the batch's size.
-fn count_down(batch: Batch, first: Size, edit countdowns: [Countdown]) -> Size {
-  hint.no_inline()
+simd fn count_down(batch: Batch, first: Size, edit countdowns: [Countdown]) -> Size {
   Batch { starts, slots, .. } = batch
   for i in first..slots.size {
     bytes = starts[i + 1] - starts[i]
