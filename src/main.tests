@@ -120,6 +120,12 @@ test "whatever fails, there are all of the shards or none" with scenarios {
   with_input("c\nb\nd\na\n", () => check_all_or_nothing("in out -n 2 --memory 6"))
 }
 
+test "a run that makes a shortlist also leaves all of the shards or none" with scenarios {
+  set_time_limit(120s)
+  lines = List.filled_by(100, i => if i % 5 == 0 { "{i}\n" } else { "5\t{"x".repeat(1700)}\n" })
+  with_input(lines.join(""), () => check_all_or_nothing("in out -n 2 --samples 2"))
+}
+
 test "two runs into one folder don't mix their shards" with scenarios {
   with_input("c\nb\nd\na\n", () => check_concurrent("in out -n 2", "in out -n 3", busy: ["busy"]))
 }

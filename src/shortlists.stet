@@ -60,7 +60,12 @@ pub fn Keeper.of_known(
   bytes: Size,
 ) -> Keeper? {
   if bytes > data.total_bytes / least_saving or data.total_bytes <= data.block_bytes { return none }
-  file = file_changes.create_unnamed(folder) catch _ { return none }
+
+  // Another failure may leave the file with a name, and it mustn't end up among the shards.
+  file = file_changes.create_unnamed(folder) catch io.Error { reason: :too_many, .. } {
+    return none
+  }
+
   var keeper = Keeper {
     file,
     stretches: [],

@@ -70,7 +70,9 @@ test "shortlists change no round, whatever the input's order" (order: Order, see
 
 test "the search does without a shortlist that can't be made or written" {
   make_input(:shuffled, 1)
-  check_same_plan("missing")
+  data = dataset.open("in", 128)
+  Disk.open.answer_next(:failed(:too_many))
+  expect Keeper.of_known(data, "temp", 1, [], 0) is none
   Fs.free_bytes = 100
   check_same_plan("temp")
 }
