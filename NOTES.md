@@ -10,6 +10,10 @@
   whenever the promise about balance allows. The one record is the one beside the boundary, on the
   side of its target, and not the longest in the file.
 - **What's the tolerance a share of?** Here, of an even shard's bytes.
+- **Does "single-threaded" rule out a thread that only syncs?** Here it does. Syncing while the
+  records are scattered would save about 0.6 s on 2 GB.
+- **Must every counting pass read the whole input?** Here a later one may read just a copy of the
+  records around the missed boundaries. The report counts that as a pass too.
 
 ## Rules that must always hold
 1. No record is lost, repeated or altered.
@@ -32,8 +36,11 @@
 - DIR is made if it's missing. A run is refused if DIR/shards exists, or another run is using DIR.
 - Unfinished shards are in DIR/.unfinished-shards. A killed run leaves that folder, and the next run
   removes it, or is refused if its input is in there.
-- A shard's buffer is an equal share of `--memory`, up to 256 KiB. `--memory` doesn't cover the
-  samples, and needs at least a byte for each shard.
+- While it searches, a run may keep up to half of the input's bytes in unnamed files on DIR's disk.
+  They're gone before the shards are written, and it does without them if there's no room.
+- A shard's buffer is an equal share of `--memory`, up to 32 KiB, or 256 KiB if there are too many
+  shards to keep them all open. `--memory` doesn't cover the samples, and needs at least a byte for
+  each shard.
 - "Equal key ranges" takes equal steps from the first sample's lowest key to its highest. It reads
   what follows their common start as digits, using only the bytes that the sample has there.
 - "One-shot sampling" takes the quantiles of the same sample that round 1 counts. Neither it nor
