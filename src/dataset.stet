@@ -104,7 +104,7 @@ pub fn Dataset.record_at(self, offset: Size) -> Record {
 }
 
 // Fills `into`, as if the file ended with a line feed.
-fn Dataset.read(self, offset: Size, edit into: [u8]) {
+pub fn Dataset.read(self, offset: Size, edit into: [u8]) {
   require offset + into.size <= @total_bytes
 
   stored = min(into.size, @stat.size - offset)

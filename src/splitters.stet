@@ -1,0 +1,146 @@
+// The keys that a pass counts, called *splitters*.
+//
+// Thousands are counted at once, so long ones would fill the memory. A *long* splitter holds only
+// its first bytes, and the rest is read from the input when a comparison gets that far.
+import ./dataset { Dataset }
+
+// How many of a long splitter's bytes are held.
+pub const head_bytes = 2048
+
+// Two splitters are compared this many bytes at a time.
+const piece_bytes = 32 * 1024
+
+// Its bytes are `head`, and then the `rest_bytes` at `rest_offset` in the input.
+pub data Splitter { head: List<u8>, rest_offset: Size = 0, rest_bytes: Size = 0 }
+
+pub fn held(take key: List<u8>) -> Splitter { Splitter { head: key } }
+
+// A splitter for all of the key that's at this offset in the input.
+pub fn stored(key: [u8], offset: Size) -> Splitter {
+  if key.size <= head_bytes { return held(key) }
+  Splitter {
+    head: key[..head_bytes],
+    rest_offset: offset + head_bytes,
+    rest_bytes: key.size - head_bytes,
+  }
+}
+
+pub fn Splitter.is_long(self) -> Bool { @rest_bytes > 0 }
+
+// Returns `size` of its bytes from `from` on, or as many as it has.
+pub fn Splitter.read(self, data: Dataset, from: Size, size: Size) -> List<u8> {
+  end = min(from + size, @head.size + @rest_bytes)
+  var bytes = copy @head[min(from, @head.size)..min(end, @head.size)]
+  first = max(from, @head.size)
+  if first < end {
+    in_head = bytes.size
+    bytes.grow_by(end - first, 0)
+    data.read(@rest_offset + first - @head.size, edit bytes[in_head..])
+  }
+
+  bytes
+}
+
+pub fn Splitter.is_before(self, other: Splitter, data: Dataset) -> Bool {
+  if not @is_long() and not other.is_long() { return @head < other.head }
+  Difference { ours, theirs, .. } = @difference(other, data)
+  ours < theirs
+}
+
+// Where two keys first differ, and their bytes there. A key that has ended has `ended`.
+data Difference { depth: Size, ours: Int, theirs: Int }
+
+const ended = -1
+
+fn byte_at(key: [u8], depth: Size) -> Int {
+  if depth < key.size { Int(key[depth]) } else { ended }
+}
+
+fn Splitter.difference(self, other: Splitter, data: Dataset) -> Difference {
+  var depth: Size = 0, size: Size = head_bytes
+  loop {
+    (ours, theirs) = (@read(data, depth, size), other.read(data, depth, size))
+    if ours != theirs or ours.size < size {
+      same = ours.common_prefix(theirs).size
+      return Difference {
+        depth: depth + same,
+        ours: byte_at(ours, same),
+        theirs: byte_at(theirs, same),
+      }
+    }
+
+    depth += size
+    size = min(2 * size, piece_bytes)
+  }
+}
+
+// Puts them in order, without repeats.
+pub fn sorted(take splitters: List<Splitter>, data: Dataset) -> List<Splitter> {
+  splitters.sort_with((a, b) => a.is_before(b, data))
+  var distinct = List<Splitter>()
+  for splitter in take splitters {
+    if distinct.last() is some(last) and not last.is_before(splitter, data) { continue }
+    distinct.push(splitter)
+  }
+
+  distinct
+}
+
+// Finds a key's slot among the long splitters, and reads just one of them to do so. It's a tree of
+// the places where neighbors first differ, with the earliest at its root.
+pub type LongIndex { splitters: List<Splitter>, partings: List<Parting>, root: Size? }
+
+// Parting i is between splitters i and i + 1, and the second of them has `byte` at `depth`.
+data Parting { depth: Size, byte: Int, below: Size?, above: Size? = none }
+
+// It takes the long ones of these sorted, distinct splitters.
+pub fn LongIndex.new(all: [Splitter], data: Dataset) -> LongIndex {
+  splitters = all.filter(splitter => splitter.is_long())
+  var partings = List<Parting>(), right_edge = List<Size>()
+  for i in 1..splitters.size {
+    Difference { depth, theirs, .. } = splitters[i - 1].difference(splitters[i], data)
+    var below: Size? = none
+    while right_edge.last() is some(node) and partings[node].depth >= depth {
+      below = right_edge.pop()
+    }
+
+    if right_edge.last() is some(parent) { partings[parent].above = partings.size }
+    right_edge.push(partings.size)
+    partings.push(Parting { depth, byte: theirs, below })
+  }
+
+  LongIndex { splitters, partings, root: right_edge.first() }
+}
+
+pub fn LongIndex.is_empty(self) -> Bool { @splitters.is_empty() }
+
+pub fn LongIndex.slot_of(self, key: [u8], data: Dataset) -> Size {
+  require not @is_empty()
+
+  var place = @most_alike(key)
+  alike = @splitters[place]
+  bytes = if key.starts_with(alike.head) { alike.read(data, 0, key.size + 1) } else { alike.head }
+  if key == bytes[..] { return 2 * place + 1 }
+
+  // The key is on the same side of all of the splitters that go on like this one.
+  depth = key.common_prefix(bytes).size
+  if byte_at(key, depth) < byte_at(bytes, depth) {
+    while place > 0 and @partings[place - 1].depth > depth { place -= 1 }
+    2 * place
+  } else {
+    while place < @partings.size and @partings[place].depth > depth { place += 1 }
+    2 * place + 2
+  }
+}
+
+// Returns a splitter that shares as much with the key as any does.
+fn LongIndex.most_alike(self, key: [u8]) -> Size {
+  var next = @root, place: Size = 0
+  while next is some(node) {
+    parting = @partings[node]
+    is_above = byte_at(key, parting.depth) >= parting.byte
+    (next, place) = if is_above { (parting.above, node + 1) } else { (parting.below, node) }
+  }
+
+  place
+}
