@@ -14,6 +14,8 @@
   records are scattered would save about 0.6 s on 2 GB.
 - **Must every counting pass read the whole input?** Here a later one may read just a copy of the
   records around the missed boundaries. The report counts that as a pass too.
+- **Is a file that's one huge line "held in memory"?** A record is always held whole, so such a file
+  is. Rule 5 is read as: memory may grow with the longest line and the sample, but not with the file.
 
 ## Rules that must always hold
 1. No record is lost, repeated or altered.
@@ -47,5 +49,6 @@
   equal key ranges divides a key.
 - A round's row counts a missed boundary at the nearest counted position, and a divided key's at its
   target. "As written" has the sizes of the files.
-- A sampled key is cut to 1,024 bytes at first, so dividing a longer key takes a few more rounds.
+- A sampled key is cut to 1,024 bytes at first and then to 2,048, so dividing a longer key takes a
+  round or two more. Beyond that its bytes are read from the input, and no shortlist is used.
 - An empty input gets a report of one line.

@@ -51,8 +51,8 @@ data Top { shared: List<u8>, tree: Tree }
 data Group { first_key: Size, end_key: Size, depth: Size }
 
 // A key in a text ends at this delimiter or at a line feed, so these keys have neither.
-pub fn KeyIndex.new(keys: [List<u8>], delimiter: u8) -> KeyIndex {
-  require every i in 1..keys.size { keys[i - 1] < keys[i] }
+pub fn KeyIndex.new(keys: [[u8]], delimiter: u8) -> KeyIndex {
+  require every i in 1..keys.size { keys[i - 1].less(keys[i]) }
 
   var index = KeyIndex { delimiter, ranks: [0; 256] }, groups = List<Group>()
   for byte in 0..256 {
@@ -70,7 +70,7 @@ pub fn KeyIndex.new(keys: [List<u8>], delimiter: u8) -> KeyIndex {
 }
 
 // Returns the state that leads to some keys. If they need a fork, it's queued in `groups`.
-fn KeyIndex.add(edit self, keys: [List<u8>], group: Group, edit groups: List<Group>) -> State {
+fn KeyIndex.add(edit self, keys: [[u8]], group: Group, edit groups: List<Group>) -> State {
   Group { first_key, end_key, depth } = group
   if first_key == end_key { return 2 * first_key }
   if first_key + 1 == end_key {
@@ -85,7 +85,7 @@ fn KeyIndex.add(edit self, keys: [List<u8>], group: Group, edit groups: List<Gro
 
 // Returns the bytes from `depth` on that these sorted keys share, unless a fork would tell as many
 // of the keys apart without a run before it.
-fn worth_skipping(keys: [List<u8>], depth: Size) -> [u8] {
+fn worth_skipping(keys: [[u8]], depth: Size) -> [u8] {
   shared = keys[0][depth..].common_prefix(keys[keys.size - 1][depth..])
   if count_words(keys, depth) == count_words(keys, depth + shared.size) {
     shared[..0]
@@ -94,7 +94,7 @@ fn worth_skipping(keys: [List<u8>], depth: Size) -> [u8] {
   }
 }
 
-fn count_words(keys: [List<u8>], depth: Size) -> Size {
+fn count_words(keys: [[u8]], depth: Size) -> Size {
   keys.chunks_by(key => words.of_key(key[depth..])).size
 }
 
@@ -117,7 +117,7 @@ fn KeyIndex.add_run(edit self, group: Group, bytes: [u8], inside: State) -> Stat
   first
 }
 
-fn KeyIndex.add_next_fork(edit self, keys: [List<u8>], edit groups: List<Group>) {
+fn KeyIndex.add_next_fork(edit self, keys: [[u8]], edit groups: List<Group>) {
   Group { first_key, end_key, depth } = groups[@forks.size]
   first_word = @words.size
   var next = first_key

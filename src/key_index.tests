@@ -14,6 +14,8 @@ fn plain_slot(keys: [List<u8>], key: [u8]) -> Int {
   2 * keys.count(other => other.less(key)) + keys.count(other => other[..] == key)
 }
 
+fn index_of(keys: [List<u8>]) -> KeyIndex { KeyIndex(keys.map(key => key[..]), '\t') }
+
 fn slots_of(index: KeyIndex, keys: [List<u8>]) -> List<Size> {
   var found = List<Size>(), scratch = Scratch(), slots: Column = [0; max_batch]
   for batch in keys.chunks(max_batch) {
@@ -35,7 +37,7 @@ fn slots_of(index: KeyIndex, keys: [List<u8>]) -> List<Size> {
 test "the index agrees with counting the smaller keys" (pieces: List<List<Piece>>) {
   var keys = pieces.map(key_of).sorted()
   keys.dedup()
-  index = KeyIndex(keys, '\t')
+  index = index_of(keys)
 
   // Try each key, each start of one, and the ways to go on from there.
   for key in keys + [[]] {
@@ -52,7 +54,7 @@ test "the index agrees with counting the smaller keys" (pieces: List<List<Piece>
 
 test "thousands of keys with a long common start" {
   urls = List.filled_by(6001, n => copy "https://example.org/{n.zero_pad(9)}".bytes)
-  index = KeyIndex(List.filled_by(3000, i => urls[2 * i + 1]), '\t')
+  index = index_of(List.filled_by(3000, i => urls[2 * i + 1]))
   expect slots_of(index, urls) == List.filled_by(6001, n => n)
   expect slots_of(index, ["http".bytes, "z".bytes]) == [0, 6000]
 }
@@ -69,6 +71,6 @@ test "a common start or a key's rest may be of any length" {
       }
     }
 
-    expect slots_of(KeyIndex(keys, '\t'), tries) == tries.map(other => plain_slot(keys, other))
+    expect slots_of(index_of(keys), tries) == tries.map(other => plain_slot(keys, other))
   }
 }

@@ -170,3 +170,18 @@ test "keys that only differ after thousands of bytes are told apart, and divided
     model.check_shards(input, shards_in("out", 4), 0)
   })
 }
+
+test "keys that are too long to hold are cut as others are" (shards: Shards, seed: u16)
+    with scenarios {
+  set_time_limit(120s)
+  var rng = random.new(seed), input = ""
+  for number in 0..60 {
+    start = "k".repeat([1, 1023, 1024, 2047, 2048, 2049, 2049, 5000, 5000][rng.below(9)])
+    input.add("{start}{["", "a", "m", "m", "m", "{number}"][rng.below(6)]}\t{number}\n")
+  }
+
+  with_input(input, () => {
+    expect run_command("in out -n {shards} -e 0 --samples 1 --seed {seed}").exit_code == 0
+    model.check_shards(input, shards_in("out", shards), 0)
+  })
+}

@@ -9,6 +9,7 @@ import cpu/simd512
 import ./dataset { Dataset }
 import ./key_index { KeyIndex }
 import ./records { KeyField }
+import ./splitters { LongIndex, Splitter }
 import ./columns { Column, Count, max_batch }
 
 // Some records that follow one another. Record i is text[starts[i]..starts[i + 1]].
@@ -23,10 +24,12 @@ pub data Batch {
 pub fn each_batch<E>(
   data: Dataset,
   field: KeyField,
-  keys: [List<u8>],
+  keys: [Splitter],
   visit: fn(Batch) fails E | io.Error,
 ) {
-  index = KeyIndex(keys, if field.number == 0 { '\n' } else { field.delimiter })
+  held: List<[u8]> = keys.filter(key => not key.is_long()).map(key => key.head[..])
+  index = KeyIndex(held, if field.number == 0 { '\n' } else { field.delimiter })
+  long_index = LongIndex(keys, data)
   var lines = Lines {}, scratch = key_index.Scratch()
   var key_starts: Column = [0; max_batch], slots: Column = [0; max_batch]
   data.each_block((text, size, offset) => {
@@ -38,6 +41,13 @@ pub fn each_batch<E>(
       find_keys(text, starts, field, edit key_starts[..count])
       key_starts[count..].fill(0)
       index.find_slots(text, key_starts, count, edit slots, edit scratch)
+      if not long_index.is_empty() {
+        // Each key adds 2 to the slots above it and 1 to its own, so the two kinds' slots add up.
+        for i in 0..count {
+          slots[i] += long_index.slot_of(field.key(text[starts[i]..starts[i + 1] - 1]), data)
+        }
+      }
+
       visit(Batch { text, offset, starts, slots: slots[..count] })
     }
   })

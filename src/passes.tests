@@ -25,7 +25,7 @@ fn check_pass(text: [u8], number: Size, block_bytes: Size) {
   each_batch(
     dataset.open("in", block_bytes),
     field,
-    keys,
+    keys.map(splitters.held),
     batch => for i, slot in batch.slots {
       (start, end) = (batch.starts[i], batch.starts[i + 1])
       visits.push((batch.text[start..end], batch.offset + start, slot))

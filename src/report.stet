@@ -118,7 +118,7 @@ fn describe_cut(plan: Plan, boundary: Size) -> Text {
   if cut == 0 { return "" }
 
   slot = plan.survey.slot_at(cut)
-  key = quoted(plan.survey.keys[(slot - 1) / 2])
+  key = quoted(plan.survey.keys[(slot - 1) / 2].head)
   if not surveys.is_key(slot) { return "after {key}" }
   if cut == plan.survey.spans[slot].start { "at {key}" } else { "inside {key}, which is divided" }
 }

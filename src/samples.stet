@@ -3,6 +3,7 @@
 import random { Rng }
 import ./dataset { Dataset }
 import ./records { KeyField }
+import ./splitters { Splitter }
 
 // A start of a key makes as good a boundary as all of it, unless other keys share that start. So a
 // sampled key is cut to this many bytes at first, and long keys don't fill the memory.
@@ -24,29 +25,60 @@ pub fn random_offsets(total_bytes: Size, count: Size, edit rng: Rng) -> List<Siz
   offsets
 }
 
-// Returns the distinct keys of the records at these offsets, in order. `counted` has the sorted
-// keys of earlier rounds.
-pub fn draw(data: Dataset, field: KeyField, offsets: [Size], counted: [List<u8>]) -> List<Drawn> {
-  require offsets.is_sorted()
-
-  var times = Map<List<u8>, Size>(), next: Size = 0
-  while next < offsets.size {
-    // A huge record is read once, however many of the offsets are in it.
-    record = data.record_at(offsets[next])
-    hits = offsets[next..].partition_point(offset => offset < record.end)
-    times.get_or_insert(shortened(field.key(record.line), counted), 0) += hits
-    next += hits
-  }
+// The first sample: the distinct keys of the records at these offsets, in order.
+pub fn draw(data: Dataset, field: KeyField, offsets: [Size]) -> List<Drawn> {
+  var times = Map<List<u8>, Size>()
+  each_key(data, field, offsets, (key, _, hits) => {
+    times.get_or_insert(key.first_items(first_key_bytes), 0) += hits
+  })
 
   var sample = times.map((key, count) => Drawn { key, times: count })
   sample.sort_with((a, b) => a.key < b.key)
   sample
 }
 
-// Keeps more of a key than it shares with the counted key below it, so that it stays in its gap.
-// That grows quickly from round to round, until the whole key is counted and can be divided.
-fn shortened(key: [u8], counted: [List<u8>]) -> [u8] {
-  below = counted[..counted.partition_point(other => not key.less(other))]
-  shared = if below.last() is some(nearest) { key.common_prefix(nearest).size } else { 0 }
-  key.first_items(first_key_bytes + 32 * shared)
+// A later sample, which is sorted and distinct too. `counted` has the splitters of earlier rounds.
+pub fn draw_again(
+  data: Dataset,
+  field: KeyField,
+  offsets: [Size],
+  counted: [Splitter],
+) -> List<Splitter> {
+  var sample = List<Splitter>()
+  each_key(data, field, offsets, (key, offset, _) => sample.push(shortened(key, offset, counted)))
+  splitters.sorted(sample, data)
+}
+
+// Visits the key of each record that has some of these offsets, with its own offset and how many.
+fn each_key(data: Dataset, field: KeyField, offsets: [Size], visit: fn([u8], Size, Size)) {
+  require offsets.is_sorted()
+
+  var next: Size = 0
+  while next < offsets.size {
+    // A huge record is read once, however many of the offsets are in it.
+    record = data.record_at(offsets[next])
+    hits = offsets[next..].partition_point(offset => offset < record.end)
+    (start, end) = field.bounds(record.line)
+    visit(record.line[start..end], record.end - 1 - record.line.size + start, hits)
+    next += hits
+  }
+}
+
+// A start of a key stays in that key's gap if no counted splitter has the same start. Otherwise it
+// takes the whole key.
+fn shortened(key: [u8], offset: Size, counted: [Splitter]) -> Splitter {
+  for size in [first_key_bytes, splitters.head_bytes] {
+    start = key.first_items(size)
+    nearest = counted.get(counted.partition_point(other => other.head.less(start)))
+    if not (nearest is some(other) and other.head.starts_with(start)) {
+      return splitters.held(start)
+    }
+  }
+
+  splitters.stored(key, offset)
+}
+
+// Whether the sample that follows a count of these may have a long splitter.
+pub fn may_draw_long(counted: [Splitter]) -> Bool {
+  counted.any(splitter => splitter.head.size >= splitters.head_bytes)
 }

@@ -10,14 +10,18 @@ test "each slice of the file gives one offset" (seed: u8) {
 test "a key counts once for each offset in its records"
     with Fs, Disk, FileInfo, FileControl = FakeDisk.new() {
   Fs.files["in"] = "b\tlong\na\nb\nc".bytes
-  expect draw(dataset.open("in"), KeyField {}, [0, 3, 6, 7, 9], [])
+  expect draw(dataset.open("in"), KeyField {}, [0, 3, 6, 7, 9])
     == [Drawn { key: "a".bytes, times: 1 }, Drawn { key: "b".bytes, times: 4 }]
 }
 
 test "a long key is shortened, but never out of its gap" {
   key = copy "m".repeat(100_000).bytes
-  expect shortened(key, []).size == 1024
-  expect shortened(key, ["a".bytes, "z".bytes]).size == 1024
-  expect shortened(key, ["a".bytes, key[..1024], "z".bytes]).size == 33 * 1024
-  expect shortened(key, [key[..33 * 1024]]) == key[..]
+  (low, high) = (splitters.held("a".bytes), splitters.held("z".bytes))
+  (first, second) = (splitters.held(key[..1024]), splitters.held(key[..2048]))
+  whole = Splitter { head: key[..2048], rest_offset: 2055, rest_bytes: 97_952 }
+  expect shortened(key, 7, []) == first
+  expect shortened(key, 7, [low, high]) == first
+  expect shortened(key, 7, [low, first, high]) == second
+  expect shortened(key, 7, [second]) == whole
+  expect not may_draw_long([low, first, high]) and may_draw_long([second])
 }

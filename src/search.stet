@@ -1,7 +1,7 @@
 // Finds the boundaries, in rounds of sampling and counting.
 //
 // It always ends. A gap in which a boundary missed has a mark, whose key is counted in the next
-// round, so the gap loses at least that key. (A very long key may take a few rounds, as more of it
+// round, so the gap loses at least that key. (A very long key may take three rounds, as more of it
 // is counted in each.) In practice a gap shrinks some twentyfold.
 import random { Rng }
 import ./boundaries { Cut, Goal }
@@ -9,6 +9,7 @@ import ./dataset { Dataset }
 import ./records { KeyField }
 import ./samples
 import ./shortlists { Keeper, Shortlist, Stretch }
+import ./splitters { Splitter }
 import ./surveys { Proposal, Survey }
 
 // How many marks an average gap gets. A target is likelier to be in a wide gap, which gets more.
@@ -44,7 +45,9 @@ pub fn first_survey(
 
   var keeper = Keeper.guessing(job.data, job.folder, 2 * gaps - 1, stretches, job.goals)
   spacing: Size? = mark_spacing(job.data.total_bytes, gaps)
-  proposal = Proposal { keys, mark_spacings: List.filled(gaps, spacing) }
+  var held = List<Splitter>()
+  for key in take keys { held.push(splitters.held(key)) }
+  proposal = Proposal { keys: held, mark_spacings: List.filled(gaps, spacing) }
   survey = surveys.count(job.data, job.field, proposal, edit keeper, edit rng)
   finished(job, survey, keeper)
 }
@@ -65,7 +68,12 @@ pub fn refine(job: Job, take first: Counted, edit rng: Rng) -> Plan {
 
     proposal = sample_again(source_of(job, subset), job.field, job.goals, survey)
     new_keys = proposal.keys.size - survey.keys.size
-    if take shortlist is some(list) and list.covering(missed) is some(records) { subset = records }
+    if samples.may_draw_long(proposal.keys) {
+      subset = none  // A long splitter is read at its mark, which must therefore be in the input.
+    } else if take shortlist is some(list) and list.covering(missed) is some(records) {
+      subset = records
+    }
+
     bytes = missed.sum(gap => gap.end - gap.start)
     counted = count_again(job, source_of(job, subset), survey, proposal, bytes, edit rng)
   }
@@ -96,8 +104,12 @@ fn count_again(
     if spacing is not none { stretches.push(Stretch { first: 2 * gap, end: 2 * gap + 1 }) }
   }
 
-  var keeper =
+  var keeper = if samples.may_draw_long(proposal.keys) {
+    none
+  } else {
     Keeper.of_known(source, job.folder, 2 * proposal.keys.size + 1, stretches, missed_bytes)
+  }
+
   var survey = surveys.count(source, job.field, proposal, edit keeper, edit rng)
   if not survey.complete_from(earlier) { fail job.data.changed() }
   finished(job, survey, keeper)
@@ -119,23 +131,26 @@ fn sample_again(data: Dataset, field: KeyField, goals: [Goal], survey: Survey) -
   for slot in missed_slots(goals, survey) { is_missed[slot] = true }
 
   offsets = survey.marks.filter(mark => is_missed[mark.slot]).map(mark => mark.offset)
-  sample = samples.draw(data, field, offsets, survey.keys)
+  sample = samples.draw_again(data, field, offsets, survey.keys)
 
-  var keys = List<List<u8>>(), mark_spacings = List<Size?>(), taken: Size = 0
+  var keys = List<Splitter>(), mark_spacings = List<Size?>(), taken: Size = 0
   for gap in 0..=survey.keys.size {
     is_last = gap == survey.keys.size
-    inside = sample[taken..].partition_point(drawn => is_last or drawn.key < survey.keys[gap])
+    inside =
+      sample[taken..].partition_point(key => is_last or key.is_before(survey.keys[gap], data))
     span = survey.spans[2 * gap]
 
     // A marked record's key is in its gap, unless the file has been rewritten since it was counted.
     if is_missed[2 * gap] != (inside > 0) { fail data.changed() }
-    if inside > 0 and keys.last() is some(previous) and previous == sample[taken].key {
+    if inside > 0
+        and keys.last() is some(previous)
+        and not previous.is_before(sample[taken], data) {
       fail data.changed()
     }
 
     spacing: Size? = if inside > 0 { mark_spacing(span.end - span.start, inside + 1) } else { none }
     mark_spacings.grow_by(inside + 1, spacing)
-    for drawn in sample[taken..taken + inside] { keys.push(drawn.key) }
+    keys.extend(sample[taken..taken + inside])
     if not is_last { keys.push(survey.keys[gap]) }
     taken += inside
   }

@@ -39,7 +39,7 @@ test "only the gaps in which a boundary missed are sampled again" {
   survey = counted.survey
 
   proposal = sample_again(data, KeyField {}, goals, survey)
-  expect proposal.keys.join(" ".bytes) == "d e f g h i".bytes
+  expect proposal.keys.map(key => key.head).join(" ".bytes) == "d e f g h i".bytes
   expect proposal.mark_spacings.map(spacing => spacing is none) == [true] + List.filled(6, false)
 
   // Here the marked records no longer have the keys that were counted.

@@ -40,7 +40,7 @@ fn find_boundaries(data: Dataset, folder: Path, settings: Settings) -> (Baseline
   var rng = random.new(settings.seed)
   draws = min(shards * settings.samples_per_shard, data.total_bytes)
   offsets = samples.random_offsets(data.total_bytes, draws, edit rng)
-  sample = samples.draw(data, field, offsets, [])
+  sample = samples.draw(data, field, offsets)
 
   // The first pass counts the equal ranges' keys too, which measures them without another pass.
   range_keys = baselines.equal_range_keys(sample, shards)

@@ -108,3 +108,27 @@ test "a gap is only covered by one span that has all of it" {
     expect (list.covering([Span { start, end, contents: :gap }]) is not none) == is_covered
   }
 }
+
+test "a search that comes to long keys goes back from its shortlist to the input" {
+  set_time_limit(120s)
+  var text = ""
+  for i in 0..record_count {
+    number = (i * 7919 % record_count * 2).zero_pad(4)
+    key = if i % 500 == 499 { "2650{"x".repeat(2100)}{number}" } else { number }
+    text.add("{key}\t{"y".repeat(34)}\n")
+  }
+
+  io.save("in", text)
+  io.make_folders("temp")
+  data = dataset.open("in", 4096)
+  goals = [boundaries.goal(data.total_bytes, 100, 35, 0)]
+  job = Job { data, field: KeyField {}, goals, folder: "temp" }
+  var rng = random.new(1)
+  first = first_round(job, edit rng)
+  expect first.shortlist is not none
+
+  plan = search.refine(job, first, edit rng)
+  keys = plan.survey.keys.map(key => key.read(data, 0, 9999).utf8_lossy())
+  expect plan.survey.keys.any(key => key.is_long())
+  expect keys.all(key => text.contains("{key}\t"))
+}

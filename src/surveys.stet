@@ -9,16 +9,17 @@ import ./dataset { Dataset }
 import ./passes { Batch }
 import ./records { KeyField }
 import ./shortlists { Keeper }
+import ./splitters { Splitter }
 
 // Sorted, distinct keys to count. Each gap around them has the average number of bytes between its
 // marks, or none if it isn't to be marked.
-pub data Proposal { keys: List<List<u8>>, mark_spacings: List<Size?> }
+pub data Proposal { keys: List<Splitter>, mark_spacings: List<Size?> }
   where mark_spacings.size == keys.size + 1
 
 pub data Mark { slot: Size, offset: Size }
 
 pub type Survey {
-  pub readonly keys: List<List<u8>>,
+  pub readonly keys: List<Splitter>,
   pub readonly spans: List<Span>,  // One for each slot, as key_index numbers them.
   pub readonly marks: List<Mark>,  // In the input's order.
 }
@@ -122,10 +123,10 @@ pub fn Survey.cut_for(self, goal: Goal) -> Cut {
   boundaries.decide(goal, @spans[@slot_at(goal.target)])
 }
 
-// Returns how many bytes sort before one of the counted keys.
+// Returns how many bytes sort before one of the first round's keys, none of which is long.
 pub fn Survey.position_of(self, key: [u8]) -> Size {
-  number = @keys.partition_point(other => other.less(key))
-  if @keys[number][..] != key { panic("the key wasn't counted") }
+  number = @keys.partition_point(other => other.head.less(key))
+  if @keys[number].head[..] != key { panic("the key wasn't counted") }
   @spans[2 * number + 1].start
 }
 
@@ -168,7 +169,7 @@ pub fn Survey.narrowed_to(take self, goals: [Goal]) -> Survey {
 pub fn Survey.without_absent_keys(take self, made_up: [List<u8>]) -> Survey {
   is_kept = List.filled_by(@keys.size, i => {
     span = @spans[2 * i + 1]
-    span.start < span.end or not is_among(@keys[i], made_up)
+    span.start < span.end or not is_among(@keys[i].head, made_up)
   })
 
   @keeping(is_kept)
@@ -180,12 +181,12 @@ pub fn is_among(key: [u8], sorted: [List<u8>]) -> Bool {
 
 // Keeps some of the keys. Each of the others joins the gaps on its two sides.
 fn Survey.keeping(take self, is_kept: [Bool]) -> Survey {
-  var keys = List<List<u8>>(), spans = List<Span>(), new_slots = List<Size>()
+  var keys = List<Splitter>(), spans = List<Span>(), new_slots = List<Size>()
   var gap_start: Size = 0
   for slot, span in @spans {
     new_slots.push(spans.size)
     if is_key(slot) and is_kept[slot / 2] {
-      keys.push(replace(edit @keys[slot / 2], []))
+      keys.push(replace(edit @keys[slot / 2], splitters.held([])))
       spans.push(Span { start: gap_start, end: span.start, contents: :gap })
       spans.push(span)
       gap_start = span.end

@@ -5,9 +5,11 @@ with Fs, Disk, FileInfo, FileControl = FakeDisk.new()
 fn survey_of(text: Str, keys: [Str], mark_spacings: List<Size?>) -> Survey {
   Fs.files["in"] = text.bytes
   var rng = random.new(1), keeper: Keeper? = none
-  proposal = Proposal { keys: keys.map(key => copy key.bytes), mark_spacings }
+  proposal = Proposal { keys: keys.map(key => splitters.held(key.bytes)), mark_spacings }
   count(dataset.open("in"), KeyField {}, proposal, edit keeper, edit rng)
 }
+
+fn keys_of(survey: Survey) -> Text { survey.keys.map(key => key.head.utf8_lossy()).join(" ") }
 
 test "a pass finds each key's place in the sorted order" {
   survey = survey_of("m\t1\nz\na\nm\nb\nm\t123", ["m", "x"], [none, none, none])
@@ -39,15 +41,16 @@ test "marks are spread through a gap" {
 test "narrowing keeps the span of each target, and the keys beside it" {
   survey = survey_of("a\nb\nc\nd\ne\nf\ng\n", ["b", "d", "f"], [0, 0, 0, 0])
   narrowed = survey.narrowed_to([Goal { target: 9, low: 9, high: 9 }])
-  expect narrowed.keys == [copy "d".bytes, copy "f".bytes]
+  expect keys_of(narrowed) == "d f"
   expect narrowed.spans.map(span => span.end) == [6, 8, 10, 12, 14]
   expect narrowed.marks == [Mark { slot: 2, offset: 8 }]
 }
 
 test "a key that no record has can be forgotten, and its gaps' marks are kept" {
   survey = survey_of("a\nc\ne\n", ["b", "c", "d"], [0, 0, 0, 0])
-  expect survey.without_absent_keys(["b".bytes, "c".bytes]).keys == [copy "c".bytes, copy "d".bytes]
-  expect survey.without_absent_keys(survey.keys).marks.map(mark => mark.slot) == [0, 2]
+  expect keys_of(survey.without_absent_keys(["b".bytes, "c".bytes])) == "c d"
+  all = survey.keys.map(key => key.head)
+  expect survey.without_absent_keys(all).marks.map(mark => mark.slot) == [0, 2]
 }
 
 test "a slot or a record may have more bytes than a countdown holds" {

@@ -1,0 +1,51 @@
+#!/usr/bin/env python3
+"""Checks that the built program, $PROGRAM, takes far less memory than the file that it cuts."""
+import os
+import random
+import shutil
+import subprocess
+from pathlib import Path
+
+MB = 1_000_000
+FILE_BYTES = 200 * MB
+
+rng = random.Random(1)
+
+
+def write(make_text):
+    with open("in", "w") as file:
+        while file.tell() < FILE_BYTES:
+            file.write(make_text() + "\n")
+
+
+def check(name, options, most_bytes):
+    """A child's peak starts at this script's own, about 10 MB, so this never holds much either."""
+    run = subprocess.Popen([os.environ["PROGRAM"], "in", "out", *options.split()], stdout=subprocess.DEVNULL)
+    _, status, usage = os.wait4(run.pid, 0)
+    assert status == 0, (name, options)
+    assert sum(path.stat().st_size for path in Path("out/shards").iterdir()) == os.path.getsize("in")
+    peak = usage.ru_maxrss * 1024
+    assert peak <= most_bytes, f"{name}, {options}: the peak was {peak // MB} MB"
+    shutil.rmtree("out")
+
+
+def number():
+    return rng.randrange(1_000_000)
+
+
+short_lines = [f"{int(2 ** (rng.random() * 30))}\t{'x' * rng.randrange(60)}" for _ in range(10_000)]
+write(lambda: "\n".join(rng.sample(short_lines, 1000)))
+check("short keys", "-n 256 -e 0", 30 * MB)
+
+# Without --memory, these shards' buffers would take 64 MB.
+check("short keys", "-n 2000 --samples 2 --memory 2M", 30 * MB)
+
+write(lambda: "x" * 100_000 + str(number()))
+check("a long common start", "-n 256", 40 * MB)
+check("a long common start", "-n 2000 --memory 2M", 40 * MB)
+
+write(lambda: f"{rng.randrange(250):03}" + "x" * 100_000 + str(number()))
+check("many long common starts", "-n 256", 40 * MB)
+
+write(lambda: "x" * 4000 + rng.randbytes(48_000).hex())
+check("long keys that part early", "-n 256", 40 * MB)
