@@ -44,7 +44,8 @@
   shards to keep them all open. `--memory` doesn't cover the samples, and needs at least a byte for
   each shard.
 - "Equal key ranges" takes equal steps from the first sample's lowest key to its highest. It reads
-  what follows their common start as digits, using only the bytes that the sample has there.
+  what follows their common start as digits, using only the bytes that the sample has there, to as
+  many places as fit in 63 bits.
 - "One-shot sampling" takes the quantiles of the same sample that round 1 counts. Neither it nor
   equal key ranges divides a key.
 - A round's row counts a missed boundary at the nearest counted position, and a divided key's at its

@@ -5,6 +5,8 @@ import server/scenarios {
   write_file,
 }
 import ./model
+import ./report_model
+import ./samples
 
 fn with_input(input: [u8], scene: fn()) {
   scenarios.run(main, autostart: false, files: [("in", input)], scene)
@@ -68,6 +70,29 @@ test "the spec's promises hold for every kind of skew" (shards: Shards, records:
       write_file("in", input)
       expect run_command("in {skew.name} {options}").exit_code == 0
       model.check_shards(input, shards_in(skew.name, shards), percent)
+    }
+  })
+}
+
+test "the report's numbers are true for every kind of skew" (
+  shards: Shards,
+  records: Records,
+  seed: u16,
+) with scenarios {
+  set_time_limit(120s)
+  with_input("", () => {
+    var rng = random.new(seed)
+    for skew in Skew.all {
+      input = make_input(skew, records + 2, edit rng)
+      per_shard = [1, 2, 3, 32][rng.below(4)]
+      write_file("in", input)
+      run = run_command("in {skew.name} -n {shards} --samples {per_shard} --seed {seed}")
+
+      // The first sample is the first thing that a run draws.
+      var same_rng = random.new(seed)
+      total = input.size + Int(not input.ends_with("\n"))
+      offsets = samples.random_offsets(total, min(shards * per_shard, total), edit same_rng)
+      report_model.check_report(run.stdout, input, offsets, shards_in(skew.name, shards))
     }
   })
 }
