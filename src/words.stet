@@ -2,22 +2,90 @@
 // the key's size, or 8 if it goes on, so that "a" and "a\0" differ.
 //
 // These functions make and search for a batch of words, a row at a time.
+part proofs/words
+
 import cpu/simd
 import cpu/simd512
-import ./columns { Column, Count, Row, WordColumn, gather, lanes, row_at, rows_for }
+import ./columns { Column, Count, Row, WordColumn, gather, lanes, max_batch, row_at, rows_for }
+import ./records { key_from }
 
 pub const step_bytes = 7
 
+pub spec fn word_of(key: [u8]) -> Int {
+  opaque
+
+  claim 0 <= result < u64.max_value()
+
+  (digit(key, 0) << 56)
+    + (digit(key, 1) << 48)
+    + (digit(key, 2) << 40)
+    + (digit(key, 3) << 32)
+    + (digit(key, 4) << 24)
+    + (digit(key, 5) << 16)
+    + (digit(key, 6) << 8)
+    + min(key.size, 8)
+}
+
+spec fn digit(key: [u8], at: Int) -> Int {
+  if 0 <= at < key.size { key[at] } else { 0 }
+}
+
+// Words sort as their keys do, and are only equal if the keys are, or both go on from one start.
+pub proof fn words_sort_as_keys(a: [u8], b: [u8]) {
+  claim if word_of(a) < word_of(b) { a.less(b) }
+  claim if word_of(a) == word_of(b) {
+    if a.size > step_bytes {
+      b.size > step_bytes and a[..step_bytes] == b[..step_bytes]
+    } else {
+      a == b
+    }
+  }
+
+  unfold word_of(a)
+  unfold word_of(b)
+  same = shared_digits(a, b)
+  less_past(a, b, same)
+  cases same
+}
+
+// Whether these are the eight bytes at this place in the text.
+pub spec fn is_loaded(bytes: u64, text: [u8], at: Int) -> Bool {
+  0 <= at and at + 8 <= text.size and bytes == text.load_le64(at)
+}
+
+// What `pack` makes of them is the word of the key that's there.
+pub proof fn packs_key(bytes: u64, text: [u8], at: Int, delimiter: u8) {
+  require is_loaded(bytes, text, at)
+  claim packed(bytes, delimiter) == word_of(key_from(text, at, delimiter))
+
+  key = key_from(text, at, delimiter)
+  loaded_word_has_bytes(text, at)
+  packs_bytes(bytes, delimiter, u8(min(key.size, 8)))
+  unfold word_of(key)
+  cases min(key.size, 8)
+}
+
 pub fn of_key(key: [u8]) -> u64 {
+  claim result == word_of(key)
+
+  proof {
+    swaps_bytes(key.first_items(step_bytes).load_le64_padded(), u8(min(key.size, 8)))
+    unfold word_of(key)
+  }
+
   key.first_items(step_bytes).load_le64_padded().swap_bytes() | u64(min(key.size, step_bytes + 1))
 }
 
 // Loads eight bytes from each start, for `pack`.
 pub simd fn load(text: [u8], starts: Column, count: Count, edit loaded: WordColumn) {
+  claim every i in 0..count { is_loaded(loaded[i], text, starts[i]) }
+
   simd512.enable()
   simd.enable_gathers()
   last: Size = text.size - 8
   for row in 0..rows_for(count) {
+    invariant every i in 0..lanes * row { is_loaded(loaded[i], text, starts[i]) }
+
     var found = [u64(0); lanes]
     gather(row_at(starts, lanes * row), last, edit found, at => text.load_le64(at))
     for k in 0..lanes { loaded[lanes * row + k] = found[k] }
@@ -28,17 +96,26 @@ const each_byte: u64 = 0x0101_0101_0101_0101
 
 // Turns each eight bytes of a text into the word of a key that ends at a delimiter or a line feed.
 pub simd fn pack(edit loaded: WordColumn, count: Count, delimiter: u8) {
+  claim every i in 0..count { loaded[i] == packed((old loaded)[i], delimiter) }
+
   simd512.enable()
-  delimiters = each_byte * u64(delimiter)
   for row in 0..rows_for(count) {
+    invariant every i in 0..lanes * row { loaded[i] == packed((old loaded)[i], delimiter) }
+    invariant every i in lanes * row..max_batch { loaded[i] == (old loaded)[i] }
+
     for k in 0..lanes {
-      bytes = loaded[lanes * row + k]
-      ends = first_zero(bytes ^ delimiters) | first_zero(bytes ^ (each_byte * 10))
-      kept = (ends -% 1) & ~ends
-      loaded[lanes * row + k] =
-        ((bytes & kept).swap_bytes() & ~u64(255)) | (u64(kept.count_ones()) >> 3)
+      invariant every i in 0..lanes * row + k { loaded[i] == packed((old loaded)[i], delimiter) }
+      invariant every i in lanes * row + k..max_batch { loaded[i] == (old loaded)[i] }
+
+      loaded[lanes * row + k] = packed(loaded[lanes * row + k], delimiter)
     }
   }
+}
+
+pub inline fn packed(bytes: u64, delimiter: u8) -> u64 {
+  ends = first_zero(bytes ^ (each_byte * u64(delimiter))) | first_zero(bytes ^ (each_byte * 10))
+  kept = (ends -% 1) & ~ends
+  ((bytes & kept).swap_bytes() & ~u64(255)) | (u64(kept.count_ones()) >> 3)
 }
 
 // Sets the lowest bit of the first byte that's zero, and no bit before that one.
