@@ -6,13 +6,16 @@
 //
 // One search would spend its time waiting for loads and wrongly guessed branches. So a whole batch
 // of keys takes each step together, in vectors where it can, and no step branches on a key.
+part proofs/trie
+
 import masks
 import cpu/filters
 import cpu/simd
 import cpu/simd512
 import ./dataset { padding }
 import ./columns { Column, Count, Row, WordColumn, gather, lanes, max_batch, row_at, rows_for }
-import ./words { Tree, step_bytes }
+import ./words { Tree, step_bytes, word_of }
+import ./records { ends_key }
 
 // A run is compared at once, so more bytes than this take a chain of them.
 const run_bytes = 32
@@ -23,17 +26,21 @@ type State = Size
 const run_flag = 1 << 54
 const fork_flag = 1 << 55
 
-pub type KeyIndex {
+pub type KeyIndex { trie: Trie, root: State, top: Top? }
+  claim is_sound(@trie), @trie.forks.size == @trie.groups.size, is_root(@trie, @root)
+  claim if @top is some(top) { is_top(@trie, top) }
+
+data Trie {
+  keys: ProofOnly<List<List<u8>>>,
   delimiter: u8,
   ranks: [u16; 256],  // Bytes in the order that they sort in, with 0 for those that end a key.
-  root: State = 0,
   runs: List<Run> = [],
   forks: List<Fork> = [],
+  groups: List<Group> = [],  // Each fork's keys. While it's built, the last ones have no fork yet.
   words: List<u64> = [],
 
   // Two for each of `words`: where to go from just below it, and from the word itself.
   branches: List<State> = [],
-  top: Top? = none,
 }
 
 // Each node has a `depth`, which is how many bytes the nodes above it have matched. A run that's
@@ -47,45 +54,83 @@ data Fork { depth: Size, first_word: Size, last_word: Size }
 // search, unless the `shared` bytes before it are too many for the padding.
 data Top { shared: List<u8>, tree: Tree }
 
-// Keys that need a fork.
+// The keys below a node, which have the same first `depth` bytes.
 data Group { first_key: Size, end_key: Size, depth: Size }
 
 // A key in a text ends at this delimiter or at a line feed, so these keys have neither.
 pub fn KeyIndex.new(keys: [[u8]], delimiter: u8) -> KeyIndex {
   require every i in 1..keys.size { keys[i - 1].less(keys[i]) }
+  require every key in keys { not key.has(delimiter) and not key.has('\n') }
+  claim result.keys() == keys, result.delimiter() == delimiter
 
-  var index = KeyIndex { delimiter, ranks: [0; 256] }, groups = List<Group>()
+  var trie = Trie { keys: proof_only(keys), delimiter, ranks: ranks_for(delimiter) }
+  proof neighbors_are_enough(keys)
+  all = Group { first_key: 0, end_key: keys.size, depth: 0 }
+  root = if keys.is_empty() { 0 } else { trie.add(keys, all) }
+  while trie.forks.size < trie.groups.size {
+    invariant trie.keys == keys, trie.delimiter == delimiter, is_sound(trie), is_root(trie, root)
+    invariant if trie.forks.size > 0 { trie.forks[0].first_word == 0 } else { trie.words.size == 0 }
+    invariant if trie.groups.size > 0 {
+      trie.groups[0].first_key == 0 and trie.groups[0].end_key == keys.size
+    }
+
+    trie.add_next_fork(keys)
+  }
+
+  var top: Top? = none
+  if trie.forks.first() is some(fork) and fork.depth + 8 <= padding {
+    top = Top { shared: keys[0][..fork.depth], tree: Tree(trie.words[..fork.last_word]) }
+  }
+
+  KeyIndex { trie, root, top }
+}
+
+pub spec fn KeyIndex.keys(self) -> [List<u8>] { @trie.keys }
+pub spec fn KeyIndex.delimiter(self) -> u8 { @trie.delimiter }
+
+fn ranks_for(delimiter: u8) -> [u16; 256] {
+  claim has_ranks(result, delimiter)
+
+  var ranks = [u16(0); 256]
   for byte in 0..256 {
-    if byte != delimiter and byte != Int('\n') { index.ranks[byte] = u16(byte + 1) }
+    invariant every other in 0..256 {
+      ranks[other] == if other < byte { rank(u8(other), delimiter) } else { 0 }
+    }
+
+    if byte != delimiter and byte != Int('\n') { ranks[byte] = u16(byte + 1) }
   }
 
-  index.root = index.add(keys, Group { first_key: 0, end_key: keys.size, depth: 0 }, edit groups)
-  while index.forks.size < groups.size { index.add_next_fork(keys, edit groups) }
-
-  if index.forks.first() is some(fork) and fork.depth + 8 <= padding {
-    index.top = Top { shared: keys[0][..fork.depth], tree: Tree(index.words[..fork.last_word]) }
-  }
-
-  index
+  ranks
 }
 
 // Returns the state that leads to some keys. If they need a fork, it's queued in `groups`.
-fn KeyIndex.add(edit self, keys: [[u8]], group: Group, edit groups: List<Group>) -> State {
+fn Trie.add(edit self, keys: [[u8]], group: Group) -> State {
+  proved require @keys == keys, is_sound(self), is_group(keys, group)
+  claim is_sound(self), adds_no_fork(old self, self), is_node(self, result, group)
+  claim every added in @groups[(old @groups).size..] {
+    added.first_key == group.first_key and added.end_key == group.end_key
+  }
+
   Group { first_key, end_key, depth } = group
-  if first_key == end_key { return 2 * first_key }
   if first_key + 1 == end_key {
     return @add_run(group, concat([keys[first_key][depth..], "\n"]), 2 * first_key + 1)
   }
 
   shared = worth_skipping(keys[first_key..end_key], depth)
-  fork = fork_flag + groups.size
-  groups.push(Group { ..group, depth: depth + shared.size })
+  fork = fork_flag + @groups.size
+  below = Group { ..group, depth: depth + shared.size }
+  proof ends_share_with_all(keys, group, below.depth)
+  spec before = self
+  @groups.push(below)
+  proof stays_sound(before, self)
   if shared.is_empty() { fork } else { @add_run(group, shared, fork) }
 }
 
 // Returns the bytes from `depth` on that these sorted keys share, unless a fork would tell as many
 // of the keys apart without a run before it.
 fn worth_skipping(keys: [[u8]], depth: Size) -> [u8] {
+  claim result.is_prefix_of(keys[0][depth..]), result.is_prefix_of(keys[keys.size - 1][depth..])
+
   shared = keys[0][depth..].common_prefix(keys[keys.size - 1][depth..])
   if count_words(keys, depth) == count_words(keys, depth + shared.size) {
     shared[..0]
@@ -98,40 +143,87 @@ fn count_words(keys: [[u8]], depth: Size) -> Size {
   keys.chunks_by(key => words.of_key(key[depth..])).size
 }
 
-fn KeyIndex.add_run(edit self, group: Group, bytes: [u8], inside: State) -> State {
-  first = run_flag + @runs.size
-  for at in 0..bytes.size by run_bytes {
+// Adds a chain of runs for these bytes of the group's keys, which leads to `inside`.
+fn Trie.add_run(edit self, group: Group, bytes: [u8], inside: State) -> State {
+  proved require is_sound(self), is_group(@keys, group), bytes.size > 0
+  proved require is_run_for(self, group, bytes, inside)
+  claim is_sound(self), adds_no_fork(old self, self), @groups == old @groups
+  claim is_node(self, result, group)
+
+  // The last piece comes first, so that each can lead to the one after it.
+  var next = inside
+  for number in reverse 0..bytes.size.ceil_div(run_bytes) {
+    invariant is_sound(self), adds_no_fork(old self, self), @groups == old @groups
+    invariant if run_bytes * number < bytes.size {
+      is_node(self, next, Group { ..group, depth: group.depth + run_bytes * number })
+    } else {
+      next == inside
+    }
+
+    at = run_bytes * number
     piece = bytes[at..].first_items(run_bytes)
-    after = if at + run_bytes < bytes.size { run_flag + @runs.size + 1 } else { inside }
     var run = Run {
       bytes: [0; run_bytes],
       last: piece.size - 1,
       depth: group.depth + at,
-      next: [2 * group.first_key, after, 2 * group.end_key],
+      next: [2 * group.first_key, next, 2 * group.end_key],
     }
 
     run.bytes[..piece.size].copy_from(piece)
+    prove every k in 0..piece.size { run.bytes[k] == bytes[at + k] }
+    proof piece_is_sound(self, group, bytes, inside, at, run)
+    spec before = self
+    next = run_flag + @runs.size
     @runs.push(run)
+    proof stays_sound(before, self)
   }
 
-  first
+  next
 }
 
-fn KeyIndex.add_next_fork(edit self, keys: [[u8]], edit groups: List<Group>) {
-  Group { first_key, end_key, depth } = groups[@forks.size]
+fn Trie.add_next_fork(edit self, keys: [[u8]]) {
+  proved require @keys == keys, is_sound(self), @forks.size < @groups.size
+  claim is_sound(self), has_grown(old self, self)
+  claim @forks.size == (old @forks).size + 1,
+    @forks[@forks.size - 1].first_word == (old @words).size
+
+  group = @groups[@forks.size]
+  Group { first_key, end_key, depth } = group
   first_word = @words.size
   var next = first_key
-  for alike in keys[first_key..end_key].chunks_by(key => words.of_key(key[depth..])) {
-    below = Group { first_key: next, end_key: next + alike.size, depth: depth + step_bytes }
-    inside = if alike[0].size > below.depth { @add(keys, below, edit groups) } else { 2 * next + 1 }
-    @words.push(words.of_key(alike[0][depth..]))
+  while next < end_key {
+    invariant is_sound(self), has_grown(old self, self), @forks == old @forks
+    invariant first_key <= next <= end_key
+    invariant has_branches(self, group, first_word, @words.size, next)
+
+    word = words.of_key(keys[next][depth..])
+    var end = next + 1
+    while end < end_key and words.of_key(keys[end][depth..]) == word {
+      invariant next < end <= end_key
+      invariant every i in next..end { word_of(keys[i][depth..]) == word }
+
+      end += 1
+    }
+
+    below = Group { first_key: next, end_key: end, depth: depth + step_bytes }
+    proof one_word_is_a_group(keys, group, next, end, word)
+    spec at_first = self
+    inside = if keys[next].size > below.depth { @add(keys, below) } else { 2 * next + 1 }
+    spec before = self
+    @words.push(word)
     @branches.extend([2 * next, inside])
-    next += alike.size
+    proof stays_sound(before, self)
+    prove is_branch(self, group, word, next, end, inside)
+    proof one_more_branch(at_first, self, group, first_word, next, end)
+    next = end
   }
 
+  spec before = self
   @forks.push(Fork { depth, first_word, last_word: @words.size })
   @words.push(u64.max_value())
   @branches.grow_by(2, 2 * end_key)
+  proof closes_fork(before, self, group, @forks[@forks.size - 1])
+  proof stays_sound(before, self)
 }
 
 // Room for a batch's search, which is kept so that it needn't be cleared for each.
@@ -156,7 +248,7 @@ pub fn KeyIndex.find_slots(
 ) {
   if @top is some(top) {
     words.load(text[top.shared.size..], starts, count, edit scratch.words)
-    words.pack(edit scratch.words, count, @delimiter)
+    words.pack(edit scratch.words, count, @trie.delimiter)
     top.tree.search(scratch.words, count, edit slots)
     @follow_branches(scratch.words, count, edit slots)
     send_back_unless_shared(text, starts, count, top.shared, @root, edit slots)
@@ -231,7 +323,7 @@ simd fn KeyIndex.step_runs(
   chosen: [u32],
   edit states: Column,
 ) -> Bool {
-  runs = @runs[..]
+  runs = @trie.runs[..]
   var reached = 0
   for key in chosen {
     run = runs[states[key] ^ run_flag]
@@ -239,7 +331,7 @@ simd fn KeyIndex.step_runs(
     bytes = text[at..at + run_bytes]
     same = masks.bitmask_x32(k => bytes[k] == run.bytes[k])
     deciding = min((~same).trailing_zeros(), run.last)
-    (ours, theirs) = (@ranks[bytes[deciding]], @ranks[run.bytes[deciding]])
+    (ours, theirs) = (@trie.ranks[bytes[deciding]], @trie.ranks[run.bytes[deciding]])
     next = run.next[Int(ours >= theirs) + Int(ours > theirs)]
     states[key] = next
     reached |= next
@@ -256,10 +348,10 @@ fn KeyIndex.step_forks(
   edit states: Column,
   edit scratch: Scratch,
 ) {
-  widest = enter_forks(@forks, text, starts, count, states, edit scratch)
-  words.pack(edit scratch.words, count, @delimiter)
+  widest = enter_forks(@trie.forks, text, starts, count, states, edit scratch)
+  words.pack(edit scratch.words, count, @trie.delimiter)
   words.search_ranges(
-    @words,
+    @trie.words,
     scratch.words,
     count,
     widest,
@@ -298,7 +390,7 @@ simd fn enter_forks(
 simd fn KeyIndex.follow_branches(self, sought: WordColumn, count: Count, edit places: Column) {
   simd512.enable()
   simd.enable_gathers()
-  (sorted, branches) = (@words[..], @branches[..])
+  (sorted, branches) = (@trie.words[..], @trie.branches[..])
   last_word: Size = sorted.size - 1
   last_branch: Size = branches.size - 1
   for row in 0..rows_for(count) {
