@@ -1,12 +1,11 @@
 // Finds where a key falls among some sorted keys. Every pass does this for every record.
 //
-// The n keys make 2n + 1 *slots*: slot 2i is the gap just before key i, and slot 2i + 1 is key i
-// itself. The index is a trie with two kinds of node. A *run* has bytes that all of the keys below
-// it go on with, and a *fork* tells keys apart by a *word* of their next seven bytes.
+// The index is a trie with two kinds of node. A *run* has bytes that all of the keys below it go on
+// with, and a *fork* tells keys apart by a *word* of their next seven bytes.
 //
 // One search would spend its time waiting for loads and wrongly guessed branches. So a whole batch
 // of keys takes each step together, in vectors where it can, and no step branches on a key.
-part proofs/trie
+part proofs/trie, proofs/trie_search
 
 import masks
 import cpu/filters
@@ -15,7 +14,8 @@ import cpu/simd512
 import ./dataset { padding }
 import ./columns { Column, Count, Row, WordColumn, gather, lanes, max_batch, row_at, rows_for }
 import ./words { Tree, step_bytes, word_of }
-import ./records { ends_key }
+import ./records { ends_key, key_from }
+import ./slots { are_in_order, is_between, is_slot }
 
 // A run is compared at once, so more bytes than this take a chain of them.
 const run_bytes = 32
@@ -246,25 +246,67 @@ pub fn KeyIndex.find_slots(
   edit slots: Column,
   edit scratch: Scratch,
 ) {
+  claim every i in 0..count {
+    is_slot(@keys(), key_from(text, starts[i], @delimiter()), slots[i])
+  }
+
   if @top is some(top) {
-    words.load(text[top.shared.size..], starts, count, edit scratch.words)
-    words.pack(edit scratch.words, count, @trie.delimiter)
-    top.tree.search(scratch.words, count, edit slots)
-    @follow_branches(scratch.words, count, edit slots)
-    send_back_unless_shared(text, starts, count, top.shared, @root, edit slots)
+    @search_top(top, text, starts, count, edit slots, edit scratch.words)
   } else {
     slots[..count].fill(@root)
+    prove every i in 0..count {
+      leads(@trie, slots[i], key_from(text, starts[i], @trie.delimiter))
+    } by {
+      root_leads(@trie, @root, key_from(text, starts[i], @trie.delimiter))
+    }
   }
 
   loop {
+    invariant all_lead(@trie, text, starts, count, slots)
+
     at_runs = choose(slots, count, run_flag, edit scratch.chosen)
-    has_more_runs = @step_runs(text, starts, scratch.chosen[..at_runs], edit slots)
+    has_more_runs =
+      @step_runs(text, starts, proof_only(count), scratch.chosen[..at_runs], edit slots)
     at_forks = choose(slots, count, fork_flag, edit scratch.chosen)
     if at_forks > 0 {
-      @step_forks(text, starts, at_forks, edit slots, edit scratch)
+      @step_forks(text, starts, proof_only(count), at_forks, edit slots, edit scratch)
     } else if not has_more_runs {
+      prove every i in 0..count { slots[i] < run_flag } by { flags_tell_kind(slots[i]) }
+      prove every i in 0..count {
+        is_slot(@trie.keys, key_from(text, starts[i], @trie.delimiter), slots[i])
+      } by {
+        unfold leads(@trie, slots[i], key_from(text, starts[i], @trie.delimiter))
+      }
+
       return
     }
+  }
+}
+
+fn KeyIndex.search_top(
+  self,
+  top: Top,
+  text: [u8],
+  starts: Column,
+  count: Count,
+  edit states: Column,
+  edit sought: WordColumn,
+) {
+  proved require is_top(@trie, top)
+  claim all_lead(@trie, text, starts, count, states)
+
+  words.load(text[top.shared.size..], starts, count, edit sought)
+  spec loaded = sought
+  words.pack(edit sought, count, @trie.delimiter)
+  top.tree.search(sought, count, edit states)
+  spec places = states
+  @follow_branches(sought, count, edit states)
+  send_back_unless_shared(text, starts, count, top.shared, @root, edit states)
+  prove every i in 0..count {
+    leads(@trie, states[i], key_from(text, starts[i], @trie.delimiter))
+  } by {
+    root_leads(@trie, @root, key_from(text, starts[i], @trie.delimiter))
+    if states[i] != @root { top_leads(@trie, top, text, starts[i], loaded[i], places[i]) }
   }
 }
 
@@ -278,38 +320,106 @@ simd fn send_back_unless_shared(
   root: State,
   edit states: Column,
 ) {
+  claim every i in 0..count {
+    is_kept_if_shared(text, starts[i], shared, shared.size, (old states)[i], states[i], root)
+  }
+
   simd512.enable()
   simd.enable_gathers()
-  for depth in 0..shared.size by 8 {
+  for number in 0..(shared.size + 7) / 8 {
+    invariant every i in 0..count {
+      is_kept_if_shared(text, starts[i], shared, 8 * number, (old states)[i], states[i], root)
+    }
+
+    depth = 8 * number
     piece = shared[depth..].first_items(8)
     wanted = piece.load_le64_padded()
     mask = u64.max_value() >> (64 - 8 * piece.size)
     rest = text[depth..]
-    last: Size = rest.size - 8
+    spec before = states
     for row in 0..rows_for(count) {
-      var loaded = [u64(0); lanes]
-      gather(row_at(starts, lanes * row), last, edit loaded, at => rest.load_le64(at))
-      for k in 0..lanes {
-        states[lanes * row + k] = if loaded[k] & mask == wanted {
-          states[lanes * row + k]
-        } else {
-          root
-        }
+      invariant every i in 0..lanes * row {
+        states[i] == root or (states[i] == before[i] and has_masked(rest, starts[i], mask, wanted))
       }
+
+      invariant every i in lanes * row..max_batch { states[i] == before[i] }
+
+      send_back_row(rest, starts, lanes * row, mask, wanted, root, edit states)
     }
+
+    prove every i in 0..count {
+      is_kept_if_shared(text, starts[i], shared, depth + 8, (old states)[i], states[i], root)
+    } by {
+      if states[i] != root { masked_is_piece(rest, starts[i], piece, mask, wanted) }
+    }
+  }
+}
+
+inline fn send_back_row(
+  text: [u8],
+  starts: Column,
+  first: Size,
+  mask: u64,
+  wanted: u64,
+  root: State,
+  edit states: Column,
+) {
+  claim every i in 0..max_batch {
+    states[i]
+      == if first <= i < first + lanes and not has_masked(text, starts[i], mask, wanted) {
+        root
+      } else {
+        (old states)[i]
+      }
+  }
+
+  var loaded = [u64(0); lanes]
+  gather(row_at(starts, first), text.size - 8, edit loaded, at => text.load_le64(at))
+  for k in 0..lanes {
+    states[first + k] = if loaded[k] & mask == wanted { states[first + k] } else { root }
   }
 }
 
 // Lists the keys that are at one kind of node, and returns how many there are.
 simd fn choose(states: Column, count: Count, flag: Size, edit chosen: [u32]) -> Count {
+  claim result <= chosen.size, every j in 0..result { chosen[j] < count }
+  claim every i in 0..count {
+    if states[i] & flag != 0 { chosen[..result].has(u32(i)) }
+  }
+
   simd512.enable()
   var found = 0
   for block in 0..(count + 15) / 16 {
+    invariant 0 <= found <= chosen.size, every j in 0..found { chosen[j] < count }
+    invariant every i in 0..min(16 * block, count) {
+      if states[i] & flag != 0 { chosen[..found].has(u32(i)) }
+    }
+
     first = 16 * block
     var mask = u64(masks.bitmask_x16(k => states[first + k] & flag != 0)), keys = [u32(0); 16]
     if count - first < 16 { mask &= (u64(1) << (count - first)) - 1 }
     for k in 0..16 { keys[k] = u32(first) + u32(k) }
+    prove every k in 0..16 {
+      has_bit(mask, k) == (first + k < count and states[first + k] & flag != 0)
+    }
+
+    prove every k in 0..16 { keys[k] == first + k }
+    spec before = chosen[..found]
+    spec at = found
     found = filters.append_selected_u32(keys, mask, edit chosen, found)
+    prove found >= at
+    prove chosen[..at] == before
+    prove every k in 0..16 {
+      if has_bit(mask, k) { chosen[at..found].has(keys[k]) }
+    }
+
+    prove every i in first..min(first + 16, count) {
+      if states[i] & flag != 0 { chosen[at..found].has(u32(i)) }
+    } by {
+      prove keys[i - first] == i
+    }
+
+    prove every key in before { chosen[..found].has(key) }
   }
 
   found
@@ -320,49 +430,112 @@ simd fn KeyIndex.step_runs(
   self,
   text: [u8],
   starts: Column,
+  count: ProofOnly<Count>,
   chosen: [u32],
   edit states: Column,
 ) -> Bool {
+  proved require all_lead(@trie, text, starts, count, states), every key in chosen { key < count }
+  proved require every i in 0..count {
+    if states[i] & run_flag != 0 { chosen.has(u32(i)) }
+  }
+
+  claim all_lead(@trie, text, starts, count, states)
+  claim result or every i in 0..count { states[i] & run_flag == 0 }
+
   runs = @trie.runs[..]
-  var reached = 0
-  for key in chosen {
+  var reached: Size = 0
+  for done, key in chosen {
+    invariant all_lead(@trie, text, starts, count, states)
+    invariant reached & run_flag != 0 or every i in 0..count {
+      if states[i] & run_flag != 0 { chosen[done..].has(u32(i)) }
+    }
+
     run = runs[states[key] ^ run_flag]
-    at = starts[key] + run.depth
-    bytes = text[at..at + run_bytes]
-    same = masks.bitmask_x32(k => bytes[k] == run.bytes[k])
-    deciding = min((~same).trailing_zeros(), run.last)
-    (ours, theirs) = (@trie.ranks[bytes[deciding]], @trie.ranks[run.bytes[deciding]])
-    next = run.next[Int(ours >= theirs) + Int(ours > theirs)]
+    next = after_run(run, text, starts[key] + run.depth, @trie.ranks)
+    proof {
+      flags_tell_kind(states[key])
+      run_leads(@trie, states[key], text, starts[key], next)
+    }
+
     states[key] = next
+    proof flag_joins(reached, next)
     reached |= next
   }
 
   reached & run_flag != 0
 }
 
+inline fn after_run(run: Run, text: [u8], at: Size, ranks: [u16; 256]) -> State {
+  claim at + run_bytes <= text.size, is_after_run(run, text[at..], ranks, result)
+
+  bytes = text[at..at + run_bytes]
+  same = masks.bitmask_x32(k => bytes[k] == run.bytes[k])
+  deciding = min((~same).trailing_zeros(), run.last)
+  (ours, theirs) = (ranks[bytes[deciding]], ranks[run.bytes[deciding]])
+  prove every k in 0..deciding { bytes[k] == run.bytes[k] }
+  prove deciding == run.last or bytes[deciding] != run.bytes[deciding]
+  prove decides_run(
+    run,
+    text[at..],
+    ranks,
+    deciding,
+    run.next[Int(ours >= theirs) + Int(ours > theirs)],
+  )
+  run.next[Int(ours >= theirs) + Int(ours > theirs)]
+}
+
+// Moves on the first `chosen` of the keys that `scratch` lists.
 fn KeyIndex.step_forks(
   self,
   text: [u8],
   starts: Column,
-  count: Count,
+  count: ProofOnly<Count>,
+  chosen: Count,
   edit states: Column,
   edit scratch: Scratch,
 ) {
-  widest = enter_forks(@trie.forks, text, starts, count, states, edit scratch)
-  words.pack(edit scratch.words, count, @trie.delimiter)
+  proved require all_lead(@trie, text, starts, count, states)
+  proved require every j in 0..chosen { scratch.chosen[j] < count }
+  claim all_lead(@trie, text, starts, count, states)
+
+  widest = enter_forks(@trie.forks, text, starts, chosen, states, edit scratch)
+  spec entered = scratch
+  words.pack(edit scratch.words, chosen, @trie.delimiter)
   words.search_ranges(
     @trie.words,
     scratch.words,
-    count,
+    chosen,
     widest,
     edit scratch.places,
     scratch.last_places,
   )
-  @follow_branches(scratch.words, count, edit scratch.places)
-  for i in 0..count { states[scratch.chosen[i]] = scratch.places[i] }
+  spec places = scratch.places
+  @follow_branches(scratch.words, chosen, edit scratch.places)
+  prove every j in 0..chosen {
+    leads(@trie, scratch.places[j], key_from(text, starts[scratch.chosen[j]], @trie.delimiter))
+  } by {
+    key = scratch.chosen[j]
+    prove has_entered(@trie.forks, text, starts, states, entered, j, widest)
+    number = states[key] - fork_flag
+    fork_has_range(@trie, number)
+    prove words.is_place(
+      @trie.words,
+      entered.places[j],
+      entered.last_places[j],
+      scratch.words[j],
+      places[j],
+    )
+    loaded_fork_leads(@trie, states[key], text, starts[key], entered.words[j], places[j])
+  }
+
+  for j in 0..chosen {
+    invariant all_lead(@trie, text, starts, count, states)
+
+    states[scratch.chosen[j]] = scratch.places[j]
+  }
 
   // The spare lanes of a later step's last row mustn't take these states for places.
-  scratch.places[..lanes * rows_for(count)].fill(0)
+  scratch.places[..lanes * rows_for(chosen)].fill(0)
 }
 
 // Loads the chosen keys' next bytes and their forks' places. Returns the most words in any fork.
@@ -374,10 +547,17 @@ simd fn enter_forks(
   states: Column,
   edit scratch: Scratch,
 ) -> Size {
+  claim scratch.chosen == old scratch.chosen
+  claim every j in 0..count { has_entered(forks, text, starts, states, scratch, j, result) }
+
   var widest = 0
   for i in 0..count {
+    invariant scratch.chosen == old scratch.chosen
+    invariant every j in 0..i { has_entered(forks, text, starts, states, scratch, j, widest) }
+
     key = scratch.chosen[i]
     Fork { depth, first_word, last_word } = forks[states[key] ^ fork_flag]
+    proof flags_tell_kind(states[key])
     scratch.words[i] = text.load_le64(starts[key] + depth)
     (scratch.places[i], scratch.last_places[i]) = (first_word, last_word)
     widest = max(widest, last_word - first_word)
@@ -388,20 +568,46 @@ simd fn enter_forks(
 
 // Replaces the place that a search found for each word by the state that it leads to.
 simd fn KeyIndex.follow_branches(self, sought: WordColumn, count: Count, edit places: Column) {
+  claim every i in 0..count {
+    places[i] == branch_for(@trie.words, @trie.branches, sought[i], (old places)[i])
+  }
+
   simd512.enable()
   simd.enable_gathers()
   (sorted, branches) = (@trie.words[..], @trie.branches[..])
-  last_word: Size = sorted.size - 1
-  last_branch: Size = branches.size - 1
   for row in 0..rows_for(count) {
-    first = lanes * row
-    var found = [u64(0); lanes], branch = row_at(places, first), next: Row = [0; lanes]
-    gather(branch, last_word, edit found, at => sorted[at])
-    for k in 0..lanes {
-      branch[k] = 2 * branch[k] + Int(found[k] == sought[first + k])
+    invariant every i in 0..lanes * row {
+      places[i] == branch_for(sorted, branches, sought[i], (old places)[i])
     }
 
-    gather(branch, last_branch, edit next, at => branches[at])
-    for k in 0..lanes { places[first + k] = next[k] }
+    invariant every i in lanes * row..max_batch { places[i] == (old places)[i] }
+
+    follow_row(sorted, branches, sought, lanes * row, edit places)
   }
+}
+
+inline fn follow_row(
+  sorted: [u64],
+  branches: [State],
+  sought: WordColumn,
+  first: Size,
+  edit places: Column,
+) {
+  claim every i in 0..max_batch {
+    places[i]
+      == if first <= i < first + lanes {
+        branch_for(sorted, branches, sought[i], (old places)[i])
+      } else {
+        (old places)[i]
+      }
+  }
+
+  var found = [u64(0); lanes], branch = row_at(places, first), next: Row = [0; lanes]
+  gather(branch, sorted.size - 1, edit found, at => sorted[at])
+  for k in 0..lanes {
+    branch[k] = 2 * branch[k] + Int(found[k] == sought[first + k])
+  }
+
+  gather(branch, branches.size - 1, edit next, at => branches[at])
+  for k in 0..lanes { places[first + k] = next[k] }
 }

@@ -4,7 +4,7 @@ import ./boundaries { Tolerance }
 import ./search { Plan }
 import ./shard_files
 import ./sharding { Outcome }
-import ./surveys
+import ./slots
 
 const bar_width = 24
 const max_key_bytes = 60
@@ -119,7 +119,7 @@ fn describe_cut(plan: Plan, boundary: Size) -> Text {
 
   slot = plan.survey.slot_at(cut)
   key = quoted(plan.survey.keys[(slot - 1) / 2].head)
-  if not surveys.is_key(slot) { return "after {key}" }
+  if not slots.is_key(slot) { return "after {key}" }
   if cut == plan.survey.spans[slot].start { "at {key}" } else { "inside {key}, which is divided" }
 }
 

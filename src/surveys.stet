@@ -9,6 +9,7 @@ import ./dataset { Dataset }
 import ./passes { Batch }
 import ./records { KeyField }
 import ./shortlists { Keeper }
+import ./slots { is_key }
 import ./splitters { Splitter }
 
 // Sorted, distinct keys to count. Each gap around them has the average number of bytes between its
@@ -92,8 +93,6 @@ simd fn count_down(batch: Batch, first: Size, edit countdowns: [Countdown]) -> S
 }
 
 fn Tally.bytes(self, countdown: Countdown) -> Size { @allowed - countdown.left }
-
-pub fn is_key(slot: Size) -> Bool { slot % 2 == 1 }
 
 fn spans_of(tallies: [Tally], countdowns: [Countdown]) -> List<Span> {
   var spans = List<Span>(), start: Size = 0

@@ -1,12 +1,6 @@
 // What makes a trie sound, and why building one keeps it so.
 part of key_index
 
-spec fn are_in_order(keys: [List<u8>]) -> Bool {
-  every j in 0..keys.size {
-    every i in 0..j { keys[i].less(keys[j]) }
-  }
-}
-
 proof fn neighbors_are_enough(keys: [List<u8>]) {
   require every i in 1..keys.size { keys[i - 1].less(keys[i]) }
   decreases keys.size
@@ -151,6 +145,7 @@ spec fn is_sound_fork(trie: Trie, fork: Fork, group: Group) -> Bool {
 
 spec fn is_sound(trie: Trie) -> Bool {
   are_in_order(trie.keys)
+    and 2 * trie.keys.size < run_flag
     and (every key in trie.keys {
       every byte in key { not ends_key(byte, trie.delimiter) }
     })
