@@ -8,17 +8,41 @@ import masks
 import cpu/simd512
 import ./dataset { Dataset }
 import ./key_index { KeyIndex }
-import ./records { KeyField }
+import ./records { KeyField, field_start, is_record }
+import ./slots { is_slot }
 import ./splitters { LongIndex, Splitter }
 import ./columns { Column, Count, max_batch }
 
 // Some records that follow one another. Record i is text[starts[i]..starts[i + 1]].
-pub data Batch {
-  text: [u8],    // This has `dataset.padding` spare bytes after the records.
-  offset: Size,  // Where `text` is in the file.
-  starts: [Size],
-  slots: [Size],
+pub type Batch {
+  pub readonly text: [u8],    // This has `dataset.padding` spare bytes after the records.
+  pub readonly offset: Size,  // Where `text` is in the file.
+  pub readonly starts: [Size],
+  pub readonly slots: [Size],
+  field: ProofOnly<KeyField>,
+  keys: ProofOnly<List<Splitter>>,
 } where starts.size == slots.size + 1
+  claim are_records(@text, @starts, @slots.size)
+  claim if @keys.all(key => not key.is_long()) {
+    have_slots(@text, @starts, @field, @keys.map(key => key.head), @slots)
+  }
+
+// Whether these are the starts of `count` records in a row, and then the end of the last.
+pub spec fn are_records(text: [u8], starts: [Size], count: Int) -> Bool {
+  0 <= count < starts.size and every i in 0..count { is_record(text, starts[i], starts[i + 1]) }
+}
+
+spec fn have_slots(
+  text: [u8],
+  starts: [Size],
+  field: KeyField,
+  keys: [List<u8>],
+  slots: [Size],
+) -> Bool {
+  are_records(text, starts, slots.size) and every i in 0..slots.size {
+    is_slot(keys, field.key_of(text[starts[i]..starts[i + 1] - 1]), slots[i])
+  }
+}
 
 // Visits the records in the input's order, with their slots among these sorted keys.
 pub fn each_batch<E>(
@@ -27,30 +51,95 @@ pub fn each_batch<E>(
   keys: [Splitter],
   visit: fn(Batch) fails E | io.Error,
 ) {
-  held: List<[u8]> = keys.filter(key => not key.is_long()).map(key => key.head[..])
-  index = KeyIndex(held, if field.number == 0 { '\n' } else { field.delimiter })
-  long_index = LongIndex(keys, data)
-  var lines = Lines {}, scratch = key_index.Scratch()
-  var key_starts: Column = [0; max_batch], slots: Column = [0; max_batch]
+  var finder = Finder(data, field, keys), lines = Lines {}
   data.each_block((text, size, offset) => {
+    invariant finder.field == field, finder.keys == keys
+
     lines.start_block()
     loop {
+      invariant lines.are_in(text), finder.field == field, finder.keys == keys
+
       count = lines.next_batch(text, size)
       if count == 0 { break }
       starts = lines.starts[..count + 1]
-      find_keys(text, starts, field, edit key_starts[..count])
-      key_starts[count..].fill(0)
-      index.find_slots(text, key_starts, count, edit slots, edit scratch)
-      if not long_index.is_empty() {
-        // Each key adds 2 to the slots above it and 1 to its own, so the two kinds' slots add up.
-        for i in 0..count {
-          slots[i] += long_index.slot_of(field.key(text[starts[i]..starts[i + 1] - 1]), data)
-        }
-      }
-
-      visit(Batch { text, offset, starts, slots: slots[..count] })
+      finder.find(text, starts, data)
+      visit(finder.batch(text, offset, starts))
     }
   })
+}
+
+// Finds the slots of a batch's records.
+type Finder {
+  field: KeyField,
+  keys: ProofOnly<List<Splitter>>,
+  index: KeyIndex,
+  long_index: LongIndex,
+  scratch: key_index.Scratch,
+  key_starts: Column = [0; max_batch],
+  slots: Column = [0; max_batch],
+}
+  claim @index.delimiter() == @field.terminator()
+  claim if @keys.all(key => not key.is_long()) {
+    @long_index.is_empty() and @index.keys() == @keys.map(key => key.head)
+  }
+
+fn Finder.new(data: Dataset, field: KeyField, keys: [Splitter]) -> Finder {
+  claim if succeeds { result.field == field and result.keys == keys }
+
+  held: List<[u8]> = keys.filter(key => not key.is_long()).map(key => key.head[..])
+  Finder {
+    field,
+    keys: proof_only(keys),
+    index: KeyIndex(held, field.terminator()),
+    long_index: LongIndex(keys, data),
+    scratch: key_index.Scratch(),
+  }
+}
+
+fn Finder.find(edit self, text: [u8], starts: [Size], data: Dataset) {
+  proved require are_records(text, starts, starts.size - 1)
+  claim @field == old @field, @keys == old @keys
+  claim if succeeds { @has_found(text, starts) }
+
+  count = starts.size - 1
+  find_keys(text, starts, @field, edit @key_starts[..count])
+  @key_starts[count..].fill(0)
+  @index.find_slots(text, @key_starts, count, edit @slots, edit @scratch)
+  prove every i in 0..count {
+    is_slot(@index.keys(), @field.key_of(text[starts[i]..starts[i + 1] - 1]), @slots[i])
+  } by {
+    records.start_gives_key(@field, text, starts[i], starts[i + 1])
+  }
+
+  if not @long_index.is_empty() {
+    // Each key adds 2 to the slots above it and 1 to its own, so the two kinds' slots add up.
+    for i in 0..count {
+      @slots[i] += @long_index.slot_of(@field.key(text[starts[i]..starts[i + 1] - 1]), data)
+    }
+  }
+}
+
+spec fn Finder.has_found(self, text: [u8], starts: [Size]) -> Bool {
+  opaque
+
+  are_records(text, starts, starts.size - 1)
+    and starts.size - 1 <= max_batch
+    and if @keys.all(key => not key.is_long()) {
+      have_slots(text, starts, @field, @keys.map(key => key.head), @slots[..starts.size - 1])
+    }
+}
+
+fn Finder.batch(self, text: [u8], offset: Size, starts: [Size]) -> Batch {
+  proved require @has_found(text, starts)
+
+  Batch {
+    text,
+    offset,
+    starts,
+    slots: @slots[..starts.size - 1],
+    field: proof_only(@field),
+    keys: @keys,
+  }
 }
 
 // Finds a block's lines, 64 bytes at a time. Those beyond a full batch are kept for the next.
@@ -61,14 +150,33 @@ data Lines {
   are_short: Bool = false,
 }
 
+spec fn Lines.are_in(self, text: [u8]) -> Bool { has_all_lines(text, @starts, @found, @scanned) }
+
+// Whether no line feed before `scanned` comes after these records.
+spec fn has_all_lines(text: [u8], starts: [Size], found: Int, scanned: Int) -> Bool {
+  are_records(text, starts, found)
+    and starts[found] <= scanned <= text.size
+    and every at in starts[found]..scanned { text[at] != '\n' }
+}
+
 fn Lines.start_block(edit self) { (@starts[0], @found, @scanned) = (0, 0, 0) }
 
 // Drops the last batch's lines, and returns how many the next one has.
 fn Lines.next_batch(edit self, text: [u8], size: Size) -> Count {
+  proved require @are_in(text)
+  claim @are_in(text), result == min(@found, max_batch)
+
+  // No record is skipped or repeated, between two batches or at the block's end.
+  claim @starts[0] == (old @starts)[min(old @found, max_batch)]
+  claim if result == 0 {
+    every at in @starts[0]..size { text[at] != '\n' }
+  }
+
   taken = min(@found, max_batch)
   if taken > 0 { @are_short = @starts[taken] - @starts[0] < 32 * taken }
   @found -= taken
   @starts.copy_items(taken, 0, @found + 1)
+  prove every i in 0..@found + 1 { @starts[i] == (old @starts)[taken + i] }
   if @are_short { scan<8>(edit self, text, size) } else { scan<2>(edit self, text, size) }
   min(@found, max_batch)
 }
@@ -76,22 +184,33 @@ fn Lines.next_batch(edit self, text: [u8], size: Size) -> Count {
 // It stores n starts at a time, wanted or not, which saves a branch that can't be predicted.
 simd fn scan<n>(edit lines: Lines, text: [u8], size: Size) {
   require size + 64 <= text.size
+  proved require lines.are_in(text)
+  claim lines.are_in(text), lines.starts[0] == old lines.starts[0]
+  claim lines.scanned >= size or lines.found >= max_batch
 
   simd512.enable()
   var found: Int = lines.found, at: Size = lines.scanned
   while at < size and found < max_batch {
+    invariant has_all_lines(text, lines.starts, found, at), lines.starts[0] == old lines.starts[0]
+
     var mask = masks.bitmask_x64(lane => text[at + lane] == '\n')
     next = found + 1
     found += mask.count_ones()
     for k in 0..n {
-      lines.starts[next + k] = at + 1 + masks.first_set_bit(mask)
-      mask = masks.clear_first_set_bit(mask)
+      invariant lines.starts[0] == old lines.starts[0],
+        found - mask.count_ones() == min(next - 1 + k, found)
+      invariant has_lines_up_to(mask, text, lines.starts, found - mask.count_ones(), at)
+
+      take_line(edit mask, edit lines.starts, next + k, at, proof_only(text), proof_only(found))
     }
 
     var more = next + n
     while mask != 0 {
-      lines.starts[more] = at + 1 + masks.first_set_bit(mask)
-      mask = masks.clear_first_set_bit(mask)
+      invariant lines.starts[0] == old lines.starts[0],
+        found - mask.count_ones() == min(more - 1, found)
+      invariant has_lines_up_to(mask, text, lines.starts, found - mask.count_ones(), at)
+
+      take_line(edit mask, edit lines.starts, more, at, proof_only(text), proof_only(found))
       more += 1
     }
 
@@ -101,9 +220,52 @@ simd fn scan<n>(edit lines: Lines, text: [u8], size: Size) {
   (lines.found, lines.scanned) = (found, at)
 }
 
+// Whether the mask has the line feeds that come after these records, in the 64 bytes from `at` on.
+spec fn has_lines_up_to(mask: u64, text: [u8], starts: [Size], found: Int, at: Int) -> Bool {
+  are_records(text, starts, found)
+    and 0 <= at
+    and starts[found] <= at + 64 <= text.size
+    and (every before in starts[found]..at { text[before] != '\n' })
+    and every k in 0..64 {
+      has_bit(mask, k) == (at + k >= starts[found] and text[at + k] == '\n')
+    }
+}
+
+// Moves the mask's first line feed to starts[place]. If it has none, that's beyond those found.
+inline fn take_line(
+  edit mask: u64,
+  edit starts: [Size; max_batch + 64],
+  place: Int,
+  at: Size,
+  text: ProofOnly<List<u8>>,
+  found: ProofOnly<Int>,
+) {
+  proved require found - mask.count_ones() == min(place - 1, found)
+  proved require has_lines_up_to(mask, text, starts, found - mask.count_ones(), at)
+  claim found - mask.count_ones() == min(place, found), starts[0] == old starts[0]
+  claim has_lines_up_to(mask, text, starts, found - mask.count_ones(), at)
+
+  spec first = masks.first_set_bit(mask)
+  prove masks.clear_first_set_bit(mask).count_ones() == max(mask.count_ones() - 1, 0)
+  prove (mask == 0) == (mask.count_ones() == 0)
+  prove every other in at..at + first {
+    other < starts[found - mask.count_ones()] or text[other] != '\n'
+  } by {
+    prove not has_bit(mask, other - at)
+  }
+
+  starts[place] = at + 1 + masks.first_set_bit(mask)
+  prove if mask != 0 { is_record(text, starts[place - 1], starts[place]) }
+  mask = masks.clear_first_set_bit(mask)
+}
+
 // Finds where each line's key starts. For a line with too few fields, that's its line feed.
 simd fn find_keys(text: [u8], starts: [Size], field: KeyField, edit keys: [Size]) {
   require starts.size == keys.size + 1
+  proved require are_records(text, starts, keys.size)
+  claim every i in 0..keys.size {
+    keys[i] == key_start(text, starts[i], starts[i + 1] - 1, field)
+  }
 
   simd512.enable()
   if field.number <= 1 {
@@ -111,16 +273,67 @@ simd fn find_keys(text: [u8], starts: [Size], field: KeyField, edit keys: [Size]
     return
   }
 
-  KeyField { number, delimiter } = field
   for i in 0..keys.size {
-    (start, end) = (starts[i], starts[i + 1] - 1)
-    near = text[start..start + 64]
-    var mask = masks.bitmask_x64(lane => near[lane] == delimiter)
-    for _ in 2..min(number, 66) { mask = masks.clear_first_set_bit(mask) }
-    keys[i] = if mask != 0 {
-      min(start + masks.first_set_bit(mask) + 1, end)
-    } else {
-      start + field.bounds(text[start..end]).0
+    invariant every done in 0..i {
+      keys[done] == key_start(text, starts[done], starts[done + 1] - 1, field)
     }
+
+    keys[i] = find_key(text, starts[i], starts[i + 1] - 1, field)
   }
+}
+
+spec fn key_start(text: [u8], start: Int, end: Int, field: KeyField) -> Int {
+  require 0 <= start <= end <= text.size
+
+  start + field_start(text[start..end], field.delimiter, field.number)
+}
+
+inline fn find_key(text: [u8], start: Size, end: Int, field: KeyField) -> Size {
+  proved require start <= end <= text.size, field.number > 1
+  claim result == key_start(text, start, end, field)
+
+  KeyField { number, delimiter } = field
+  near = text[start..start + 64]
+  spec rest = text[start..]
+  var mask = masks.bitmask_x64(lane => near[lane] == delimiter)
+  for next in 2..min(number, 66) {
+    invariant has_delimiters(mask, rest, delimiter, next - 1)
+
+    proof first_bit_ends_field(mask, rest, delimiter, next - 1)
+    mask = masks.clear_first_set_bit(mask)
+  }
+
+  proof {
+    first_bit_ends_field(mask, rest, delimiter, min(number, 66) - 1)
+    records.field_start_in_prefix(rest, end - start, delimiter, number)
+    prove rest[..end - start] == text[start..end]
+  }
+
+  if mask != 0 {
+    min(start + masks.first_set_bit(mask) + 1, end)
+  } else {
+    start + field.bounds(text[start..end]).0
+  }
+}
+
+// Whether the mask has those of a text's first 64 bytes that end this field or a later one.
+spec fn has_delimiters(mask: u64, text: [u8], delimiter: u8, number: Int) -> Bool {
+  text.size >= 64 and every k in 0..64 {
+    has_bit(mask, k) == (k >= field_start(text, delimiter, number) and text[k] == delimiter)
+  }
+}
+
+proof fn first_bit_ends_field(mask: u64, text: [u8], delimiter: u8, number: Int) {
+  require has_delimiters(mask, text, delimiter, number), number >= 1
+  claim if mask != 0 {
+    number <= 64 and field_start(text, delimiter, number + 1) == masks.first_set_bit(mask) + 1
+  }
+
+  claim has_delimiters(masks.clear_first_set_bit(mask), text, delimiter, number + 1)
+
+  start = field_start(text, delimiter, number)
+  (found, first) = (start + text[start..].find_or_end(delimiter), masks.first_set_bit(mask))
+  if found < 64 { prove has_bit(mask, found) }
+  if mask != 0 { prove text[start..][first - start] == delimiter }
+  prove first == min(found, 64)
 }

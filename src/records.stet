@@ -26,15 +26,46 @@ pub spec fn key_from(text: [u8], start: Int, delimiter: u8) -> [u8] {
   rest[..rest.find_where(byte => ends_key(byte, delimiter)) else rest.size]
 }
 
+// Where a line's field starts, or the line's size if it has too few.
+pub spec fn field_start(line: [u8], delimiter: u8, number: Int) -> Int {
+  decreases number
+  claim min(number - 1, line.size) <= result <= line.size, result >= 0
+
+  if number <= 1 { return 0 }
+  previous = field_start(line, delimiter, number - 1)
+  min(previous + line[previous..].find_or_end(delimiter) + 1, line.size)
+}
+
+pub spec fn KeyField.key_of(self, line: [u8]) -> [u8] {
+  rest = line[field_start(line, @delimiter, @number)..]
+  if @number == 0 { line } else { rest[..rest.find_or_end(@delimiter)] }
+}
+
+// What ends a key, besides a line feed.
+pub fn KeyField.terminator(self) -> u8 {
+  if @number == 0 { '\n' } else { @delimiter }
+}
+
 // Returns where the key starts and ends in a line that has no line feed. A line with too few fields
 // has the empty key, as it does for sort(1).
 pub inline fn KeyField.bounds(self, line: [u8]) -> (Size, Size) {
   claim result.0 <= result.1 <= line.size
+  claim result.0 == field_start(line, @delimiter, @number),
+    line[result.0..result.1] == @key_of(line)
 
   if @number == 0 { return (0, line.size) }
   var start: Size = 0
-  for _ in 1..@number {
-    size = line[start..].find(@delimiter) else return (line.size, line.size)
+  for number in 1..@number {
+    invariant start == field_start(line, @delimiter, number)
+
+    size = line[start..].find(@delimiter) else {
+      prove every later in number + 1..@number + 1 {
+        field_start(line, @delimiter, later) == line.size
+      }
+
+      return (line.size, line.size)
+    }
+
     start += size + 1
   }
 
@@ -42,6 +73,61 @@ pub inline fn KeyField.bounds(self, line: [u8]) -> (Size, Size) {
 }
 
 pub fn KeyField.key(self, line: [u8]) -> [u8] {
+  claim result == @key_of(line)
+
   (start, end) = @bounds(line)
   line[start..end]
+}
+
+// A line's field starts where it would in a longer text, unless the line has ended by then.
+pub proof fn field_start_in_prefix(text: [u8], size: Int, delimiter: u8, number: Int) {
+  require 0 <= size <= text.size
+  decreases number
+  claim field_start(text[..size], delimiter, number)
+    == min(field_start(text, delimiter, number), size)
+
+  if number > 1 {
+    field_start_in_prefix(text, size, delimiter, number - 1)
+    previous = field_start(text, delimiter, number - 1)
+    if previous < size {
+      (long, short) =
+        (text[previous..].find_or_end(delimiter), text[..size][previous..].find_or_end(delimiter))
+      if long < short {
+        prove text[..size][previous..][long] == text[previous..][long]
+      }
+
+      if short < size - previous {
+        prove text[..size][previous..][short] == text[previous..][short]
+      }
+
+      prove short == min(long, size - previous)
+    }
+  }
+}
+
+// Whether text[start..end] is one record.
+pub spec fn is_record(text: [u8], start: Int, end: Int) -> Bool {
+  0 <= start < end <= text.size
+    and text[end - 1] == '\n'
+    and every at in start..end - 1 { text[at] != '\n' }
+}
+
+// So a pass needs only each key's start, and not its end.
+pub proof fn start_gives_key(field: KeyField, text: [u8], start: Int, end: Int) {
+  require is_record(text, start, end)
+
+  spec line = text[start..end - 1]
+  claim key_from(text, start + field_start(line, field.delimiter, field.number), field.terminator())
+    == field.key_of(line)
+
+  at = start + field_start(line, field.delimiter, field.number)
+  (found, key) = (key_from(text, at, field.terminator()), field.key_of(line))
+  prove every k in 0..key.size {
+    key[k] == text[at + k] and not ends_key(key[k], field.terminator())
+  }
+
+  prove ends_key(text[at + key.size], field.terminator())
+  if found.size < key.size { prove key[found.size] == text[at + found.size] }
+  if key.size < found.size { prove found[key.size] == text[at + key.size] }
+  prove found.size == key.size
 }

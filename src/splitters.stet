@@ -95,6 +95,10 @@ data Parting { depth: Size, byte: Int, below: Size?, above: Size? = none }
 
 // It takes the long ones of these sorted, distinct splitters.
 pub fn LongIndex.new(all: [Splitter], data: Dataset) -> LongIndex {
+  claim if succeeds {
+    result.is_empty() == all.all(splitter => not splitter.is_long())
+  }
+
   splitters = all.filter(splitter => splitter.is_long())
   var partings = List<Parting>(), right_edge = List<Size>()
   for i in 1..splitters.size {
