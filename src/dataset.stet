@@ -52,29 +52,75 @@ pub fn Dataset.changed(self) -> io.Error { @file.error(:changed) }
 // Makes one pass over the file. Each block holds whole records and then padding. It comes with the
 // size of those records, and their offset.
 pub fn Dataset.each_block<E>(self, visit: fn([u8], Size, Size) fails E | io.Error) {
-  var buffer = List.filled(min(@block_bytes, @total_bytes) + padding, u8(0))
-  var offset: Size = 0  // Where the buffer's first byte is in the file.
-  var held: Size = 0    // The bytes of an unfinished record, at the buffer's start.
-  while offset < @total_bytes {
-    left = @total_bytes - offset
-    if held == left { fail @changed() }  // The last line feed has gone.
-    filled = min(held + @block_bytes, left)
-    buffer.grow_to(filled + padding, 0)
-    @read(offset + held, edit buffer[held..filled])
-    buffer[filled..filled + padding].fill(0)
-
-    if buffer[held..filled].find_last('\n') is some(last) {
-      whole = held + last + 1
-      visit(buffer[..whole + padding], whole, offset)
-      buffer.copy_items(whole, 0, filled - whole)
-      offset += whole
-      held = filled - whole
-    } else {
-      held = filled
-    }
+  var blocks = Blocks { buffer: List.filled(min(@block_bytes, @total_bytes) + padding, u8(0)) }
+  while blocks.next(self) {
+    visit(blocks.buffer[..blocks.whole + padding], blocks.whole, blocks.offset)
   }
 
   if @file.stat() != @stat { fail @changed() }
+}
+
+// The buffer has `filled` bytes from `offset` on, and the first `whole` of them make a block.
+data Blocks { buffer: List<u8>, offset: Size = 0, whole: Size = 0, filled: Size = 0 }
+
+// Moves on to the next block, or returns false if there's none.
+fn Blocks.next(edit self, data: Dataset) -> Bool {
+  claim never uses files except [files.read]
+
+  // The blocks follow one another to the file's end, and each stops at the end of a record.
+  claim if succeeds {
+    @offset == old @offset + old @whole and result == (@offset < data.total_bytes)
+  }
+
+  claim if succeeds and result {
+    0 < @whole
+      and @whole + padding <= @buffer.size
+      and @buffer[@whole - 1] == '\n'
+      and every at in @whole..@whole + padding { @buffer[at] != '\n' }
+  }
+
+  claim every contents: List<u8> {
+    if succeeds and io.holds(data.file.name, contents) and (old self).are_from(data, contents) {
+      @are_from(data, contents)
+    }
+  }
+
+  var held: Size = @filled - @whole  // The bytes of an unfinished record.
+  @buffer.copy_items(@whole, 0, held)
+  (@offset, @whole, @filled) = (@offset + @whole, 0, held)
+  while @offset < data.total_bytes {
+    invariant @offset == old @offset + old @whole, @filled == held
+    invariant every contents: List<u8> {
+      if io.holds(data.file.name, contents) and (old self).are_from(data, contents) {
+        @are_from(data, contents)
+      }
+    }
+
+    left = data.total_bytes - @offset
+    if held == left { fail data.changed() }  // The last line feed has gone.
+    @filled = min(held + data.block_bytes, left)
+    @buffer.grow_to(@filled + padding, 0)
+    data.read(@offset + held, edit @buffer[held..@filled])
+    @buffer[@filled..@filled + padding].fill(0)
+    if @buffer[held..@filled].find_last('\n') is some(last) {
+      @whole = held + last + 1
+      return true
+    }
+
+    held = @filled
+  }
+
+  false
+}
+
+spec fn Blocks.are_from(self, data: Dataset, contents: [u8]) -> Bool {
+  @filled <= @buffer.size
+    and every at in 0..@filled { data.has_byte(contents, @offset + at, @buffer[at]) }
+}
+
+// Whether a file with these contents has this byte, if a line feed is added at its end.
+spec fn Dataset.has_byte(self, contents: [u8], offset: Int, byte: u8) -> Bool {
+  if offset < @stat.size { contents.get(offset) == byte } else { byte == '\n' }
 }
 
 // Returns the record that the byte at this offset belongs to.
@@ -106,6 +152,11 @@ pub fn Dataset.record_at(self, offset: Size) -> Record {
 // Fills `into`, as if the file ended with a line feed.
 pub fn Dataset.read(self, offset: Size, edit into: [u8]) {
   require offset + into.size <= @total_bytes
+  claim every contents: List<u8> {
+    if succeeds and io.holds(@file.name, contents) {
+      every at in 0..into.size { @has_byte(contents, offset + at, into[at]) }
+    }
+  }
 
   stored = min(into.size, @stat.size - offset)
   if @file.read_at(offset, edit into[..stored]) < stored { fail @changed() }
