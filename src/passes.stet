@@ -9,7 +9,7 @@ import cpu/simd512
 import ./dataset { Dataset }
 import ./key_index { KeyIndex }
 import ./records { KeyField, field_start, is_record }
-import ./slots { is_slot }
+import ./slots { Entry, is_slot }
 import ./splitters { LongIndex, Splitter }
 import ./columns { Column, Count, max_batch }
 
@@ -26,6 +26,17 @@ pub type Batch {
   claim if @keys.all(key => not key.is_long()) {
     have_slots(@text, @starts, @field, @keys.map(key => key.head), @slots)
   }
+
+pub spec fn Batch.entries(self) -> [Entry] {
+  opaque
+
+  claim result.size == @slots.size
+  claim every i, entry in result {
+    entry.slot == @slots[i] and entry.bytes == @starts[i + 1] - @starts[i] and entry.bytes > 0
+  }
+
+  range_list(0, @slots.size).map(i => Entry { slot: @slots[i], bytes: @starts[i + 1] - @starts[i] })
+}
 
 // Whether these are the starts of `count` records in a row, and then the end of the last.
 pub spec fn are_records(text: [u8], starts: [Size], count: Int) -> Bool {

@@ -1,12 +1,9 @@
 // A counting pass finds the exact position of each proposed key.
-//
-// Nobody knows which gaps will need another sample until the pass is over. So it also *marks* a few
-// records in each gap that might, by noting their offsets. Sampling again then takes a few seeks
-// and not another pass.
 import random { Rng }
 import ./boundaries { Cut, Goal, Span }
+import ./counts { Counter, Mark }
 import ./dataset { Dataset }
-import ./passes { Batch }
+import ./passes
 import ./records { KeyField }
 import ./shortlists { Keeper }
 import ./slots { is_key }
@@ -17,24 +14,10 @@ import ./splitters { Splitter }
 pub data Proposal { keys: List<Splitter>, mark_spacings: List<Size?> }
   where mark_spacings.size == keys.size + 1
 
-pub data Mark { slot: Size, offset: Size }
-
 pub type Survey {
   pub readonly keys: List<Splitter>,
   pub readonly spans: List<Span>,  // One for each slot, as key_index numbers them.
   pub readonly marks: List<Mark>,  // In the input's order.
-}
-
-// What every record changes is kept small, so that it stays in the cache. A record with more bytes
-// than are `left` gets a closer look, so a slot's first one always does.
-data Countdown { left: u16 = 0, last_record_bytes: u16 = 0 }
-
-// A slot as of its last closer look.
-data Tally {
-  allowed: Size = 0,  // Its bytes, and what its countdown then started from.
-  first_record_bytes: Size = 0,
-  last_record_bytes: Size = 0,
-  next_mark: Int = 0,  // The record that takes its bytes past this is marked.
 }
 
 pub fn count(
@@ -44,73 +27,13 @@ pub fn count(
   edit keeper: Keeper?,
   edit rng: Rng,
 ) -> Survey {
-  slots = 2 * proposal.keys.size + 1
-  var countdowns = List.filled(slots, Countdown {}), tallies = List.filled(slots, Tally {})
-  var marks = List<Mark>()
+  var counter = Counter(2 * proposal.keys.size + 1), marks = List<Mark>()
   passes.each_batch(data, field, proposal.keys, batch => {
-    var i = count_down(batch, 0, edit countdowns)
-    while i < batch.slots.size {
-      slot = batch.slots[i]
-      edit tally = tallies[slot]
-      tally.last_record_bytes = batch.starts[i + 1] - batch.starts[i]
-      if tally.allowed == 0 { tally.first_record_bytes = tally.last_record_bytes }
-      bytes = tally.bytes(countdowns[slot]) + tally.last_record_bytes
-      var left = u16.max_value()
-      if not is_key(slot) and proposal.mark_spacings[slot / 2] is some(spacing) {
-        if bytes > tally.next_mark {
-          marks.push(Mark { slot, offset: batch.offset + batch.starts[i] })
-          tally.next_mark = bytes + rng.below(2 * spacing + 1)
-        }
-
-        left = u16(min(tally.next_mark - bytes, Int(left)))
-      }
-
-      tally.allowed = bytes + left
-      countdowns[slot] = Countdown { left }
-      i = count_down(batch, i + 1, edit countdowns)
-    }
-
-    if edit keeper is some(kept) {
-      kept.add(batch, slot => tallies[slot].bytes(countdowns[slot]))
-    }
+    counter.add(batch, proposal.mark_spacings, edit marks, edit rng)
+    if edit keeper is some(kept) { kept.add(batch, slot => counter.bytes_so_far(slot)) }
   })
 
-  Survey { keys: proposal.keys, spans: spans_of(tallies, countdowns), marks }
-}
-
-// Counts records from `first` on, and returns the number of the one that needs a closer look. If
-// none does, that's the batch's size.
-simd fn count_down(batch: Batch, first: Size, edit countdowns: [Countdown]) -> Size {
-  Batch { starts, slots, .. } = batch
-  for i in first..slots.size {
-    bytes = starts[i + 1] - starts[i]
-    left = Int(countdowns[slots[i]].left)
-    if not (0 <= bytes <= left) { return i }
-    countdowns[slots[i]] = Countdown { left: u16(left - bytes), last_record_bytes: u16(bytes) }
-  }
-
-  slots.size
-}
-
-fn Tally.bytes(self, countdown: Countdown) -> Size { @allowed - countdown.left }
-
-fn spans_of(tallies: [Tally], countdowns: [Countdown]) -> List<Span> {
-  var spans = List<Span>(), start: Size = 0
-  for slot, tally in tallies {
-    countdown = countdowns[slot]
-    contents: boundaries.Contents = if is_key(slot) {
-      since = Int(countdown.last_record_bytes)
-      :one_key(tally.first_record_bytes, if since > 0 { since } else { tally.last_record_bytes })
-    } else {
-      :gap
-    }
-
-    end = start + tally.bytes(countdown)
-    spans.push(Span { start, end, contents })
-    start = end
-  }
-
-  spans
+  Survey { keys: proposal.keys, spans: counter.spans(), marks }
 }
 
 // Returns the slot that has the byte at this position.
