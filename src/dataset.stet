@@ -30,6 +30,14 @@ pub fn open(path: Path, block_bytes: Size = default_block_bytes) -> Dataset {
 pub fn of(take file: io.File, block_bytes: Size) -> Dataset {
   require block_bytes > 0
 
+  // A line feed is added exactly when the last line has none.
+  claim every contents: List<u8> {
+    if succeeds and result.holds(contents) and contents.size == result.stat.size {
+      result.total_bytes
+        == contents.size + if contents.size == 0 or contents.last() == '\n' { 0 } else { 1 }
+    }
+  }
+
   stat = file.stat()
   if stat.kind is :folder { fail file.error(:is_folder) }
   if stat.kind is not :file { fail file.error(:not_file) }
@@ -49,51 +57,55 @@ pub fn of(take file: io.File, block_bytes: Size) -> Dataset {
 // The failure for when two passes disagree.
 pub fn Dataset.changed(self) -> io.Error { @file.error(:changed) }
 
-// Makes one pass over the file. Each block holds whole records and then padding. It comes with the
-// size of those records, and their offset.
-pub fn Dataset.each_block<E>(self, visit: fn([u8], Size, Size) fails E | io.Error) {
-  var blocks = Blocks { buffer: List.filled(min(@block_bytes, @total_bytes) + padding, u8(0)) }
-  while blocks.next(self) {
-    visit(blocks.buffer[..blocks.whole + padding], blocks.whole, blocks.offset)
-  }
-
-  if @file.stat() != @stat { fail @changed() }
+// One pass over the file. A block is the first `size` bytes of the buffer, which are whole records.
+pub type Blocks {
+  buffer: List<u8>,
+  pub readonly offset: Size = 0,  // Where the buffer's first byte is in the file.
+  pub readonly size: Size = 0,
+  filled: Size = 0,  // The block, and then the start of an unfinished record.
 }
 
-// The buffer has `filled` bytes from `offset` on, and the first `whole` of them make a block.
-data Blocks { buffer: List<u8>, offset: Size = 0, whole: Size = 0, filled: Size = 0 }
+pub fn Blocks.new(data: Dataset) -> Blocks {
+  claim result.offset == 0, result.size == 0, result.is_whole()
+  claim every contents: List<u8> { result.are_from(data, contents) }
+
+  Blocks { buffer: List.filled(min(data.block_bytes, data.total_bytes) + padding, u8(0)) }
+}
+
+// The block and its padding.
+pub fn Blocks.text(self) -> [u8] { @buffer[..@size + padding] }
+
+// Whether the block stops at the end of a record, and its padding has no line feed.
+pub spec fn Blocks.is_whole(self) -> Bool {
+  @size <= @filled
+    and @size + padding <= @buffer.size
+    and (@size == 0 or @buffer[@size - 1] == '\n')
+    and every at in @size..@size + padding { @buffer[at] != '\n' }
+}
 
 // Moves on to the next block, or returns false if there's none.
-fn Blocks.next(edit self, data: Dataset) -> Bool {
+pub fn Blocks.next(edit self, data: Dataset) -> Bool {
   claim never uses files except [files.read]
 
-  // The blocks follow one another to the file's end, and each stops at the end of a record.
+  // The blocks follow one another to the file's end.
   claim if succeeds {
-    @offset == old @offset + old @whole and result == (@offset < data.total_bytes)
+    @offset == old @offset + old @size and result == (@offset < data.total_bytes)
   }
 
-  claim if succeeds and result {
-    0 < @whole
-      and @whole + padding <= @buffer.size
-      and @buffer[@whole - 1] == '\n'
-      and every at in @whole..@whole + padding { @buffer[at] != '\n' }
-  }
-
+  claim if succeeds and result { 0 < @size <= data.total_bytes - @offset and @is_whole() }
   claim every contents: List<u8> {
-    if succeeds and io.holds(data.file.name, contents) and (old self).are_from(data, contents) {
+    if succeeds and data.holds(contents) and (old self).are_from(data, contents) {
       @are_from(data, contents)
     }
   }
 
-  var held: Size = @filled - @whole  // The bytes of an unfinished record.
-  @buffer.copy_items(@whole, 0, held)
-  (@offset, @whole, @filled) = (@offset + @whole, 0, held)
+  var held: Size = @filled - @size  // The bytes of an unfinished record.
+  @buffer.copy_items(@size, 0, held)
+  (@offset, @size, @filled) = (@offset + @size, 0, held)
   while @offset < data.total_bytes {
-    invariant @offset == old @offset + old @whole, @filled == held
+    invariant @offset == old @offset + old @size, @filled == held
     invariant every contents: List<u8> {
-      if io.holds(data.file.name, contents) and (old self).are_from(data, contents) {
-        @are_from(data, contents)
-      }
+      if data.holds(contents) and (old self).are_from(data, contents) { @are_from(data, contents) }
     }
 
     left = data.total_bytes - @offset
@@ -103,23 +115,27 @@ fn Blocks.next(edit self, data: Dataset) -> Bool {
     data.read(@offset + held, edit @buffer[held..@filled])
     @buffer[@filled..@filled + padding].fill(0)
     if @buffer[held..@filled].find_last('\n') is some(last) {
-      @whole = held + last + 1
+      @size = held + last + 1
       return true
     }
 
     held = @filled
   }
 
+  if data.file.stat() != data.stat { fail data.changed() }
   false
 }
 
-spec fn Blocks.are_from(self, data: Dataset, contents: [u8]) -> Bool {
+pub spec fn Blocks.are_from(self, data: Dataset, contents: [u8]) -> Bool {
   @filled <= @buffer.size
     and every at in 0..@filled { data.has_byte(contents, @offset + at, @buffer[at]) }
 }
 
+// Whether all that has been read from the file agrees with these contents.
+pub spec fn Dataset.holds(self, contents: [u8]) -> Bool { io.holds(@file.name, contents) }
+
 // Whether a file with these contents has this byte, if a line feed is added at its end.
-spec fn Dataset.has_byte(self, contents: [u8], offset: Int, byte: u8) -> Bool {
+pub spec fn Dataset.has_byte(self, contents: [u8], offset: Int, byte: u8) -> Bool {
   if offset < @stat.size { contents.get(offset) == byte } else { byte == '\n' }
 }
 
@@ -153,7 +169,7 @@ pub fn Dataset.record_at(self, offset: Size) -> Record {
 pub fn Dataset.read(self, offset: Size, edit into: [u8]) {
   require offset + into.size <= @total_bytes
   claim every contents: List<u8> {
-    if succeeds and io.holds(@file.name, contents) {
+    if succeeds and @holds(contents) {
       every at in 0..into.size { @has_byte(contents, offset + at, into[at]) }
     }
   }

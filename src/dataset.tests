@@ -6,12 +6,14 @@ type BlockBytes = Int where 1 <= it <= 20
 
 fn read_pass(data: Dataset) -> List<u8> {
   var seen = List<u8>()
-  data.each_block((text, size, offset) => {
+  var blocks = Blocks(data)
+  while blocks.next(data) {
+    (text, size, offset) = (blocks.text(), blocks.size, blocks.offset)
     block = text[..size]
     expect text.size == size + padding and not text[size..].has('\n')
     expect offset == seen.size and block.ends_with("\n")
     seen.extend(block)
-  })
+  }
 
   seen
 }

@@ -3,10 +3,9 @@
 // It takes a batch of records through one stage at a time. Each stage is then a short loop whose
 // turns don't wait for each other, and seldom branch on the data. Even a stage with no vectors is
 // marked `simd`, which keeps it from being inlined, so that it has the registers to itself.
-import io
 import masks
 import cpu/simd512
-import ./dataset { Dataset }
+import ./dataset { Blocks, Dataset }
 import ./key_index { KeyIndex }
 import ./records { KeyField, field_start, is_record }
 import ./slots { Entry, is_slot }
@@ -55,28 +54,85 @@ spec fn have_slots(
   }
 }
 
-// Visits the records in the input's order, with their slots among these sorted keys.
-pub fn each_batch<E>(
-  data: Dataset,
-  field: KeyField,
-  keys: [Splitter],
-  visit: fn(Batch) fails E | io.Error,
-) {
-  var finder = Finder(data, field, keys), lines = Lines {}
-  data.each_block((text, size, offset) => {
-    invariant finder.field == field, finder.keys == keys
+// Goes through the records in the input's order, and finds their slots among some sorted keys.
+pub type Pass { blocks: Blocks, lines: Lines = Lines {}, finder: Finder }
 
-    lines.start_block()
-    loop {
-      invariant lines.are_in(text), finder.field == field, finder.keys == keys
+pub fn Pass.new(data: Dataset, field: KeyField, keys: [Splitter]) -> Pass {
+  claim if succeeds { result.is_at(0, data) and result.is_for(field, keys) }
+  claim every contents: List<u8> {
+    if succeeds { result.is_from(data, contents) }
+  }
 
-      count = lines.next_batch(text, size)
-      if count == 0 { break }
-      starts = lines.starts[..count + 1]
-      finder.find(text, starts, data)
-      visit(finder.batch(text, offset, starts))
+  Pass { blocks: Blocks(data), finder: Finder(data, field, keys) }
+}
+
+// Moves on to the next batch, or returns false if there's none.
+pub fn Pass.next(edit self, data: Dataset) -> Bool {
+  spec start = (old self).end()
+  proved require @is_at(start, data)
+  claim @finder.field == old @finder.field, @finder.keys == old @finder.keys
+
+  // No record is skipped or repeated.
+  claim if succeeds { result == (start < data.total_bytes) }
+  claim if succeeds and result { @has_batch() and @start() == start and @is_at(@end(), data) }
+  claim every contents: List<u8> {
+    if succeeds and data.holds(contents) and (old self).is_from(data, contents) {
+      @is_from(data, contents)
     }
-  })
+  }
+
+  if @lines.next_batch(@blocks.text(), @blocks.size) == 0 {
+    prove @lines.starts[0] == @blocks.size
+    if not @blocks.next(data) { return false }
+    @lines.start_block()
+    _ = @lines.next_batch(@blocks.text(), @blocks.size)
+  }
+
+  prove @lines.found > 0
+  prove is_record(@blocks.text(), @lines.starts[@lines.count() - 1], @lines.starts[@lines.count()])
+  @finder.find(@blocks.text(), @lines.starts[..@lines.count() + 1], data)
+  true
+}
+
+pub fn Pass.batch(self) -> Batch {
+  proved require @has_batch()
+  claim result.offset + result.starts[0] == @start(),
+    result.offset + result.starts[result.slots.size] == @end()
+  claim @is_for(result.field, result.keys)
+
+  count = @lines.count()
+  Batch {
+    text: @blocks.text(),
+    offset: @blocks.offset,
+    starts: @lines.starts[..count + 1],
+    slots: @finder.slots[..count],
+    field: proof_only(@finder.field),
+    keys: @finder.keys,
+  }
+}
+
+// Where the batch starts and ends in the file.
+pub spec fn Pass.start(self) -> Int { @blocks.offset + @lines.starts[0] }
+pub spec fn Pass.end(self) -> Int { @blocks.offset + @lines.starts[@lines.count()] }
+
+// Whether it's ready to go on from this offset.
+pub spec fn Pass.is_at(self, offset: Int, data: Dataset) -> Bool {
+  @blocks.is_whole()
+    and @lines.are_in(@blocks.text())
+    and @end() == offset
+    and offset <= @blocks.offset + @blocks.size <= data.total_bytes
+}
+
+pub spec fn Pass.has_batch(self) -> Bool {
+  @blocks.is_whole() and @finder.has_found(@blocks.text(), @lines.starts[..@lines.count() + 1])
+}
+
+pub spec fn Pass.is_for(self, field: KeyField, keys: [Splitter]) -> Bool {
+  @finder.field == field and @finder.keys == keys
+}
+
+pub spec fn Pass.is_from(self, data: Dataset, contents: [u8]) -> Bool {
+  @blocks.are_from(data, contents)
 }
 
 // Finds the slots of a batch's records.
@@ -140,19 +196,6 @@ spec fn Finder.has_found(self, text: [u8], starts: [Size]) -> Bool {
     }
 }
 
-fn Finder.batch(self, text: [u8], offset: Size, starts: [Size]) -> Batch {
-  proved require @has_found(text, starts)
-
-  Batch {
-    text,
-    offset,
-    starts,
-    slots: @slots[..starts.size - 1],
-    field: proof_only(@field),
-    keys: @keys,
-  }
-}
-
 // Finds a block's lines, 64 bytes at a time. Those beyond a full batch are kept for the next.
 data Lines {
   starts: [Size; max_batch + 64] = [0; max_batch + 64],
@@ -170,26 +213,28 @@ spec fn has_all_lines(text: [u8], starts: [Size], found: Int, scanned: Int) -> B
     and every at in starts[found]..scanned { text[at] != '\n' }
 }
 
+fn Lines.count(self) -> Count { min(@found, max_batch) }
+
 fn Lines.start_block(edit self) { (@starts[0], @found, @scanned) = (0, 0, 0) }
 
 // Drops the last batch's lines, and returns how many the next one has.
 fn Lines.next_batch(edit self, text: [u8], size: Size) -> Count {
   proved require @are_in(text)
-  claim @are_in(text), result == min(@found, max_batch)
+  claim @are_in(text), result == @count()
 
   // No record is skipped or repeated, between two batches or at the block's end.
-  claim @starts[0] == (old @starts)[min(old @found, max_batch)]
+  claim @starts[0] == (old @starts)[(old self).count()]
   claim if result == 0 {
     every at in @starts[0]..size { text[at] != '\n' }
   }
 
-  taken = min(@found, max_batch)
+  taken = @count()
   if taken > 0 { @are_short = @starts[taken] - @starts[0] < 32 * taken }
   @found -= taken
   @starts.copy_items(taken, 0, @found + 1)
   prove every i in 0..@found + 1 { @starts[i] == (old @starts)[taken + i] }
   if @are_short { scan<8>(edit self, text, size) } else { scan<2>(edit self, text, size) }
-  min(@found, max_batch)
+  @count()
 }
 
 // It stores n starts at a time, wanted or not, which saves a branch that can't be predicted.

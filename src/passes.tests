@@ -21,16 +21,15 @@ fn check_pass(text: [u8], number: Size, block_bytes: Size) {
   keys = [0, 1, 7, 8, 63, 64, 65].map(size => copy "a".repeat(size).bytes)
   Fs.files["in"] = text
   var visits = List<(List<u8>, Int, Int)>()
-  field = KeyField { number, delimiter: ',' }
-  each_batch(
-    dataset.open("in", block_bytes),
-    field,
-    keys.map(splitters.held),
-    batch => for i, slot in batch.slots {
+  data = dataset.open("in", block_bytes)
+  var pass = Pass(data, KeyField { number, delimiter: ',' }, keys.map(splitters.held))
+  while pass.next(data) {
+    batch = pass.batch()
+    for i, slot in batch.slots {
       (start, end) = (batch.starts[i], batch.starts[i + 1])
       visits.push((batch.text[start..end], batch.offset + start, slot))
-    },
-  )
+    }
+  }
 
   expect visits == plain_pass(text, number, keys)
 }

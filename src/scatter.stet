@@ -5,7 +5,7 @@
 import ./boundaries
 import ./columns { Column, max_batch }
 import ./dataset { Dataset }
-import ./passes { Batch }
+import ./passes { Batch, Pass }
 import ./records { KeyField }
 import ./search { Plan }
 import ./shard_files { Writer }
@@ -23,10 +23,14 @@ pub fn scatter(data: Dataset, field: KeyField, plan: Plan, edit writer: Writer) 
 
   writer.reserve(ends)
   var shards: Column = [0; max_batch]
-  passes.each_batch(data, field, plan.survey.keys, batch => {
+  var pass = Pass(data, field, plan.survey.keys)
+  while pass.next(data) {
+    invariant pass.is_at(pass.end(), data)
+
+    batch = pass.batch()
     choose_shards(batch, ends, edit cursors, edit shards[..batch.slots.size])
     writer.add_all(batch.text, batch.starts, shards[..batch.slots.size])
-  })
+  }
 
   // The plan's promises only hold for the data that was counted.
   for slot, cursor in cursors {

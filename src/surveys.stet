@@ -3,7 +3,7 @@ import random { Rng }
 import ./boundaries { Cut, Goal, Span }
 import ./counts { Counter, Mark }
 import ./dataset { Dataset }
-import ./passes
+import ./passes { Pass }
 import ./records { KeyField }
 import ./shortlists { Keeper }
 import ./slots { is_key }
@@ -28,10 +28,14 @@ pub fn count(
   edit rng: Rng,
 ) -> Survey {
   var counter = Counter(2 * proposal.keys.size + 1), marks = List<Mark>()
-  passes.each_batch(data, field, proposal.keys, batch => {
+  var pass = Pass(data, field, proposal.keys)
+  while pass.next(data) {
+    invariant pass.is_at(pass.end(), data)
+
+    batch = pass.batch()
     counter.add(batch, proposal.mark_spacings, edit marks, edit rng)
     if edit keeper is some(kept) { kept.add(batch, slot => counter.bytes_so_far(slot)) }
-  })
+  }
 
   Survey { keys: proposal.keys, spans: counter.spans(), marks }
 }
