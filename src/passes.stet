@@ -37,6 +37,14 @@ pub spec fn Batch.entries(self) -> [Entry] {
   range_list(0, @slots.size).map(i => Entry { slot: @slots[i], bytes: @starts[i + 1] - @starts[i] })
 }
 
+pub proof fn entries_add_up(batch: Batch, count: Int) {
+  require 0 <= count <= batch.slots.size
+  decreases count
+  claim slots.bytes_of(batch.entries()[..count]) == batch.starts[count] - batch.starts[0]
+
+  if count > 0 { entries_add_up(batch, count - 1) }
+}
+
 // Whether these are the starts of `count` records in a row, and then the end of the last.
 pub spec fn are_records(text: [u8], starts: [Size], count: Int) -> Bool {
   0 <= count < starts.size and every i in 0..count { is_record(text, starts[i], starts[i + 1]) }

@@ -54,6 +54,14 @@ pub fn first_survey(
 
 // Adds rounds until no boundary misses.
 pub fn refine(job: Job, take first: Counted, edit rng: Rng) -> Plan {
+  claim if succeeds { result.cuts.size == job.goals.size }
+  claim if succeeds {
+    every i, goal in job.goals {
+      result.survey.cut_for(goal).kind is not :missed
+        and result.cuts[i] == result.survey.cut_for(goal).at
+    }
+  }
+
   var new_keys: Size = first.survey.keys.size, counted = first, rounds = List<Round>()
   var subset: Dataset? = none  // What the last pass read and marked, if it wasn't the input.
   loop {
@@ -84,6 +92,10 @@ fn source_of(job: Job, subset: Dataset?) -> read Dataset {
 }
 
 fn missed_slots(goals: [Goal], survey: Survey) -> List<Size> {
+  claim if result.is_empty() {
+    every goal in goals { survey.cut_for(goal).kind is not :missed }
+  }
+
   missed = goals.filter(goal => survey.cut_for(goal).kind is :missed)
   var slots = missed.map(goal => survey.slot_at(goal.target))
   slots.dedup()
@@ -110,8 +122,8 @@ fn count_again(
     Keeper.of_known(source, job.folder, 2 * proposal.keys.size + 1, stretches, missed_bytes)
   }
 
-  var survey = surveys.count(source, job.field, proposal, edit keeper, edit rng)
-  if not survey.complete_from(earlier) { fail job.data.changed() }
+  counted = surveys.count(source, job.field, proposal, edit keeper, edit rng)
+  survey = counted.completed_from(earlier) else fail job.data.changed()
   finished(job, survey, keeper)
 }
 

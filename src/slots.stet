@@ -42,6 +42,8 @@ pub spec fn sizes_in(records: [Entry], slot: Int) -> [Int] {
   records.filter(record => record.slot == slot).map(record => record.bytes)
 }
 
+pub spec fn bytes_of(records: [Entry]) -> Int { records.sum(record => record.bytes) }
+
 pub spec fn bytes_in(records: [Entry], slot: Int) -> Int {
   records.sum(record => if record.slot == slot { record.bytes } else { 0 })
 }

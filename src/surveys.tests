@@ -63,10 +63,10 @@ test "a slot or a record may have more bytes than a countdown holds" {
 test "a count of just the divided gaps is completed from the round before" {
   text = "a\nb\nc\nd\ne\nf\ng\n"
   earlier = survey_of(text, ["b", "f"], [none, none, none])
-  var later = survey_of("c\nd\ne\ng\n", ["b", "d", "f"], [none, none, none, none])
-  expect later.complete_from(earlier)
-  expect later.spans == survey_of(text, ["b", "d", "f"], [none, none, none, none]).spans
+  later = survey_of("c\nd\ne\ng\n", ["b", "d", "f"], [none, none, none, none])
+  expect later.completed_from(earlier)?.spans
+    == survey_of(text, ["b", "d", "f"], [none, none, none, none]).spans
 
-  var short = survey_of("c\nd\n", ["b", "d", "f"], [none, none, none, none])
-  expect not short.complete_from(earlier)
+  short = survey_of("c\nd\n", ["b", "d", "f"], [none, none, none, none])
+  expect short.completed_from(earlier) is none
 }
