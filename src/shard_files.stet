@@ -1,5 +1,7 @@
 // Writes the shards through buffers of a fixed size, into a folder that appears whole or not at
 // all.
+part proofs/buffers
+
 import io
 import system { Disk }
 import unix { Process }
@@ -22,8 +24,41 @@ pub type Writer {
   buffer_bytes: Size,
   buffers: List<u8>,  // Each shard's buffer in turn.
   shards: List<Shard>,
-  files: List<io.File>,  // The first shards' files, as many as can stay open.
+  files: List<io.File>,             // The first shards' files, as many as can stay open.
+  sent: ProofOnly<List<List<u8>>>,  // What `flush` has written for each shard.
 } where buffer_bytes > 0
+  claim are_laid_out(@shards, @buffer_bytes, @buffers.size), @sent.size == @shards.size
+  claim every i, shard in @shards { shard.written == @sent[i].size }
+
+pub spec fn Writer.count(self) -> Int { @shards.size }
+
+// What a shard's file will hold, if nothing more is added.
+pub spec fn Writer.contents(self, shard: Int) -> [u8] {
+  if 0 <= shard < @shards.size {
+    @sent[shard] + held_in(@shards[shard], @buffer_bytes, @buffers)
+  } else {
+    []
+  }
+}
+
+pub spec fn Writer.records(self, shard: Int) -> Int { @shards.get(shard)?.records else 0 }
+
+// Those of the records first..end that `to` sends to this shard, one after another.
+pub spec fn text_for(
+  text: [u8],
+  starts: [Size],
+  to: [Size],
+  first: Int,
+  end: Int,
+  shard: Int,
+) -> [u8] {
+  decreases end
+
+  if not (0 <= first < end <= to.size and end < starts.size) { return [] }
+  is_ours = to[end - 1] == shard and starts[end - 1] <= starts[end] <= text.size
+  text_for(text, starts, to, first, end - 1, shard)
+    + if is_ours { text[starts[end - 1]..starts[end]] } else { [] }
+}
 
 // The free part of its buffer is buffers[next..end].
 data Shard { next: Size, end: Size, records: Int = 0, written: Size = 0 }
@@ -67,6 +102,10 @@ pub fn draft_in(parent: Path) -> Path { "{parent}/.unfinished-shards" }
 fn Writer.new(folder: Path, shards: ShardCount, memory_bytes: Int) -> Writer {
   require memory_bytes >= shards
   claim if succeeds { result.buffers.size <= memory_bytes }
+  claim if succeeds {
+    result.count() == shards
+      and every shard in 0..shards { result.contents(shard) == [] and result.records(shard) == 0 }
+  }
 
   io.make_folders(folder, durable: false)
   files = open_files(folder, shards)
@@ -81,6 +120,7 @@ fn Writer.new(folder: Path, shards: ShardCount, memory_bytes: Int) -> Writer {
       end: (i + 1) * buffer_bytes,
     }),
     files,
+    sent: proof_only(range_list(0, shards).map(_ => [])),
   }
 }
 
@@ -119,19 +159,43 @@ pub fn Writer.reserve(self, ends: [Size]) {
 // Adds each record text[starts[i]..starts[i + 1]] to shards[i].
 pub fn Writer.add_all(edit self, text: [u8], starts: [Size], shards: [Size]) {
   require starts.size == shards.size + 1
-  claim @buffers.size == old @buffers.size
+  claim @buffers.size == old @buffers.size, @count() == (old self).count()
+  claim if succeeds {
+    every shard in 0..@count() {
+      @contents(shard)
+          == (old self).contents(shard) + text_for(text, starts, shards, 0, shards.size, shard)
+        and @records(shard) == (old self).records(shard) + shards.count(to => to == shard)
+    }
+  }
 
   longest = longest_record(starts)
   var done: Size = 0
   while done < shards.size {
-    (left, to) = (starts[done..], shards[done..])
-    done += match longest {
-      0..=16 => hold_short<16>(text, left, to, edit @shards, edit @buffers)
-      17..=32 => hold_short<32>(text, left, to, edit @shards, edit @buffers)
-      33..=64 => hold_short<64>(text, left, to, edit @shards, edit @buffers)
-      65..=96 => hold_short<96>(text, left, to, edit @shards, edit @buffers)
-      97..=128 => hold_short<128>(text, left, to, edit @shards, edit @buffers)
-      else => hold_short<160>(text, left, to, edit @shards, edit @buffers)
+    invariant done <= shards.size,
+      @buffers.size == old @buffers.size,
+      @count() == (old self).count()
+    invariant every shard in 0..@count() {
+      @contents(shard)
+          == (old self).contents(shard) + text_for(text, starts, shards, 0, done, shard)
+        and @records(shard) == (old self).records(shard) + shards[..done].count(to => to == shard)
+    }
+
+    spec first = done
+    size: ProofOnly<Int> = proof_only(@buffer_bytes)
+    done = match longest {
+      0..=16 => hold_short<16>(text, starts, shards, done, edit @shards, edit @buffers, size)
+      17..=32 => hold_short<32>(text, starts, shards, done, edit @shards, edit @buffers, size)
+      33..=64 => hold_short<64>(text, starts, shards, done, edit @shards, edit @buffers, size)
+      65..=96 => hold_short<96>(text, starts, shards, done, edit @shards, edit @buffers, size)
+      97..=128 => hold_short<128>(text, starts, shards, done, edit @shards, edit @buffers, size)
+      else => hold_short<160>(text, starts, shards, done, edit @shards, edit @buffers, size)
+    }
+
+    prove every shard in 0..@count() {
+      @contents(shard)
+        == (old self).contents(shard) + text_for(text, starts, shards, 0, done, shard)
+    } by {
+      texts_join(text, starts, shards, first, done, shard)
     }
 
     if done < shards.size {
@@ -147,26 +211,58 @@ simd fn longest_record(starts: [Size]) -> Int {
   longest
 }
 
-// Copies n bytes for each record whatever its size, so that no branch depends on that. It stops at
-// a record for which that won't do, and returns how many came before it.
+// Copies n bytes for each record from `first` on whatever its size, so that no branch depends on
+// that. It stops at a record for which that won't do, and returns its number.
 simd fn hold_short<n>(
   text: [u8],
   starts: [Size],
   to: [Size],
+  first: Size,
   edit shards: [Shard],
   edit buffers: [u8],
+  buffer_bytes: ProofOnly<Int>,
 ) -> Size {
-  require starts.size == to.size + 1
+  require starts.size == to.size + 1, first <= to.size
+  proved require are_laid_out(shards, buffer_bytes, buffers.size)
+  claim first <= result <= to.size, are_laid_out(shards, buffer_bytes, buffers.size)
+  claim every number, shard in shards {
+    shard.written == (old shards)[number].written
+      and shard.records
+        == (old shards)[number].records + to[first..result].count(other => other == number)
+      and held_in(shard, buffer_bytes, buffers)
+        == held_in((old shards)[number], buffer_bytes, old buffers)
+          + text_for(text, starts, to, first, result, number)
+  }
 
   simd512.enable()
-  for i, number in to {
-    edit shard = shards[number]
+  for i in first..to.size {
+    invariant are_laid_out(shards, buffer_bytes, buffers.size)
+    invariant every number, shard in shards {
+      shard.written == (old shards)[number].written
+        and shard.records
+          == (old shards)[number].records + to[first..i].count(other => other == number)
+        and held_in(shard, buffer_bytes, buffers)
+          == held_in((old shards)[number], buffer_bytes, old buffers)
+            + text_for(text, starts, to, first, i, number)
+    }
+
+    spec (shards_before, buffers_before) = (shards, buffers)
+    edit shard = shards[to[i]]
     (from, at, bytes) = (starts[i], shard.next, starts[i + 1] - starts[i])
     if not (0 <= bytes <= n) or at + n > shard.end or from + n > text.size { return i }
     buffers[at..at + n].copy_from(text[from..from + n])
     for line in 0..(n + 63) / 64 { buffers.prefetch(at + n + 64 * (line + 1)) }
     shard.next = at + bytes
     shard.records += 1
+    proof holds_more(
+      shards_before,
+      buffers_before,
+      shards,
+      buffers,
+      buffer_bytes,
+      to[i],
+      text[from..from + bytes],
+    )
   }
 
   to.size
@@ -174,16 +270,35 @@ simd fn hold_short<n>(
 
 // Only full buffers are written, so with the usual sizes each write covers whole pages.
 fn Writer.add(edit self, shard: Size, record: [u8]) {
-  claim @buffers.size == old @buffers.size
+  claim @buffers.size == old @buffers.size, @count() == (old self).count()
+  claim if succeeds {
+    every other in 0..@count() {
+      @contents(other) == (old self).contents(other) + (if other == shard { record } else { [] })
+        and @records(other) == (old self).records(other) + Int(other == shard)
+    }
+  }
 
   @shards[shard].records += 1
   var rest = record
   while not rest.is_empty() {
+    invariant @buffers.size == old @buffers.size, @count() == (old self).count()
+    invariant rest.size <= record.size, rest == record[record.size - rest.size..]
+    invariant every other in 0..@count() {
+      @contents(other)
+          == (old self).contents(other)
+            + (if other == shard { record[..record.size - rest.size] } else { [] })
+        and @records(other) == (old self).records(other) + Int(other == shard)
+    }
+
     if @held(shard) == @buffer_bytes { @flush(shard) }
+    spec before = self
     Shard { next, end, .. } = @shards[shard]
     piece = rest.first_items(end - next)
     @buffers[next..next + piece.size].copy_from(piece)
     @shards[shard].next += piece.size
+    proof holds_more(before.shards, before.buffers, @shards, @buffers, @buffer_bytes, shard, piece)
+    prove record[..record.size - rest.size] + piece
+      == record[..record.size - rest.size + piece.size]
     rest = rest[piece.size..]
   }
 }
@@ -193,6 +308,22 @@ fn Writer.held(self, shard: Size) -> Size {
 }
 
 fn Writer.flush(edit self, shard: Size) {
+  claim @buffers.size == old @buffers.size, @count() == (old self).count()
+  claim every other in 0..@count() {
+    @contents(other) == (old self).contents(other) and @records(other) == (old self).records(other)
+  }
+
+  claim if succeeds { @sent == (old @sent).with_item_at(shard, @contents(shard)) }
+
+  // What's noted as sent is what was written, just after what had been.
+  claim if succeeds { io.File.write_at returned _ }
+  claim before io.File.write_at(file, at, bytes) {
+    shard < old @shards.size
+      and at == old @sent[shard].size
+      and old @sent[shard] + bytes == (old self).contents(shard)
+      and if (old @files).get(shard) is some(own) { file.name == own.name }
+  }
+
   Shard { next, end, written, .. } = @shards[shard]
   start = end - @buffer_bytes
   if @files.get(shard) is some(file) {
@@ -203,11 +334,17 @@ fn Writer.flush(edit self, shard: Size) {
     file.close()
   }
 
+  @sent = proof_only(@sent.with_item_at(shard, @sent[shard] + @buffers[start..next]))
   @shards[shard].written += next - start
   @shards[shard].next = start
 }
 
 pub fn Writer.sizes(self) -> List<ShardSize> {
+  claim result.size == @count()
+  claim every shard, size in result {
+    size.bytes == @contents(shard).size and size.records == @records(shard)
+  }
+
   List.filled_by(@shards.size, i => ShardSize {
     records: @shards[i].records,
     bytes: @shards[i].written + @held(i),
@@ -215,7 +352,19 @@ pub fn Writer.sizes(self) -> List<ShardSize> {
 }
 
 fn Writer.finish(edit self) {
-  for shard in 0..@shards.size { @flush(shard) }
+  claim if succeeds {
+    @count() == (old self).count()
+      and every shard in 0..@count() { @sent[shard] == (old self).contents(shard) }
+  }
+
+  for shard in 0..@shards.size {
+    invariant @count() == (old self).count()
+    invariant every other in 0..@count() { @contents(other) == (old self).contents(other) }
+    invariant every done in 0..shard { @sent[done] == (old self).contents(done) }
+
+    @flush(shard)
+  }
+
   while @files.pop() is some(file) {
     shard = @files.size
 
