@@ -31,7 +31,7 @@ data Tally {
 
 spec fn are_counted(tallies: [Tally], countdowns: [Countdown], records: [Entry]) -> Bool {
   tallies.size == countdowns.size
-    and (every record in records { 0 <= record.slot < tallies.size and record.bytes > 0 })
+    and (every record in records { 0 <= record.slot < tallies.size and record.text.size > 0 })
     and every slot, tally in tallies { is_counted(tally, countdowns[slot], records, slot) }
 }
 
@@ -128,7 +128,7 @@ pub fn Counter.bytes_so_far(self, slot: Size) -> Size { @tallies[slot].bytes(@co
 
 // Whether each span is where its slot's records would be if they were sorted by slot.
 pub spec fn are_true(spans: [Span], records: [Entry]) -> Bool {
-  (every record in records { 0 <= record.slot < spans.size and record.bytes > 0 })
+  (every record in records { 0 <= record.slot < spans.size and record.text.size > 0 })
     and every slot, span in spans { is_true(span, records, slot) }
 }
 
@@ -182,7 +182,7 @@ proof fn counts_one_more(
   require new_tallies.size == tallies.size, new_countdowns.size == tallies.size
 
   spec slot = batch[i].slot
-  spec bytes = batch[i].bytes
+  spec bytes = batch[i].text.size
 
   require 0 <= slot < tallies.size, bytes > 0
   require every other in 0..tallies.size {

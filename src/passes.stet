@@ -31,10 +31,13 @@ pub spec fn Batch.entries(self) -> [Entry] {
 
   claim result.size == @slots.size
   claim every i, entry in result {
-    entry.slot == @slots[i] and entry.bytes == @starts[i + 1] - @starts[i] and entry.bytes > 0
+    entry.slot == @slots[i]
+      and entry.text == @text[@starts[i]..@starts[i + 1]]
+      and entry.text.size > 0
   }
 
-  range_list(0, @slots.size).map(i => Entry { slot: @slots[i], bytes: @starts[i + 1] - @starts[i] })
+  range_list(0, @slots.size)
+    .map(i => Entry { slot: @slots[i], text: @text[@starts[i]..@starts[i + 1]] })
 }
 
 pub proof fn entries_add_up(batch: Batch, count: Int) {

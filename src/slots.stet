@@ -34,22 +34,22 @@ pub proof fn slots_sort_as_keys(keys: [List<u8>], a: [u8], a_slot: Int, b: [u8],
   claim if a_slot == b_slot and a_slot % 2 == 1 { a == b }
 }
 
-// All that counting and scattering know of a record.
-pub spec data Entry { slot: Int, bytes: Int }
+// A record, with its line feed, as a pass gives it.
+pub spec data Entry { slot: Int, text: List<u8> }
 
 // The sizes of one slot's records, in the input's order.
 pub spec fn sizes_in(records: [Entry], slot: Int) -> [Int] {
-  records.filter(record => record.slot == slot).map(record => record.bytes)
+  records.filter(record => record.slot == slot).map(record => record.text.size)
 }
 
-pub spec fn bytes_of(records: [Entry]) -> Int { records.sum(record => record.bytes) }
+pub spec fn bytes_of(records: [Entry]) -> Int { records.sum(record => record.text.size) }
 
 pub spec fn bytes_in(records: [Entry], slot: Int) -> Int {
-  records.sum(record => if record.slot == slot { record.bytes } else { 0 })
+  records.sum(record => if record.slot == slot { record.text.size } else { 0 })
 }
 
 pub spec fn bytes_before(records: [Entry], slot: Int) -> Int {
-  records.sum(record => if record.slot < slot { record.bytes } else { 0 })
+  records.sum(record => if record.slot < slot { record.text.size } else { 0 })
 }
 
 pub proof fn next_slot_follows(records: [Entry], slot: Int) {
@@ -58,9 +58,9 @@ pub proof fn next_slot_follows(records: [Entry], slot: Int) {
 
 pub proof fn one_more_record(records: [Entry], record: Entry, slot: Int) {
   claim sizes_in(records + [record], slot)
-    == sizes_in(records, slot) + if record.slot == slot { [record.bytes] } else { [] }
+    == sizes_in(records, slot) + if record.slot == slot { [record.text.size] } else { [] }
   claim bytes_in(records + [record], slot)
-    == bytes_in(records, slot) + if record.slot == slot { record.bytes } else { 0 }
+    == bytes_in(records, slot) + if record.slot == slot { record.text.size } else { 0 }
   claim bytes_before(records + [record], slot)
-    == bytes_before(records, slot) + if record.slot < slot { record.bytes } else { 0 }
+    == bytes_before(records, slot) + if record.slot < slot { record.text.size } else { 0 }
 }

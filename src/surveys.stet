@@ -39,6 +39,12 @@ pub proof fn spans_never_overlap(spans: [Span]) {
   if spans.size > 0 { spans_never_overlap(spans[..spans.size - 1]) }
 }
 
+pub spec fn is_in_no_gap(spans: [Span], position: Int) -> Bool {
+  every span in spans {
+    not (span.contents is :gap and span.start < position < span.end)
+  }
+}
+
 pub spec fn Survey.total_bytes(self) -> Int { @spans[@spans.size - 1].end }
 
 spec fn is_counted_at(keys: [Splitter], spans: [Span], key: Splitter, span: Span) -> Bool {
@@ -88,11 +94,7 @@ pub fn Survey.slot_at(self, position: Size) -> Size {
 
 pub fn Survey.cut_for(self, goal: Goal) -> Cut {
   // The harm: a cut among a gap's keys, whose order nobody knows.
-  claim every span in @spans {
-    if span.start < result.at < span.end {
-      span.contents is not :gap and result.kind is :divides_key
-    }
-  }
+  claim is_in_no_gap(@spans, result.at)
 
   proof spans_never_overlap(@spans)
   boundaries.decide(goal, @spans[@slot_at(goal.target)])

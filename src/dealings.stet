@@ -1,0 +1,124 @@
+// Says what a scatter has to do, and why that keeps the spec's promises. None of it is compiled.
+//
+// Each slot's records are laid end to end from its span's start, in the input's order. For one key
+// that's their true place in a stable sort. In a gap it isn't, but no cut is inside a gap.
+part proofs/dealings
+
+import ./boundaries { Goal, Span, is_close_enough }
+import ./slots { Entry, bytes_before, bytes_in }
+import ./surveys { Survey, are_end_to_end }
+
+// The records in the input's order, and the shard that each went to.
+pub spec data Dealing { records: List<Entry> = [], shards: List<Int> = [] }
+  where shards.size == records.size
+
+// Where a record of this slot is laid, after some earlier records.
+pub spec fn position_after(earlier: [Entry], slot: Int, spans: [Span]) -> Int {
+  (spans.get(slot)?.start else 0) + bytes_in(earlier, slot)
+}
+
+pub spec fn Dealing.start_of(self, i: Int, spans: [Span]) -> Int {
+  require 0 <= i < @records.size
+
+  position_after(@records[..i], @records[i].slot, spans)
+}
+
+pub spec fn is_mostly_after(cut: Int, start: Int, bytes: Int) -> Bool {
+  start + bytes - cut > cut - start
+}
+
+// Whether a record's shard is the one after each cut that has most of the record after it.
+pub spec fn is_shard(cuts: [Size], start: Int, bytes: Int, shard: Int) -> Bool {
+  0 <= shard <= cuts.size
+    and every j, cut in cuts { (shard > j) == is_mostly_after(cut, start, bytes) }
+}
+
+pub spec fn Dealing.keeps_to(self, spans: [Span], cuts: [Size]) -> Bool {
+  every i, record in @records {
+    0 <= record.slot < spans.size
+      and record.text.size > 0
+      and is_shard(cuts, @start_of(i, spans), record.text.size, @shards[i])
+  }
+}
+
+pub spec fn Dealing.fills(self, spans: [Span]) -> Bool {
+  every slot, span in spans { position_after(@records, slot, spans) == span.end }
+}
+
+// One shard's records among the first `count`, one after another.
+pub spec fn Dealing.text_for(self, shard: Int, count: Int) -> [u8] {
+  decreases count
+
+  if not (0 < count <= @records.size) { return [] }
+  @text_for(shard, count - 1)
+    + if @shards[count - 1] == shard { @records[count - 1].text } else { [] }
+}
+
+// The boundary after the first `shards` shards, going by their sizes.
+pub spec fn Dealing.boundary(self, shards: Int) -> Int {
+  range_list(0, shards).sum(shard => @text_for(shard, @records.size).size)
+}
+
+// The shards are in the order of the slots. One key's records are in the input's order, and a gap's
+// are all in one shard.
+pub proof fn shards_are_in_order(dealing: Dealing, spans: [Span], cuts: [Size], a: Int, b: Int) {
+  require are_end_to_end(spans), dealing.keeps_to(spans, cuts), dealing.fills(spans)
+  require every cut in cuts { surveys.is_in_no_gap(spans, cut) }
+  require 0 <= a < dealing.records.size, 0 <= b < dealing.records.size
+
+  spec slot = dealing.records[a].slot
+  spec other_slot = dealing.records[b].slot
+  claim if slot < other_slot or (slot == other_slot and (a < b or slot % 2 == 0)) {
+    dealing.shards[a] <= dealing.shards[b]
+  }
+
+  stays_in_span(dealing, spans, a)
+  stays_in_span(dealing, spans, b)
+  surveys.spans_never_overlap(spans)
+  if a < b and slot == other_slot { bytes_only_grow(dealing.records[..b], a) }
+  j = dealing.shards[b]
+  if j < dealing.shards[a] {
+    prove is_mostly_after(cuts[j], dealing.start_of(a, spans), dealing.records[a].text.size)
+    prove not is_mostly_after(cuts[j], dealing.start_of(b, spans), dealing.records[b].text.size)
+    prove surveys.is_in_no_gap(spans, cuts[j])
+  }
+}
+
+// Whether the shards end just where the survey cut for this goal, or if that's inside a key, within
+// the tolerance, give or take the record beside the boundary.
+pub spec fn Dealing.meets(
+  self,
+  goal: Goal,
+  cut: boundaries.Cut,
+  shards: Int,
+  spans: [Span],
+) -> Bool {
+  at = @boundary(shards)
+  if cut.kind is not :divides_key { return at == cut.at }
+  any i in 0..@records.size {
+    (@start_of(i, spans) == at and is_close_enough(goal, at, 0, @records[i].text.size))
+      or (@start_of(i, spans) + @records[i].text.size == at
+        and is_close_enough(goal, at, @records[i].text.size, 0))
+  }
+}
+
+pub proof fn boundary_meets_goal(
+  dealing: Dealing,
+  spans: [Span],
+  cuts: [Size],
+  j: Int,
+  goal: Goal,
+  slot: Int,
+) {
+  require are_end_to_end(spans), dealing.keeps_to(spans, cuts), dealing.fills(spans)
+  require 0 <= j < cuts.size, 0 <= slot < spans.size
+  require spans[slot].start <= goal.target <= spans[slot].end, goal.low <= spans[slot].end
+  require cuts[j] == boundaries.decide(goal, spans[slot]).at
+  claim dealing.meets(goal, boundaries.decide(goal, spans[slot]), j + 1, spans)
+
+  count = dealing.records.size
+  sizes_add_up(dealing, j + 1)
+  parts_at_cut(dealing, spans, cuts, j, slot, count)
+  starts_are_true(dealing, spans, slot)
+  prove dealing.records[..count] == dealing.records
+}
