@@ -97,6 +97,14 @@ pub fn decide(goal: Goal, span: Span) -> Cut {
   }
 }
 
+// Whether this span has the target, and `decide` puts the boundary at `at` without a miss.
+pub spec fn is_settled(goal: Goal, span: Span, at: Int) -> Bool {
+  span.start <= goal.target <= span.end
+    and goal.low <= span.end
+    and decide(goal, span).kind is not :missed
+    and decide(goal, span).at == at
+}
+
 // Several targets may be in one very common key. Their boundaries never cross.
 pub proof fn cuts_keep_their_order(earlier: Goal, later: Goal, span: Span) {
   require span.start <= earlier.target <= later.target <= span.end

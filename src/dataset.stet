@@ -134,6 +134,10 @@ pub spec fn Blocks.are_from(self, data: Dataset, contents: [u8]) -> Bool {
 // Whether all that has been read from the file agrees with these contents.
 pub spec fn Dataset.holds(self, contents: [u8]) -> Bool { io.holds(@file.name, contents) }
 
+pub spec fn Dataset.starts_with(self, contents: [u8], text: [u8]) -> Bool {
+  every at, byte in text { @has_byte(contents, at, byte) }
+}
+
 // Whether a file with these contents has this byte, if a line feed is added at its end.
 pub spec fn Dataset.has_byte(self, contents: [u8], offset: Int, byte: u8) -> Bool {
   if offset < @stat.size { contents.get(offset) == byte } else { byte == '\n' }

@@ -5,8 +5,9 @@
 part proofs/dealings
 
 import ./boundaries { Goal, Span, is_close_enough }
-import ./slots { Entry, bytes_before, bytes_in }
-import ./surveys { Survey, are_end_to_end }
+import ./records { KeyField }
+import ./slots { Entry, are_in_order, bytes_before, bytes_in, is_slot }
+import ./surveys { are_end_to_end }
 
 // The records in the input's order, and the shard that each went to.
 pub spec data Dealing { records: List<Entry> = [], shards: List<Int> = [] }
@@ -61,7 +62,7 @@ pub spec fn Dealing.boundary(self, shards: Int) -> Int {
 
 // The shards are in the order of the slots. One key's records are in the input's order, and a gap's
 // are all in one shard.
-pub proof fn shards_are_in_order(dealing: Dealing, spans: [Span], cuts: [Size], a: Int, b: Int) {
+proof fn shards_are_in_order(dealing: Dealing, spans: [Span], cuts: [Size], a: Int, b: Int) {
   require are_end_to_end(spans), dealing.keeps_to(spans, cuts), dealing.fills(spans)
   require every cut in cuts { surveys.is_in_no_gap(spans, cut) }
   require 0 <= a < dealing.records.size, 0 <= b < dealing.records.size
@@ -84,17 +85,47 @@ pub proof fn shards_are_in_order(dealing: Dealing, spans: [Span], cuts: [Size], 
   }
 }
 
-// Whether the shards end just where the survey cut for this goal, or if that's inside a key, within
-// the tolerance, give or take the record beside the boundary.
-pub spec fn Dealing.meets(
-  self,
-  goal: Goal,
-  cut: boundaries.Cut,
-  shards: Int,
+// Whether a stable sort by key leaves each record in its own shard.
+pub spec fn Dealing.is_sorted_by(self, field: KeyField) -> Bool {
+  every a, ours in @records {
+    every b, theirs in @records {
+      (key, other) = (ours.key(field), theirs.key(field))
+      if key.less(other) or (key == other and a < b) { @shards[a] <= @shards[b] }
+    }
+  }
+}
+
+pub proof fn shards_are_sorted(
+  dealing: Dealing,
   spans: [Span],
-) -> Bool {
+  cuts: [Size],
+  field: KeyField,
+  keys: [List<u8>],
+) {
+  require are_end_to_end(spans), dealing.keeps_to(spans, cuts), dealing.fills(spans)
+  require every cut in cuts { surveys.is_in_no_gap(spans, cut) }
+  require are_in_order(keys),
+    every record in dealing.records { is_slot(keys, record.key(field), record.slot) }
+  claim dealing.is_sorted_by(field)
+
+  prove every a, ours in dealing.records {
+    every b, theirs in dealing.records {
+      (key, other) = (ours.key(field), theirs.key(field))
+      if key.less(other) or (key == other and a < b) { dealing.shards[a] <= dealing.shards[b] }
+    }
+  } by {
+    slots.slots_sort_as_keys(keys, theirs.key(field), theirs.slot, ours.key(field), ours.slot)
+    shards_are_in_order(dealing, spans, cuts, a, b)
+  }
+}
+
+// Whether the first `shards` shards end just where `decide` put this goal's boundary between keys.
+// If it divided a key, they end within the tolerance, give or take the record beside the boundary.
+pub spec fn Dealing.meets(self, goal: Goal, span: Span, shards: Int, spans: [Span]) -> Bool {
   at = @boundary(shards)
-  if cut.kind is not :divides_key { return at == cut.at }
+  if not (span.start <= goal.target <= span.end and goal.low <= span.end) { return false }
+  cut = boundaries.decide(goal, span)
+  if cut.kind is not :divides_key { return cut.kind is :between_keys and at == cut.at }
   any i in 0..@records.size {
     (@start_of(i, spans) == at and is_close_enough(goal, at, 0, @records[i].text.size))
       or (@start_of(i, spans) + @records[i].text.size == at
@@ -111,10 +142,10 @@ pub proof fn boundary_meets_goal(
   slot: Int,
 ) {
   require are_end_to_end(spans), dealing.keeps_to(spans, cuts), dealing.fills(spans)
-  require 0 <= j < cuts.size, 0 <= slot < spans.size
-  require spans[slot].start <= goal.target <= spans[slot].end, goal.low <= spans[slot].end
-  require cuts[j] == boundaries.decide(goal, spans[slot]).at
-  claim dealing.meets(goal, boundaries.decide(goal, spans[slot]), j + 1, spans)
+  require 0 <= j < cuts.size,
+    0 <= slot < spans.size,
+    boundaries.is_settled(goal, spans[slot], cuts[j])
+  claim dealing.meets(goal, spans[slot], j + 1, spans)
 
   count = dealing.records.size
   sizes_add_up(dealing, j + 1)

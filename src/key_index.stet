@@ -61,7 +61,7 @@ data Group { first_key: Size, end_key: Size, depth: Size }
 pub fn KeyIndex.new(keys: [[u8]], delimiter: u8) -> KeyIndex {
   require every i in 1..keys.size { keys[i - 1].less(keys[i]) }
   require every key in keys { not key.has(delimiter) and not key.has('\n') }
-  claim result.keys() == keys, result.delimiter() == delimiter
+  claim result.keys() == keys, result.delimiter() == delimiter, are_in_order(keys)
 
   var trie = Trie { keys: proof_only(keys), delimiter, ranks: ranks_for(delimiter) }
   proof neighbors_are_enough(keys)

@@ -8,7 +8,7 @@ import cpu/simd512
 import ./dataset { Blocks, Dataset }
 import ./key_index { KeyIndex }
 import ./records { KeyField, field_start, is_record }
-import ./slots { Entry, is_slot }
+import ./slots { Entry, are_in_order, is_slot }
 import ./splitters { LongIndex, Splitter }
 import ./columns { Column, Count, max_batch }
 
@@ -18,8 +18,8 @@ pub type Batch {
   pub readonly offset: Size,  // Where `text` is in the file.
   pub readonly starts: [Size],
   pub readonly slots: [Size],
-  field: ProofOnly<KeyField>,
-  keys: ProofOnly<List<Splitter>>,
+  pub readonly field: ProofOnly<KeyField>,
+  pub readonly keys: ProofOnly<List<Splitter>>,
 } where starts.size == slots.size + 1
   claim are_records(@text, @starts, @slots.size)
   claim if @keys.all(key => not key.is_long()) {
@@ -44,8 +44,49 @@ pub proof fn entries_add_up(batch: Batch, count: Int) {
   require 0 <= count <= batch.slots.size
   decreases count
   claim slots.bytes_of(batch.entries()[..count]) == batch.starts[count] - batch.starts[0]
+  claim count == 0
+    or (batch.starts[0] <= batch.starts[count] <= batch.text.size
+      and slots.text_of(batch.entries()[..count])
+        == batch.text[batch.starts[0]..batch.starts[count]])
 
-  if count > 0 { entries_add_up(batch, count - 1) }
+  if count > 0 {
+    entries_add_up(batch, count - 1)
+    prove batch.entries()[..count] == batch.entries()[..count - 1] + [batch.entries()[count - 1]]
+  }
+}
+
+// A pass's batch carries on from the records before it.
+pub proof fn text_with_batch(pass: Pass, data: Dataset, earlier: [Entry]) {
+  require pass.has_batch(),
+    pass.start() == slots.text_of(earlier).size,
+    pass.is_at(pass.end(), data)
+
+  spec text = slots.text_of(earlier + pass.batch().entries())
+  claim text.size == pass.end()
+  claim every contents: List<u8> {
+    if pass.is_from(data, contents) and data.starts_with(contents, slots.text_of(earlier)) {
+      data.starts_with(contents, text)
+    }
+  }
+
+  batch = pass.batch()
+  entries_add_up(batch, batch.slots.size)
+  prove batch.entries()[..batch.slots.size] == batch.entries()
+  prove text == slots.text_of(earlier) + batch.text[batch.starts[0]..batch.starts[batch.slots.size]]
+  prove every at in pass.start()..pass.end() {
+    text[at] == pass.blocks.text()[at - pass.blocks.offset]
+  }
+}
+
+pub proof fn entries_have_slots(batch: Batch) {
+  claim every entry in batch.entries() { entry.is_one_line() }
+  claim every i, entry in batch.entries() {
+    if batch.keys.all(key => not key.is_long()) {
+      is_slot(batch.keys.map(key => key.head), entry.key(batch.field), entry.slot)
+    }
+  } by {
+    prove entry.text[..entry.text.size - 1] == batch.text[batch.starts[i]..batch.starts[i + 1] - 1]
+  }
 }
 
 // Whether these are the starts of `count` records in a row, and then the end of the last.
@@ -70,6 +111,10 @@ pub type Pass { blocks: Blocks, lines: Lines = Lines {}, finder: Finder }
 
 pub fn Pass.new(data: Dataset, field: KeyField, keys: [Splitter]) -> Pass {
   claim if succeeds { result.is_at(0, data) and result.is_for(field, keys) }
+  claim if succeeds and keys.all(key => not key.is_long()) {
+    are_in_order(keys.map(key => key.head))
+  }
+
   claim every contents: List<u8> {
     if succeeds { result.is_from(data, contents) }
   }

@@ -13,12 +13,9 @@ fn plan_halves(data: Dataset) -> Plan {
 }
 
 fn scatter_to_halves(data: Dataset, plan: Plan) {
-  shard_files.save_with(
-    "out",
-    2,
-    64,
-    (edit writer) => scatter(data, KeyField {}, plan, edit writer),
-  )
+  shard_files.save_with("out", 2, 64, (edit writer) => {
+    _ = scatter(data, KeyField {}, plan, edit writer)
+  })
 }
 
 test "a divided key is dealt out in the input's order" {

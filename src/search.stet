@@ -18,8 +18,17 @@ const marks_per_gap = 16
 // What one round achieved, with the keys that it sampled.
 pub data Round { new_keys: Size, cuts: List<Cut> }
 
-// `survey` is narrowed to the targets, and none of the cuts is missed.
-pub data Plan { survey: Survey, cuts: List<Size>, rounds: List<Round> }
+// `survey` is narrowed to the targets.
+pub type Plan {
+  pub readonly survey: Survey,
+  pub readonly cuts: List<Size>,
+  pub readonly rounds: List<Round>,
+  pub readonly goals: ProofOnly<List<Goal>>,
+} where cuts.is_sorted()
+  claim @cuts.size == @goals.size, every cut in @cuts { surveys.is_in_no_gap(@survey.spans, cut) }
+  claim every i, goal in @goals {
+    @survey.spans.any(span => boundaries.is_settled(goal, span, @cuts[i]))
+  }
 
 // What every round works from. Its temporary files go in `folder`.
 pub data Job { data: read Dataset, field: KeyField, goals: [Goal], folder: Path }
@@ -54,13 +63,7 @@ pub fn first_survey(
 
 // Adds rounds until no boundary misses.
 pub fn refine(job: Job, take first: Counted, edit rng: Rng) -> Plan {
-  claim if succeeds { result.cuts.size == job.goals.size }
-  claim if succeeds {
-    every i, goal in job.goals {
-      result.survey.cut_for(goal).kind is not :missed
-        and result.cuts[i] == result.survey.cut_for(goal).at
-    }
-  }
+  claim if succeeds { result.goals == job.goals }
 
   var new_keys: Size = first.survey.keys.size, counted = first, rounds = List<Round>()
   var subset: Dataset? = none  // What the last pass read and marked, if it wasn't the input.
@@ -71,7 +74,7 @@ pub fn refine(job: Job, take first: Counted, edit rng: Rng) -> Plan {
     rounds.push(Round { new_keys, cuts })
     missed = missed_slots(job.goals, survey).map(slot => survey.spans[slot])
     if missed.is_empty() {
-      return Plan { survey, cuts: cuts.map(cut => cut.at), rounds }
+      return Plan { survey, cuts: cuts.map(cut => cut.at), rounds, goals: proof_only(job.goals) }
     }
 
     proposal = sample_again(source_of(job, subset), job.field, job.goals, survey)

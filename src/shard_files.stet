@@ -30,7 +30,7 @@ pub type Writer {
   claim are_laid_out(@shards, @buffer_bytes, @buffers.size), @sent.size == @shards.size
   claim every i, shard in @shards { shard.written == @sent[i].size }
 
-pub spec fn Writer.count(self) -> Int { @shards.size }
+pub fn Writer.count(self) -> Size { @shards.size }
 
 // What a shard's file will hold, if nothing more is added.
 pub spec fn Writer.contents(self, shard: Int) -> [u8] {

@@ -30,7 +30,7 @@ pub fn run(data: Dataset, out: Path, settings: Settings) -> Outcome {
   // The search is inside the save, so that an output that can't be used is noticed first.
   shard_files.save_with(out, settings.shards, settings.memory_bytes, (edit writer) => {
     (compared, plan) = find_boundaries(data, shard_files.draft_in(out), settings)
-    scatter.scatter(data, settings.field, plan, edit writer)
+    _ = scatter.scatter(data, settings.field, plan, edit writer)
     Outcome { baselines: compared, plan, shards: writer.sizes() }
   })
 }

@@ -1,5 +1,6 @@
 // Some n sorted keys make 2n + 1 *slots*: slot 2i is the gap just before key i, and slot 2i + 1 is
 // key i itself. A pass finds each record's slot, and all that follows goes by that number alone.
+import ./records { KeyField, is_record }
 
 must not panic
 
@@ -36,6 +37,14 @@ pub proof fn slots_sort_as_keys(keys: [List<u8>], a: [u8], a_slot: Int, b: [u8],
 
 // A record, with its line feed, as a pass gives it.
 pub spec data Entry { slot: Int, text: List<u8> }
+
+pub spec fn Entry.key(self, field: KeyField) -> [u8] {
+  field.key_of(@text[..max(@text.size - 1, 0)])
+}
+
+pub spec fn Entry.is_one_line(self) -> Bool { is_record(@text, 0, @text.size) }
+
+pub spec fn text_of(records: [Entry]) -> [u8] { records.flat_map(record => record.text) }
 
 // The sizes of one slot's records, in the input's order.
 pub spec fn sizes_in(records: [Entry], slot: Int) -> [Int] {

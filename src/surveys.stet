@@ -93,6 +93,8 @@ pub fn Survey.slot_at(self, position: Size) -> Size {
 }
 
 pub fn Survey.cut_for(self, goal: Goal) -> Cut {
+  claim result.kind is :missed or @spans.any(span => boundaries.is_settled(goal, span, result.at))
+
   // The harm: a cut among a gap's keys, whose order nobody knows.
   claim is_in_no_gap(@spans, result.at)
 
