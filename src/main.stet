@@ -7,6 +7,25 @@ import ./records { KeyField }
 import ./report
 import ./shard_files
 import ./sharding { SampleCount, Settings }
+import ./shortlists
+
+// Files are changed only by these steps, so new code can't replace or remove one unnoticed.
+claim never uses files except [
+  files.read,
+  io.make_folders,
+  io.lock,
+  io.remove_tree,
+  io.rename_new,
+  shard_files.open_files,
+  shard_files.Writer.reserve,
+  shard_files.Writer.flush,
+  shard_files.Writer.finish,
+  shortlists.Keeper.of_known,
+  shortlists.Keeper.flush,
+]
+
+claim never uses io.remove_tree except [shard_files.save_with]
+claim never uses io.rename_new except [shard_files.save_with]
 
 const program = "even-shards"
 

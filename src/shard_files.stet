@@ -76,6 +76,15 @@ pub fn save_with<T: Owned, E>(
 ) -> T {
   require memory_bytes >= shards
 
+  // The shards get their name only once they're all written and synced.
+  claim before io.rename_new(_, _) { Writer.finish returned _ }
+  claim if succeeds { io.rename_new returned _ }
+
+  // It removes nothing but the draft, and that only while no other run is using the folder.
+  claim before io.remove_tree(path) {
+    path.display() == draft_in(parent).display() and io.lock returned _
+  }
+
   finished: Path = "{parent}/shards"
   draft = draft_in(parent)
   io.make_folders(parent)
@@ -352,6 +361,11 @@ pub fn Writer.sizes(self) -> List<ShardSize> {
 }
 
 fn Writer.finish(edit self) {
+  claim if succeeds {
+    any io.sync_all(paths) returned _ { paths.size == old @shards.size + 1 }
+  }
+
+  claim before Writer.flush(_, _) { io.sync_all never called }
   claim if succeeds {
     @count() == (old self).count()
       and every shard in 0..@count() { @sent[shard] == (old self).contents(shard) }

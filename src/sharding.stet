@@ -36,6 +36,12 @@ pub fn run(data: Dataset, out: Path, settings: Settings) -> Outcome {
 }
 
 fn find_boundaries(data: Dataset, folder: Path, settings: Settings) -> (Baselines, Plan) {
+  claim if succeeds {
+    result.1.goals.size == settings.shards - 1 and every i, goal in result.1.goals {
+      goal == boundaries.goal(data.total_bytes, settings.shards, i + 1, settings.tolerance)
+    }
+  }
+
   Settings { field, shards, tolerance, .. } = settings
   var rng = random.new(settings.seed)
   draws = min(shards * settings.samples_per_shard, data.total_bytes)

@@ -104,6 +104,8 @@ pub fn Survey.cut_for(self, goal: Goal) -> Cut {
 
 // Returns how many bytes sort before one of the first round's keys, none of which is long.
 pub fn Survey.position_of(self, key: [u8]) -> Size {
+  claim any i in 0..@keys.size { @keys[i].head == key and result == @spans[2 * i + 1].start }
+
   number = @keys.partition_point(other => other.head.less(key))
   if @keys[number].head[..] != key { panic("the key wasn't counted") }
   @spans[2 * number + 1].start
