@@ -25,3 +25,13 @@ test "a long key is shortened, but never out of its gap" {
   expect shortened(key, 7, [second]) == whole
   expect not may_draw_long([low, first, high]) and may_draw_long([second])
 }
+
+test "a long key is read back from its own field"
+    with Fs, Disk, FileInfo, FileControl = FakeDisk.new() {
+  start = "m".repeat(3000)
+  Fs.files["in"] = "x,{start}b,1\nyyy,{start}a,2\n,{start}b".bytes
+  data = dataset.open("in")
+  counted = [splitters.held(start.bytes[..splitters.head_bytes])]
+  sample = draw_again(data, KeyField { number: 2, delimiter: ',' }, [0, 4000, 7000], counted)
+  expect sample.map(key => key.read(data, 0, 9999).utf8_lossy()) == [start + "a", start + "b"]
+}

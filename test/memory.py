@@ -18,12 +18,27 @@ def write(make_text):
             file.write(make_text() + "\n")
 
 
+def check_order_and_balance(paths):
+    """Long keys take their own way through the program. Here each is a whole line, of about 100 KB."""
+    even, position, highest = os.path.getsize("in") / len(paths), 0, b""
+    for number, path in enumerate(paths, 1):
+        keys = sorted(path.read_bytes().splitlines())
+        if keys:
+            assert highest <= keys[0], path
+            highest = keys[-1]
+        position += path.stat().st_size
+        assert abs(position - even * number) <= even / 100 + 100_010, path
+
+
 def check(name, options, most_bytes):
     """A child's peak starts at this script's own, about 10 MB, so this never holds much either."""
     run = subprocess.Popen([os.environ["PROGRAM"], "in", "out", *options.split()], stdout=subprocess.DEVNULL)
     _, status, usage = os.wait4(run.pid, 0)
     assert status == 0, (name, options)
-    assert sum(path.stat().st_size for path in Path("out/shards").iterdir()) == os.path.getsize("in")
+    paths = sorted(Path("out/shards").iterdir())
+    assert sum(path.stat().st_size for path in paths) == os.path.getsize("in")
+    if name != "short keys":
+        check_order_and_balance(paths)
     peak = usage.ru_maxrss * 1024
     assert peak <= most_bytes, f"{name}, {options}: the peak was {peak // MB} MB"
     shutil.rmtree("out")
