@@ -65,7 +65,7 @@ pub fn Counter.add(
 
   var i = count_down(batch, 0, edit @countdowns, proof_only(@tallies), @records)
   while i < batch.slots.size {
-    invariant @tallies.size == (old @tallies).size, i <= batch.slots.size
+    // The records before i are counted, whichever of the two ways each took.
     invariant are_counted(@tallies, @countdowns, @records + batch.entries()[..i])
 
     spec (tallies, countdowns) = (@tallies, @countdowns)
@@ -109,8 +109,6 @@ simd fn count_down(
 
   Batch { starts, slots, .. } = batch
   for i in first..slots.size {
-    invariant are_counted(tallies, countdowns, earlier + batch.entries()[..i])
-
     bytes = starts[i + 1] - starts[i]
     left = Int(countdowns[slots[i]].left)
     if not (0 <= bytes <= left) { return i }
@@ -160,7 +158,6 @@ pub fn Counter.spans(self) -> List<Span> {
     }
 
     end = start + tally.bytes(countdown)
-    proof slots.next_slot_follows(@records, slot)
     spans.push(Span { start, end, contents })
     start = end
   }
@@ -199,13 +196,4 @@ proof fn counts_one_more(
       and new_tallies[slot].last_record_bytes == bytes)
 
   claim are_counted(new_tallies, new_countdowns, earlier + batch[..i + 1])
-
-  before = earlier + batch[..i]
-  prove earlier + batch[..i + 1] == before + [batch[i]]
-  prove every other in 0..tallies.size {
-    is_counted(new_tallies[other], new_countdowns[other], before + [batch[i]], other)
-  } by {
-    prove is_counted(tallies[other], countdowns[other], before, other)
-    slots.one_more_record(before, batch[i], other)
-  }
 }

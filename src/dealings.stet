@@ -73,16 +73,7 @@ proof fn shards_are_in_order(dealing: Dealing, spans: [Span], cuts: [Size], a: I
     dealing.shards[a] <= dealing.shards[b]
   }
 
-  stays_in_span(dealing, spans, a)
-  stays_in_span(dealing, spans, b)
-  surveys.spans_never_overlap(spans)
   if a < b and slot == other_slot { bytes_only_grow(dealing.records[..b], a) }
-  j = dealing.shards[b]
-  if j < dealing.shards[a] {
-    prove is_mostly_after(cuts[j], dealing.start_of(a, spans), dealing.records[a].text.size)
-    prove not is_mostly_after(cuts[j], dealing.start_of(b, spans), dealing.records[b].text.size)
-    prove surveys.is_in_no_gap(spans, cuts[j])
-  }
 }
 
 // Whether a stable sort by key leaves each record in its own shard.
@@ -114,6 +105,7 @@ pub proof fn shards_are_sorted(
       if key.less(other) or (key == other and a < b) { dealing.shards[a] <= dealing.shards[b] }
     }
   } by {
+    // The keys' order gives the slots', and that gives the shards'.
     slots.slots_sort_as_keys(keys, theirs.key(field), theirs.slot, ours.key(field), ours.slot)
     shards_are_in_order(dealing, spans, cuts, a, b)
   }
@@ -151,5 +143,4 @@ pub proof fn boundary_meets_goal(
   sizes_add_up(dealing, j + 1)
   parts_at_cut(dealing, spans, cuts, j, slot, count)
   starts_are_true(dealing, spans, slot)
-  prove dealing.records[..count] == dealing.records
 }

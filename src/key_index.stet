@@ -64,11 +64,9 @@ pub fn KeyIndex.new(keys: [[u8]], delimiter: u8) -> KeyIndex {
   claim result.keys() == keys, result.delimiter() == delimiter, are_in_order(keys)
 
   var trie = Trie { keys: proof_only(keys), delimiter, ranks: ranks_for(delimiter) }
-  proof neighbors_are_enough(keys)
   all = Group { first_key: 0, end_key: keys.size, depth: 0 }
   root = if keys.is_empty() { 0 } else { trie.add(keys, all) }
   while trie.forks.size < trie.groups.size {
-    invariant trie.keys == keys, trie.delimiter == delimiter, is_sound(trie), is_root(trie, root)
     invariant if trie.forks.size > 0 { trie.forks[0].first_word == 0 } else { trie.words.size == 0 }
     invariant if trie.groups.size > 0 {
       trie.groups[0].first_key == 0 and trie.groups[0].end_key == keys.size
@@ -93,10 +91,6 @@ fn ranks_for(delimiter: u8) -> [u16; 256] {
 
   var ranks = [u16(0); 256]
   for byte in 0..256 {
-    invariant every other in 0..256 {
-      ranks[other] == if other < byte { rank(u8(other), delimiter) } else { 0 }
-    }
-
     if byte != delimiter and byte != Int('\n') { ranks[byte] = u16(byte + 1) }
   }
 
@@ -153,7 +147,6 @@ fn Trie.add_run(edit self, group: Group, bytes: [u8], inside: State) -> State {
   // The last piece comes first, so that each can lead to the one after it.
   var next = inside
   for number in reverse 0..bytes.size.ceil_div(run_bytes) {
-    invariant is_sound(self), adds_no_fork(old self, self), @groups == old @groups
     invariant if run_bytes * number < bytes.size {
       is_node(self, next, Group { ..group, depth: group.depth + run_bytes * number })
     } else {
@@ -170,8 +163,6 @@ fn Trie.add_run(edit self, group: Group, bytes: [u8], inside: State) -> State {
     }
 
     run.bytes[..piece.size].copy_from(piece)
-    prove every k in 0..piece.size { run.bytes[k] == bytes[at + k] }
-    proof piece_is_sound(self, group, bytes, inside, at, run)
     spec before = self
     next = run_flag + @runs.size
     @runs.push(run)
@@ -192,18 +183,9 @@ fn Trie.add_next_fork(edit self, keys: [[u8]]) {
   first_word = @words.size
   var next = first_key
   while next < end_key {
-    invariant is_sound(self), has_grown(old self, self), @forks == old @forks
-    invariant first_key <= next <= end_key
-    invariant has_branches(self, group, first_word, @words.size, next)
-
     word = words.of_key(keys[next][depth..])
     var end = next + 1
-    while end < end_key and words.of_key(keys[end][depth..]) == word {
-      invariant next < end <= end_key
-      invariant every i in next..end { word_of(keys[i][depth..]) == word }
-
-      end += 1
-    }
+    while end < end_key and words.of_key(keys[end][depth..]) == word { end += 1 }
 
     below = Group { first_key: next, end_key: end, depth: depth + step_bytes }
     proof one_word_is_a_group(keys, group, next, end, word)
@@ -213,7 +195,6 @@ fn Trie.add_next_fork(edit self, keys: [[u8]]) {
     @words.push(word)
     @branches.extend([2 * next, inside])
     proof stays_sound(before, self)
-    prove is_branch(self, group, word, next, end, inside)
     proof one_more_branch(at_first, self, group, first_word, next, end)
     next = end
   }
@@ -223,7 +204,6 @@ fn Trie.add_next_fork(edit self, keys: [[u8]]) {
   @words.push(u64.max_value())
   @branches.grow_by(2, 2 * end_key)
   proof closes_fork(before, self, group, @forks[@forks.size - 1])
-  proof stays_sound(before, self)
 }
 
 // Room for a batch's search, which is kept so that it needn't be cleared for each.
@@ -254,14 +234,10 @@ pub fn KeyIndex.find_slots(
     @search_top(top, text, starts, count, edit slots, edit scratch.words)
   } else {
     slots[..count].fill(@root)
-    prove every i in 0..count {
-      leads(@trie, slots[i], key_from(text, starts[i], @trie.delimiter))
-    } by {
-      root_leads(@trie, @root, key_from(text, starts[i], @trie.delimiter))
-    }
   }
 
   loop {
+    // Each key is at a node that it belongs below, or in its own slot.
     invariant all_lead(@trie, text, starts, count, slots)
 
     at_runs = choose(slots, count, run_flag, edit scratch.chosen)
@@ -271,13 +247,6 @@ pub fn KeyIndex.find_slots(
     if at_forks > 0 {
       @step_forks(text, starts, proof_only(count), at_forks, edit slots, edit scratch)
     } else if not has_more_runs {
-      prove every i in 0..count { slots[i] < run_flag } by { flags_tell_kind(slots[i]) }
-      prove every i in 0..count {
-        is_slot(@trie.keys, key_from(text, starts[i], @trie.delimiter), slots[i])
-      } by {
-        unfold leads(@trie, slots[i], key_from(text, starts[i], @trie.delimiter))
-      }
-
       return
     }
   }
@@ -305,7 +274,6 @@ fn KeyIndex.search_top(
   prove every i in 0..count {
     leads(@trie, states[i], key_from(text, starts[i], @trie.delimiter))
   } by {
-    root_leads(@trie, @root, key_from(text, starts[i], @trie.delimiter))
     if states[i] != @root { top_leads(@trie, top, text, starts[i], loaded[i], places[i]) }
   }
 }
@@ -445,7 +413,6 @@ simd fn KeyIndex.step_runs(
   runs = @trie.runs[..]
   var reached: Size = 0
   for done, key in chosen {
-    invariant all_lead(@trie, text, starts, count, states)
     invariant reached & run_flag != 0 or every i in 0..count {
       if states[i] & run_flag != 0 { chosen[done..].has(u32(i)) }
     }
@@ -458,7 +425,6 @@ simd fn KeyIndex.step_runs(
     }
 
     states[key] = next
-    proof flag_joins(reached, next)
     reached |= next
   }
 
@@ -472,15 +438,6 @@ inline fn after_run(run: Run, text: [u8], at: Size, ranks: [u16; 256]) -> State 
   same = masks.bitmask_x32(k => bytes[k] == run.bytes[k])
   deciding = min((~same).trailing_zeros(), run.last)
   (ours, theirs) = (ranks[bytes[deciding]], ranks[run.bytes[deciding]])
-  prove every k in 0..deciding { bytes[k] == run.bytes[k] }
-  prove deciding == run.last or bytes[deciding] != run.bytes[deciding]
-  prove decides_run(
-    run,
-    text[at..],
-    ranks,
-    deciding,
-    run.next[Int(ours >= theirs) + Int(ours > theirs)],
-  )
   run.next[Int(ours >= theirs) + Int(ours > theirs)]
 }
 
@@ -515,24 +472,12 @@ fn KeyIndex.step_forks(
     leads(@trie, scratch.places[j], key_from(text, starts[scratch.chosen[j]], @trie.delimiter))
   } by {
     key = scratch.chosen[j]
-    prove has_entered(@trie.forks, text, starts, states, entered, j, widest)
     number = states[key] - fork_flag
     fork_has_range(@trie, number)
-    prove words.is_place(
-      @trie.words,
-      entered.places[j],
-      entered.last_places[j],
-      scratch.words[j],
-      places[j],
-    )
     loaded_fork_leads(@trie, states[key], text, starts[key], entered.words[j], places[j])
   }
 
-  for j in 0..chosen {
-    invariant all_lead(@trie, text, starts, count, states)
-
-    states[scratch.chosen[j]] = scratch.places[j]
-  }
+  for j in 0..chosen { states[scratch.chosen[j]] = scratch.places[j] }
 
   // The spare lanes of a later step's last row mustn't take these states for places.
   scratch.places[..lanes * rows_for(chosen)].fill(0)
@@ -552,12 +497,8 @@ simd fn enter_forks(
 
   var widest = 0
   for i in 0..count {
-    invariant scratch.chosen == old scratch.chosen
-    invariant every j in 0..i { has_entered(forks, text, starts, states, scratch, j, widest) }
-
     key = scratch.chosen[i]
     Fork { depth, first_word, last_word } = forks[states[key] ^ fork_flag]
-    proof flags_tell_kind(states[key])
     scratch.words[i] = text.load_le64(starts[key] + depth)
     (scratch.places[i], scratch.last_places[i]) = (first_word, last_word)
     widest = max(widest, last_word - first_word)

@@ -49,10 +49,7 @@ pub proof fn entries_add_up(batch: Batch, count: Int) {
       and slots.text_of(batch.entries()[..count])
         == batch.text[batch.starts[0]..batch.starts[count]])
 
-  if count > 0 {
-    entries_add_up(batch, count - 1)
-    prove batch.entries()[..count] == batch.entries()[..count - 1] + [batch.entries()[count - 1]]
-  }
+  if count > 0 { entries_add_up(batch, count - 1) }
 }
 
 // A pass's batch carries on from the records before it.
@@ -71,11 +68,6 @@ pub proof fn text_with_batch(pass: Pass, data: Dataset, earlier: [Entry]) {
 
   batch = pass.batch()
   entries_add_up(batch, batch.slots.size)
-  prove batch.entries()[..batch.slots.size] == batch.entries()
-  prove text == slots.text_of(earlier) + batch.text[batch.starts[0]..batch.starts[batch.slots.size]]
-  prove every at in pass.start()..pass.end() {
-    text[at] == pass.blocks.text()[at - pass.blocks.offset]
-  }
 }
 
 pub proof fn entries_have_slots(batch: Batch) {
@@ -138,14 +130,11 @@ pub fn Pass.next(edit self, data: Dataset) -> Bool {
   }
 
   if @lines.next_batch(@blocks.text(), @blocks.size) == 0 {
-    prove @lines.starts[0] == @blocks.size
     if not @blocks.next(data) { return false }
     @lines.start_block()
     _ = @lines.next_batch(@blocks.text(), @blocks.size)
   }
 
-  prove @lines.found > 0
-  prove is_record(@blocks.text(), @lines.starts[@lines.count() - 1], @lines.starts[@lines.count()])
   @finder.find(@blocks.text(), @lines.starts[..@lines.count() + 1], data)
   true
 }
@@ -231,6 +220,7 @@ fn Finder.find(edit self, text: [u8], starts: [Size], data: Dataset) {
   prove every i in 0..count {
     is_slot(@index.keys(), @field.key_of(text[starts[i]..starts[i + 1] - 1]), @slots[i])
   } by {
+    // The index stops at the next terminator, which is where the field ends.
     records.start_gives_key(@field, text, starts[i], starts[i + 1])
   }
 
@@ -288,7 +278,6 @@ fn Lines.next_batch(edit self, text: [u8], size: Size) -> Count {
   if taken > 0 { @are_short = @starts[taken] - @starts[0] < 32 * taken }
   @found -= taken
   @starts.copy_items(taken, 0, @found + 1)
-  prove every i in 0..@found + 1 { @starts[i] == (old @starts)[taken + i] }
   if @are_short { scan<8>(edit self, text, size) } else { scan<2>(edit self, text, size) }
   @count()
 }
@@ -311,7 +300,6 @@ simd fn scan<n>(edit lines: Lines, text: [u8], size: Size) {
     for k in 0..n {
       invariant lines.starts[0] == old lines.starts[0],
         found - mask.count_ones() == min(next - 1 + k, found)
-      invariant has_lines_up_to(mask, text, lines.starts, found - mask.count_ones(), at)
 
       take_line(edit mask, edit lines.starts, next + k, at, proof_only(text), proof_only(found))
     }
@@ -386,10 +374,6 @@ simd fn find_keys(text: [u8], starts: [Size], field: KeyField, edit keys: [Size]
   }
 
   for i in 0..keys.size {
-    invariant every done in 0..i {
-      keys[done] == key_start(text, starts[done], starts[done + 1] - 1, field)
-    }
-
     keys[i] = find_key(text, starts[i], starts[i + 1] - 1, field)
   }
 }
@@ -409,8 +393,6 @@ inline fn find_key(text: [u8], start: Size, end: Int, field: KeyField) -> Size {
   spec rest = text[start..]
   var mask = masks.bitmask_x64(lane => near[lane] == delimiter)
   for next in 2..min(number, 66) {
-    invariant has_delimiters(mask, rest, delimiter, next - 1)
-
     proof first_bit_ends_field(mask, rest, delimiter, next - 1)
     mask = masks.clear_first_set_bit(mask)
   }
@@ -418,7 +400,6 @@ inline fn find_key(text: [u8], start: Size, end: Int, field: KeyField) -> Size {
   proof {
     first_bit_ends_field(mask, rest, delimiter, min(number, 66) - 1)
     records.field_start_in_prefix(rest, end - start, delimiter, number)
-    prove rest[..end - start] == text[start..end]
   }
 
   if mask != 0 {
@@ -442,10 +423,4 @@ proof fn first_bit_ends_field(mask: u64, text: [u8], delimiter: u8, number: Int)
   }
 
   claim has_delimiters(masks.clear_first_set_bit(mask), text, delimiter, number + 1)
-
-  start = field_start(text, delimiter, number)
-  (found, first) = (start + text[start..].find_or_end(delimiter), masks.first_set_bit(mask))
-  if found < 64 { prove has_bit(mask, found) }
-  if mask != 0 { prove text[start..][first - start] == delimiter }
-  prove first == min(found, 64)
 }

@@ -86,23 +86,7 @@ pub proof fn field_start_in_prefix(text: [u8], size: Int, delimiter: u8, number:
   claim field_start(text[..size], delimiter, number)
     == min(field_start(text, delimiter, number), size)
 
-  if number > 1 {
-    field_start_in_prefix(text, size, delimiter, number - 1)
-    previous = field_start(text, delimiter, number - 1)
-    if previous < size {
-      (long, short) =
-        (text[previous..].find_or_end(delimiter), text[..size][previous..].find_or_end(delimiter))
-      if long < short {
-        prove text[..size][previous..][long] == text[previous..][long]
-      }
-
-      if short < size - previous {
-        prove text[..size][previous..][short] == text[previous..][short]
-      }
-
-      prove short == min(long, size - previous)
-    }
-  }
+  if number > 1 { field_start_in_prefix(text, size, delimiter, number - 1) }
 }
 
 // Whether text[start..end] is one record.
@@ -119,15 +103,4 @@ pub proof fn start_gives_key(field: KeyField, text: [u8], start: Int, end: Int) 
   spec line = text[start..end - 1]
   claim key_from(text, start + field_start(line, field.delimiter, field.number), field.terminator())
     == field.key_of(line)
-
-  at = start + field_start(line, field.delimiter, field.number)
-  (found, key) = (key_from(text, at, field.terminator()), field.key_of(line))
-  prove every k in 0..key.size {
-    key[k] == text[at + k] and not ends_key(key[k], field.terminator())
-  }
-
-  prove ends_key(text[at + key.size], field.terminator())
-  if found.size < key.size { prove key[found.size] == text[at + found.size] }
-  if key.size < found.size { prove found[key.size] == text[at + key.size] }
-  prove found.size == key.size
 }

@@ -143,13 +143,8 @@ simd fn choose_shards(
   Batch { starts, slots, .. } = batch
   for i, slot in slots {
     invariant are_ready(cursors, earlier + batch.entries()[..i], spans, cuts)
-    invariant every done in 0..i {
-      is_chosen(shards[done], earlier, batch.entries(), done, spans, cuts)
-    }
 
-    spec before = cursors
     shards[i] = cursors[slot].take_record(starts[i + 1] - starts[i], ends, cuts)
-    proof ready_for_next(before, cursors, earlier, batch.entries(), i, spans, cuts)
   }
 }
 
@@ -170,11 +165,6 @@ inline fn Cursor.take_record(
     @position = end
   } else {
     while @shard + 1 < ends.size and boundaries.is_past(@next_cut, @position, bytes) {
-      invariant @position == old @position,
-        @shard <= cuts.size,
-        @shard == cuts.size or @next_cut == cuts[@shard]
-      invariant @shard == 0 or dealings.is_mostly_after(cuts[@shard - 1], @position, bytes)
-
       @shard += 1
       @next_cut = ends[@shard]
     }

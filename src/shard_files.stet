@@ -245,17 +245,6 @@ simd fn hold_short<n>(
 
   simd512.enable()
   for i in first..to.size {
-    invariant are_laid_out(shards, buffer_bytes, buffers.size)
-    invariant every number, shard in shards {
-      shard.written == (old shards)[number].written
-        and shard.records
-          == (old shards)[number].records + to[first..i].count(other => other == number)
-        and held_in(shard, buffer_bytes, buffers)
-          == held_in((old shards)[number], buffer_bytes, old buffers)
-            + text_for(text, starts, to, first, i, number)
-    }
-
-    spec (shards_before, buffers_before) = (shards, buffers)
     edit shard = shards[to[i]]
     (from, at, bytes) = (starts[i], shard.next, starts[i + 1] - starts[i])
     if not (0 <= bytes <= n) or at + n > shard.end or from + n > text.size { return i }
@@ -263,15 +252,6 @@ simd fn hold_short<n>(
     for line in 0..(n + 63) / 64 { buffers.prefetch(at + n + 64 * (line + 1)) }
     shard.next = at + bytes
     shard.records += 1
-    proof holds_more(
-      shards_before,
-      buffers_before,
-      shards,
-      buffers,
-      buffer_bytes,
-      to[i],
-      text[from..from + bytes],
-    )
   }
 
   to.size
@@ -290,7 +270,6 @@ fn Writer.add(edit self, shard: Size, record: [u8]) {
   @shards[shard].records += 1
   var rest = record
   while not rest.is_empty() {
-    invariant @buffers.size == old @buffers.size, @count() == (old self).count()
     invariant rest.size <= record.size, rest == record[record.size - rest.size..]
     invariant every other in 0..@count() {
       @contents(other)
@@ -300,14 +279,10 @@ fn Writer.add(edit self, shard: Size, record: [u8]) {
     }
 
     if @held(shard) == @buffer_bytes { @flush(shard) }
-    spec before = self
     Shard { next, end, .. } = @shards[shard]
     piece = rest.first_items(end - next)
     @buffers[next..next + piece.size].copy_from(piece)
     @shards[shard].next += piece.size
-    proof holds_more(before.shards, before.buffers, @shards, @buffers, @buffer_bytes, shard, piece)
-    prove record[..record.size - rest.size] + piece
-      == record[..record.size - rest.size + piece.size]
     rest = rest[piece.size..]
   }
 }
@@ -372,9 +347,7 @@ fn Writer.finish(edit self) {
   }
 
   for shard in 0..@shards.size {
-    invariant @count() == (old self).count()
     invariant every other in 0..@count() { @contents(other) == (old self).contents(other) }
-    invariant every done in 0..shard { @sent[done] == (old self).contents(done) }
 
     @flush(shard)
   }

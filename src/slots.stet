@@ -60,16 +60,3 @@ pub spec fn bytes_in(records: [Entry], slot: Int) -> Int {
 pub spec fn bytes_before(records: [Entry], slot: Int) -> Int {
   records.sum(record => if record.slot < slot { record.text.size } else { 0 })
 }
-
-pub proof fn next_slot_follows(records: [Entry], slot: Int) {
-  claim bytes_before(records, slot + 1) == bytes_before(records, slot) + bytes_in(records, slot)
-}
-
-pub proof fn one_more_record(records: [Entry], record: Entry, slot: Int) {
-  claim sizes_in(records + [record], slot)
-    == sizes_in(records, slot) + if record.slot == slot { [record.text.size] } else { [] }
-  claim bytes_in(records + [record], slot)
-    == bytes_in(records, slot) + if record.slot == slot { record.text.size } else { 0 }
-  claim bytes_before(records + [record], slot)
-    == bytes_before(records, slot) + if record.slot < slot { record.text.size } else { 0 }
-}

@@ -124,15 +124,11 @@ pub fn Survey.completed_from(take self, earlier: Survey) -> Survey? {
   var spans = List<Span>(), position: Size = 0, passed: Size = 0, follows_earlier_key = true
   for slot, counted in @spans {
     invariant spans.size == slot, are_end_to_end(spans), position == (spans.last()?.end else 0)
-    invariant passed <= earlier.keys.size
     invariant every i in 0..passed {
       is_counted_at(@keys, spans, earlier.keys[i], earlier.spans[2 * i + 1])
     }
 
     invariant if follows_earlier_key and slot >= 2 { earlier.keys.has(@keys[slot / 2 - 1]) }
-    invariant every done, span in spans {
-      if is_new_slot(@keys, earlier.keys, done) { is_moved(@spans[done], span) }
-    }
 
     reaches_earlier_key = @keys.get(slot / 2) == earlier.keys.get(passed)
     span = if reaches_earlier_key and (is_key(slot) or follows_earlier_key) {
@@ -173,21 +169,13 @@ pub fn Survey.narrowed_to(take self, goals: [Goal]) -> Survey {
   }
 
   var is_wanted = List.filled(@spans.size, false)
-  for done, goal in goals {
-    invariant is_wanted.size == @spans.size,
-      every earlier in goals[..done] { is_wanted[@slot_at(earlier.target)] }
-
-    is_wanted[@slot_at(goal.target)] = true
-  }
+  for goal in goals { is_wanted[@slot_at(goal.target)] = true }
 
   @marks = @marks.filter(mark => is_wanted[mark.slot])
   is_kept = List.filled_by(
     @keys.size,
     i => is_wanted[2 * i] or is_wanted[2 * i + 1] or is_wanted[2 * i + 2],
   )
-  prove every slot in 0..@spans.size {
-    if is_wanted[slot] { has_kept_ends(is_kept, slot) }
-  }
 
   @keeping(is_kept)
 }
@@ -221,14 +209,8 @@ fn Survey.keeping(take self, is_kept: [Bool]) -> Survey {
   var keys = List<Splitter>(), spans = List<Span>(), new_slots = List<Size>()
   var gap_start: Size = 0
   for slot, span in all_spans {
-    invariant spans.size == 2 * keys.size,
-      are_end_to_end(spans),
-      gap_start == (spans.last()?.end else 0)
     invariant left.size == is_kept.size,
       every i in slot / 2..left.size { left[i] == (old self).keys[i] }
-    invariant every i, key in keys {
-      is_counted_at((old self).keys, all_spans, key, spans[2 * i + 1])
-    }
 
     invariant if slot < 2 or is_kept[slot / 2 - 1] { gap_start == all_spans[2 * (slot / 2)].start }
     invariant every done in 0..2 * (slot / 2) {

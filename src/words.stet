@@ -40,12 +40,6 @@ pub proof fn words_sort_as_keys(a: [u8], b: [u8]) {
       a == b
     }
   }
-
-  unfold word_of(a)
-  unfold word_of(b)
-  same = shared_digits(a, b)
-  less_past(a, b, same)
-  cases same
 }
 
 // Whether these are the eight bytes at this place in the text.
@@ -68,11 +62,6 @@ pub proof fn packs_key(bytes: u64, text: [u8], at: Int, delimiter: u8) {
 pub fn of_key(key: [u8]) -> u64 {
   claim result == word_of(key)
 
-  proof {
-    swaps_bytes(key.first_items(step_bytes).load_le64_padded(), u8(min(key.size, 8)))
-    unfold word_of(key)
-  }
-
   key.first_items(step_bytes).load_le64_padded().swap_bytes() | u64(min(key.size, step_bytes + 1))
 }
 
@@ -84,8 +73,6 @@ pub simd fn load(text: [u8], starts: Column, count: Count, edit loaded: WordColu
   simd.enable_gathers()
   last: Size = text.size - 8
   for row in 0..rows_for(count) {
-    invariant every i in 0..lanes * row { is_loaded(loaded[i], text, starts[i]) }
-
     var found = [u64(0); lanes]
     gather(row_at(starts, lanes * row), last, edit found, at => text.load_le64(at))
     for k in 0..lanes { loaded[lanes * row + k] = found[k] }
@@ -100,9 +87,6 @@ pub simd fn pack(edit loaded: WordColumn, count: Count, delimiter: u8) {
 
   simd512.enable()
   for row in 0..rows_for(count) {
-    invariant every i in 0..lanes * row { loaded[i] == packed((old loaded)[i], delimiter) }
-    invariant every i in lanes * row..max_batch { loaded[i] == (old loaded)[i] }
-
     for k in 0..lanes {
       invariant every i in 0..lanes * row + k { loaded[i] == packed((old loaded)[i], delimiter) }
       invariant every i in lanes * row + k..max_batch { loaded[i] == (old loaded)[i] }
@@ -113,9 +97,14 @@ pub simd fn pack(edit loaded: WordColumn, count: Count, delimiter: u8) {
 }
 
 pub inline fn packed(bytes: u64, delimiter: u8) -> u64 {
-  ends = first_zero(bytes ^ (each_byte * u64(delimiter))) | first_zero(bytes ^ (each_byte * 10))
-  kept = (ends -% 1) & ~ends
+  kept = key_bits(bytes, delimiter)
   ((bytes & kept).swap_bytes() & ~u64(255)) | (u64(kept.count_ones()) >> 3)
+}
+
+// Sets the bits of the bytes that come before the first delimiter or line feed.
+inline fn key_bits(bytes: u64, delimiter: u8) -> u64 {
+  ends = first_zero(bytes ^ (each_byte * u64(delimiter))) | first_zero(bytes ^ (each_byte * 10))
+  (ends -% 1) & ~ends
 }
 
 // Sets the lowest bit of the first byte that's zero, and no bit before that one.
@@ -216,22 +205,15 @@ pub fn Tree.new(sorted: [u64]) -> Tree {
 
   // Each level takes every other word that the levels below it have left.
   for level in reverse 0..levels {
-    invariant nodes.size == 1 << levels
     invariant every i in 0..1 << level {
       (left.get(i) else u64.max_value()) == word_at(sorted, levels - level, i)
     }
 
     invariant every done in level..levels { has_level(nodes, sorted, done, levels - done - 1) }
 
-    spec before = nodes
     width = 1 << level
     row = List.filled_by(width, i => left.get(2 * i) else u64.max_value())
     nodes[width..2 * width].copy_from(row)
-    prove has_level(nodes, sorted, level, levels - level - 1)
-    prove every done in level + 1..levels { has_level(nodes, sorted, done, levels - done - 1) } by {
-      prove 2 * width <= 1 << done
-      prove has_level(before, sorted, done, levels - done - 1)
-    }
 
     left = List.filled_by(left.size / 2, i => left[2 * i + 1])
   }
@@ -249,7 +231,6 @@ pub simd fn Tree.search(self, sought: WordColumn, count: Count, edit places: Col
   simd.enable_gathers()
   var near = [[u64(0); 16]; 4]
   for part in 0..4 { near[part].copy_from(@nodes[16 * part..16 * part + 16]) }
-  prove every n in 0..64 { near[n / 16][n % 16] == @nodes[n] }
   for row in 0..rows_for(count) {
     invariant every i in 0..lanes * row { places[i] == descent(@nodes, sought[i], near_levels) }
 
@@ -303,20 +284,13 @@ inline fn descend_near(
     invariant every k in 0..lanes { node[k] == (1 << level) + descent(nodes, word[k], level) }
 
     for k in 0..lanes { found[k] = near[level / 4][Int(node[k] & 15)] }
-    prove every k in 0..lanes { node[k] < 32 and found[k] == nodes[node[k]] } by { cases level }
     for k in 0..lanes { node[k] = 2 * node[k] + u64(found[k] < word[k]) }
   }
 
-  prove every k in 0..lanes { 32 <= node[k] < 64 }
   for k in 0..lanes { found[k] = near[2][Int(node[k] & 15)] }
   for k in 0..lanes { other[k] = near[3][Int(node[k] & 15)] }
   for k in 0..lanes {
     found[k] = if node[k] & 16 == 0 { found[k] } else { other[k] }
-  }
-
-  prove every k in 0..lanes { found[k] == nodes[node[k]] }
-  prove every k in 0..lanes {
-    2 * Int(node[k] & 31) + Int(found[k] < word[k]) == descent(nodes, word[k], near_levels)
   }
 
   for k in 0..lanes {

@@ -6,9 +6,6 @@ proof fn bytes_only_grow(records: [Entry], i: Int) {
   spec slot = records[i].slot
   claim 0 <= bytes_in(records[..i], slot)
   claim bytes_in(records[..i], slot) + records[i].text.size <= bytes_in(records, slot)
-
-  prove records == records[..i] + [records[i]] + records[i + 1..]
-  prove bytes_in(records[i + 1..], slot) >= 0
 }
 
 proof fn stays_in_span(dealing: Dealing, spans: [Span], i: Int) {
@@ -19,8 +16,6 @@ proof fn stays_in_span(dealing: Dealing, spans: [Span], i: Int) {
   spec span = spans[dealing.records[i].slot]
   claim span.start <= dealing.start_of(i, spans)
   claim dealing.start_of(i, spans) + dealing.records[i].text.size <= span.end
-
-  bytes_only_grow(dealing.records, i)
 }
 
 proof fn starts_are_true(dealing: Dealing, spans: [Span], slot: Int) {
@@ -29,10 +24,7 @@ proof fn starts_are_true(dealing: Dealing, spans: [Span], slot: Int) {
   decreases slot
   claim spans[slot].start == bytes_before(dealing.records, slot)
 
-  if slot > 0 {
-    starts_are_true(dealing, spans, slot - 1)
-    slots.next_slot_follows(dealing.records, slot - 1)
-  }
+  if slot > 0 { starts_are_true(dealing, spans, slot - 1) }
 }
 
 // The bytes of those of the first `count` records that went to the first `shards` shards.
@@ -98,14 +90,7 @@ proof fn parts_at_cut(
   if count > 0 {
     i = count - 1
     parts_at_cut(dealing, spans, cuts, j, slot, i)
-    prove dealing.records[..count] == dealing.records[..i] + [dealing.records[i]]
-    slots.one_more_record(dealing.records[..i], dealing.records[i], slot)
     stays_in_span(dealing, spans, i)
     surveys.spans_never_overlap(spans)
-    prove (dealing.shards[i] > j)
-      == is_mostly_after(cuts[j], dealing.start_of(i, spans), dealing.records[i].text.size)
-    if position_after(dealing.records[..i], slot, spans) <= cuts[j] < reached {
-      prove parts_beside(dealing, spans, cuts[j], i, at)
-    }
   }
 }

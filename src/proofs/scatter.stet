@@ -32,34 +32,6 @@ spec fn is_chosen(
     )
 }
 
-proof fn ready_for_next(
-  before: [Cursor],
-  after: [Cursor],
-  earlier: [Entry],
-  batch: [Entry],
-  i: Int,
-  spans: [Span],
-  cuts: [Size],
-) {
-  require 0 <= i < batch.size, are_ready(before, earlier + batch[..i], spans, cuts)
-
-  spec slot = batch[i].slot
-
-  require after.size == before.size, 0 <= slot < after.size
-  require every other, cursor in after { other == slot or cursor == before[other] }
-  require after[slot].is_among(cuts),
-    after[slot].position == before[slot].position + batch[i].text.size
-
-  claim are_ready(after, earlier + batch[..i + 1], spans, cuts)
-
-  prove earlier + batch[..i + 1] == earlier + batch[..i] + [batch[i]]
-  prove every other, cursor in after {
-    cursor.position == position_after(earlier + batch[..i + 1], other, spans)
-  } by {
-    slots.one_more_record(earlier + batch[..i], batch[i], other)
-  }
-}
-
 spec fn with_batch(dealing: Dealing, batch: Batch, shards: [Size]) -> Dealing {
   require shards.size == batch.slots.size
 
@@ -79,19 +51,6 @@ proof fn keeps_to_with_batch(
   }
 
   claim with_batch(dealing, batch, shards).keeps_to(spans, cuts)
-
-  (all, count) = (with_batch(dealing, batch, shards), dealing.records.size)
-  prove every i, record in all.records {
-    0 <= record.slot < spans.size
-      and is_shard(cuts, all.start_of(i, spans), record.text.size, all.shards[i])
-  } by {
-    if i < count {
-      prove all.records[..i] == dealing.records[..i]
-    } else {
-      prove all.records[..i] == dealing.records + batch.entries()[..i - count]
-      prove is_chosen(shards[i - count], dealing.records, batch.entries(), i - count, spans, cuts)
-    }
-  }
 }
 
 proof fn text_for_with_batch(

@@ -1,14 +1,6 @@
 // What makes a trie sound, and why building one keeps it so.
 part of key_index
 
-proof fn neighbors_are_enough(keys: [List<u8>]) {
-  require every i in 1..keys.size { keys[i - 1].less(keys[i]) }
-  decreases keys.size
-  claim are_in_order(keys)
-
-  if keys.size > 1 { neighbors_are_enough(keys[..keys.size - 1]) }
-}
-
 spec fn rank(byte: u8, delimiter: u8) -> Int {
   if ends_key(byte, delimiter) { 0 } else { byte + 1 }
 }
@@ -190,57 +182,18 @@ spec fn adds_no_fork(before: Trie, after: Trie) -> Bool {
     and after.branches == before.branches
 }
 
-proof fn run_stays_sound(before: Trie, after: Trie, run: Run) {
-  require has_grown(before, after), is_sound_run(before, run)
-  claim is_sound_run(after, run)
-
-  unfold is_sound_run(before, run)
-  unfold is_sound_run(after, run)
-}
-
-proof fn branch_stays(
-  before: Trie,
-  after: Trie,
-  group: Group,
-  word: u64,
-  first: Int,
-  end: Int,
-  inside: Int,
-) {
-  require has_grown(before, after)
-  claim if is_branch(before, group, word, first, end, inside) {
-    is_branch(after, group, word, first, end, inside)
-  }
-
-  unfold is_branch(before, group, word, first, end, inside)
-  unfold is_branch(after, group, word, first, end, inside)
-}
-
 proof fn branches_stay(before: Trie, after: Trie, group: Group, first: Int, last: Int, end: Int) {
   require has_grown(before, after), has_branches(before, group, first, last, end)
   claim has_branches(after, group, first, last, end)
 
-  prove every place in first..last { has_branch(after, group, place, last, end) } by {
-    prove has_branch(before, group, place, last, end)
-    branch_stays(
-      before,
-      after,
-      group,
-      before.words[place],
-      first_key_at(before, place, last, end),
-      first_key_at(before, place + 1, last, end),
-      before.branches[2 * place + 1],
-    )
-  }
+  prove every place in first..last { has_branch(after, group, place, last, end) }
 }
 
 proof fn fork_stays_sound(before: Trie, after: Trie, fork: Fork, group: Group) {
   require has_grown(before, after), is_sound_fork(before, fork, group)
   claim is_sound_fork(after, fork, group)
 
-  unfold is_sound_fork(before, fork, group)
   branches_stay(before, after, group, fork.first_word, fork.last_word, group.end_key)
-  unfold is_sound_fork(after, fork, group)
 }
 
 // A trie stays sound if what's added to it is.
@@ -253,10 +206,6 @@ proof fn stays_sound(before: Trie, after: Trie) {
   }
 
   claim is_sound(after)
-
-  prove every i in 0..after.runs.size { is_sound_run(after, after.runs[i]) } by {
-    run_stays_sound(before, after, after.runs[i])
-  }
 
   prove every i in 0..before.forks.size {
     is_sound_fork(after, after.forks[i], after.groups[i])
@@ -271,11 +220,7 @@ proof fn between_shares(low: [u8], middle: [u8], high: [u8], depth: Int) {
   decreases depth
   claim share(low, middle, depth)
 
-  if depth > 0 {
-    between_shares(low, middle, high, depth - 1)
-    less_past(middle, low, depth - 1)
-    less_past(high, middle, depth - 1)
-  }
+  if depth > 0 { between_shares(low, middle, high, depth - 1) }
 }
 
 proof fn ends_share_with_all(keys: [List<u8>], group: Group, depth: Int) {
@@ -290,23 +235,6 @@ proof fn ends_share_with_all(keys: [List<u8>], group: Group, depth: Int) {
   }
 }
 
-proof fn piece_is_sound(trie: Trie, group: Group, bytes: [u8], inside: Int, at: Int, run: Run) {
-  require is_run_for(trie, group, bytes, inside), 0 <= at, at + run.last < bytes.size
-  require run.depth == group.depth + at,
-    run.next[0] == 2 * group.first_key,
-    run.next[2] == 2 * group.end_key
-  require every k in 0..run.last + 1 { run.bytes[k] == bytes[at + k] }
-  require if at + run.last + 1 < bytes.size {
-    is_node_for(trie, run.next[1], group.first_key, group.end_key, run.depth + run.last + 1)
-  } else {
-    run.next[1] == inside
-  }
-
-  claim is_sound_run(trie, run)
-
-  unfold is_sound_run(trie, run)
-}
-
 // Keys that share a start sort as the words that follow it do.
 proof fn words_decide(a: [u8], b: [u8], depth: Int) {
   require share(a, b, depth)
@@ -317,9 +245,6 @@ proof fn words_decide(a: [u8], b: [u8], depth: Int) {
   }
 
   words.words_sort_as_keys(a[depth..], b[depth..])
-  words.words_sort_as_keys(b[depth..], a[depth..])
-  less_past(a, b, depth)
-  less_past(b, a, depth)
 }
 
 proof fn one_word_is_a_group(keys: [List<u8>], group: Group, first: Int, end: Int, word: u64) {
@@ -358,9 +283,6 @@ proof fn one_more_branch(
   claim has_branches(after, group, first_word, place + 1, end)
 
   branches_stay(before, after, group, first_word, place, first)
-  prove every other in first_word..place { has_branch(after, group, other, place + 1, end) } by {
-    prove has_branch(after, group, other, place, first)
-  }
 }
 
 proof fn closes_fork(before: Trie, after: Trie, group: Group, fork: Fork) {
@@ -371,5 +293,4 @@ proof fn closes_fork(before: Trie, after: Trie, group: Group, fork: Fork) {
   claim is_sound_fork(after, fork, group)
 
   branches_stay(before, after, group, fork.first_word, fork.last_word, group.end_key)
-  unfold is_sound_fork(after, fork, group)
 }

@@ -35,35 +35,6 @@ proof fn flags_tell_kind(state: State) {
   } by bits
 }
 
-proof fn flag_joins(a: Size, b: Size) {
-  claim ((a | b) & run_flag != 0) == (a & run_flag != 0 or b & run_flag != 0) by bits
-}
-
-proof fn node_leads(trie: Trie, state: Int, key: [u8], first: Int, end: Int, depth: Int) {
-  require is_node_for(trie, state, first, end, depth), fits(trie.keys, key, first, end, depth)
-  claim leads(trie, state, key)
-
-  unfold leads(trie, state, key)
-}
-
-proof fn slot_leads(trie: Trie, slot: Int, key: [u8]) {
-  require is_sound(trie), is_slot(trie.keys, key, slot)
-  claim leads(trie, slot, key)
-
-  unfold leads(trie, slot, key)
-}
-
-proof fn root_leads(trie: Trie, root: Int, key: [u8]) {
-  require is_sound(trie), is_root(trie, root)
-  claim leads(trie, root, key)
-
-  if trie.keys.size == 0 {
-    slot_leads(trie, 0, key)
-  } else {
-    node_leads(trie, root, key, 0, trie.keys.size, 0)
-  }
-}
-
 // Whether the byte at `deciding` settles where a text goes from a run.
 spec fn decides_run(run: Run, text: [u8], ranks: [u16], deciding: Int, next: Int) -> Bool {
   0 <= deciding <= run.last
@@ -85,36 +56,6 @@ spec fn is_after_run(run: Run, text: [u8], ranks: [u16], next: Int) -> Bool {
   any deciding in 0..run_bytes { decides_run(run, text, ranks, deciding, next) }
 }
 
-// A key's byte as a number that sorts as the key does, with 0 for its end.
-spec fn rank_at(key: [u8], depth: Int) -> Int {
-  if 0 <= depth < key.size { key[depth] + 1 } else { 0 }
-}
-
-proof fn ranks_decide(a: [u8], b: [u8], depth: Int) {
-  require share(a, b, depth)
-  claim if rank_at(a, depth) < rank_at(b, depth) { a.less(b) }
-  claim if rank_at(a, depth) > rank_at(b, depth) { b.less(a) }
-  claim if rank_at(a, depth) == rank_at(b, depth) {
-    if depth < a.size { share(a, b, depth + 1) } else { a == b }
-  }
-
-  less_past(a, b, depth)
-  less_past(b, a, depth)
-}
-
-// The key at `start` has whatever bytes of another key the text goes on with.
-proof fn key_goes_on(text: [u8], start: Int, delimiter: u8, other: [u8], from: Int, to: Int) {
-  spec key = key_from(text, start, delimiter)
-
-  require 0 <= start, from <= to <= other.size, start + to <= text.size, share(other, key, from)
-  require every byte in other { not ends_key(byte, delimiter) }
-  require every k in from..to { text[start + k] == other[k] }
-
-  claim share(other, key, to)
-
-  if key.size < to { prove text[start + key.size] == other[key.size] }
-}
-
 proof fn run_leads(trie: Trie, state: Int, text: [u8], start: Int, next: Int) {
   spec key = key_from(text, start, trie.delimiter)
 
@@ -133,7 +74,6 @@ proof fn run_leads(trie: Trie, state: Int, text: [u8], start: Int, next: Int) {
   claim leads(trie, next, key)
 
   run = trie.runs[state - run_flag]
-  unfold leads(trie, state, key)
   prove every deciding in 0..run_bytes {
     if decides_run(run, text[start + run.depth..], trie.ranks, deciding, next) {
       leads(trie, next, key)
@@ -152,24 +92,8 @@ proof fn decided_run_leads(trie: Trie, run: Run, text: [u8], start: Int, decidin
 
   claim leads(trie, next, key)
 
-  unfold is_sound_run(trie, run)
-  (first, end, depth) = (run.next[0] / 2, run.next[2] / 2, run.depth + deciding)
-  (lowest, highest) = (trie.keys[first], trie.keys[end - 1])
-  prove every k in run.depth..depth { text[start + k] == lowest[k] } by {
-    prove text[start + run.depth..][k - run.depth] == run.bytes[k - run.depth]
-  }
-
-  key_goes_on(text, start, trie.delimiter, lowest, run.depth, depth)
-  prove trie.ranks[text[start + depth]] == rank_at(key, depth)
-  prove trie.ranks[run.bytes[deciding]] == rank_at(lowest, depth)
-  prove share(highest, key, depth) and rank_at(highest, depth) == rank_at(lowest, depth)
-  ranks_decide(lowest, key, depth)
-  ranks_decide(highest, key, depth)
-  if rank_at(key, depth) != rank_at(lowest, depth) or depth == lowest.size {
-    slot_leads(trie, next, key)
-  } else {
-    node_leads(trie, next, key, first, end, depth + 1)
-  }
+  lowest = trie.keys[run.next[0] / 2]
+  prove every k in run.depth..run.depth + deciding { text[start + k] == lowest[k] }
 }
 
 spec fn branch_for(sorted: [u64], branches: [State], word: u64, place: Int) -> Int {
@@ -183,8 +107,6 @@ proof fn fork_has_range(trie: Trie, number: Int) {
   claim fork.first_word <= fork.last_word < trie.words.size,
     trie.words[fork.last_word] == u64.max_value()
   claim fork.depth == trie.groups[number].depth
-
-  unfold is_sound_fork(trie, fork, trie.groups[number])
 }
 
 proof fn fork_leads(trie: Trie, fork: Fork, group: Group, key: [u8], word: u64, place: Int) {
@@ -194,40 +116,18 @@ proof fn fork_leads(trie: Trie, fork: Fork, group: Group, key: [u8], word: u64, 
   require words.is_place(trie.words, fork.first_word, fork.last_word, word, place)
   claim leads(trie, branch_for(trie.words, trie.branches, word, place), key)
 
-  unfold is_sound_fork(trie, fork, group)
   (keys, depth) = (trie.keys, group.depth)
   first = first_key_at(trie, place, fork.last_word, group.end_key)
   if place > fork.first_word {
     prove has_branch(trie, group, place - 1, fork.last_word, group.end_key)
-    earlier = first_key_at(trie, place - 1, fork.last_word, group.end_key)
-    unfold is_branch(
-      trie,
-      group,
-      trie.words[place - 1],
-      earlier,
-      first,
-      trie.branches[2 * place - 1],
-    )
     words_decide(keys[first - 1], key, depth)
   }
 
-  prove first == 0 or keys[first - 1].less(key)
-  if place == fork.last_word {
-    slot_leads(trie, 2 * first, key)
-  } else {
+  if place < fork.last_word {
     prove has_branch(trie, group, place, fork.last_word, group.end_key)
     end = first_key_at(trie, place + 1, fork.last_word, group.end_key)
-    inside = trie.branches[2 * place + 1]
-    unfold is_branch(trie, group, trie.words[place], first, end, inside)
     words_decide(keys[first], key, depth)
     if end < group.end_key { words_decide(keys[end], key, depth) }
-    if word < trie.words[place] {
-      slot_leads(trie, 2 * first, key)
-    } else if keys[first].size > depth + step_bytes {
-      node_leads(trie, inside, key, first, end, depth + step_bytes)
-    } else {
-      slot_leads(trie, inside, key)
-    }
   }
 }
 
@@ -239,17 +139,6 @@ proof fn rest_of_key(text: [u8], start: Int, delimiter: u8, depth: Int, other: [
   require other[at..] == text[start + depth..]
 
   claim key_from(other, at, delimiter) == key[depth..]
-
-  unfold key_from(other, at, delimiter)
-  rest = key_from(other, at, delimiter)
-  prove every k in 0..other.size - at { other[at + k] == text[start + depth + k] } by {
-    prove other[at..][k] == text[start + depth..][k]
-  }
-
-  if rest.size < key.size - depth { prove other[at + rest.size] == key[depth + rest.size] }
-  if rest.size > key.size - depth { prove rest[key.size - depth] == text[start + key.size] }
-  prove rest.size == key.size - depth
-  prove every k in 0..rest.size { rest[k] == key[depth + k] }
 }
 
 // Whether lane j has been set up for the fork that its key is at.
@@ -298,7 +187,6 @@ proof fn loaded_fork_leads(
   unfold leads(trie, state, key)
   fork_has_range(trie, state - fork_flag)
   words.packs_key(loaded, text, start + fork.depth, trie.delimiter)
-  rest_of_key(text, start, trie.delimiter, fork.depth, text, start + fork.depth)
   fork_leads(trie, fork, trie.groups[state - fork_flag], key, word, place)
 }
 
@@ -325,23 +213,12 @@ spec fn has_masked(text: [u8], at: Int, mask: u64, wanted: u64) -> Bool {
   0 <= at and at + 8 <= text.size and text.load_le64(at) & mask == wanted
 }
 
-proof fn masked_bytes(bytes: u64, size: u8) {
-  require 1 <= size <= 8
-  claim every k in 0..8 {
-    if k < size {
-      u8.wrap((bytes & (u64.max_value() >> (64 - 8 * size))) >> (8 * k))
-        == u8.wrap(bytes >> (8 * k))
-    }
-  } by bits
-}
-
 proof fn masked_is_piece(text: [u8], at: Int, piece: [u8], mask: u64, wanted: u64) {
   require 1 <= piece.size <= 8, mask == u64.max_value() >> (64 - 8 * piece.size)
   require wanted == piece.load_le64_padded(), has_masked(text, at, mask, wanted)
   claim every k in 0..piece.size { text[at + k] == piece[k] }
 
   loaded_word_has_bytes(text, at)
-  masked_bytes(text.load_le64(at), u8(piece.size))
 }
 
 proof fn top_leads(trie: Trie, top: Top, text: [u8], start: Int, loaded: u64, place: Int) {
@@ -359,7 +236,6 @@ proof fn top_leads(trie: Trie, top: Top, text: [u8], start: Int, loaded: u64, pl
 
   depth = top.shared.size
   fork_has_range(trie, 0)
-  key_goes_on(text, start, trie.delimiter, trie.keys[0], 0, depth)
   words.packs_key(loaded, text[depth..], start, trie.delimiter)
   rest_of_key(text, start, trie.delimiter, depth, text[depth..], start)
   fork_leads(

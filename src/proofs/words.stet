@@ -1,15 +1,5 @@
 part of words
 
-// How many of their first seven bytes two keys share.
-spec fn shared_digits(a: [u8], b: [u8]) -> Int {
-  claim 0 <= result <= step_bytes, result <= a.size, result <= b.size
-  claim every i in 0..result { a[i] == b[i] }
-  claim result == step_bytes or result == a.size or result == b.size or a[result] != b[result]
-
-  most = min(step_bytes, min(a.size, b.size))
-  range_list(0, most).find_where(i => a[i] != b[i]) else most
-}
-
 spec fn byte_if(bytes: u64, k: u8, size: u8) -> Int {
   require k < 8
 
@@ -28,11 +18,6 @@ spec fn word_in(bytes: u64, size: u8) -> Int {
     + size
 }
 
-proof fn swaps_bytes(bytes: u64, size: u8) {
-  require size <= 8, u8.wrap(bytes >> 56) == 0
-  claim bytes.swap_bytes() | u64(size) == word_in(bytes, 8) - 8 + size by bits
-}
-
 proof fn packs_bytes(bytes: u64, delimiter: u8, size: u8) {
   require size <= 8
   require every k in 0..8 {
@@ -41,7 +26,20 @@ proof fn packs_bytes(bytes: u64, delimiter: u8, size: u8) {
     }
   }
 
-  claim packed(bytes, delimiter) == word_in(bytes, size) by { cases size }
+  claim packed(bytes, delimiter) == word_in(bytes, size)
+
+  // These two halves are far quicker to prove than the whole.
+  kept = if size == 8 { u64.max_value() } else { (u64(1) << (8 * size)) - 1 }
+  prove key_bits(bytes, delimiter) == kept by bits
+  packs_kept_bytes(bytes, kept, size)
+}
+
+proof fn packs_kept_bytes(bytes: u64, kept: u64, size: u8) {
+  require size <= 8, kept == if size == 8 { u64.max_value() } else { (u64(1) << (8 * size)) - 1 }
+  claim ((bytes & kept).swap_bytes() & ~u64(255)) | (u64(kept.count_ones()) >> 3)
+      == word_in(bytes, size) by {
+    cases size
+  }
 }
 
 // Whether the word's place is one of the `width` from `place` on.
@@ -119,10 +117,6 @@ proof fn descent_stays_beside(tree: Tree, word: u64, level: Int) {
     filled_up(tree.sorted, tree.levels, 0)
   } else {
     descent_stays_beside(tree, word, level - 1)
-    above = descent(tree.nodes, word, level - 1)
-    prove has_level(tree.nodes, tree.sorted, level - 1, tree.levels - level)
-    prove tree.nodes[(1 << (level - 1)) + above]
-      == word_at(tree.sorted, tree.levels - level, 2 * above)
   }
 }
 
