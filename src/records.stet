@@ -96,6 +96,11 @@ pub spec fn is_record(text: [u8], start: Int, end: Int) -> Bool {
     and every at in start..end - 1 { text[at] != '\n' }
 }
 
+// Whether these are the starts of `count` records in a row, and then the end of the last.
+pub spec fn are_records(text: [u8], starts: [Size], count: Int) -> Bool {
+  0 <= count < starts.size and every i in 0..count { is_record(text, starts[i], starts[i + 1]) }
+}
+
 // So a pass needs only each key's start, and not its end.
 pub proof fn start_gives_key(field: KeyField, text: [u8], start: Int, end: Int) {
   require is_record(text, start, end)

@@ -1,3 +1,4 @@
+// Why the shards before a cut have all of the earlier slots, and its own up to the nearest record.
 part of dealings
 
 proof fn bytes_only_grow(records: [Entry], i: Int) {

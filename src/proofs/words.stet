@@ -1,3 +1,4 @@
+// Why packing gives a key's word, and why the two searches find its place.
 part of words
 
 spec fn byte_if(bytes: u64, k: u8, size: u8) -> Int {
