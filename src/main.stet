@@ -25,6 +25,9 @@ claim never uses files except [
 ]
 
 claim never uses io.remove_tree except [shard_files.save_with]
+claim never uses io.remove except [io.remove_tree]
+claim never uses io.remove_folder_if_empty except [io.remove_tree]
+claim never uses io.rename except [io.rename_new]
 claim never uses io.rename_new except [shard_files.save_with]
 
 const program = "even-shards"
