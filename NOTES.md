@@ -15,7 +15,8 @@
 - **Must every counting pass read the whole input?** Here a later one may read just a copy of the
   records around the missed boundaries. The report counts that as a pass too.
 - **Is a file that's one huge line "held in memory"?** A record is always held whole, so such a file
-  is. Rule 5 is read as: memory may grow with the longest line and the sample, but not with the file.
+  is, and a small file may all be in the sample. Rule 5 is read as: memory may grow with the longest
+  line and the number of samples, but not with the file.
 
 ## Rules that must always hold
 1. No record is lost, repeated or altered.
