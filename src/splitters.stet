@@ -104,7 +104,8 @@ pub fn LongIndex.new(all: [Splitter], data: Dataset) -> LongIndex {
   for i in 1..splitters.size {
     Difference { depth, theirs, .. } = splitters[i - 1].difference(splitters[i], data)
     var below: Size? = none
-    while right_edge.last() is some(node) and partings[node].depth >= depth {
+    while right_edge.last() is some(node)
+        and rank(partings[node].depth, node) > rank(depth, i - 1) {
       below = right_edge.pop()
     }
 
@@ -116,35 +117,39 @@ pub fn LongIndex.new(all: [Splitter], data: Dataset) -> LongIndex {
   LongIndex { splitters, partings, root: right_edge.first() }
 }
 
+// The parting with the lower rank is nearer the root. Up to 256 in a row may have one depth, and
+// would make a chain if they went by their numbers. Reversing the bits spreads them out.
+fn rank(depth: Size, number: Size) -> (Size, u64) { (depth, u64(number).reverse_bits()) }
+
 pub fn LongIndex.is_empty(self) -> Bool { @splitters.is_empty() }
 
 pub fn LongIndex.slot_of(self, key: [u8], data: Dataset) -> Size {
   require not @is_empty()
 
-  var place = @most_alike(key)
-  alike = @splitters[place]
+  alike = @splitters[@most_alike(key, key.size).0]
   bytes = if key.starts_with(alike.head) { alike.read(data, 0, key.size + 1) } else { alike.head }
-  if key == bytes[..] { return 2 * place + 1 }
 
   // The key is on the same side of all of the splitters that go on like this one.
   depth = key.common_prefix(bytes).size
-  if byte_at(key, depth) < byte_at(bytes, depth) {
-    while place > 0 and @partings[place - 1].depth > depth { place -= 1 }
-    2 * place
-  } else {
-    while place < @partings.size and @partings[place].depth > depth { place += 1 }
-    2 * place + 2
-  }
+  (first, end) = @most_alike(key, depth)
+  (ours, theirs) = (byte_at(key, depth), byte_at(bytes, depth))
+  if ours < theirs { 2 * first } else if ours == theirs { 2 * first + 1 } else { 2 * end }
 }
 
-// Returns a splitter that shares as much with the key as any does.
-fn LongIndex.most_alike(self, key: [u8]) -> Size {
-  var next = @root, place: Size = 0
-  while next is some(node) {
+// Follows the key's bytes as far as the one at `depth`. The splitters first..end that are left are
+// all the same that far, and no other shares more of those bytes with the key.
+//
+// So a short key takes few steps, however deep the tree is.
+fn LongIndex.most_alike(self, key: [u8], depth: Size) -> (Size, Size) {
+  var next = @root, first: Size = 0, end: Size = @splitters.size
+  while next is some(node) and @partings[node].depth <= depth {
     parting = @partings[node]
-    is_above = byte_at(key, parting.depth) >= parting.byte
-    (next, place) = if is_above { (parting.above, node + 1) } else { (parting.below, node) }
+    if byte_at(key, parting.depth) >= parting.byte {
+      (next, first) = (parting.above, node + 1)
+    } else {
+      (next, end) = (parting.below, node + 1)
+    }
   }
 
-  place
+  (first, end)
 }

@@ -64,3 +64,16 @@ test "the long index agrees with counting the smaller keys" (pieces: Keys) {
     }
   }
 }
+
+test "the long index finds slots where many splitters part at one depth" (ends: List<(u8, Bool)>) {
+  start = List.filled(head_bytes, u8(97))
+  var keys = ends.map(((byte, more)) => start + [byte, u8(more)]) + [start + [128]]
+  keys.sort()
+  keys.dedup()
+  (data, splitters) = store(keys)
+  index = LongIndex(splitters, data)
+
+  for key in keys + List.filled_by(256, byte => start + [u8(byte)]) {
+    expect index.slot_of(key, data) == 2 * keys.count(other => other < key) + Int(keys.has(key))
+  }
+}

@@ -40,7 +40,7 @@ slow = []
 for kind, size, place in itertools.product(COUNTED, [900, 2100], OTHERS):
     with open("in", "wb") as file:
         for number in rng.sample(range(4000), 4000):
-            file.write(COUNTED[kind](size, number) + b"\n" + (OTHERS[place] + b"\n") * 250)
+            file.write(COUNTED[kind](size, number) + b"\n" + (OTHERS[place] + b"\n") * 500)
 
     few, many = seconds_per_pass(FEW), seconds_per_pass(MANY)
     if many > 5 * few + 0.1:
