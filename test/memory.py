@@ -18,6 +18,18 @@ def write(make_text):
             file.write(make_text() + "\n")
 
 
+def write_with_huge_lines(start, size, offsets):
+    """Puts lines of `start` and `size` more bytes among short ones, at about these offsets."""
+    filler = "\n".join(short_lines) + "\n"
+    with open("in", "w") as file:
+        for offset in offsets:
+            while file.tell() < offset:
+                file.write(filler)
+            file.writelines([start, *["x" * MB] * (size // MB), "\n"])
+        while file.tell() < FILE_BYTES:
+            file.write(filler)
+
+
 def check_order_and_balance(paths):
     """Long keys take their own way through the program. Here each is a whole line, of about 100 KB."""
     even, position, highest = os.path.getsize("in") / len(paths), 0, b""
@@ -30,14 +42,14 @@ def check_order_and_balance(paths):
         assert abs(position - even * number) <= even / 100 + 100_010, path
 
 
-def check(name, options, most_bytes):
+def check(name, options, most_bytes, has_short_keys=False):
     """A child's peak starts at this script's own, about 10 MB, so this never holds much either."""
     run = subprocess.Popen([os.environ["PROGRAM"], "in", "out", *options.split()], stdout=subprocess.DEVNULL)
     _, status, usage = os.wait4(run.pid, 0)
     assert status == 0, (name, options)
     paths = sorted(Path("out/shards").iterdir())
     assert sum(path.stat().st_size for path in paths) == os.path.getsize("in")
-    if name != "short keys":
+    if not has_short_keys:
         check_order_and_balance(paths)
     peak = usage.ru_maxrss * 1024
     assert peak <= most_bytes, f"{name}, {options}: the peak was {peak // MB} MB"
@@ -50,10 +62,10 @@ def number():
 
 short_lines = [f"{int(2 ** (rng.random() * 30))}\t{'x' * rng.randrange(60)}" for _ in range(10_000)]
 write(lambda: "\n".join(rng.sample(short_lines, 1000)))
-check("short keys", "-n 256 -e 0", 30 * MB)
+check("short keys", "-n 256 -e 0", 30 * MB, has_short_keys=True)
 
 # Without --memory, these shards' buffers would take 64 MB.
-check("short keys", "-n 2000 --samples 2 --memory 2M", 30 * MB)
+check("short keys", "-n 2000 --samples 2 --memory 2M", 30 * MB, has_short_keys=True)
 
 write(lambda: "x" * 100_000 + str(number()))
 check("a long common start", "-n 256", 40 * MB)
@@ -64,3 +76,6 @@ check("many long common starts", "-n 256", 40 * MB)
 
 write(lambda: "x" * 4000 + rng.randbytes(48_000).hex())
 check("long keys that part early", "-n 256", 40 * MB)
+
+write_with_huge_lines("5\t", 34 * MB, [80 * MB])
+check("a huge line", "", 3 * 34 * MB, has_short_keys=True)
