@@ -1,5 +1,6 @@
 #!/usr/bin/env python3
 """Checks that the built program, $PROGRAM, takes far less memory than the file that it cuts."""
+import itertools
 import os
 import random
 import shutil
@@ -42,14 +43,14 @@ def check_order_and_balance(paths):
         assert abs(position - even * number) <= even / 100 + 100_010, path
 
 
-def check(name, options, most_bytes, has_short_keys=False):
+def check(name, options, most_bytes, checks_order=True):
     """A child's peak starts at this script's own, about 10 MB, so this never holds much either."""
     run = subprocess.Popen([os.environ["PROGRAM"], "in", "out", *options.split()], stdout=subprocess.DEVNULL)
     _, status, usage = os.wait4(run.pid, 0)
     assert status == 0, (name, options)
     paths = sorted(Path("out/shards").iterdir())
     assert sum(path.stat().st_size for path in paths) == os.path.getsize("in")
-    if not has_short_keys:
+    if checks_order:
         check_order_and_balance(paths)
     peak = usage.ru_maxrss * 1024
     assert peak <= most_bytes, f"{name}, {options}: the peak was {peak // MB} MB"
@@ -62,10 +63,10 @@ def number():
 
 short_lines = [f"{int(2 ** (rng.random() * 30))}\t{'x' * rng.randrange(60)}" for _ in range(10_000)]
 write(lambda: "\n".join(rng.sample(short_lines, 1000)))
-check("short keys", "-n 256 -e 0", 30 * MB, has_short_keys=True)
+check("short keys", "-n 256 -e 0", 30 * MB, checks_order=False)
 
 # Without --memory, these shards' buffers would take 64 MB.
-check("short keys", "-n 2000 --samples 2 --memory 2M", 30 * MB, has_short_keys=True)
+check("short keys", "-n 2000 --samples 2 --memory 2M", 30 * MB, checks_order=False)
 
 write(lambda: "x" * 100_000 + str(number()))
 check("a long common start", "-n 256", 40 * MB)
@@ -77,5 +78,9 @@ check("many long common starts", "-n 256", 40 * MB)
 write(lambda: "x" * 4000 + rng.randbytes(48_000).hex())
 check("long keys that part early", "-n 256", 40 * MB)
 
-write_with_huge_lines("5\t", 34 * MB, [80 * MB])
-check("a huge line", "", 3 * 34 * MB, has_short_keys=True)
+# Memory may grow by three times the longest line, wherever that is and whichever field is long.
+# The sizes are on both sides of a power of two, where anything that doubles is at its worst.
+PLACES = {"first": [0], "last": [FILE_BYTES], "in the middle": [80 * MB], "three times": [50 * MB] * 3}
+for start, size, place in itertools.product(["5\t", "5"], [33 * MB, 34 * MB], PLACES):
+    write_with_huge_lines(start, size, PLACES[place])
+    check(f"{start!r} and {size // MB} MB more, {place}", "-e 0", 3 * size, checks_order=False)
