@@ -147,26 +147,46 @@ pub spec fn Dataset.has_byte(self, contents: [u8], offset: Int, byte: u8) -> Boo
 pub fn Dataset.record_at(self, offset: Size) -> Record {
   require offset < @total_bytes
 
-  var reach: Size = first_reach
-  loop {
-    from = max(offset - reach, 0)
-    to = min(offset + reach, @total_bytes)
-    var window = List.filled(to - from, u8(0))
-    @read(from, edit window)
-
-    previous = window[..offset - from].find_last('\n')
-    if window[offset - from..].find('\n') is some(distance) {
-      if previous is not none or from == 0 {
-        start = if previous is some(at) { at + 1 } else { 0 }
-        end = offset + distance
-        return Record { line: window[start..end - from], end: end + 1 }
-      }
-    } else if to == @total_bytes {
-      fail @changed()
-    }
-
-    reach *= 2
+  from = max(offset - first_reach, 0)
+  near = @bytes_in(from, min(offset + first_reach, @total_bytes))
+  to = from + near.size
+  previous = near[..offset - from].find_last('\n')
+  start = if previous is some(at) { from + at + 1 } else { @line_start(from) }
+  end = if near[offset - from..].find('\n') is some(at) { offset + at } else { @line_end(to) }
+  if from <= start and end <= to {
+    return Record { line: near[start - from..end - from], end: end + 1 }
   }
+
+  Record { line: @bytes_in(start, end), end: end + 1 }
+}
+
+// These two read twice as much each time, up to a block, so a long line's neighbors aren't held.
+fn Dataset.line_start(self, offset: Size) -> Size {
+  var to = offset
+  while to > 0 {
+    from = max(to - min(first_reach + offset - to, @block_bytes), 0)
+    if @bytes_in(from, to).find_last('\n') is some(at) { return from + at + 1 }
+    to = from
+  }
+
+  0
+}
+
+fn Dataset.line_end(self, offset: Size) -> Size {
+  var from = offset
+  while from < @total_bytes {
+    to = min(from + min(first_reach + from - offset, @block_bytes), @total_bytes)
+    if @bytes_in(from, to).find('\n') is some(at) { return from + at }
+    from = to
+  }
+
+  fail @changed()  // The last line feed has gone.
+}
+
+fn Dataset.bytes_in(self, from: Size, to: Size) -> List<u8> {
+  var bytes = List.filled(to - from, u8(0))
+  @read(from, edit bytes)
+  bytes
 }
 
 // Fills `into`, as if the file ended with a line feed.

@@ -31,7 +31,7 @@ test "a pass gives every byte once, in whole records" (ends: List<Bool>, block_b
 test "every byte leads to its own record, however long that is" {
   lines = ["", "a", "b".repeat(255), "c".repeat(256), "", "d".repeat(700), "e"]
   Fs.files["in"] = concat([lines.join("\n"), each("", "\n")])
-  data = open("in")
+  data = open("in", each(100, default_block_bytes))
 
   var start = 0
   for line in lines {
@@ -55,6 +55,13 @@ test "a file that changes after it's opened is refused" {
   }
 
   expect read_pass(data) fails io.Error { reason: :changed, .. }
+}
+
+test "a record whose last line feed has gone is refused" {
+  io.save("in", "a".repeat(each(1, 700)) + "\n")
+  data = open("in")
+  io.open_to_write("in").write_at(data.total_bytes - 1, "x")
+  expect data.record_at(0) fails io.Error { reason: :changed, .. }
 }
 
 test "a folder isn't a dataset" {
