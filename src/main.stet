@@ -32,6 +32,9 @@ claim never uses io.rename_new except [shard_files.save_with]
 
 const program = "even-shards"
 
+// What a shell shows for a program that `| head` has cut short.
+const closed_pipe_code = 141
+
 // Cuts the lines of FILE into ordered shards of nearly equal bytes, in the new folder DIR/shards.
 data Options {
   input: cli.File,
@@ -81,7 +84,8 @@ fn settings_from(options: Options) -> Settings {
   }
 }
 
-fn run(input: Path, out: Path, chosen: Settings) {
+// Makes the shards, and returns the report.
+fn run(input: Path, out: Path, chosen: Settings) -> Text {
   data = dataset.open(input)
   draft = shard_files.draft_in(out)
   if io.exists(draft) and io.is_within(input, draft) {
@@ -91,11 +95,11 @@ fn run(input: Path, out: Path, chosen: Settings) {
     )
   }
 
-  Console.print(report.text(sharding.run(data, out, chosen), chosen.tolerance))
+  report.text(sharding.run(data, out, chosen), chosen.tolerance)
 }
 
 fn main() -> u8 {
-  {
+  text = {
     options = cli.read<Options>(program)
     run(options.input.path(), options.out.path(), settings_from(options))
   } catch failure {
@@ -103,6 +107,11 @@ fn main() -> u8 {
       cli.Error(e) => cli.report(e)
       io.Error(e) => io.report(1, "even-shards: {e}")
     }
+  }
+
+  io.write_stdout("{text}\n") catch e {
+    if e.reason is :closed { return closed_pipe_code }
+    return io.report(1, "even-shards: the shards are finished, but the report was lost: {e}")
   }
 
   0
