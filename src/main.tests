@@ -1,5 +1,6 @@
 // These tests run the real main on a simulated machine.
 import random
+import sim
 import server/scenarios {
   CommandResult, check_all_or_nothing, check_concurrent, read_file, read_file_bytes, run_command,
   write_file,
@@ -208,5 +209,18 @@ test "keys that are too long to hold are cut as others are" (shards: Shards, see
   with_input(input, () => {
     expect run_command("in out -n {shards} -e 0 --samples 1 --seed {seed}").exit_code == 0
     model.check_shards(input, shards_in("out", shards), 0)
+  })
+}
+
+test "a line that's broken up while it's sampled is refused" with scenarios {
+  with_input("{"k".repeat(699)}\n", () => {
+    (run, _) = sim.pause_at_file_operation(
+      each(1..=60),
+      1m,
+      () => run_command("in out -n 2"),
+      _ => write_file("in", "k\n".repeat(350)),
+    )
+
+    expect run.exit_code == 0 or run.stderr.contains("it has changed")
   })
 }
