@@ -224,3 +224,47 @@ test "a line that's broken up while it's sampled is refused" with scenarios {
     expect run.exit_code == 0 or run.stderr.contains("it has changed")
   })
 }
+
+// The keys differ only in their last byte.
+fn lines_ending_in(ends: Str, shared_bytes: Int) -> Text {
+  ends.chars.map(last => "{"k".repeat(shared_bytes)}{last}\n").join("")
+}
+
+test "an input that's rewritten at any moment is refused, or cut as one version" with scenarios {
+  set_time_limit(120s)
+  shared_bytes = each(1, 700, 2100)
+  before = lines_ending_in("dbca", shared_bytes)
+  after = each(
+    before.replace("kk", "k\n"),
+    before.replace("k", "\t"),
+    before.replace("\n", "k"),
+    lines_ending_in("aazb", shared_bytes),
+    lines_ending_in("db", shared_bytes),
+    before + before,
+  )
+
+  with_input(before, () => {
+    operation = each(1..=200)
+    (run, rewrite) = sim.pause_at_file_operation(
+      operation,
+      1m,
+      () => run_command("in out -n 2 -e 0 --samples 1"),
+      _ => write_file("in", after),
+    )
+
+    if operation == 200 { expect rewrite is none }  // So no operation was left out.
+    if run.exit_code == 0 {
+      shards = shards_in("out", 2)
+      is_before = shards.flat_map(shard => model.sorted_lines(shard)) == model.sorted_lines(before)
+      model.check_shards(if is_before { before } else { after }, shards, 0)
+    } else {
+      expect run == CommandResult {
+        exit_code: 1,
+        stderr: "even-shards: \"in\": it has changed since it was read\n",
+      }
+
+      expect read_file("out/shards/part-0") is none
+      expect read_file("out/.unfinished-shards/part-0") is none
+    }
+  })
+}
