@@ -147,6 +147,9 @@ pub spec fn Dataset.has_byte(self, contents: [u8], offset: Int, byte: u8) -> Boo
 pub fn Dataset.record_at(self, offset: Size) -> Record {
   require offset < @total_bytes
 
+  // This holds even if the file is being rewritten, and the key index relies on it.
+  claim if succeeds { not result.line.has('\n') }
+
   from = max(offset - first_reach, 0)
   near = @bytes_in(from, min(offset + first_reach, @total_bytes))
   to = from + near.size
@@ -157,7 +160,9 @@ pub fn Dataset.record_at(self, offset: Size) -> Record {
     return Record { line: near[start - from..end - from], end: end + 1 }
   }
 
-  Record { line: @bytes_in(start, end), end: end + 1 }
+  line = @bytes_in(start, end)
+  if line.has('\n') { fail @changed() }
+  Record { line, end: end + 1 }
 }
 
 // These two read twice as much each time, up to a block, so a long line's neighbors aren't held.
