@@ -8,7 +8,15 @@
   sort by key, the keys are in order, but one key's records may come in another order.
 - **Does "close enough" include "give or take one record"?** Here it does, so a key is kept whole
   whenever the promise about balance allows. The one record is the one beside the boundary, on the
-  side of its target, and not the longest in the file.
+  side of its target, and not the longest in the file. That can cost balance where a record is about
+  as large as a shard: one line of 5,000 bytes and then 500 of 10, all with one key, make two shards
+  of 0 and 10,000 bytes, where dividing the key would make them equal.
+- **Should the simpler methods see whole keys?** Here they get the first sample, whose keys are cut
+  to 1,024 bytes. If all keys share that much, the report shows both putting everything in one
+  shard, though with whole keys they could part them. Showing that needs long keys in round 1.
+- **Has a run failed if only its last step did?** If the report can't be written, or the disk fails
+  just as DIR/shards is named, the run exits with 1 and leaves whole shards. Rule 6 is read as:
+  shards that look finished are finished. The alternative is to remove them.
 - **What's the tolerance a share of?** Here, of an even shard's bytes.
 - **Does "single-threaded" rule out a thread that only syncs?** Here it does. Syncing while the
   records are scattered would save about 0.6 s on 2 GB.
@@ -40,7 +48,7 @@
 - Unfinished shards are in DIR/.unfinished-shards. A killed run leaves that folder, and the next run
   removes it, or is refused if its input is in there.
 - While it searches, a run may keep up to half of the input's bytes in unnamed files on DIR's disk.
-  They're gone before the shards are written, and it does without them if there's no room.
+  They're gone before the shards are written, and it does without them if they don't fit.
 - A shard's buffer is an equal share of `--memory`, up to 32 KiB, or 256 KiB if there are too many
   shards to keep them all open. `--memory` doesn't cover the samples, and needs at least a byte for
   each shard.
