@@ -213,6 +213,7 @@ test "keys that are too long to hold are cut as others are" (shards: Shards, see
 }
 
 test "a line that's broken up while it's sampled is refused" with scenarios {
+  set_time_limit(120s)
   with_input("{"k".repeat(699)}\n", () => {
     (run, _) = sim.pause_at_file_operation(
       each(1..=60),
