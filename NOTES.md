@@ -1,46 +1,39 @@
 # Notes
 
 ## Open questions about the spec
-- **What's a record, and what's its key?** The spec doesn't say. Here a record is a line, and its
-  key is one field of it, compared byte by byte.
-- **How is a shard sorted?** A divided key's records are dealt out in the input's order. So the
-  joined shards equal the sorted input byte for byte under a *stable* sort by key. Under any other
-  sort by key, the keys are in order, but one key's records may come in another order.
-- **Does "close enough" include "give or take one record"?** Here it does, so a key is kept whole
-  whenever the promise about balance allows. The one record is the one beside the boundary, on the
-  side of its target, and not the longest in the file. That can cost balance where a record is about
-  as large as a shard: one line of 5,000 bytes and then 500 of 10, all with one key, make two shards
-  of 0 and 10,000 bytes, where dividing the key would make them equal.
-- **Should the simpler methods see whole keys?** Here they get the first sample, whose keys are cut
-  to 1,024 bytes. If all keys share that much, the report shows both putting everything in one
-  shard, though with whole keys they could part them. Showing that needs long keys in round 1.
-- **Has a run failed if only its last step did?** If the report can't be written, or the disk fails
-  just as DIR/shards is named, the run exits with 1 and leaves whole shards. Rule 6 is read as:
-  shards that look finished are finished. The alternative is to remove them.
-- **What's the tolerance a share of?** Here, of an even shard's bytes.
-- **Does "single-threaded" rule out a thread that only syncs?** Here it does. Syncing while the
-  records are scattered would save about 0.6 s on 2 GB.
-- **Must every counting pass read the whole input?** Here a later one may read just a copy of the
-  records around the missed boundaries. The report counts that as a pass too.
-- **Is a file that's one huge line "held in memory"?** A record is always held whole, so such a file
-  is, and a small file may all be in the sample. Rule 5 is read as: memory may grow with the longest
-  line and the number of samples, but not with the file.
+None.
 
 ## Rules that must always hold
 1. No record is lost, repeated or altered.
-2. Sorting each shard and joining them gives the fully sorted data.
+2. In every order, stably sorting each shard and joining them gives the stably sorted input, byte for
+   byte.
 3. Each boundary falls within the tolerance of its target, give or take one record.
-4. A key is divided between shards only when no boundary between keys is close enough.
+4. A key is divided between shards only when no boundary between keys is close enough. Records that
+   tie in every chosen field have one key, however they're spelled.
 5. The file is never held in memory, and the shards' buffers stay within the size that I set.
 6. A failed or killed run never leaves shards that look finished, and no run harms my input or my
    earlier shards.
 7. The report's numbers are true, for the other methods as well as for this one.
 
 ## Other rules
+- A record is a line. Records are compared by the first `-k`, ties by the second, and so on. Each
+  field is compared by itself, as bytes or with `n` as an exact number, and `r` reverses it alone.
+- A divided key's records are dealt out in the input's order, even under `r`.
+- The tolerance is a share of an even shard's bytes.
+- "Close enough" includes "give or take one record", so a key is kept whole whenever rule 3 allows.
+  The one record is the one beside the boundary, on the side of its target. That can cost balance:
+  one line of 5,000 bytes and then 500 of 10, all with one key, make shards of 0 and 10,000 bytes.
+- A record is held whole, and a small file may all be in the sample. So under rule 5, memory may grow
+  with the longest line and the number of samples, but not with the file.
+- If the report can't be written, or the disk fails just as DIR/shards is named, the run exits with 1
+  and leaves whole shards. Rule 6 means that shards that look finished are finished.
+- There's one thread, and not even another that only syncs.
+- A later counting pass may read just a copy of the records around the missed boundaries. The report
+  counts that as a pass too.
 - The boundary after shard i of n has its target at i/n of the bytes, line feeds included.
 - A last line with no line feed gets one, as it does from sort(1). A carriage return is an ordinary
   byte, and there's no quoting and no header line.
-- A line with too few fields has the empty key.
+- A missing field is empty, so as a number it's 0.
 - There are always exactly as many shard files as were asked for, though some may be empty. Each has
   its records in the input's order.
 - The input has to be a regular file, since it's read several times.
@@ -52,13 +45,19 @@
 - A shard's buffer is an equal share of `--memory`, up to 32 KiB, or 256 KiB if there are too many
   shards to keep them all open. `--memory` doesn't cover the samples, and needs at least a byte for
   each shard.
-- "Equal key ranges" takes equal steps from the first sample's lowest key to its highest. It reads
-  what follows their common start as digits, using only the bytes that the sample has there, to as
-  many places as fit in 63 bits.
-- "One-shot sampling" takes the quantiles of the same sample that round 1 counts. Neither it nor
-  equal key ranges divides a key.
+- "Equal key ranges" takes equal steps from the first sample's lowest value of the first chosen field
+  to its highest. For bytes, it reads what follows their common start as digits, using only the bytes
+  that the sample has there, to as many places as fit in 63 bits. For a number, they're steps in
+  value, rounded as README.md says. Under `r`, the same steps are taken from the top down. A record
+  exactly on a step goes to the later shard.
+- "One-shot sampling" takes the quantiles of the same sample that round 1 counts, in the chosen order
+  with all of its fields. Neither it nor equal key ranges divides a key, and both see only a key's
+  first 1,024 bytes.
 - A round's row counts a missed boundary at the nearest counted position, and a divided key's at its
   target. "As written" has the sizes of the files.
-- A sampled key is cut to 1,024 bytes at first and then to 2,048, so dividing a longer key takes a
-  round or two more. Beyond that its bytes are read from the input, and no shortlist is used.
+- With one plain field, a sampled key is cut to 1,024 bytes at first and then to 2,048, so dividing a
+  longer key takes a round or two more. Beyond that its bytes are read from the input, and no
+  shortlist is used.
+- In any other order, whole keys are counted from round 1 on, so `starts` always has every field of
+  a real record's key. If any key has over 2,048 bytes, no shortlist is used.
 - An empty input gets a report of one line.
