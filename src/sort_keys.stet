@@ -1,0 +1,113 @@
+// A *sort key* spells a record's chosen fields as bytes that sort in the chosen order, and that are
+// equal exactly when every field ties. So the rest of the program only ever compares bytes.
+//
+// Each field makes one *part* of it:
+// - A number has a *header*, which is 128 plus how many whole digits it has. From 127 digits on,
+//   it's 255 and then that count in eight bytes.
+// - The *body* is the field's bytes, or the number without its sign and needless zeros. A line has
+//   no line feed, so the bytes below that one move up by one, which leaves 0 free.
+// - A 0 ends the part, so a field sorts before any longer one that starts with it.
+// A reversed field has all of its bits flipped. So has a negative number, unless it's both.
+//
+// A sort key may be many times as long as its line, so a long one is only made a piece at a time.
+import ./numbers
+import ./orders { Order, SortField }
+
+const least_header = 128
+const many_digits = 127
+
+// Its body is made from the bytes start..end of a line, or of the input.
+pub data Part { start: Size, end: Size, whole_digits: Size?, is_flipped: Bool } where start <= end
+
+inline fn Part.new(chosen: SortField, line: [u8]) -> Part {
+  (start, end) = chosen.field.bounds(line)
+  if not chosen.is_numeric {
+    return Part { start, end, whole_digits: none, is_flipped: chosen.is_reversed }
+  }
+
+  numeral = numbers.find_in(line[start..end])
+  Part {
+    start: start + numeral.start,
+    end: start + numeral.end,
+    whole_digits: numeral.point - numeral.start,
+    is_flipped: chosen.is_reversed != numeral.is_negative,
+  }
+}
+
+inline fn flipped_if(is_flipped: Bool, byte: u8) -> u8 {
+  if is_flipped { 255 - byte } else { byte }
+}
+
+inline fn Part.header_size(self) -> Size {
+  count = @whole_digits else return 0
+  if count < many_digits { 1 } else { 9 }
+}
+
+inline fn Part.header_byte(self, at: Size) -> u8 {
+  count = @whole_digits else panic("only a number has a header")
+  first = u8(least_header + min(count, many_digits))
+  flipped_if(@is_flipped, if at == 0 { first } else { u64(count).be_bytes()[at - 1] })
+}
+
+inline fn Part.body_byte(self, byte: u8) -> u8 { flipped_if(@is_flipped, byte + u8(byte < '\n')) }
+
+inline fn Part.last_byte(self) -> u8 { flipped_if(@is_flipped, 0) }
+
+fn Part.size(self) -> Size { @header_size() + @end - @start + 1 }
+
+// Returns `size` bytes from `from` on of the key with these parts, or as many as it has. `fill`
+// copies the bytes at some place in whatever the parts refer to.
+pub fn piece_of<E>(
+  parts: [Part],
+  from: Size,
+  size: Size,
+  fill: fn(Size, edit [u8]) fails E,
+) -> List<u8> {
+  var bytes = List<u8>(), ahead: Size = from
+  for part in parts {
+    first = min(ahead, part.size())
+    end = min(first + size - bytes.size, part.size())
+    ahead -= first
+
+    header = part.header_size()
+    for at in first..min(end, header) { bytes.push(part.header_byte(at)) }
+
+    (body_first, body_end) = (max(first, header), min(end, part.size() - 1))
+    if body_first < body_end {
+      filled = bytes.size
+      bytes.grow_by(body_end - body_first, 0)
+      fill(part.start + body_first - header, edit bytes[filled..])
+      for edit byte in bytes[filled..] { byte = part.body_byte(byte) }
+    }
+
+    if first < end and end == part.size() { bytes.push(part.last_byte()) }
+  }
+
+  bytes
+}
+
+// The sort key of a line that's in memory.
+pub type SortKey { line: [u8], pub readonly parts: List<Part> }
+
+pub fn SortKey.new(order: Order, line: [u8]) -> SortKey {
+  SortKey { line, parts: order.fields.map(chosen => Part(chosen, line)) }
+}
+
+pub fn SortKey.size(self) -> Size { @parts.sum(part => part.size()) }
+
+pub fn SortKey.read(self, from: Size, size: Size) -> List<u8> {
+  piece_of(@parts, from, size, (at, edit into) => into.copy_from(@line[at..at + into.size]))
+}
+
+pub fn SortKey.get(self, depth: Size) -> u8? {
+  var at = depth
+  for part in @parts {
+    header = part.header_size()
+    if at < header { return part.header_byte(at) }
+    if at < part.size() - 1 { return part.body_byte(@line[part.start + at - header]) }
+    if at < part.size() { return part.last_byte() }
+    at -= part.size()
+  }
+
+  none
+}

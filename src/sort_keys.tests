@@ -1,0 +1,57 @@
+import random
+import ./order_model
+
+fn order_of(text: Str) -> Order {
+  Order { fields: text.words().map(word => SortField.parse(word, '\t') else panic("a bad field")) }
+}
+
+fn whole_key(order: Str, line: [u8]) -> List<u8> { SortKey(order_of(order), line).read(0, 1 << 20) }
+
+fn check_against_model(order: Str, lines: [List<u8>]) {
+  choices = order_model.choices_in(order)
+  keys = lines.map(line => (whole_key(order, line), order_model.key_of(line, choices)))
+  for (ours, our_values) in keys {
+    for (theirs, their_values) in keys {
+      expect Int(ours > theirs) - Int(ours < theirs)
+        == order_model.compare(our_values, their_values, choices)
+    }
+  }
+}
+
+test "each field is compared by itself" {
+  expect whole_key("1 2", "a\tz") < whole_key("1 2", "ab\ta")
+  expect whole_key("1r 2", "ab\tz") < whole_key("1r 2", "a\ta") < whole_key("1r 2", "a\tb")
+  expect whole_key("1n", "007") == whole_key("1n", "7.0")
+  expect whole_key("1n 1", "007") < whole_key("1n 1", "7.0")
+}
+
+test "sort keys compare as the model's keys do" (seed: u16) {
+  var rng = random.new(seed)
+  lines = List.filled_by(30, _ => order_model.make_line(edit rng))
+  check_against_model(order_model.make_order(edit rng), lines)
+}
+
+test "numbers compare exactly, however many digits they have" {
+  var lines = List<List<u8>>()
+  for size in [19, 125, 126, 127, 255, 256, 265] {
+    for digits in ["9".repeat(size), "1{"0".repeat(size)}", "1.{"0".repeat(size)}1"] {
+      lines.extend([digits.bytes, "-{digits}".bytes])
+    }
+  }
+
+  check_against_model(each("1n", "1nr"), lines)
+}
+
+test "a piece or a byte of a key is the same as in the whole key" (seed: u16) {
+  var rng = random.new(seed)
+  line = concat([["", "-{"3".repeat(130)}"][rng.below(2)], order_model.make_line(edit rng)])
+  order = order_of(order_model.make_order(edit rng))
+  key = SortKey(order, line)
+  whole = key.read(0, 1 << 20)
+  expect key.size() == whole.size
+  for from in 0..whole.size + 2 {
+    size = rng.below(14)
+    expect key.get(from) == whole.get(from)
+    expect key.read(from, size) == whole[min(from, whole.size)..].first_items(size)
+  }
+}
