@@ -25,3 +25,11 @@ pub inline fn find_in(field: [u8]) -> Numeral {
 
   Numeral { is_negative: has_minus and start < end, start, point, end }
 }
+
+// A numeral's bytes, with any point, or just the first of them if it's very long.
+pub data Number { is_negative: Bool, whole_digits: Size, digits: List<u8> }
+
+pub fn Number.text(self) -> Text {
+  sign = if @is_negative { "-" } else { "" }
+  "{sign}{if @whole_digits == 0 { "0" } else { "" }}{@digits.utf8_lossy()}"
+}

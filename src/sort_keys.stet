@@ -10,11 +10,13 @@
 // A reversed field has all of its bits flipped. So has a negative number, unless it's both.
 //
 // A sort key may be many times as long as its line, so a long one is only made a piece at a time.
-import ./numbers
+import ./numbers { Number }
 import ./orders { Order, SortField }
 
 const least_header = 128
 const many_digits = 127
+
+pub const outline_bytes = 64
 
 // Its body is made from the bytes start..end of a line, or of the input.
 pub data Part { start: Size, end: Size, whole_digits: Size?, is_flipped: Bool } where start <= end
@@ -110,4 +112,56 @@ pub fn SortKey.get(self, depth: Size) -> u8? {
   }
 
   none
+}
+
+// The key with each body cut to `outline_bytes`, which is all that a report needs of it.
+pub fn SortKey.outline(self) -> List<u8> {
+  parts = @parts.map(part => Part { ..part, end: min(part.end, part.start + outline_bytes) })
+  shorter = SortKey { line: @line, parts }
+  shorter.read(0, shorter.size())
+}
+
+// What a key has for one field.
+pub type Value = bytes(List<u8>) | number(Number)
+
+// Reads back each field of a whole key or an outline.
+pub fn values_in(order: Order, key: [u8]) -> List<Value> {
+  if order.plain_field() is not none { return [:bytes(key)] }
+
+  var values = List<Value>(), at: Size = 0
+  for chosen in order.fields {
+    values.push(
+      if chosen.is_numeric {
+        :number(take_number(key, edit at, chosen.is_reversed))
+      } else {
+        :bytes(take_body(key, edit at, chosen.is_reversed))
+      }
+    )
+  }
+
+  values
+}
+
+fn take_number(key: [u8], edit at: Size, is_reversed: Bool) -> Number {
+  is_flipped = key[at] < least_header
+  var whole_digits = Int(flipped_if(is_flipped, key[at])) - least_header
+  at += 1
+  if whole_digits == many_digits {
+    count = key.load_be64(at)
+    whole_digits = Int(if is_flipped { ~count } else { count })
+    at += 8
+  }
+
+  digits = take_body(key, edit at, is_flipped)
+  Number { is_negative: is_flipped != is_reversed, whole_digits, digits }
+}
+
+// The key may have been cut off in this body.
+fn take_body(key: [u8], edit at: Size, is_flipped: Bool) -> List<u8> {
+  body = key[at..].cut(flipped_if(is_flipped, 0)).0
+  at += body.size + 1
+  body.map(stored => {
+    byte = flipped_if(is_flipped, stored)
+    byte - u8(byte <= '\n')
+  })
 }

@@ -55,3 +55,27 @@ test "a piece or a byte of a key is the same as in the whole key" (seed: u16) {
     expect key.read(from, size) == whole[min(from, whole.size)..].first_items(size)
   }
 }
+
+fn spelled(value: Value) -> List<u8> {
+  match value {
+    :bytes(bytes) => bytes
+    :number(number) => number.text().bytes
+  }
+}
+
+test "a key gives back the value of each field" (seed: u16) {
+  var rng = random.new(seed)
+  (order, line) = (order_model.make_order(edit rng), order_model.make_line(edit rng))
+  values = values_in(order_of("{order} 1"), whole_key("{order} 1", line))
+  for i, choice in order_model.choices_in(order) {
+    read_back = order_model.key_of(spelled(values[i]), [order_model.Choice { ..choice, number: 0 }])
+    expect order_model.compare(read_back, order_model.key_of(line, [choice]), [choice]) == 0
+  }
+}
+
+test "an outline has the start of every field" {
+  order = order_of(each("1 2n 3n 4n", "1r 2nr 3nr 4nr"))
+  line = "{"a".repeat(5000)}\t-00{"7".repeat(5000)}\t-.50"
+  expect values_in(order, SortKey(order, line).outline()).map(spelled).join(" ".bytes)
+    == "{"a".repeat(64)} -{"7".repeat(64)} -0.5 0".bytes
+}
