@@ -51,7 +51,9 @@ pub fn compare(ours: [Value], theirs: [Value], order: [Choice]) -> Int {
       else => panic("the keys are for different orders")
     }
 
-    if sign != 0 { return if choice.is_reversed { -sign } else { sign } }
+    if sign != 0 {
+      return if choice.is_reversed { -sign } else { sign }
+    }
   }
 
   0
@@ -71,4 +73,15 @@ pub fn make_line(edit rng: random.Rng) -> List<u8> {
   List.filled_by(rng.below(10), _ => {
     if rng.chance(0.9) { common[rng.below(common.size)] } else { odd[rng.below(odd.size)] }
   })
+}
+
+// Its fields share long starts, which end around the sizes at which keys are cut or no longer held.
+pub fn make_long_line(edit rng: random.Rng) -> List<u8> {
+  fields = List.filled_by(3, _ => {
+    start = ["", "", "", "0", "-", "."][rng.below(6)]
+    size = [1, 1020 + rng.below(5), 2036 + rng.below(14), 2500, 2500][rng.below(5)]
+    "{start}{"7".repeat(size)}{["", "", ".0", "1", "x"][rng.below(5)]}"
+  })
+
+  fields.join("\t").into_bytes()
 }

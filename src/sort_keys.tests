@@ -1,9 +1,6 @@
 import random
+import ./helpers { order_of }
 import ./order_model
-
-fn order_of(text: Str) -> Order {
-  Order { fields: text.words().map(word => SortField.parse(word, '\t') else panic("a bad field")) }
-}
 
 fn whole_key(order: Str, line: [u8]) -> List<u8> { SortKey(order_of(order), line).read(0, 1 << 20) }
 

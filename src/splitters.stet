@@ -2,7 +2,9 @@
 //
 // Thousands are counted at once, so long ones would fill the memory. A *long* splitter holds only
 // its first bytes, and the rest is read from the input when a comparison gets that far.
+import io
 import ./dataset { Dataset }
+import ./sort_keys { Part, SortKey }
 
 // How many of a long splitter's bytes are held.
 pub const head_bytes = 2048
@@ -10,8 +12,17 @@ pub const head_bytes = 2048
 // Two splitters are compared this many bytes at a time.
 const piece_bytes = 32 * 1024
 
-// Its bytes are `head`, and then the `rest_bytes` at `rest_offset` in the input.
-pub data Splitter { head: List<u8>, rest_offset: Size = 0, rest_bytes: Size = 0 }
+// Its bytes are `head`, and then `rest_bytes` more. A plain key has those at `rest_offset` in the
+// input, and a long sort key has a `layout` to make them from.
+pub data Splitter {
+  head: List<u8>,
+  rest_offset: Size = 0,
+  rest_bytes: Size = 0,
+  layout: Frozen<Layout>? = none,
+}
+
+// The parts refer to the input. The outline has the fields that the head may not reach.
+pub data Layout { parts: List<Part>, outline: List<u8> }
 
 pub fn held(take key: List<u8>) -> Splitter { Splitter { head: key } }
 
@@ -25,14 +36,38 @@ pub fn stored(key: [u8], offset: Size) -> Splitter {
   }
 }
 
+// A splitter for all of the sort key of the line that's at this offset in the input.
+pub fn of_sort_key(key: SortKey, offset: Size) -> Splitter {
+  head = key.read(0, head_bytes)
+  if key.size() <= head_bytes { return held(head) }
+
+  parts = key.parts.map(part => Part { ..part, start: offset + part.start, end: offset + part.end })
+  layout = Frozen.of(Layout { parts, outline: key.outline() })
+  Splitter { head, rest_bytes: key.size() - head_bytes, layout }
+}
+
 pub fn Splitter.is_long(self) -> Bool { @rest_bytes > 0 }
+
+// It has at least the first `sort_keys.outline_bytes` of each field.
+pub fn Splitter.outline(self) -> [u8] {
+  if @layout is some(layout) { layout.outline } else { @head }
+}
 
 // Returns `size` of its bytes from `from` on, or as many as it has.
 pub fn Splitter.read(self, data: Dataset, from: Size, size: Size) -> List<u8> {
   end = min(from + size, @head.size + @rest_bytes)
   var bytes = copy @head[min(from, @head.size)..min(end, @head.size)]
   first = max(from, @head.size)
-  if first < end {
+  if first < end and @layout is some(layout) {
+    bytes.extend(
+      sort_keys.piece_of(
+        layout.parts,
+        first,
+        end - first,
+        (at, edit into) => data.read(at, edit into),
+      )
+    )
+  } else if first < end {
     in_head = bytes.size
     bytes.grow_by(end - first, 0)
     data.read(@rest_offset + first - @head.size, edit bytes[in_head..])
@@ -56,10 +91,22 @@ fn byte_at(key: [u8], depth: Size) -> Int {
   if depth < key.size { Int(key[depth]) } else { ended }
 }
 
+fn sort_key_byte_at(key: SortKey, depth: Size) -> Int {
+  if key.get(depth) is some(byte) { Int(byte) } else { ended }
+}
+
 fn Splitter.difference(self, other: Splitter, data: Dataset) -> Difference {
+  @difference_by(data, (from, size) => other.read(data, from, size))
+}
+
+fn Splitter.difference_by(
+  self,
+  data: Dataset,
+  read_other: fn(Size, Size) -> List<u8> fails io.Error,
+) -> Difference {
   var depth: Size = 0, size: Size = head_bytes
   loop {
-    (ours, theirs) = (@read(data, depth, size), other.read(data, depth, size))
+    (ours, theirs) = (@read(data, depth, size), read_other(depth, size))
     if ours != theirs or ours.size < size {
       same = ours.common_prefix(theirs).size
       return Difference {
@@ -126,13 +173,28 @@ pub fn LongIndex.is_empty(self) -> Bool { @splitters.is_empty() }
 pub fn LongIndex.slot_of(self, key: [u8], data: Dataset) -> Size {
   require not @is_empty()
 
-  alike = @splitters[@most_alike(key, key.size).0]
+  alike = @splitters[@most_alike(key.size, at => byte_at(key, at)).0]
   bytes = if key.starts_with(alike.head) { alike.read(data, 0, key.size + 1) } else { alike.head }
 
   // The key is on the same side of all of the splitters that go on like this one.
   depth = key.common_prefix(bytes).size
-  (first, end) = @most_alike(key, depth)
-  (ours, theirs) = (byte_at(key, depth), byte_at(bytes, depth))
+  (first, end) = @most_alike(depth, at => byte_at(key, at))
+  slot_beside(first, end, byte_at(key, depth), byte_at(bytes, depth))
+}
+
+// The same for a sort key that's too long to make whole.
+pub fn LongIndex.slot_of_long(self, key: SortKey, data: Dataset) -> Size {
+  require not @is_empty()
+
+  alike = @splitters[@most_alike(key.size(), at => sort_key_byte_at(key, at)).0]
+  Difference { depth, ours: in_splitter, theirs: in_key } =
+    alike.difference_by(data, (from, size) => key.read(from, size))
+  (first, end) = @most_alike(depth, at => sort_key_byte_at(key, at))
+  slot_beside(first, end, in_key, in_splitter)
+}
+
+// The slot of a key that has the byte `ours` where the splitters first..end have `theirs`.
+fn slot_beside(first: Size, end: Size, ours: Int, theirs: Int) -> Size {
   if ours < theirs { 2 * first } else if ours == theirs { 2 * first + 1 } else { 2 * end }
 }
 
@@ -140,11 +202,11 @@ pub fn LongIndex.slot_of(self, key: [u8], data: Dataset) -> Size {
 // all the same that far, and no other shares more of those bytes with the key.
 //
 // So a short key takes few steps, however deep the tree is.
-fn LongIndex.most_alike(self, key: [u8], depth: Size) -> (Size, Size) {
+fn LongIndex.most_alike(self, depth: Size, key_byte: fn(Size) -> Int) -> (Size, Size) {
   var next = @root, first: Size = 0, end: Size = @splitters.size
   while next is some(node) and @partings[node].depth <= depth {
     parting = @partings[node]
-    if byte_at(key, parting.depth) >= parting.byte {
+    if key_byte(parting.depth) >= parting.byte {
       (next, first) = (parting.above, node + 1)
     } else {
       (next, end) = (parting.below, node + 1)

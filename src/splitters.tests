@@ -1,4 +1,7 @@
+import random
 import system { FakeDisk }
+import ./helpers { order_of }
+import ./order_model
 
 with Fs, Disk, FileInfo, FileControl = FakeDisk.new()
 
@@ -75,5 +78,33 @@ test "the long index finds slots where many splitters part at one depth" (ends: 
 
   for key in keys + List.filled_by(256, byte => start + [u8(byte)]) {
     expect index.slot_of(key, data) == 2 * keys.count(other => other < key) + Int(keys.has(key))
+  }
+}
+
+test "long sort keys are sorted and found as if they were held whole" (seed: u16) {
+  set_time_limit(120s)
+  var rng = random.new(seed), text = List<u8>(), drawn = List<Splitter>()
+  order = order_of(order_model.make_order(edit rng))
+  lines = List.filled_by(20, _ => order_model.make_long_line(edit rng))
+  for line in lines[..12] {
+    drawn.push(of_sort_key(SortKey(order, line), text.size))
+    text.extend(concat([line, "\n"]))
+  }
+
+  Fs.files["in"] = text
+  data = dataset.open("in")
+  splitters = sorted(drawn, data)
+  var keys = lines[..12].map(line => SortKey(order, line).read(0, 1 << 20)).sorted()
+  keys.dedup()
+  expect splitters.all(splitter => splitter.head.size <= head_bytes)
+  expect splitters.map(splitter => splitter.read(data, 0, 1 << 20)) == keys
+
+  long = keys.filter(key => key.size > head_bytes)
+  if long.is_empty() { return }
+  index = LongIndex(splitters, data)
+  for line in lines {
+    key = SortKey(order, line).read(0, 1 << 20)
+    expect index.slot_of_long(SortKey(order, line), data)
+      == 2 * long.count(other => other < key) + Int(long.has(key))
   }
 }
