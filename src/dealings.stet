@@ -5,7 +5,7 @@
 part proofs/dealings
 
 import ./boundaries { Goal, Span, is_close_enough }
-import ./records { KeyField }
+import ./orders { Order }
 import ./slots { Entry, are_in_order, bytes_before, bytes_in, is_slot }
 import ./surveys { are_end_to_end }
 
@@ -77,10 +77,10 @@ proof fn shards_are_in_order(dealing: Dealing, spans: [Span], cuts: [Size], a: I
 }
 
 // Whether a stable sort by key leaves each record in its own shard.
-pub spec fn Dealing.is_sorted_by(self, field: KeyField) -> Bool {
+pub spec fn Dealing.is_sorted_by(self, order: Order) -> Bool {
   every a, ours in @records {
     every b, theirs in @records {
-      (key, other) = (ours.key(field), theirs.key(field))
+      (key, other) = (ours.key(order), theirs.key(order))
       if key.less(other) or (key == other and a < b) { @shards[a] <= @shards[b] }
     }
   }
@@ -90,23 +90,23 @@ pub proof fn shards_are_sorted(
   dealing: Dealing,
   spans: [Span],
   cuts: [Size],
-  field: KeyField,
+  order: Order,
   keys: [List<u8>],
 ) {
   require are_end_to_end(spans), dealing.keeps_to(spans, cuts), dealing.fills(spans)
   require every cut in cuts { surveys.is_in_no_gap(spans, cut) }
   require are_in_order(keys),
-    every record in dealing.records { is_slot(keys, record.key(field), record.slot) }
-  claim dealing.is_sorted_by(field)
+    every record in dealing.records { is_slot(keys, record.key(order), record.slot) }
+  claim dealing.is_sorted_by(order)
 
   prove every a, ours in dealing.records {
     every b, theirs in dealing.records {
-      (key, other) = (ours.key(field), theirs.key(field))
+      (key, other) = (ours.key(order), theirs.key(order))
       if key.less(other) or (key == other and a < b) { dealing.shards[a] <= dealing.shards[b] }
     }
   } by {
     // The keys' order gives the slots', and that gives the shards'.
-    slots.slots_sort_as_keys(keys, theirs.key(field), theirs.slot, ours.key(field), ours.slot)
+    slots.slots_sort_as_keys(keys, theirs.key(order), theirs.slot, ours.key(order), ours.slot)
     shards_are_in_order(dealing, spans, cuts, a, b)
   }
 }

@@ -3,6 +3,7 @@ import io
 import settings
 import ./boundaries { ShardCount }
 import ./dataset
+import ./orders { Order, SortField }
 import ./records { KeyField }
 import ./report
 import ./shard_files
@@ -75,7 +76,7 @@ fn settings_from(options: Options) -> Settings {
 
   delimiter: u8 = if options.delimiter is some(text) { text[0] } else { '\t' }
   Settings {
-    field: KeyField { number: options.key, delimiter },
+    order: Order { fields: [SortField { field: KeyField { number: options.key, delimiter } }] },
     shards: options.shards,
     tolerance: options.tolerance.units,
     samples_per_shard: options.samples,

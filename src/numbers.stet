@@ -3,7 +3,37 @@
 must not panic
 
 const blanks = ascii_set(" \t")
+const zeros = ascii_set("0")
 const digits = ascii_set("0123456789")
+
+spec fn has_minus(field: [u8]) -> Bool { field.get(field.skip(0, blanks)) == '-' }
+
+spec fn whole_start(field: [u8]) -> Int {
+  field.skip(field.skip(0, blanks) + Int(has_minus(field)), zeros)
+}
+
+// The digits before the point, without leading zeros.
+pub spec fn whole_of(field: [u8]) -> [u8] {
+  field[whole_start(field)..field.skip(whole_start(field), digits)]
+}
+
+// The digits after the point, without trailing zeros.
+pub spec fn fraction_of(field: [u8]) -> [u8] {
+  point = field.skip(whole_start(field), digits)
+  if field.get(point) != '.' { return [] }
+  fraction = field[point + 1..field.skip(point + 1, digits)]
+  if fraction.find_last_where(digit => digit != '0') is some(last) {
+    fraction[..last + 1]
+  } else {
+    []
+  }
+}
+
+pub spec fn numeral_of(field: [u8]) -> [u8] {
+  whole_of(field) + if fraction_of(field).size == 0 { [] } else { ['.'] + fraction_of(field) }
+}
+
+pub spec fn is_below_zero(field: [u8]) -> Bool { has_minus(field) and numeral_of(field).size > 0 }
 
 // Without its sign and its needless zeros, a number is field[start..end]. So "007.50" has "7.5",
 // "0.5" has ".5", and 0 has nothing. The digits before `point` are its whole part.
@@ -14,8 +44,8 @@ pub inline fn find_in(field: [u8]) -> Numeral {
   claim result.end <= field.size
 
   sign = field.skip(0, blanks)
-  has_minus = field.get(sign) == '-'
-  start = field.skip(sign + Int(has_minus), "0")
+  is_signed = field.get(sign) == '-'
+  start = field.skip(sign + Int(is_signed), zeros)
   point = field.skip(start, digits)
   var end = point
   if field.get(point) == '.' {
@@ -23,7 +53,7 @@ pub inline fn find_in(field: [u8]) -> Numeral {
     if fraction.find_last_where(digit => digit != '0') is some(last) { end = point + last + 2 }
   }
 
-  Numeral { is_negative: has_minus and start < end, start, point, end }
+  Numeral { is_negative: is_signed and start < end, start, point, end }
 }
 
 // A numeral's bytes, with any point, or just the first of them if it's very long.

@@ -32,4 +32,4 @@ pub fn Order.plain_field(self) -> KeyField? {
   if @fields.size > 1 or is_numeric or is_reversed { none } else { field }
 }
 
-pub fn plain(field: KeyField) -> Order { Order { fields: [SortField { field }] } }
+pub fn Order.is_plain(self) -> Bool { @plain_field() is not none }

@@ -18,5 +18,5 @@ test "any other letter, a repeated letter or a missing number is refused" {
 }
 
 expect SortField.parse("4294967296", ',') is none
-expect plain(KeyField { number: 3 }).plain_field() == KeyField { number: 3 }
+expect Order {}.plain_field() == KeyField {}
 expect Order { fields: [SortField {}, SortField {}] }.plain_field() is none

@@ -1,5 +1,7 @@
 import random
 import system { FakeDisk }
+import ./helpers { order_of }
+import ./order_model
 
 with Fs, Disk, FileInfo, FileControl = FakeDisk.new()
 
@@ -22,7 +24,7 @@ fn check_pass(text: [u8], number: Size, block_bytes: Size) {
   Fs.files["in"] = text
   var visits = List<(List<u8>, Int, Int)>()
   data = dataset.open("in", block_bytes)
-  var pass = Pass(data, KeyField { number, delimiter: ',' }, keys.map(splitters.held))
+  var pass = Pass(data, order_of("{number}", ','), keys.map(splitters.held))
   while pass.next(data) {
     batch = pass.batch()
     for i, slot in batch.slots {
@@ -52,4 +54,36 @@ test "a batch may be all line feeds, or have none" {
 
 test "a key may come after more delimiters than a vector holds" {
   for number in 63..69 { check_pass(",".repeat(64) + "a,aa,,a\n,a\n", number, 100) }
+}
+
+test "a pass finds slots by sort keys, long or short" (seed: u16) {
+  set_time_limit(120s)
+  var rng = random.new(seed), text = List<u8>(), drawn = List<Splitter>(), keys = List<List<u8>>()
+  order = order_of(order_model.make_order(edit rng))
+  if order.is_plain() { return }
+
+  long_share = [0.0, 0.3][rng.below(2)]
+  for _ in 0..60 {
+    line = if rng.chance(long_share) {
+      order_model.make_long_line(edit rng)
+    } else {
+      order_model.make_line(edit rng)
+    }
+
+    keys.push(SortKey(order, line).read(0, 1 << 20))
+    if rng.chance(0.3) {
+      drawn.push(splitters.of_sort_key(SortKey(order, line), text.size))
+    }
+
+    text.extend(concat([line, "\n"]))
+  }
+
+  Fs.files["in"] = text
+  data = dataset.open("in", [100, 100_000][rng.below(2)])
+  counted = splitters.sorted(drawn, data)
+  var pass = Pass(data, order, counted), found = List<Size>()
+  while pass.next(data) { found.extend(pass.batch().slots) }
+
+  whole = counted.map(splitter => splitter.read(data, 0, 1 << 20))
+  expect found == keys.map(key => 2 * whole.count(other => other < key) + Int(whole.has(key)))
 }

@@ -2,7 +2,7 @@ import io
 import system { FakeDisk }
 import unix { FakeProcess }
 import ./dataset
-import ./records { KeyField }
+import ./orders { Order }
 import ./sharding { Settings }
 
 with Fs, Disk, FileInfo, FileControl = FakeDisk.new(), Process = FakeProcess.new()
@@ -18,7 +18,7 @@ test "a long key is shortened between characters" {
 fn check_rows_and_starts(seed: Int) {
   io.save("in", List.filled_by(2000, i => "{(i * 7919 % 2000).zero_pad(4)}\n").join(""))
   settings = Settings {
-    field: KeyField {},
+    order: Order {},
     shards: 4,
     tolerance: 0,
     samples_per_shard: 1,

@@ -2,7 +2,8 @@
 // is right, since it's bytes that have to be balanced.
 import random { Rng }
 import ./dataset { Dataset }
-import ./records { KeyField }
+import ./orders { Order }
+import ./sort_keys { SortKey }
 import ./splitters { Splitter }
 
 // A start of a key makes as good a boundary as all of it, unless other keys share that start. So a
@@ -26,10 +27,10 @@ pub fn random_offsets(total_bytes: Size, count: Size, edit rng: Rng) -> List<Siz
 }
 
 // The first sample: the distinct keys of the records at these offsets, in order.
-pub fn draw(data: Dataset, field: KeyField, offsets: [Size]) -> List<Drawn> {
+pub fn draw(data: Dataset, order: Order, offsets: [Size]) -> List<Drawn> {
   var times = Map<List<u8>, Size>()
-  each_key(data, field, offsets, (key, _, hits) => {
-    times.get_or_insert(key.first_items(first_key_bytes), 0) += hits
+  each_line(data, offsets, (line, _, hits) => {
+    times.get_or_insert(start_of_key(order, line), 0) += hits
   })
 
   var sample = times.map((key, count) => Drawn { key, times: count })
@@ -37,20 +38,34 @@ pub fn draw(data: Dataset, field: KeyField, offsets: [Size]) -> List<Drawn> {
   sample
 }
 
+fn start_of_key(order: Order, line: [u8]) -> List<u8> {
+  field = order.plain_field() else return SortKey(order, line).read(0, first_key_bytes)
+  field.key(line).first_items(first_key_bytes)
+}
+
 // A later sample, which is sorted and distinct too. `counted` has the splitters of earlier rounds.
 pub fn draw_again(
   data: Dataset,
-  field: KeyField,
+  order: Order,
   offsets: [Size],
   counted: [Splitter],
 ) -> List<Splitter> {
   var sample = List<Splitter>()
-  each_key(data, field, offsets, (key, offset, _) => sample.push(shortened(key, offset, counted)))
+  each_line(data, offsets, (line, offset, _) => {
+    if order.plain_field() is some(field) {
+      (start, end) = field.bounds(line)
+      sample.push(shortened(line[start..end], offset + start, counted))
+    } else {
+      // A start of a sort key wouldn't do, as the report names a boundary by all of its fields.
+      sample.push(splitters.of_sort_key(SortKey(order, line), offset))
+    }
+  })
+
   splitters.sorted(sample, data)
 }
 
-// Visits the key of each record that has some of these offsets, with its own offset and how many.
-fn each_key(data: Dataset, field: KeyField, offsets: [Size], visit: fn([u8], Size, Size)) {
+// Visits each line that has some of these offsets, with its own offset and how many.
+fn each_line(data: Dataset, offsets: [Size], visit: fn([u8], Size, Size)) {
   require offsets.is_sorted()
 
   var next: Size = 0
@@ -58,8 +73,7 @@ fn each_key(data: Dataset, field: KeyField, offsets: [Size], visit: fn([u8], Siz
     // A huge record is read once, however many of the offsets are in it.
     record = data.record_at(offsets[next])
     hits = offsets[next..].partition_point(offset => offset < record.end)
-    (start, end) = field.bounds(record.line)
-    visit(record.line[start..end], record.end - 1 - record.line.size + start, hits)
+    visit(record.line, record.end - 1 - record.line.size, hits)
     next += hits
   }
 }

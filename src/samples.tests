@@ -1,4 +1,5 @@
 import system { FakeDisk }
+import ./helpers { order_of }
 
 test "each slice of the file gives one offset" (seed: u8) {
   var rng = random.new(seed)
@@ -10,7 +11,7 @@ test "each slice of the file gives one offset" (seed: u8) {
 test "a key counts once for each offset in its records"
     with Fs, Disk, FileInfo, FileControl = FakeDisk.new() {
   Fs.files["in"] = "b\tlong\na\nb\nc".bytes
-  expect draw(dataset.open("in"), KeyField {}, [0, 3, 6, 7, 9])
+  expect draw(dataset.open("in"), Order {}, [0, 3, 6, 7, 9])
     == [Drawn { key: "a".bytes, times: 1 }, Drawn { key: "b".bytes, times: 4 }]
 }
 
@@ -32,6 +33,15 @@ test "a long key is read back from its own field"
   Fs.files["in"] = "x,{start}b,1\nyyy,{start}a,2\n,{start}b".bytes
   data = dataset.open("in")
   counted = [splitters.held(start.bytes[..splitters.head_bytes])]
-  sample = draw_again(data, KeyField { number: 2, delimiter: ',' }, [0, 4000, 7000], counted)
+  sample = draw_again(data, order_of("2", ','), [0, 4000, 7000], counted)
   expect sample.map(key => key.read(data, 0, 9999).utf8_lossy()) == [start + "a", start + "b"]
+}
+
+test "a sort key is drawn whole" with Fs, Disk, FileInfo, FileControl = FakeDisk.new() {
+  long = "m".repeat(3000)
+  Fs.files["in"] = "{long}\t5\n{long}\t05.0\n{long}\t60\n".bytes
+  data = dataset.open("in")
+  order = order_of("1 2nr")
+  expect draw_again(data, order, [0, 4000, 7000], []).map(key => key.read(data, 0, 9999))
+    == [60, 5].map(number => SortKey(order, "{long}\t{number}").read(0, 9999))
 }

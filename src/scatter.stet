@@ -5,8 +5,8 @@ import ./boundaries { Span }
 import ./columns { Column, max_batch }
 import ./dataset { Dataset }
 import ./dealings { Dealing, is_shard, position_after }
+import ./orders { Order }
 import ./passes { Batch, Pass }
-import ./records { KeyField }
 import ./search { Plan }
 import ./shard_files { Writer }
 import ./slots { Entry, is_slot, text_of }
@@ -14,12 +14,7 @@ import ./slots { Entry, is_slot, text_of }
 // Where a slot's next record goes. One that ends by `next_cut` stays in `shard`.
 data Cursor { position: Size, shard: Size, next_cut: Size }
 
-pub fn scatter(
-  data: Dataset,
-  field: KeyField,
-  plan: Plan,
-  edit writer: Writer,
-) -> ProofOnly<Dealing> {
+pub fn scatter(data: Dataset, order: Order, plan: Plan, edit writer: Writer) -> ProofOnly<Dealing> {
   require writer.count() == plan.cuts.size + 1
   spec has_no_long_key = plan.survey.keys.all(key => not key.is_long())
 
@@ -37,7 +32,7 @@ pub fn scatter(
   claim if succeeds { has_written(old writer, writer, result) }
 
   // Sorting each shard and joining them gives the fully sorted data.
-  claim if succeeds and has_no_long_key { result.is_sorted_by(field) }
+  claim if succeeds and has_no_long_key { result.is_sorted_by(order) }
 
   // The shards' own sizes put each boundary where the proved rules say.
   claim if succeeds {
@@ -54,17 +49,17 @@ pub fn scatter(
   })
 
   writer.reserve(ends)
-  var shards: Column = [0; max_batch], pass = Pass(data, field, plan.survey.keys)
+  var shards: Column = [0; max_batch], pass = Pass(data, order, plan.survey.keys)
   spec var dealing = Dealing {}
   spec heads = plan.survey.keys.map(key => key.head)
   while pass.next(data) {
-    invariant pass.is_at(text_of(dealing.records).size, data), pass.is_for(field, plan.survey.keys)
+    invariant pass.is_at(text_of(dealing.records).size, data), pass.is_for(order, plan.survey.keys)
     invariant are_ready(cursors, dealing.records, spans, plan.cuts),
       dealing.keeps_to(spans, plan.cuts)
     invariant has_written(old writer, writer, dealing)
     invariant every record in dealing.records { record.is_one_line() }
     invariant if has_no_long_key {
-      every record in dealing.records { is_slot(heads, record.key(field), record.slot) }
+      every record in dealing.records { is_slot(heads, record.key(order), record.slot) }
     }
 
     invariant every contents: List<u8> {
@@ -106,7 +101,7 @@ pub fn scatter(
   prove dealing.fills(spans)
   proof {
     if has_no_long_key {
-      dealings.shards_are_sorted(dealing, spans, plan.cuts, field, heads)
+      dealings.shards_are_sorted(dealing, spans, plan.cuts, order, heads)
     }
 
     meets_all_goals(dealing, plan)

@@ -8,13 +8,13 @@ with Fs, Disk, FileInfo, FileControl = FakeDisk.new(), Process = FakeProcess.new
 fn plan_halves(data: Dataset) -> Plan {
   var rng = random.new(1)
   goals = [boundaries.goal(data.total_bytes, 2, 1, 0)]
-  job = search.Job { data, field: KeyField {}, goals, folder: "." }
+  job = search.Job { data, order: Order {}, goals, folder: "." }
   search.refine(job, search.first_survey(job, [], [], edit rng), edit rng)
 }
 
 fn scatter_to_halves(data: Dataset, plan: Plan) {
   shard_files.save_with("out", 2, 64, (edit writer) => {
-    _ = scatter(data, KeyField {}, plan, edit writer)
+    _ = scatter(data, Order {}, plan, edit writer)
   })
 }
 

@@ -6,7 +6,7 @@
 import random { Rng }
 import ./boundaries { Cut, Goal }
 import ./dataset { Dataset }
-import ./records { KeyField }
+import ./orders { Order }
 import ./samples
 import ./shortlists { Keeper, Shortlist, Stretch }
 import ./splitters { Splitter }
@@ -31,7 +31,7 @@ pub type Plan {
   }
 
 // What every round works from. Its temporary files go in `folder`.
-pub data Job { data: read Dataset, field: KeyField, goals: [Goal], folder: Path }
+pub data Job { data: read Dataset, order: Order, goals: [Goal], folder: Path }
 
 // What a counting pass found, and what it set aside for the next.
 pub data Counted { survey: Survey, shortlist: Shortlist? }
@@ -57,7 +57,7 @@ pub fn first_survey(
   var held = List<Splitter>()
   for key in take keys { held.push(splitters.held(key)) }
   proposal = Proposal { keys: held, mark_spacings: List.filled(gaps, spacing) }
-  survey = surveys.count(job.data, job.field, proposal, edit keeper, edit rng)
+  survey = surveys.count(job.data, job.order, proposal, edit keeper, edit rng)
   finished(job, survey, keeper)
 }
 
@@ -77,7 +77,7 @@ pub fn refine(job: Job, take first: Counted, edit rng: Rng) -> Plan {
       return Plan { survey, cuts: cuts.map(cut => cut.at), rounds, goals: proof_only(job.goals) }
     }
 
-    proposal = sample_again(source_of(job, subset), job.field, job.goals, survey)
+    proposal = sample_again(source_of(job, subset), job.order, job.goals, survey)
     new_keys = proposal.keys.size - survey.keys.size
     if samples.may_draw_long(proposal.keys) {
       subset = none  // A long splitter is read at its mark, which must therefore be in the input.
@@ -125,7 +125,7 @@ fn count_again(
     Keeper.of_known(source, job.folder, 2 * proposal.keys.size + 1, stretches, missed_bytes)
   }
 
-  counted = surveys.count(source, job.field, proposal, edit keeper, edit rng)
+  counted = surveys.count(source, job.order, proposal, edit keeper, edit rng)
   survey = counted.completed_from(earlier) else fail job.data.changed()
   finished(job, survey, keeper)
 }
@@ -141,12 +141,12 @@ fn finished(job: Job, take survey: Survey, take keeper: Keeper?) -> Counted {
 }
 
 // Proposes the survey's keys again, and new ones from each gap in which a boundary missed.
-fn sample_again(data: Dataset, field: KeyField, goals: [Goal], survey: Survey) -> Proposal {
+fn sample_again(data: Dataset, order: Order, goals: [Goal], survey: Survey) -> Proposal {
   var is_missed = List.filled(survey.spans.size, false)
   for slot in missed_slots(goals, survey) { is_missed[slot] = true }
 
   offsets = survey.marks.filter(mark => is_missed[mark.slot]).map(mark => mark.offset)
-  sample = samples.draw_again(data, field, offsets, survey.keys)
+  sample = samples.draw_again(data, order, offsets, survey.keys)
 
   var keys = List<Splitter>(), mark_spacings = List<Size?>(), taken: Size = 0
   for gap in 0..=survey.keys.size {

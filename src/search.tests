@@ -9,7 +9,7 @@ fn plan_for(text: Str, shards: Int, tolerance: Int) -> Plan {
   data = dataset.open("in")
   goals = List.filled_by(shards - 1, i => boundaries.goal(text.size, shards, i + 1, tolerance))
   var rng = random.new(1)
-  job = Job { data, field: KeyField {}, goals, folder: "." }
+  job = Job { data, order: Order {}, goals, folder: "." }
   refine(job, first_survey(job, [], [], edit rng), edit rng)
 }
 
@@ -34,17 +34,17 @@ test "only the gaps in which a boundary missed are sampled again" {
   data = dataset.open("in")
   var rng = random.new(1)
   goals = [Goal { target: 5, low: 4, high: 6 }, Goal { target: 12, low: 11, high: 13 }]
-  job = Job { data, field: KeyField {}, goals, folder: "." }
+  job = Job { data, order: Order {}, goals, folder: "." }
   counted = first_survey(job, [copy "d".bytes], [], edit rng)
   survey = counted.survey
 
-  proposal = sample_again(data, KeyField {}, goals, survey)
+  proposal = sample_again(data, Order {}, goals, survey)
   expect proposal.keys.map(key => key.head).join(" ".bytes) == "d e f g h i".bytes
   expect proposal.mark_spacings.map(spacing => spacing is none) == [true] + List.filled(6, false)
 
   // Here the marked records no longer have the keys that were counted.
   io.open_to_write("in").write_at(8, each("a", "d"))
-  expect sample_again(data, KeyField {}, goals, survey) fails io.Error { reason: :changed, .. }
+  expect sample_again(data, Order {}, goals, survey) fails io.Error { reason: :changed, .. }
 }
 
 test "one key can be divided several times" {

@@ -3,7 +3,7 @@ import random
 import ./baselines
 import ./boundaries { ShardCount, Tolerance }
 import ./dataset { Dataset }
-import ./records { KeyField }
+import ./orders { Order }
 import ./samples
 import ./scatter
 import ./search { Job, Plan }
@@ -13,7 +13,7 @@ import ./surveys
 pub type SampleCount = Int where 1 <= it < 1 << 31, "must be from 1 to 2147483647"
 
 pub data Settings {
-  field: KeyField,
+  order: Order,
   shards: ShardCount,
   tolerance: Tolerance,
   samples_per_shard: SampleCount,
@@ -30,7 +30,7 @@ pub fn run(data: Dataset, out: Path, settings: Settings) -> Outcome {
   // The search is inside the save, so that an output that can't be used is noticed first.
   shard_files.save_with(out, settings.shards, settings.memory_bytes, (edit writer) => {
     (compared, plan) = find_boundaries(data, shard_files.draft_in(out), settings)
-    _ = scatter.scatter(data, settings.field, plan, edit writer)
+    _ = scatter.scatter(data, settings.order, plan, edit writer)
     Outcome { baselines: compared, plan, shards: writer.sizes() }
   })
 }
@@ -42,11 +42,11 @@ fn find_boundaries(data: Dataset, folder: Path, settings: Settings) -> (Baseline
     }
   }
 
-  Settings { field, shards, tolerance, .. } = settings
+  Settings { order, shards, tolerance, .. } = settings
   var rng = random.new(settings.seed)
   draws = min(shards * settings.samples_per_shard, data.total_bytes)
   offsets = samples.random_offsets(data.total_bytes, draws, edit rng)
-  sample = samples.draw(data, field, offsets)
+  sample = samples.draw(data, order, offsets)
 
   // The first pass counts the equal ranges' keys too, which measures them without another pass.
   range_keys = baselines.equal_range_keys(sample, shards)
@@ -58,7 +58,7 @@ fn find_boundaries(data: Dataset, folder: Path, settings: Settings) -> (Baseline
 
   goals =
     List.filled_by(shards - 1, i => boundaries.goal(data.total_bytes, shards, i + 1, tolerance))
-  job = Job { data, field, goals, folder }
+  job = Job { data, order, goals, folder }
   var first = search.first_survey(job, keys, made_up, edit rng)
   compared = Baselines {
     equal_ranges: range_keys.map(key => first.survey.position_of(key)),

@@ -96,6 +96,9 @@ pub fn Keeper.guessing(
 pub fn Keeper.add(edit self, batch: Batch, bytes_in: fn(Size) -> Size) {
   if @stretches.is_empty() { return }
 
+  // The next sample might draw it, and a long splitter has to be read from the input.
+  if batch.has_long_sort_key { return @keep_only([]) }
+
   @copy_kept(batch)
   @records += batch.slots.size
   if @records >= @next_guess and not @stretches.is_empty() {

@@ -1,7 +1,7 @@
 import random
 import system { FakeDisk }
 import ./boundaries
-import ./records { KeyField }
+import ./orders
 import ./search { Job, Plan }
 
 with Fs, Disk, FileInfo, FileControl = FakeDisk.new()
@@ -50,7 +50,7 @@ fn first_round(job: Job, edit rng: random.Rng) -> search.Counted {
 fn plan_with(block_bytes: Size, folder: Path) -> Plan {
   data = dataset.open("in", block_bytes)
   goals = goals_of(data)
-  job = Job { data, field: KeyField {}, goals, folder }
+  job = Job { data, order: orders.Order {}, goals, folder }
   var rng = random.new(1)
   search.refine(job, first_round(job, edit rng), edit rng)
 }
@@ -84,7 +84,7 @@ test "a shortlist has the missed gaps of a shuffled input, and is refused if it 
   goals = goals_of(data)
   var rng = random.new(1)
   search.Counted { survey, shortlist } =
-    first_round(Job { data, field: KeyField {}, goals, folder: "temp" }, edit rng)
+    first_round(Job { data, order: orders.Order {}, goals, folder: "temp" }, edit rng)
 
   gaps = goals
     .map(goal => survey.spans[survey.slot_at(goal.target)])
@@ -122,7 +122,7 @@ test "a search that comes to long keys goes back from its shortlist to the input
   io.make_folders("temp")
   data = dataset.open("in", 4096)
   goals = [boundaries.goal(data.total_bytes, 100, 35, 0)]
-  job = Job { data, field: KeyField {}, goals, folder: "temp" }
+  job = Job { data, order: orders.Order {}, goals, folder: "temp" }
   var rng = random.new(1)
   first = first_round(job, edit rng)
   expect first.shortlist is not none

@@ -18,6 +18,33 @@ const many_digits = 127
 
 pub const outline_bytes = 64
 
+// The bytes that a line is compared by.
+pub spec fn key_of(order: Order, line: [u8]) -> [u8] {
+  if order.plain_field() is some(field) { field.key_of(line) } else { parts_of(order.fields, line) }
+}
+
+pub spec fn parts_of(fields: [SortField], line: [u8]) -> [u8] {
+  fields.flat_map(chosen => part_of(chosen, chosen.field.key_of(line)))
+}
+
+spec fn part_of(chosen: SortField, field: [u8]) -> [u8] {
+  if not chosen.is_numeric { return all_flipped_if(chosen.is_reversed, ended(field)) }
+  unsigned = header_of(numbers.whole_of(field).size) + ended(numbers.numeral_of(field))
+  all_flipped_if(chosen.is_reversed != numbers.is_below_zero(field), unsigned)
+}
+
+spec fn header_of(count: Int) -> [u8] {
+  require count >= 0
+
+  if count < many_digits { [u8(least_header + count)] } else { [255] + u64.wrap(count).be_bytes() }
+}
+
+spec fn ended(body: [u8]) -> [u8] { body.map(byte => moved_up(byte)) + [0] }
+
+spec fn all_flipped_if(is_flipped: Bool, bytes: [u8]) -> [u8] {
+  bytes.map(byte => flipped_if(is_flipped, byte))
+}
+
 // Its body is made from the bytes start..end of a line, or of the input.
 pub data Part { start: Size, end: Size, whole_digits: Size?, is_flipped: Bool } where start <= end
 
@@ -36,6 +63,8 @@ inline fn Part.new(chosen: SortField, line: [u8]) -> Part {
   }
 }
 
+inline fn moved_up(byte: u8) -> u8 { byte + u8(byte < '\n') }
+
 inline fn flipped_if(is_flipped: Bool, byte: u8) -> u8 {
   if is_flipped { 255 - byte } else { byte }
 }
@@ -51,11 +80,27 @@ inline fn Part.header_byte(self, at: Size) -> u8 {
   flipped_if(@is_flipped, if at == 0 { first } else { u64(count).be_bytes()[at - 1] })
 }
 
-inline fn Part.body_byte(self, byte: u8) -> u8 { flipped_if(@is_flipped, byte + u8(byte < '\n')) }
+inline fn Part.body_byte(self, byte: u8) -> u8 { flipped_if(@is_flipped, moved_up(byte)) }
 
 inline fn Part.last_byte(self) -> u8 { flipped_if(@is_flipped, 0) }
 
 fn Part.size(self) -> Size { @header_size() + @end - @start + 1 }
+
+// Replaces `key` by the first `size` bytes of a line's sort key. A pass does this for every record.
+pub inline fn make_start(order: Order, line: [u8], size: Size, edit key: List<u8>) {
+  key.clear()
+  for chosen in order.fields {
+    Part(chosen, line).add_start(line, size, edit key)
+    if key.size >= size { return key.truncate(size) }
+  }
+}
+
+// It's only right about the first `size` bytes that it adds.
+inline fn Part.add_start(self, line: [u8], size: Size, edit key: List<u8>) {
+  for at in 0..@header_size() { key.push(@header_byte(at)) }
+  for byte in line[@start..@end].first_items(size) { key.push(@body_byte(byte)) }
+  key.push(@last_byte())
+}
 
 // Returns `size` bytes from `from` on of the key with these parts, or as many as it has. `fill`
 // copies the bytes at some place in whatever the parts refer to.
@@ -126,7 +171,7 @@ pub type Value = bytes(List<u8>) | number(Number)
 
 // Reads back each field of a whole key or an outline.
 pub fn values_in(order: Order, key: [u8]) -> List<Value> {
-  if order.plain_field() is not none { return [:bytes(key)] }
+  if order.is_plain() { return [:bytes(key)] }
 
   var values = List<Value>(), at: Size = 0
   for chosen in order.fields {

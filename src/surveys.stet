@@ -3,8 +3,8 @@ import random { Rng }
 import ./boundaries { Cut, Goal, Span }
 import ./counts { Counter, Mark }
 import ./dataset { Dataset }
+import ./orders { Order }
 import ./passes { Pass }
-import ./records { KeyField }
 import ./shortlists { Keeper }
 import ./slots { is_key }
 import ./splitters { Splitter }
@@ -60,7 +60,7 @@ pub spec fn Survey.agrees_with(self, other: Survey) -> Bool {
 
 pub fn count(
   data: Dataset,
-  field: KeyField,
+  order: Order,
   take proposal: Proposal,
   edit keeper: Keeper?,
   edit rng: Rng,
@@ -70,7 +70,7 @@ pub fn count(
   }
 
   var counter = Counter(2 * proposal.keys.size + 1), marks = List<Mark>()
-  var pass = Pass(data, field, proposal.keys)
+  var pass = Pass(data, order, proposal.keys)
   while pass.next(data) {
     invariant pass.is_at(slots.bytes_of(counter.records), data),
       counter.slots() == 2 * proposal.keys.size + 1

@@ -6,7 +6,7 @@ fn survey_of(text: Str, keys: [Str], mark_spacings: List<Size?>) -> Survey {
   Fs.files["in"] = text.bytes
   var rng = random.new(1), keeper: Keeper? = none
   proposal = Proposal { keys: keys.map(key => splitters.held(key.bytes)), mark_spacings }
-  count(dataset.open("in"), KeyField {}, proposal, edit keeper, edit rng)
+  count(dataset.open("in"), Order {}, proposal, edit keeper, edit rng)
 }
 
 fn keys_of(survey: Survey) -> Text { survey.keys.map(key => key.head.utf8_lossy()).join(" ") }
