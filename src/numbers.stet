@@ -63,3 +63,6 @@ pub fn Number.text(self) -> Text {
   sign = if @is_negative { "-" } else { "" }
   "{sign}{if @whole_digits == 0 { "0" } else { "" }}{@digits.utf8_lossy()}"
 }
+
+// How many digits it has after the point.
+pub fn Number.places(self) -> Size { max(@digits.size - @whole_digits - 1, 0) }

@@ -8,7 +8,7 @@ import ./splitters { Splitter }
 
 // A start of a key makes as good a boundary as all of it, unless other keys share that start. So a
 // sampled key is cut to this many bytes at first, and long keys don't fill the memory.
-const first_key_bytes = 1024
+pub const first_key_bytes = 1024
 
 pub data Drawn { key: List<u8>, times: Size }
 
@@ -41,6 +41,20 @@ pub fn draw(data: Dataset, order: Order, offsets: [Size]) -> List<Drawn> {
 fn start_of_key(order: Order, line: [u8]) -> List<u8> {
   field = order.plain_field() else return SortKey(order, line).read(0, first_key_bytes)
   field.key(line).first_items(first_key_bytes)
+}
+
+// What the first round counts, given the first sample and its offsets.
+pub fn first_splitters(
+  data: Dataset,
+  order: Order,
+  offsets: [Size],
+  sample: [Drawn],
+) -> List<Splitter> {
+  if order.is_plain() or sample.all(drawn => drawn.key.size < first_key_bytes) {
+    sample.map(drawn => splitters.held(drawn.key))
+  } else {
+    draw_again(data, order, offsets, [])  // Sort keys are counted whole.
+  }
 }
 
 // A later sample, which is sorted and distinct too. `counted` has the splitters of earlier rounds.

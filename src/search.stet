@@ -40,23 +40,21 @@ pub data Counted { survey: Survey, shortlist: Shortlist? }
 // that are `made_up` may be forgotten afterward, so the gaps on their two sides are kept together.
 pub fn first_survey(
   job: Job,
-  take keys: List<List<u8>>,
+  take keys: List<Splitter>,
   made_up: [List<u8>],
   edit rng: Rng,
 ) -> Counted {
   gaps = keys.size + 1
   var stretches = List<Stretch>(), first: Size = 0
   for gap in 0..gaps {
-    if keys.get(gap) is some(key) and surveys.is_among(key, made_up) { continue }
+    if keys.get(gap) is some(key) and surveys.is_among(key.head, made_up) { continue }
     stretches.push(Stretch { first, end: 2 * gap + 1 })
     first = 2 * gap + 2
   }
 
   var keeper = Keeper.guessing(job.data, job.folder, 2 * gaps - 1, stretches, job.goals)
   spacing: Size? = mark_spacing(job.data.total_bytes, gaps)
-  var held = List<Splitter>()
-  for key in take keys { held.push(splitters.held(key)) }
-  proposal = Proposal { keys: held, mark_spacings: List.filled(gaps, spacing) }
+  proposal = Proposal { keys, mark_spacings: List.filled(gaps, spacing) }
   survey = surveys.count(job.data, job.order, proposal, edit keeper, edit rng)
   finished(job, survey, keeper)
 }

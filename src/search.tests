@@ -35,7 +35,7 @@ test "only the gaps in which a boundary missed are sampled again" {
   var rng = random.new(1)
   goals = [Goal { target: 5, low: 4, high: 6 }, Goal { target: 12, low: 11, high: 13 }]
   job = Job { data, order: Order {}, goals, folder: "." }
-  counted = first_survey(job, [copy "d".bytes], [], edit rng)
+  counted = first_survey(job, [splitters.held("d".bytes)], [], edit rng)
   survey = counted.survey
 
   proposal = sample_again(data, Order {}, goals, survey)

@@ -8,7 +8,7 @@ import ./samples
 import ./scatter
 import ./search { Job, Plan }
 import ./shard_files { ShardSize }
-import ./surveys
+import ./splitters
 
 pub type SampleCount = Int where 1 <= it < 1 << 31, "must be from 1 to 2147483647"
 
@@ -48,12 +48,13 @@ fn find_boundaries(data: Dataset, folder: Path, settings: Settings) -> (Baseline
   offsets = samples.random_offsets(data.total_bytes, draws, edit rng)
   sample = samples.draw(data, order, offsets)
 
-  // The first pass counts the equal ranges' keys too, which measures them without another pass.
-  range_keys = baselines.equal_range_keys(sample, shards)
-  var keys = sample.map(drawn => drawn.key)
-  made_up = range_keys.filter(key => not surveys.is_among(key, keys))
-  keys.extend(made_up)
-  keys.sort()
+  // The first pass counts the simpler methods' keys too, which measures them without another pass.
+  range_keys = baselines.equal_range_keys(sample, order, shards)
+  one_shot_keys = baselines.one_shot_keys(sample, shards)
+  var keys = samples.first_splitters(data, order, offsets, sample)
+  made_up = (range_keys + one_shot_keys).filter(key => not splitters.has_head(keys, key)).sorted()
+  keys.extend(made_up.map(splitters.held))
+  keys.sort_with((a, b) => a.head < b.head)  // It's stable, so long keys with one head stay sorted.
   keys.dedup()
 
   goals =
@@ -62,7 +63,7 @@ fn find_boundaries(data: Dataset, folder: Path, settings: Settings) -> (Baseline
   var first = search.first_survey(job, keys, made_up, edit rng)
   compared = Baselines {
     equal_ranges: range_keys.map(key => first.survey.position_of(key)),
-    one_shot: baselines.one_shot_keys(sample, shards).map(key => first.survey.position_of(key)),
+    one_shot: one_shot_keys.map(key => first.survey.position_of(key)),
   }
 
   // Made-up keys would be puzzling as boundaries in the report.

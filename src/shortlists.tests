@@ -1,8 +1,12 @@
 import random
 import system { FakeDisk }
 import ./boundaries
+import ./helpers { order_of }
 import ./orders
 import ./search { Job, Plan }
+import ./sort_keys { SortKey }
+import ./splitters
+import ./surveys
 
 with Fs, Disk, FileInfo, FileControl = FakeDisk.new()
 
@@ -41,7 +45,7 @@ fn goals_of(data: Dataset) -> List<Goal> {
 fn first_round(job: Job, edit rng: random.Rng) -> search.Counted {
   made_up = List.filled_by(20, i => copy "{(400 * i + 50).zero_pad(4)}x".bytes)
   keys = List.filled_by(80, i => copy (100 * i).zero_pad(4).bytes) + made_up
-  var first = search.first_survey(job, keys.sorted(), made_up, edit rng)
+  var first = search.first_survey(job, keys.sorted().map(splitters.held), made_up, edit rng)
   first.survey = first.survey.without_absent_keys(made_up)
   first
 }
@@ -131,4 +135,19 @@ test "a search that comes to long keys goes back from its shortlist to the input
   keys = plan.survey.keys.map(key => key.read(data, 0, 9999).utf8_lossy())
   expect plan.survey.keys.any(key => key.is_long())
   expect keys.all(key => text.contains("{key}\t"))
+}
+
+test "a pass that meets a long sort key makes no shortlist" {
+  size = each(2047, 2048)
+  io.save("in", "{"a".repeat(size)}\n" + "z\n".repeat(5000))
+  io.make_folders("temp")
+  data = dataset.open("in", 4096)
+  order = order_of("1r")
+  var rng = random.new(1)
+  var keeper = Keeper.of_known(data, "temp", 3, [Stretch { first: 2, end: 3 }], size + 1)
+  key = splitters.of_sort_key(SortKey(order, "z"), 0)
+  proposal = surveys.Proposal { keys: [key], mark_spacings: [none, none] }
+  survey = surveys.count(data, order, proposal, edit keeper, edit rng)
+  kept = take keeper else panic("no keeper")
+  expect (kept.finish(survey.spans, 4096) is none) == (size == 2048)
 }

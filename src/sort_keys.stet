@@ -187,6 +187,28 @@ pub fn values_in(order: Order, key: [u8]) -> List<Value> {
   values
 }
 
+// These two read the first field of a key, which may have been cut off.
+pub fn first_bytes(key: [u8], is_reversed: Bool) -> List<u8> {
+  var at: Size = 0
+  take_body(key, edit at, is_reversed)
+}
+
+pub fn first_number(key: [u8], is_reversed: Bool) -> Number {
+  var at: Size = 0
+  take_number(key, edit at, is_reversed)
+}
+
+// What every key starts with if its first field has this value. So none of them sorts before it.
+pub fn start_for(value: Value, is_reversed: Bool) -> List<u8> {
+  (line, whole_digits, is_flipped): ([u8], Size?, Bool) = match value {
+    :bytes(bytes) => (bytes, none, is_reversed)
+    :number(number) => (number.digits, number.whole_digits, is_reversed != number.is_negative)
+  }
+
+  key = SortKey { line, parts: [Part { start: 0, end: line.size, whole_digits, is_flipped }] }
+  key.read(0, key.size())
+}
+
 fn take_number(key: [u8], edit at: Size, is_reversed: Bool) -> Number {
   is_flipped = key[at] < least_header
   var whole_digits = Int(flipped_if(is_flipped, key[at])) - least_header

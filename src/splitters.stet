@@ -133,6 +133,11 @@ pub fn sorted(take splitters: List<Splitter>, data: Dataset) -> List<Splitter> {
   distinct
 }
 
+pub fn has_head(in_order: [Splitter], head: [u8]) -> Bool {
+  in_order.get(in_order.partition_point(other => other.head.less(head))) is some(found)
+    and found.head[..] == head
+}
+
 // Finds a key's slot among the long splitters, and reads just one of them to do so. It's a tree of
 // the places where neighbors first differ, with the earliest at its root.
 pub type LongIndex { splitters: List<Splitter>, partings: List<Parting>, root: Size? }

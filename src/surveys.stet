@@ -102,7 +102,7 @@ pub fn Survey.cut_for(self, goal: Goal) -> Cut {
   boundaries.decide(goal, @spans[@slot_at(goal.target)])
 }
 
-// Returns how many bytes sort before one of the first round's keys, none of which is long.
+// Returns how many bytes sort before a counted key that's shorter than any long key's head.
 pub fn Survey.position_of(self, key: [u8]) -> Size {
   claim any i in 0..@keys.size { @keys[i].head == key and result == @spans[2 * i + 1].start }
 
