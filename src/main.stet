@@ -4,7 +4,6 @@ import settings
 import ./boundaries { ShardCount }
 import ./dataset
 import ./orders { Order, SortField }
-import ./records { KeyField }
 import ./report
 import ./shard_files
 import ./sharding { SampleCount, Settings }
@@ -37,12 +36,14 @@ const program = "even-shards"
 const closed_pipe_code = 141
 
 // Cuts the lines of FILE into ordered shards of nearly equal bytes, in the new folder DIR/shards.
+// A key's FIELD may be followed by n (numeric), r (reverse) or both. Each further -k breaks ties,
+// as in -k 2nr -k 1.
 data Options {
   input: cli.File,
   out: cli.File,
   shards: ShardCount = 16,    // how many shards to make
   tolerance: Percent = 1.0,   // how far a boundary may miss, in percent of an even shard
-  key: FieldNumber = 1,       // which field is the key, or 0 for the whole line
+  key: List<Text>,            // a field to compare (1 by default), or 0 for the whole line
   delimiter: Delimiter?,      // the byte between fields, if it isn't a tab
   samples: SampleCount = 32,  // the first sample's size, for each shard
   memory: Text = "64M",       // the most that the shards' buffers may take in all
@@ -62,10 +63,16 @@ Options is cli.Cli {
 
 // With four places, a percentage's units are millionths.
 type Percent = Decimal(4) where 0 <= it <= 100, "must be from 0 to 100"
-type FieldNumber = Int where 0 <= it < 1 << 32, "must be from 0 to 4294967295"
 
 type Delimiter = Text
   where it.size == 1 and it != "\n", "must be one ASCII character, and not a line feed"
+
+fn sort_field_from(text: Str, delimiter: u8) -> SortField {
+  SortField.parse(text, delimiter) else fail cli.invalid(
+    program,
+    "--key must be a number from 0 to 4294967295, which may be followed by n, r or both",
+  )
+}
 
 fn settings_from(options: Options) -> Settings {
   memory_bytes = settings.SizeBase.binary.parse_size(options.memory)
@@ -75,8 +82,11 @@ fn settings_from(options: Options) -> Settings {
   }
 
   delimiter: u8 = if options.delimiter is some(text) { text[0] } else { '\t' }
+  fields = options.key.map(text => sort_field_from(text, delimiter))
   Settings {
-    order: Order { fields: [SortField { field: KeyField { number: options.key, delimiter } }] },
+    order: Order {
+      fields: if fields.is_empty() { [sort_field_from("1", delimiter)] } else { fields },
+    },
     shards: options.shards,
     tolerance: options.tolerance.units,
     samples_per_shard: options.samples,
@@ -96,7 +106,7 @@ fn run(input: Path, out: Path, chosen: Settings) -> Text {
     )
   }
 
-  report.text(sharding.run(data, out, chosen), chosen.tolerance)
+  report.text(sharding.run(data, out, chosen), chosen.order, chosen.tolerance)
 }
 
 fn main() -> u8 {

@@ -269,3 +269,158 @@ test "an input that's rewritten at any moment is refused, or cut as one version"
     }
   })
 }
+
+test "a wrong key exits with 2, names --key and makes nothing" with scenarios {
+  with_input("1\t2\n", () => {
+    run = run_command("in out -k 1n --key={each("2x", "2nn", "2rnr", "n", "", "4294967296n")}")
+    expect run.exit_code == 2 and run.stdout.is_empty() and run.stderr.contains("--key")
+    expect run_command("out other").stderr.contains("no such file or folder")
+  })
+}
+
+fn check_report_is(report: Str, input: Str, options: Str) {
+  with_input(input, () => {
+    expect run_command("in out {options}") == CommandResult { stdout: report }
+  })
+}
+
+test "ids are cut by their values" with scenarios {
+  input = "10\tab\n9\tabc\n100\ta\n2\tabc\n-3\tab\n30\tab\n1\tabc\n-20\ta\n11\tab\n"
+  report = """
+    Cut 9 records and 54 bytes into 3 shards, in 2 passes.
+    An even shard has 18 bytes, and a boundary may miss by 1% of that, give or take a record.
+
+    method             new keys  missed  worst miss  fullest shard
+    equal key ranges                        133.33%         2.333x  ########################
+    one-shot sampling                         0.00%         1.000x  ##########
+    round 1                   9       0       0.00%         1.000x  ##########
+    as written                                0.00%         1.000x  ##########
+
+    shard   records  bytes    size  starts
+    part-0        3     18  1.000x
+    part-1        3     18  1.000x  at 2
+    part-2        3     18  1.000x  at 11
+
+    """
+
+  check_report_is(report, input, "-n 3 -k 1n")
+}
+
+test "word counts are cut by highest count, and then by word" with scenarios {
+  input = "owl\t1\nthe\t120\ncat\t9\nant\t1\nand\t30\nelk\t1\ndog\t9\nbee\t1\nyak\t1\nfox\t1\n"
+  report = """
+    Cut 10 records and 63 bytes into 3 shards, in 2 passes.
+    An even shard has 21 bytes, and a boundary may miss by 1% of that, give or take a record.
+
+    method             new keys  missed  worst miss  fullest shard
+    equal key ranges                        161.90%         2.619x  ########################
+    one-shot sampling                        14.29%         1.143x  ##########
+    round 1                  10       0      14.29%         1.143x  ##########
+    as written                               14.29%         1.143x  ##########
+
+    shard   records  bytes    size  starts
+    part-0        3     21  1.000x
+    part-1        3     18  0.857x  at 9, "dog"
+    part-2        4     24  1.143x  at 1, "elk"
+
+    """
+
+  check_report_is(report, input, "-n 3 -k 2nr -k 1")
+}
+
+test "one number is one key, however it's spelled" with scenarios {
+  input = "007\ta\n7.0\tb\n12\tcc\n7\tddd\n 7.\te\n7kg\tf\n3\tggg\n07\thh\n"
+  report = """
+    Cut 8 records and 48 bytes into 2 shards, in 2 passes.
+    An even shard has 24 bytes, and a boundary may miss by 1% of that, give or take a record.
+
+    method             new keys  missed  worst miss  fullest shard
+    equal key ranges                         75.00%         1.750x  ########################
+    one-shot sampling                        75.00%         1.750x  ########################
+    round 1                   3       0       0.00%         1.000x  ##############
+    as written                                0.00%         1.000x  ##############
+
+    shard   records  bytes    size  starts
+    part-0        4     24  1.000x
+    part-1        4     24  1.000x  inside 7, which is divided
+
+    """
+
+  check_report_is(report, input, "-n 2 -k 1n")
+}
+
+test "a field that isn't a number is 0" with scenarios {
+  input = "a,n/a\nb,-0.0\nc\nd,+5\ne,-.50\nf,\ng,1e3\nh,-1.5\ni,0\nj,02.50\nk,-3\n"
+  report = """
+    Cut 11 records and 60 bytes into 3 shards, in 2 passes.
+    An even shard has 20 bytes, and a boundary may miss by 1% of that, give or take a record.
+
+    method             new keys  missed  worst miss  fullest shard
+    equal key ranges                         40.00%         1.700x  ####################
+    one-shot sampling                       105.00%         2.050x  ########################
+    round 1                   6       0       5.00%         1.050x  ############
+    as written                                5.00%         1.050x  ############
+
+    shard   records  bytes    size  starts
+    part-0        3     19  0.950x
+    part-1        4     20  1.000x  at 0
+    part-2        4     21  1.050x  inside 0, which is divided
+
+    """
+
+  check_report_is(report, input, "-n 3 -k 2n -t ,")
+}
+
+test "numbers beyond 64 bits are told apart" with scenarios {
+  input = "18446744073709551617\n18446744073709551615\n5\n18446744073709551616\n"
+  report = """
+    Cut 4 records and 65 bytes into 3 shards, in 2 passes.
+    An even shard has 21 bytes, and a boundary may miss by 1% of that, give or take a record.
+
+    method             new keys  missed  worst miss  fullest shard
+    equal key ranges                        190.77%         2.908x  ########################
+    one-shot sampling                        93.85%         1.938x  ################
+    round 1                   4       0       6.15%         1.062x  #########
+    as written                                6.15%         1.062x  #########
+
+    shard   records  bytes    size  starts
+    part-0        2     23  1.062x
+    part-1        1     21  0.969x  at 18446744073709551616
+    part-2        1     21  0.969x  after 18446744073709551616
+
+    """
+
+  check_report_is(report, input, "-n 3 -k 0n")
+}
+
+test "r reverses only its own field" with scenarios {
+  input = "a\t10\nab\t2\nd\t33\na\t-1\nab\t1\na\t09\na\t9.\nab\t3\n\t700\n"
+  report = """
+    Cut 9 records and 45 bytes into 3 shards, in 2 passes.
+    An even shard has 15 bytes, and a boundary may miss by 1% of that, give or take a record.
+
+    method             new keys  missed  worst miss  fullest shard
+    equal key ranges                        166.67%         2.667x  ########################
+    one-shot sampling                        33.33%         1.333x  ############
+    round 1                   8       0      33.33%         1.333x  ############
+    as written                               33.33%         1.333x  ############
+
+    shard   records  bytes    size  starts
+    part-0        3     15  1.000x
+    part-1        2     10  0.667x  at "ab", 3
+    part-2        4     20  1.333x  at "a", 9
+
+    """
+
+  check_report_is(report, input, "-n 3 -k 1r -k 2n")
+}
+
+test "a shard's start shows every field, each cut at 60 bytes" with scenarios {
+  size = each(60, 61, 1020, 5000)
+  (word, number) = ("w".repeat(size), "-0.{"7".repeat(size - 3)}")
+  dots = if size > 60 { "..." } else { "" }
+  with_input("{word}\t{number}\t01\n{word}\t{number}\t02\n", () => {
+    expect run_command("in out -n 2 -k 1r -k 2n -k 3nr -k 3").stdout
+      .ends_with("at \"{word[..60]}\"{dots}, {number[..60]}{dots}, 1, \"01\"\n")
+  })
+}

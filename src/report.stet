@@ -1,13 +1,15 @@
 // Compares the methods round by round, and lists the shards.
 import unicode
 import ./boundaries { Tolerance }
+import ./orders { Order }
 import ./search { Plan }
 import ./shard_files
 import ./sharding { Outcome }
 import ./slots
+import ./sort_keys { Value }
 
 const bar_width = 24
-const max_key_bytes = 60
+const max_field_bytes = 60
 
 // One way to cut the data. The counts are only for a round of the search.
 data Row { title: Text, cuts: List<Size>, new_keys: Size? = none, missed: Size? = none }
@@ -15,7 +17,7 @@ data Row { title: Text, cuts: List<Size>, new_keys: Size? = none, missed: Size? 
 // Both are measured in even shards.
 data Balance { fullest: F64, worst_miss: F64 }
 
-pub fn text(outcome: Outcome, tolerance: Tolerance) -> Text {
+pub fn text(outcome: Outcome, order: Order, tolerance: Tolerance) -> Text {
   total = outcome.shards.sum(shard => shard.bytes)
   records = outcome.shards.sum(shard => shard.records)
   shards = outcome.shards.size
@@ -26,7 +28,8 @@ pub fn text(outcome: Outcome, tolerance: Tolerance) -> Text {
 
   even = "An even shard has {(total / shards).with_commas()} bytes"
   allowed = "a boundary may miss by {F64(tolerance) / 10_000.0}% of that, give or take a record"
-  "{summary}\n{even}, and {allowed}.\n\n{comparison(outcome, total)}\n\n{listing(outcome, total)}"
+  tables = "{comparison(outcome, total)}\n\n{listing(outcome, order, total)}"
+  "{summary}\n{even}, and {allowed}.\n\n{tables}"
 }
 
 fn counted(count: Int, one: Str, many: Str) -> Text {
@@ -96,7 +99,7 @@ fn count_or_blank(count: Size?) -> Text {
   if count is some(n) { n.with_commas() } else { "" }
 }
 
-fn listing(outcome: Outcome, total: Size) -> Text {
+fn listing(outcome: Outcome, order: Order, total: Size) -> Text {
   shards = outcome.shards.size
   var cells: List<List<Text>> = [["shard", "records", "bytes", "size", "starts"]]
   for i, shard in outcome.shards {
@@ -105,7 +108,7 @@ fn listing(outcome: Outcome, total: Size) -> Text {
       shard.records.with_commas(),
       shard.bytes.with_commas(),
       "{(F64(shard.bytes) * F64(shards) / F64(total)).to_fixed(3)}x",
-      if i == 0 or shard.records == 0 { "" } else { describe_cut(outcome.plan, i - 1) },
+      if i == 0 or shard.records == 0 { "" } else { describe_cut(outcome.plan, order, i - 1) },
     ])
   }
 
@@ -113,18 +116,33 @@ fn listing(outcome: Outcome, total: Size) -> Text {
 }
 
 // Says where a boundary is, by a counted key beside it.
-fn describe_cut(plan: Plan, boundary: Size) -> Text {
+fn describe_cut(plan: Plan, order: Order, boundary: Size) -> Text {
   cut = plan.cuts[boundary]
   if cut == 0 { return "" }
 
   slot = plan.survey.slot_at(cut)
-  key = quoted(plan.survey.keys[(slot - 1) / 2].head)
+  values = sort_keys.values_in(order, plan.survey.keys[(slot - 1) / 2].outline())
+  key = values.map(shown).join(", ")
   if not slots.is_key(slot) { return "after {key}" }
   if cut == plan.survey.spans[slot].start { "at {key}" } else { "inside {key}, which is divided" }
 }
 
+fn shown(value: Value) -> Text {
+  match value {
+    :bytes(bytes) => quoted(bytes)
+    :number(number) => {
+      digits = number.text()
+      if digits.size <= max_field_bytes {
+        digits
+      } else {
+        "{digits.first_bytes(max_field_bytes)}..."
+      }
+    }
+  }
+}
+
 // The table makes control characters safe to show.
 fn quoted(key: [u8]) -> Text {
-  if key.size <= max_key_bytes { return "\"{key.utf8_lossy()}\"" }
-  "\"{key[..max_key_bytes].trim_partial_char().utf8_lossy()}\"..."
+  if key.size <= max_field_bytes { return "\"{key.utf8_lossy()}\"" }
+  "\"{key[..max_field_bytes].trim_partial_char().utf8_lossy()}\"..."
 }

@@ -10,6 +10,9 @@ with Fs, Disk, FileInfo, FileControl = FakeDisk.new(), Process = FakeProcess.new
 expect balance_of([], 10) == Balance { fullest: 1.0, worst_miss: 0.0 }
 expect balance_of([2, 4, 6], 16) == Balance { fullest: 2.5, worst_miss: 1.5 }
 
+// Otherwise a long field would look whole.
+expect max_field_bytes < sort_keys.outline_bytes
+
 test "a long key is shortened between characters" {
   expect quoted("a" + "é".repeat(40)) == "\"a{"é".repeat(29)}\"..."
 }
@@ -36,7 +39,7 @@ fn check_rows_and_starts(seed: Int) {
 
   for i in 1..4 {
     expect ["at \"{(500 * i).zero_pad(4)}\"", "after \"{(500 * i - 1).zero_pad(4)}\""].has(
-      describe_cut(outcome.plan, i - 1)
+      describe_cut(outcome.plan, Order {}, i - 1)
     )
   }
 }
