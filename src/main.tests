@@ -6,6 +6,7 @@ import server/scenarios {
   write_file,
 }
 import ./model
+import ./order_model
 import ./report_model
 import ./samples
 
@@ -233,7 +234,7 @@ fn lines_ending_in(ends: Str, shared_bytes: Int) -> Text {
 
 test "an input that's rewritten at any moment is refused, or cut as one version" with scenarios {
   set_time_limit(120s)
-  shared_bytes = each(1, 700, 2100)
+  (shared_bytes, order) = each((1, "1"), (700, "1"), (2100, "1"), (2100, "2n 1r"))
   before = lines_ending_in("dbca", shared_bytes)
   after = each(
     before.replace("kk", "k\n"),
@@ -249,15 +250,16 @@ test "an input that's rewritten at any moment is refused, or cut as one version"
     (run, rewrite) = sim.pause_at_file_operation(
       operation,
       1m,
-      () => run_command("in out -n 2 -e 0 --samples 1"),
+      () => run_command("in out -n 2 -e 0 --samples 1 {key_options(order)}"),
       _ => write_file("in", after),
     )
 
     if operation == 200 { expect rewrite is none }  // So no operation was left out.
     if run.exit_code == 0 {
       shards = shards_in("out", 2)
-      is_before = shards.flat_map(shard => model.sorted_lines(shard)) == model.sorted_lines(before)
-      model.check_shards(if is_before { before } else { after }, shards, 0)
+      is_before = shards.flat_map(shard => model.sorted_lines(shard, order))
+        == model.sorted_lines(before, order)
+      model.check_shards(if is_before { before } else { after }, shards, 0, order)
     } else {
       expect run == CommandResult {
         exit_code: 1,
@@ -278,9 +280,55 @@ test "a wrong key exits with 2, names --key and makes nothing" with scenarios {
   })
 }
 
-fn check_report_is(report: Str, input: Str, options: Str) {
+fn key_options(order: Str) -> Text { order.words().map(word => "-k {word}").join(" ") }
+
+test "the promises hold and the report is true in every order" (
+  shards: Shards,
+  records: Records,
+  seed: u16,
+) with scenarios {
+  set_time_limit(120s)
+  var rng = random.new(seed), same_rng = random.new(seed), input = List<u8>()
+  for _ in 0..=records {
+    input.extend(concat([order_model.make_line(edit rng), "\n"]))
+  }
+
+  order = order_model.make_order(edit rng)
+  (percent, per_shard) = ([0, 1, 10, 100][rng.below(4)], [1, 2, 32][rng.below(3)])
+  options = "-n {shards} -e {percent} --samples {per_shard} --seed {seed} {key_options(order)}"
+  offsets = samples.random_offsets(input.size, min(shards * per_shard, input.size), edit same_rng)
   with_input(input, () => {
-    expect run_command("in out {options}") == CommandResult { stdout: report }
+    run = run_command("in out {options}")
+    expect run.exit_code == 0
+    model.check_shards(input, shards_in("out", shards), percent, order)
+    report_model.check_report(run.stdout, input, offsets, shards_in("out", shards), order)
+  })
+}
+
+test "the promises hold for long fields in every order" (shards: Shards, seed: u16) with scenarios {
+  set_time_limit(120s)
+  var rng = random.new(seed), input = List<u8>()
+  lines = List.filled_by(16, _ => order_model.make_long_line(edit rng))
+  for _ in 0..24 {
+    input.extend(concat([lines[rng.below(1 + rng.below(16))], "\n"]))
+  }
+
+  order = order_model.make_order(edit rng)
+  with_input(input, () => {
+    options = "-n {shards} -e 0 --samples 1 --seed {seed} {key_options(order)}"
+    expect run_command("in out {options}").exit_code == 0
+    model.check_shards(input, shards_in("out", shards), 0, order)
+  })
+}
+
+// One of the ticket's cases. The model only knows tabs, so it gets those for the delimiters.
+fn check_case(input: Str, report: Str, shards: Int, order: Str, delimiter: Str = "\t") {
+  with_input(input, () => {
+    option = if delimiter == "\t" { "" } else { " -t {delimiter}" }
+    expect run_command("in out -n {shards} {key_options(order)}{option}")
+      == CommandResult { stdout: report }
+    written = shards_in("out", shards).map(shard => shard.replace(delimiter, "\t"))
+    model.check_shards(input.replace(delimiter, "\t"), written, 1, order)
   })
 }
 
@@ -303,7 +351,7 @@ test "ids are cut by their values" with scenarios {
 
     """
 
-  check_report_is(report, input, "-n 3 -k 1n")
+  check_case(input, report, 3, "1n")
 }
 
 test "word counts are cut by highest count, and then by word" with scenarios {
@@ -325,7 +373,7 @@ test "word counts are cut by highest count, and then by word" with scenarios {
 
     """
 
-  check_report_is(report, input, "-n 3 -k 2nr -k 1")
+  check_case(input, report, 3, "2nr 1")
 }
 
 test "one number is one key, however it's spelled" with scenarios {
@@ -346,7 +394,7 @@ test "one number is one key, however it's spelled" with scenarios {
 
     """
 
-  check_report_is(report, input, "-n 2 -k 1n")
+  check_case(input, report, 2, "1n")
 }
 
 test "a field that isn't a number is 0" with scenarios {
@@ -368,7 +416,7 @@ test "a field that isn't a number is 0" with scenarios {
 
     """
 
-  check_report_is(report, input, "-n 3 -k 2n -t ,")
+  check_case(input, report, 3, "2n", ",")
 }
 
 test "numbers beyond 64 bits are told apart" with scenarios {
@@ -390,7 +438,7 @@ test "numbers beyond 64 bits are told apart" with scenarios {
 
     """
 
-  check_report_is(report, input, "-n 3 -k 0n")
+  check_case(input, report, 3, "0n")
 }
 
 test "r reverses only its own field" with scenarios {
@@ -412,7 +460,7 @@ test "r reverses only its own field" with scenarios {
 
     """
 
-  check_report_is(report, input, "-n 3 -k 1r -k 2n")
+  check_case(input, report, 3, "1r 2n")
 }
 
 test "a shard's start shows every field, each cut at 60 bytes" with scenarios {

@@ -1,25 +1,33 @@
 // Works out a report's numbers from the input, the shards and the rules in NOTES.md. It calls none
 // of the program's code.
 import ./model { Line }
+import ./order_model { Choice, Fraction, Value, choices_in, compare, key_of }
 
-// `offsets` are those of the first sample. The input mustn't be empty.
-pub fn check_report(report: Str, input: [u8], offsets: [Size], shards: [List<u8>]) {
-  lines = model.sorted_lines(input)
+// `offsets` are those of the first sample. The input mustn't be empty, or have a key that's too
+// long for the simpler methods to see.
+pub fn check_report(
+  report: Str,
+  input: [u8],
+  offsets: [Size],
+  shards: [List<u8>],
+  order: Str = "1",
+) {
+  choices = choices_in(order)
+  lines = model.sorted_lines(input, order)
   total = lines.sum(line => line.bytes.size)
-  sample = offsets.map(offset => key_at(input, offset)).sorted()
+  var sample = offsets.map(offset => key_of(line_at(input, offset), choices))
+  sample.sort_with((a, b) => compare(a, b, choices) < 0)
   expect report.starts_with("Cut {lines.size.with_commas()} record")
   expect report.contains(" and {total.with_commas()} byte")
 
   count = shards.size
-  ranges = List.filled_by(count - 1, i => range_key(sample, i + 1, count))
+  ranges = List.filled_by(count - 1, i => range_step(sample, i + 1, count, choices[0].is_reversed))
   quantiles = List.filled_by(count - 1, i => sample[sample.size * (i + 1) / count])
   written = List.filled_by(count - 1, i => shards[..=i].sum(shard => shard.size))
-  check_row(row_of(report, "equal key ranges"), ranges.map(key => bytes_before(lines, key)), total)
-  check_row(
-    row_of(report, "one-shot sampling"),
-    quantiles.map(key => bytes_before(lines, key)),
-    total,
-  )
+  range_cuts = ranges.map(step => bytes_before(lines, [step], choices[..1]))
+  one_shot_cuts = quantiles.map(key => bytes_before(lines, key, choices))
+  check_row(row_of(report, "equal key ranges"), range_cuts, total)
+  check_row(row_of(report, "one-shot sampling"), one_shot_cuts, total)
   check_row(row_of(report, "as written"), written, total)
 
   for i, row in report.lines().last_items(count) {
@@ -27,18 +35,29 @@ pub fn check_report(report: Str, input: [u8], offsets: [Size], shards: [List<u8>
     expect cells[1] == shards[i].count(byte => byte == '\n').with_commas()
     expect cells[2] == shards[i].size.with_commas()
     expect is_rounded(cells[3], shards[i].size * count * 1000, total)
-    if i > 0 { check_start(row, lines, shards[..i], shards[i]) }
+    if i > 0 { check_start(row, lines, shards[..i], shards[i], choices) }
   }
 }
 
-// The key of the record that has this byte, as the first sample keeps it.
-fn key_at(input: [u8], offset: Size) -> List<u8> {
-  line = input.split('\n').get(input[..offset].count(byte => byte == '\n')) else panic("no line")
-  line.cut('\t').0.first_items(1024)
+fn line_at(input: [u8], offset: Size) -> [u8] {
+  input.split('\n').get(input[..offset].count(byte => byte == '\n')) else panic("no line")
 }
 
-fn bytes_before(lines: [Line], key: List<u8>) -> Int {
-  lines.filter(line => line.key < key).sum(line => line.bytes.size)
+fn bytes_before(lines: [Line], key: [Value], choices: [Choice]) -> Int {
+  lines.sum(line => if compare(line.key, key, choices) < 0 { line.bytes.size } else { 0 })
+}
+
+// The first field's value after `number` out of `shards` steps. A number's isn't rounded at all.
+fn range_step(sample: [List<Value>], number: Int, shards: Int, is_reversed: Bool) -> Value {
+  if (sample[0][0], sample[sample.size - 1][0]) is (:number(from), :number(to)) {
+    top = from.top.mul(to.bottom)
+      .mul_int(shards - number)
+      .add(to.top.mul(from.bottom).mul_int(number))
+    return :number(Fraction { top, bottom: from.bottom.mul(to.bottom).mul_int(shards) })
+  }
+
+  fields = sample.map(key => if key[0] is :bytes(bytes) { copy bytes } else { panic("a number") })
+  :bytes(range_key(fields.sorted(), if is_reversed { shards - number } else { number }, shards))
 }
 
 // The key that's `number` out of `shards` equal steps from the sample's lowest to its highest.
@@ -96,16 +115,33 @@ fn is_rounded(cell: Str, numerator: Int, denominator: Int) -> Bool {
   2 * (shown * denominator - numerator).abs() <= denominator
 }
 
-fn check_start(row: Str, lines: [Line], earlier: [List<u8>], shard: [u8]) {
+fn check_start(row: Str, lines: [Line], earlier: [List<u8>], shard: [u8], choices: [Choice]) {
   before = earlier.sum(other => other.count(byte => byte == '\n'))
   if shard.is_empty() or before == 0 { return }
 
   (previous, first) = (lines[before - 1].key, lines[before].key)
-  expect row.ends_with(", which is divided") == (previous == first)
+  expect row.ends_with(", which is divided") == (compare(previous, first, choices) == 0)
+  if not (previous + first).all(is_shown_as_it_is) { return }
 
-  // Other bytes are escaped, and a long key is shortened.
-  named = copy (row.split('"').get(1) else panic("no key in {row}")).bytes
-  if [previous, first].all(key => key.size <= 60 and key.all(byte => byte is ' '..='~')) {
-    if row.contains(" after \"") { expect previous <= named < first } else { expect named == first }
+  (word, some(fields)) =
+    row.trim_suffix(", which is divided").words_n(5)[4].cut(' ') else panic("no key in {row}")
+  shown = fields.split_text(", ")
+  expect shown.size == choices.size
+  named = List.filled_by(choices.size, i => value_named(shown[i], choices[i].is_numeric))
+  if word == "after" {
+    expect compare(previous, named, choices) <= 0 and compare(named, first, choices) < 0
+  } else {
+    expect compare(named, first, choices) == 0
   }
+}
+
+// Other bytes are escaped, and a long field is shortened.
+fn is_shown_as_it_is(value: Value) -> Bool {
+  :bytes(bytes) = value else return true
+  bytes.size <= 60 and bytes.all(byte => byte is ' '..='~')
+}
+
+fn value_named(shown: Str, is_numeric: Bool) -> Value {
+  expect shown.has('"') != is_numeric
+  key_of(shown.trim_chars("\""), [Choice { number: 0, is_numeric }])[0]
 }
