@@ -9,6 +9,7 @@ import ./splitters { head_bytes }
 // changes no key's place in the order.
 pub fn escape(key: [u8]) -> List<u8> {
   var text = List<u8>()
+  text.reserve(key.size)
   add_escaped(key, edit text)
   text
 }

@@ -86,6 +86,8 @@ inline fn Part.last_byte(self) -> u8 { flipped_if(@is_flipped, 0) }
 
 fn Part.size(self) -> Size { @header_size() + @end - @start + 1 }
 
+fn size_of(parts: [Part]) -> Size { parts.sum(part => part.size()) }
+
 // Replaces `key` by the first `size` bytes of a line's sort key. A pass does this for every record.
 pub inline fn make_start(order: Order, line: [u8], size: Size, edit key: List<u8>) {
   key.clear()
@@ -111,6 +113,7 @@ pub fn piece_of<E>(
   fill: fn(Size, edit [u8]) fails E,
 ) -> List<u8> {
   var bytes = List<u8>(), ahead: Size = from
+  bytes.reserve((size_of(parts) - from).clamp(0, size))  // A splitter would keep any spare room.
   for part in parts {
     first = min(ahead, part.size())
     end = min(first + size - bytes.size, part.size())
@@ -140,7 +143,7 @@ pub fn SortKey.new(order: Order, line: [u8]) -> SortKey {
   SortKey { line, parts: order.fields.map(chosen => Part(chosen, line)) }
 }
 
-pub fn SortKey.size(self) -> Size { @parts.sum(part => part.size()) }
+pub fn SortKey.size(self) -> Size { size_of(@parts) }
 
 pub fn SortKey.read(self, from: Size, size: Size) -> List<u8> {
   piece_of(@parts, from, size, (at, edit into) => into.copy_from(@line[at..at + into.size]))

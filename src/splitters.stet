@@ -207,7 +207,7 @@ fn slot_beside(first: Size, end: Size, ours: Int, theirs: Int) -> Size {
 // all the same that far, and no other shares more of those bytes with the key.
 //
 // So a short key takes few steps, however deep the tree is.
-fn LongIndex.most_alike(self, depth: Size, key_byte: fn(Size) -> Int) -> (Size, Size) {
+inline fn LongIndex.most_alike(self, depth: Size, key_byte: fn(Size) -> Int) -> (Size, Size) {
   var next = @root, first: Size = 0, end: Size = @splitters.size
   while next is some(node) and @partings[node].depth <= depth {
     parting = @partings[node]
