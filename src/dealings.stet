@@ -7,6 +7,7 @@ part proofs/dealings
 import ./boundaries { Goal, Span, is_close_enough }
 import ./orders { Order }
 import ./slots { Entry, are_in_order, bytes_before, bytes_in, is_slot }
+import ./sort_keys { key_of }
 import ./surveys { are_end_to_end }
 
 // The records in the input's order, and the shard that each went to.
@@ -80,7 +81,7 @@ proof fn shards_are_in_order(dealing: Dealing, spans: [Span], cuts: [Size], a: I
 pub spec fn Dealing.is_sorted_by(self, order: Order) -> Bool {
   every a, ours in @records {
     every b, theirs in @records {
-      (key, other) = (ours.key(order), theirs.key(order))
+      (key, other) = (key_of(order, ours.line()), key_of(order, theirs.line()))
       if key.less(other) or (key == other and a < b) { @shards[a] <= @shards[b] }
     }
   }
@@ -96,17 +97,23 @@ pub proof fn shards_are_sorted(
   require are_end_to_end(spans), dealing.keeps_to(spans, cuts), dealing.fills(spans)
   require every cut in cuts { surveys.is_in_no_gap(spans, cut) }
   require are_in_order(keys),
-    every record in dealing.records { is_slot(keys, record.key(order), record.slot) }
+    every record in dealing.records { is_slot(keys, key_of(order, record.line()), record.slot) }
   claim dealing.is_sorted_by(order)
 
   prove every a, ours in dealing.records {
     every b, theirs in dealing.records {
-      (key, other) = (ours.key(order), theirs.key(order))
+      (key, other) = (key_of(order, ours.line()), key_of(order, theirs.line()))
       if key.less(other) or (key == other and a < b) { dealing.shards[a] <= dealing.shards[b] }
     }
   } by {
     // The keys' order gives the slots', and that gives the shards'.
-    slots.slots_sort_as_keys(keys, theirs.key(order), theirs.slot, ours.key(order), ours.slot)
+    slots.slots_sort_as_keys(
+      keys,
+      key_of(order, theirs.line()),
+      theirs.slot,
+      key_of(order, ours.line()),
+      ours.slot,
+    )
     shards_are_in_order(dealing, spans, cuts, a, b)
   }
 }

@@ -41,7 +41,9 @@ pub data Numeral { is_negative: Bool, start: Size, point: Size, end: Size }
   where start <= point <= end
 
 pub inline fn find_in(field: [u8]) -> Numeral {
-  claim result.end <= field.size
+  claim result.end <= field.size, field[result.start..result.end] == numeral_of(field)
+  claim result.point - result.start == whole_of(field).size,
+    result.is_negative == is_below_zero(field)
 
   sign = field.skip(0, blanks)
   is_signed = field.get(sign) == '-'

@@ -13,7 +13,7 @@ import ./lines { Lines, find_keys }
 import ./orders { Order }
 import ./records { KeyField, are_records }
 import ./slots { Entry, are_in_order, is_slot }
-import ./sort_keys { SortKey }
+import ./sort_keys { SortKey, key_of }
 import ./splitters { LongIndex, Splitter, head_bytes }
 
 // Some records that follow one another. Record i is text[starts[i]..starts[i + 1]].
@@ -53,7 +53,7 @@ spec fn have_slots(
   slots: [Size],
 ) -> Bool {
   are_records(text, starts, slots.size) and every i in 0..slots.size {
-    is_slot(keys, sort_keys.key_of(order, text[starts[i]..starts[i + 1] - 1]), slots[i])
+    is_slot(keys, key_of(order, text[starts[i]..starts[i + 1] - 1]), slots[i])
   }
 }
 
@@ -153,8 +153,12 @@ type Finder {
 }
   claim @index.delimiter() == terminator(@order)
   claim if @keys.all(key => not key.is_long()) {
-    @long_index.is_empty() and @index.keys() == @keys.map(key => key.head)
+    @long_index.is_empty() and stand_for(@index.keys(), @keys.map(key => key.head), @order)
   }
+
+spec fn stand_for(indexed: [List<u8>], keys: [List<u8>], order: Order) -> Bool {
+  if order.is_plain() { indexed == keys } else { key_texts.are_escaped(indexed, keys) }
+}
 
 fn terminator(order: Order) -> u8 {
   if order.plain_field() is some(field) { field.terminator() } else { '\n' }
@@ -162,13 +166,23 @@ fn terminator(order: Order) -> u8 {
 
 fn Finder.new(data: Dataset, order: Order, keys: [Splitter]) -> Finder {
   claim if succeeds { result.order == order and result.keys == keys }
+  claim if succeeds and keys.all(key => not key.is_long()) {
+    are_in_order(keys.map(key => key.head))
+  }
 
   held: List<[u8]> = keys.filter(key => not key.is_long()).map(key => key.head[..])
   index = if order.is_plain() {
     KeyIndex(held, terminator(order))
   } else {
+    if held.any(key => key.size > head_bytes) { panic("a held key is too long") }
     escaped = held.map(key => key_texts.escape(key))
     KeyIndex(escaped.map(key => key[..]), terminator(order))
+  }
+
+  proof {
+    if not order.is_plain() and keys.all(key => not key.is_long()) {
+      key_texts.keys_are_in_order(index.keys(), keys.map(key => key.head))
+    }
   }
 
   Finder {
@@ -225,6 +239,27 @@ fn Finder.find_by_sort_key(edit self, text: [u8], starts: [Size], data: Dataset)
   count = starts.size - 1
   @key_text.fill(@order, text, starts, edit @key_starts[..count])
   @index.find_slots(@key_text.bytes, @key_starts, count, edit @slots, edit @scratch)
+  spec heads = @keys.map(key => key.head)
+  spec has_no_long_key = @keys.all(key => not key.is_long())
+  prove every i in 0..count {
+    if has_no_long_key {
+      is_slot(heads, key_of(@order, text[starts[i]..starts[i + 1] - 1]), @slots[i])
+    }
+  } by {
+    line = text[starts[i]..starts[i + 1] - 1]
+    if has_no_long_key {
+      key_texts.slot_is_the_keys(
+        @index.keys(),
+        heads,
+        @order,
+        line,
+        @key_text.bytes,
+        @key_starts[i],
+        @slots[i],
+      )
+    }
+  }
+
   if @long_index.is_empty() { return }
 
   var key = List<u8>()

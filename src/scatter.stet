@@ -10,6 +10,7 @@ import ./passes { Batch, Pass }
 import ./search { Plan }
 import ./shard_files { Writer }
 import ./slots { Entry, is_slot, text_of }
+import ./sort_keys { key_of }
 
 // Where a slot's next record goes. One that ends by `next_cut` stays in `shard`.
 data Cursor { position: Size, shard: Size, next_cut: Size }
@@ -59,7 +60,7 @@ pub fn scatter(data: Dataset, order: Order, plan: Plan, edit writer: Writer) -> 
     invariant has_written(old writer, writer, dealing)
     invariant every record in dealing.records { record.is_one_line() }
     invariant if has_no_long_key {
-      every record in dealing.records { is_slot(heads, record.key(order), record.slot) }
+      every record in dealing.records { is_slot(heads, key_of(order, record.line()), record.slot) }
     }
 
     invariant every contents: List<u8> {

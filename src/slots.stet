@@ -1,8 +1,6 @@
 // Some n sorted keys make 2n + 1 *slots*: slot 2i is the gap just before key i, and slot 2i + 1 is
 // key i itself. A pass finds each record's slot, and all that follows goes by that number alone.
-import ./orders { Order }
 import ./records { is_record }
-import ./sort_keys
 
 must not panic
 
@@ -40,9 +38,7 @@ pub proof fn slots_sort_as_keys(keys: [List<u8>], a: [u8], a_slot: Int, b: [u8],
 // A record, with its line feed, as a pass gives it.
 pub spec data Entry { slot: Int, text: List<u8> }
 
-pub spec fn Entry.key(self, order: Order) -> [u8] {
-  sort_keys.key_of(order, @text[..max(@text.size - 1, 0)])
-}
+pub spec fn Entry.line(self) -> [u8] { @text[..max(@text.size - 1, 0)] }
 
 pub spec fn Entry.is_one_line(self) -> Bool { is_record(@text, 0, @text.size) }
 

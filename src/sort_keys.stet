@@ -48,7 +48,19 @@ spec fn all_flipped_if(is_flipped: Bool, bytes: [u8]) -> [u8] {
 // Its body is made from the bytes start..end of a line, or of the input.
 pub data Part { start: Size, end: Size, whole_digits: Size?, is_flipped: Bool } where start <= end
 
+spec fn Part.header(self) -> [u8] {
+  if @whole_digits is some(count) { header_of(count) } else { [] }
+}
+
+spec fn Part.bytes(self, line: [u8]) -> [u8] {
+  require @end <= line.size
+
+  all_flipped_if(@is_flipped, @header() + ended(line[@start..@end]))
+}
+
 inline fn Part.new(chosen: SortField, line: [u8]) -> Part {
+  claim result.end <= line.size, result.bytes(line) == part_of(chosen, chosen.field.key_of(line))
+
   (start, end) = chosen.field.bounds(line)
   if not chosen.is_numeric {
     return Part { start, end, whole_digits: none, is_flipped: chosen.is_reversed }
@@ -75,6 +87,8 @@ inline fn Part.header_size(self) -> Size {
 }
 
 inline fn Part.header_byte(self, at: Size) -> u8 {
+  claim if at < @header().size { result == flipped_if(@is_flipped, @header()[at]) }
+
   count = @whole_digits else panic("only a number has a header")
   first = u8(least_header + min(count, many_digits))
   flipped_if(@is_flipped, if at == 0 { first } else { u64(count).be_bytes()[at - 1] })
@@ -90,8 +104,12 @@ fn size_of(parts: [Part]) -> Size { parts.sum(part => part.size()) }
 
 // Replaces `key` by the first `size` bytes of a line's sort key. A pass does this for every record.
 pub inline fn make_start(order: Order, line: [u8], size: Size, edit key: List<u8>) {
+  claim key == parts_of(order.fields, line).first_items(size)
+
   key.clear()
-  for chosen in order.fields {
+  for done, chosen in order.fields {
+    invariant key == parts_of(order.fields[..done], line), key.size <= size
+
     Part(chosen, line).add_start(line, size, edit key)
     if key.size >= size { return key.truncate(size) }
   }
@@ -99,6 +117,9 @@ pub inline fn make_start(order: Order, line: [u8], size: Size, edit key: List<u8
 
 // It's only right about the first `size` bytes that it adds.
 inline fn Part.add_start(self, line: [u8], size: Size, edit key: List<u8>) {
+  proved require @end <= line.size
+  claim key.first_items(size) == (old key + @bytes(line)).first_items(size)
+
   for at in 0..@header_size() { key.push(@header_byte(at)) }
   for byte in line[@start..@end].first_items(size) { key.push(@body_byte(byte)) }
   key.push(@last_byte())

@@ -35,7 +35,7 @@ pub proof fn entries_have_slots(batch: Batch) {
   claim every entry in batch.entries() { entry.is_one_line() }
   claim every i, entry in batch.entries() {
     if batch.keys.all(key => not key.is_long()) {
-      is_slot(batch.keys.map(key => key.head), entry.key(batch.order), entry.slot)
+      is_slot(batch.keys.map(key => key.head), key_of(batch.order, entry.line()), entry.slot)
     }
   } by {
     prove entry.text[..entry.text.size - 1] == batch.text[batch.starts[i]..batch.starts[i + 1] - 1]
