@@ -5,7 +5,7 @@
 part proofs/dealings
 
 import ./boundaries { Goal, Span, is_close_enough }
-import ./orders { Order }
+import ./orders { Order, is_before }
 import ./slots { Entry, are_in_order, bytes_before, bytes_in, is_slot }
 import ./sort_keys { key_of }
 import ./surveys { are_end_to_end }
@@ -77,12 +77,19 @@ proof fn shards_are_in_order(dealing: Dealing, spans: [Span], cuts: [Size], a: I
   if a < b and slot == other_slot { bytes_only_grow(dealing.records[..b], a) }
 }
 
-// Whether a stable sort by key leaves each record in its own shard.
+// Whether a stable sort in this order puts record a before record b.
+spec fn Dealing.sorts_before(self, order: Order, a: Int, b: Int) -> Bool {
+  require 0 <= a < @records.size, 0 <= b < @records.size
+
+  (ours, theirs) = (@records[a].line(), @records[b].line())
+  is_before(order.fields, ours, theirs) or (not is_before(order.fields, theirs, ours) and a < b)
+}
+
+// Whether that sort leaves each record in its own shard.
 pub spec fn Dealing.is_sorted_by(self, order: Order) -> Bool {
-  every a, ours in @records {
-    every b, theirs in @records {
-      (key, other) = (key_of(order, ours.line()), key_of(order, theirs.line()))
-      if key.less(other) or (key == other and a < b) { @shards[a] <= @shards[b] }
+  every a in 0..@records.size {
+    every b in 0..@records.size {
+      if @sorts_before(order, a, b) { @shards[a] <= @shards[b] }
     }
   }
 }
@@ -98,15 +105,20 @@ pub proof fn shards_are_sorted(
   require every cut in cuts { surveys.is_in_no_gap(spans, cut) }
   require are_in_order(keys),
     every record in dealing.records { is_slot(keys, key_of(order, record.line()), record.slot) }
+  require every record in dealing.records { record.is_one_line() }
   claim dealing.is_sorted_by(order)
 
   prove every a, ours in dealing.records {
     every b, theirs in dealing.records {
-      (key, other) = (key_of(order, ours.line()), key_of(order, theirs.line()))
-      if key.less(other) or (key == other and a < b) { dealing.shards[a] <= dealing.shards[b] }
+      if dealing.sorts_before(order, a, b) { dealing.shards[a] <= dealing.shards[b] }
     }
   } by {
-    // The keys' order gives the slots', and that gives the shards'.
+    stays_in_span(dealing, spans, a)
+    stays_in_span(dealing, spans, b)
+
+    // The lines' order gives the keys', which gives the slots', and that gives the shards'.
+    sort_keys.keys_sort_as_lines(order, ours.line(), theirs.line())
+    sort_keys.keys_sort_as_lines(order, theirs.line(), ours.line())
     slots.slots_sort_as_keys(
       keys,
       key_of(order, theirs.line()),

@@ -1,4 +1,5 @@
 // The order that the user chose: records are compared by one field, ties by the next, and so on.
+import ./numbers
 import ./records { KeyField }
 
 must not panic
@@ -10,6 +11,22 @@ pub data SortField {
 }
 
 pub data Order { fields: List<SortField> = [SortField {}] } where fields.size > 0
+
+// Whether one value of this field comes before another.
+pub spec fn SortField.puts_first(self, a: [u8], b: [u8]) -> Bool {
+  (low, high) = if @is_reversed { (b, a) } else { (a, b) }
+  if @is_numeric { numbers.is_less(low, high) } else { low.less(high) }
+}
+
+// Whether one line comes before another. If neither does, they have the same key.
+pub spec fn is_before(fields: [SortField], a: [u8], b: [u8]) -> Bool {
+  decreases fields.size
+
+  first = fields.first() else return false
+  (ours, theirs) = (first.field.key_of(a), first.field.key_of(b))
+  first.puts_first(ours, theirs)
+    or (not first.puts_first(theirs, ours) and is_before(fields[1..], a, b))
+}
 
 pub const max_field_number = (1 << 32) - 1
 

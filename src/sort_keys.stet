@@ -10,6 +10,8 @@
 // A reversed field has all of its bits flipped. So has a negative number, unless it's both.
 //
 // A sort key may be many times as long as its line, so a long one is only made a piece at a time.
+part proofs/sort_keys
+
 import ./numbers { Number }
 import ./orders { Order, SortField }
 
@@ -23,14 +25,36 @@ pub spec fn key_of(order: Order, line: [u8]) -> [u8] {
   if order.plain_field() is some(field) { field.key_of(line) } else { parts_of(order.fields, line) }
 }
 
+// The harm: lines that change places, or one key that's taken for two because of how it's spelled.
+pub proof fn keys_sort_as_lines(order: Order, a: [u8], b: [u8]) {
+  require is_line(a), is_line(b)
+  claim key_of(order, a).less(key_of(order, b)) == orders.is_before(order.fields, a, b)
+
+  parts_sort_as_lines(order.fields, a, b)
+}
+
+spec fn is_line(bytes: [u8]) -> Bool {
+  bytes.size <= Size.largest() and every byte in bytes { byte != '\n' }
+}
+
 pub spec fn parts_of(fields: [SortField], line: [u8]) -> [u8] {
   fields.flat_map(chosen => part_of(chosen, chosen.field.key_of(line)))
 }
 
 spec fn part_of(chosen: SortField, field: [u8]) -> [u8] {
-  if not chosen.is_numeric { return all_flipped_if(chosen.is_reversed, ended(field)) }
-  unsigned = header_of(numbers.whole_of(field).size) + ended(numbers.numeral_of(field))
-  all_flipped_if(chosen.is_reversed != numbers.is_below_zero(field), unsigned)
+  all_flipped_if(chosen.is_reversed, ascending(chosen, field))
+}
+
+spec fn ascending(chosen: SortField, field: [u8]) -> [u8] {
+  if chosen.is_numeric { signed(field) } else { ended(field) }
+}
+
+spec fn signed(field: [u8]) -> [u8] {
+  all_flipped_if(numbers.is_below_zero(field), unsigned(field))
+}
+
+spec fn unsigned(field: [u8]) -> [u8] {
+  header_of(numbers.whole_of(field).size) + ended(numbers.numeral_of(field))
 }
 
 spec fn header_of(count: Int) -> [u8] {
