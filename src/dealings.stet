@@ -113,9 +113,6 @@ pub proof fn shards_are_sorted(
       if dealing.sorts_before(order, a, b) { dealing.shards[a] <= dealing.shards[b] }
     }
   } by {
-    stays_in_span(dealing, spans, a)
-    stays_in_span(dealing, spans, b)
-
     // The lines' order gives the keys', which gives the slots', and that gives the shards'.
     sort_keys.keys_sort_as_lines(order, ours.line(), theirs.line())
     sort_keys.keys_sort_as_lines(order, theirs.line(), ours.line())

@@ -76,14 +76,6 @@ pub simd fn KeyText.fill(
   @bytes.clear()
   @has_long_key = false
   for i in 0..key_starts.size {
-    invariant every done in 0..i {
-      has_key_at(
-        @bytes,
-        key_starts[done],
-        written_for(order, text[starts[done]..starts[done + 1] - 1]),
-      )
-    }
-
     key_starts[i] = @bytes.size
     @add(order, text[starts[i]..starts[i + 1] - 1])
   }

@@ -29,18 +29,6 @@ pub proof fn keys_are_in_order(texts: [List<u8>], keys: [List<u8>]) {
   }
 }
 
-proof fn start_decides(key: [u8], other: [u8], size: Int) {
-  require other.size < size
-  decreases other.size
-  claim key.first_items(size).less(other) == key.less(other),
-    other.less(key.first_items(size)) == other.less(key)
-
-  if key.size > 0 and other.size > 0 {
-    start_decides(key[1..], other[1..], size - 1)
-    prove key.first_items(size)[1..] == key[1..].first_items(size - 1)
-  }
-}
-
 pub proof fn slot_is_the_keys(
   texts: [List<u8>],
   keys: [List<u8>],
@@ -57,13 +45,10 @@ pub proof fn slot_is_the_keys(
   key = sort_keys.parts_of(order.fields, line)
   start = key.first_items(head_bytes + 1)
   prove key_from(bytes, at, '\n') == written_for(order, line)
-  prove written_for(order, line) == escaped(start) by { unfold written_for(order, line) }
   prove every i, other in keys {
     escaped(start).less(texts[i]) == key.less(other)
       and texts[i].less(escaped(start)) == other.less(key)
   } by {
-    start_decides(key, other, head_bytes + 1)
     escaping_keeps_order(start, other)
-    escaping_keeps_order(other, start)
   }
 }

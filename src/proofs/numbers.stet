@@ -71,13 +71,6 @@ proof fn bytes_decide(whole: [u8], fraction: [u8], other_whole: [u8], other_frac
 
   first_difference_decides(a, b, count)
   at = shared_digits(a, b, count)
-  prove every i in 0..min(at, whole.size) { whole[i] == other_whole[i] } by {
-    prove digit_at(a, i) == digit_at(b, i)
-  }
-
-  prove every i in 0..at - whole.size { digit_at(fraction, i) == digit_at(other_fraction, i) } by {
-    prove digit_at(a, whole.size + i) == digit_at(b, whole.size + i)
-  }
 
   same = min(if at < whole.size { at } else { at + 1 }, min(ours.size, theirs.size))
   less_past(ours, theirs, same)
@@ -102,8 +95,6 @@ proof fn sizes_compare(a: [u8], b: [u8]) {
   (whole, fraction, other_whole, other_fraction) =
     (whole_of(a), fraction_of(a), whole_of(b), fraction_of(b))
   zero_has_only_zeros(whole + fraction, whole.size + places)
-  prove whole.size == 0 or digit_at(whole + fraction, 0) > 0
-  prove fraction.size == 0 or digit_at(whole + fraction, whole.size + fraction.size - 1) > 0
   if whole.size == other_whole.size { bytes_decide(whole, fraction, other_whole, other_fraction) }
   if whole.size < other_whole.size {
     more_digits_are_more(
@@ -130,8 +121,6 @@ pub proof fn numerals_compare_as_numbers(a: [u8], b: [u8]) {
       and numeral_of(a) == numeral_of(b)
   }
 
-  unfold is_less(a, b)
-  unfold is_less(b, a)
   sizes_compare(a, b)
   sizes_compare(b, a)
 }

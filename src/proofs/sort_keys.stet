@@ -14,11 +14,7 @@ proof fn below_whatever_follows(a: [u8], a_rest: [u8], b: [u8], b_rest: [u8]) {
   decreases a.size
   claim is_below(a + a_rest, b + b_rest), (a + a_rest).less(b + b_rest)
 
-  if a[0] == b[0] {
-    below_whatever_follows(a[1..], a_rest, b[1..], b_rest)
-    prove (a + a_rest)[1..] == a[1..] + a_rest
-    prove (b + b_rest)[1..] == b[1..] + b_rest
-  }
+  if a[0] == b[0] { below_whatever_follows(a[1..], a_rest, b[1..], b_rest) }
 }
 
 proof fn below_after(start: [u8], a: [u8], b: [u8]) {
@@ -26,11 +22,7 @@ proof fn below_after(start: [u8], a: [u8], b: [u8]) {
   decreases start.size
   claim is_below(start + a, start + b)
 
-  if start.size > 0 {
-    below_after(start[1..], a, b)
-    prove (start + a)[1..] == start[1..] + a
-    prove (start + b)[1..] == start[1..] + b
-  }
+  if start.size > 0 { below_after(start[1..], a, b) }
 }
 
 proof fn flipping_reverses(a: [u8], b: [u8]) {
@@ -38,11 +30,7 @@ proof fn flipping_reverses(a: [u8], b: [u8]) {
   decreases a.size
   claim is_below(all_flipped_if(true, b), all_flipped_if(true, a))
 
-  if a[0] == b[0] {
-    flipping_reverses(a[1..], b[1..])
-    prove all_flipped_if(true, a)[1..] == all_flipped_if(true, a[1..])
-    prove all_flipped_if(true, b)[1..] == all_flipped_if(true, b[1..])
-  }
+  if a[0] == b[0] { flipping_reverses(a[1..], b[1..]) }
 }
 
 proof fn bodies_sort(a: [u8], b: [u8]) {
@@ -50,32 +38,7 @@ proof fn bodies_sort(a: [u8], b: [u8]) {
   decreases a.size
   claim is_below(ended(a), ended(b))
 
-  if a.size > 0 and a[0] == b[0] {
-    bodies_sort(a[1..], b[1..])
-    prove ended(a)[1..] == ended(a[1..])
-    prove ended(b)[1..] == ended(b[1..])
-  }
-}
-
-proof fn less_is_below(a: [u8], b: [u8]) {
-  require a.size == b.size, a.less(b)
-  decreases a.size
-  claim is_below(a, b)
-
-  if a[0] == b[0] { less_is_below(a[1..], b[1..]) }
-}
-
-proof fn headers_sort(fewer: Int, more: Int) {
-  require 0 <= fewer < more <= Size.largest()
-  claim is_below(header_of(fewer), header_of(more))
-
-  if fewer >= many_digits {
-    (a, b) = (header_of(fewer)[1..], header_of(more)[1..])
-    prove big_endian(a) == fewer by { unfold big_endian(a) 9 }
-    prove big_endian(b) == more by { unfold big_endian(b) 9 }
-    big_endian_order(a, b)
-    less_is_below(a, b)
-  }
+  if a.size > 0 and a[0] == b[0] { bodies_sort(a[1..], b[1..]) }
 }
 
 proof fn unsigned_numbers_sort(a: [u8], b: [u8]) {
@@ -85,7 +48,6 @@ proof fn unsigned_numbers_sort(a: [u8], b: [u8]) {
   (fewer, more) = (numbers.whole_of(a).size, numbers.whole_of(b).size)
   (ours, theirs) = (numbers.numeral_of(a), numbers.numeral_of(b))
   if fewer < more {
-    headers_sort(fewer, more)
     below_whatever_follows(header_of(fewer), ended(ours), header_of(more), ended(theirs))
   } else {
     bodies_sort(ours, theirs)
@@ -98,15 +60,13 @@ proof fn numbers_sort(a: [u8], b: [u8]) {
   claim is_below(signed(a), signed(b))
 
   numbers.numerals_compare_as_numbers(a, b)
+
+  // With one sign, their sizes decide. Otherwise their headers' first bytes do.
   if numbers.is_below_zero(b) {
     unsigned_numbers_sort(b, a)
     flipping_reverses(unsigned(b), unsigned(a))
   } else if not numbers.is_below_zero(a) {
     unsigned_numbers_sort(a, b)
-    prove signed(a) == unsigned(a)
-    prove signed(b) == unsigned(b)
-  } else {
-    prove signed(a)[0] < least_header <= signed(b)[0]
   }
 }
 
@@ -117,8 +77,6 @@ proof fn parts_sort(chosen: SortField, a: [u8], b: [u8]) {
   (low, high) = if chosen.is_reversed { (b, a) } else { (a, b) }
   if chosen.is_numeric { numbers_sort(low, high) } else { bodies_sort(low, high) }
   flipping_reverses(ascending(chosen, low), ascending(chosen, high))
-  prove all_flipped_if(false, ascending(chosen, a)) == ascending(chosen, a)
-  prove all_flipped_if(false, ascending(chosen, b)) == ascending(chosen, b)
 }
 
 proof fn ties_have_one_part(chosen: SortField, a: [u8], b: [u8]) {
