@@ -5,8 +5,8 @@ None.
 
 ## Rules that must always hold
 1. No record is lost, repeated or altered.
-2. In every order, stably sorting each shard and joining them gives the stably sorted input, byte for
-   byte.
+2. In every order, stably sorting each shard and joining them gives the stably sorted input, byte
+   for byte.
 3. Each boundary falls within the tolerance of its target, give or take one record.
 4. A key is divided between shards only when no boundary between keys is close enough. Records that
    tie in every chosen field have one key, however they're spelled.
@@ -23,10 +23,10 @@ None.
 - "Close enough" includes "give or take one record", so a key is kept whole whenever rule 3 allows.
   The one record is the one beside the boundary, on the side of its target. That can cost balance:
   one line of 5,000 bytes and then 500 of 10, all with one key, make shards of 0 and 10,000 bytes.
-- A record is held whole, and a small file may all be in the sample. So under rule 5, memory may grow
-  with the longest line and the number of samples, but not with the file.
-- If the report can't be written, or the disk fails just as DIR/shards is named, the run exits with 1
-  and leaves whole shards. Rule 6 means that shards that look finished are finished.
+- A record is held whole, and a small file may all be in the sample. So under rule 5, memory may
+  grow with the longest line and the number of samples, but not with the file.
+- If the report can't be written, or the disk fails just as DIR/shards is named, the run exits with
+  1 and leaves whole shards. Rule 6 means that shards that look finished are finished.
 - There's one thread, and not even another that only syncs.
 - A later counting pass may read just a copy of the records around the missed boundaries. The report
   counts that as a pass too.
@@ -45,18 +45,18 @@ None.
 - A shard's buffer is an equal share of `--memory`, up to 32 KiB, or 256 KiB if there are too many
   shards to keep them all open. `--memory` doesn't cover the samples, and needs at least a byte for
   each shard.
-- "Equal key ranges" takes equal steps from the first sample's lowest value of the first chosen field
-  to its highest. For bytes, it reads what follows their common start as digits, using only the bytes
-  that the sample has there, to as many places as fit in 63 bits. For a number, they're steps in
-  value, rounded as README.md says. Under `r`, the same steps are taken from the top down. A record
-  exactly on a step goes to the later shard.
-- "One-shot sampling" takes the quantiles of the same sample that round 1 counts, in the chosen order
-  with all of its fields. Neither it nor equal key ranges divides a key, and both see only a key's
-  first 1,024 bytes.
+- "Equal key ranges" takes equal steps from the first sample's lowest value of the first chosen
+  field to its highest. For bytes, it reads what follows their common start as digits, using only
+  the bytes that the sample has there, to as many places as fit in 63 bits. For a number, they're
+  steps in value, rounded as README.md says. Under `r`, the same steps are taken from the top down.
+  A record exactly on a step goes to the later shard.
+- "One-shot sampling" takes the quantiles of the same sample that round 1 counts, in the chosen
+  order with all of its fields. Neither it nor equal key ranges divides a key, and both see only a
+  key's first 1,024 bytes.
 - A round's row counts a missed boundary at the nearest counted position, and a divided key's at its
   target. "As written" has the sizes of the files.
-- With one plain field, a sampled key is cut to 1,024 bytes at first and then to 2,048, so dividing a
-  longer key takes a round or two more. Beyond that its bytes are read from the input, and no
+- With one plain field, a sampled key is cut to 1,024 bytes at first and then to 2,048, so dividing
+  a longer key takes a round or two more. Beyond that its bytes are read from the input, and no
   shortlist is used.
 - In any other order, whole keys are counted from round 1 on, so `starts` always has every field of
   a real record's key. If any key has over 2,048 bytes, no shortlist is used.
