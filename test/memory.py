@@ -2,7 +2,7 @@
 """Checks that the built program, $PROGRAM, takes far less memory than the file that it cuts."""
 import itertools
 
-from peaks import MB, check, number, rng, short_lines, write, write_with_huge_lines
+from peaks import FILE_BYTES, MB, check, number, rng, short_lines, write, write_with_huge_lines
 
 write(lambda: "\n".join(rng.sample(short_lines, 1000)))
 check("short keys", "-n 256 -e 0", 30 * MB, checks_order=False)
