@@ -32,6 +32,8 @@ pub const max_field_number = (1 << 32) - 1
 
 // Reads a field's number and its letters, as in "2nr".
 pub fn SortField.parse(text: Str, delimiter: u8) -> SortField? {
+  claim if result is some(chosen) { chosen.field.number < 1 << 32 }
+
   digits = text.trim_end_chars(ascii_set("nr"))
   letters = text.bytes[digits.size..]
   (is_numeric, is_reversed) = (letters.has('n'), letters.has('r'))
