@@ -1,7 +1,10 @@
 # Notes
 
 ## Open questions about the spec
-None.
+- Should `--replace` take a FILE that's inside DIR/shards? The ticket has everything in there go,
+  and rule 6 says that no run harms the input. The rule wins, so that run is refused.
+- Should `--replace` work on a disk that can't swap two folders in one step, such as NFS? With two
+  renames, a kill between them would leave no DIR/shards. Rule 6 wins here too, so that run fails.
 
 ## Rules that must always hold
 1. No record is lost, repeated or altered.
@@ -11,9 +14,12 @@ None.
 4. A key is divided between shards only when no boundary between keys is close enough. Records that
    tie in every chosen field have one key, however they're spelled.
 5. The file is never held in memory, and the shards' buffers stay within the size that I set.
-6. A failed or killed run never leaves shards that look finished, and no run harms my input or my
-   earlier shards.
+6. A failed or killed run never leaves shards that look finished, and no run harms my input. Nor
+   does one harm my earlier shards, except that `--replace` puts finished ones in their place.
 7. The report's numbers are true, for the other methods as well as for this one.
+8. After a run with `--replace` succeeds, its shards and its report are, byte for byte, those of the
+   same run into a new folder.
+9. Nothing is replaced unless I give `--replace`.
 
 ## Other rules
 - A record is a line. Records are compared by the first `-k`, ties by the second, and so on. Each
@@ -26,7 +32,8 @@ None.
 - A record is held whole, and a small file may all be in the sample. So under rule 5, memory may
   grow with the longest line and the number of samples, but not with the file.
 - If the report can't be written, or the disk fails just as DIR/shards is named, the run exits with
-  1 and leaves whole shards. Rule 6 means that shards that look finished are finished.
+  1 and leaves whole shards. Rule 6 means that shards that look finished are finished. With
+  `--replace` they're the new ones, as they are if the earlier ones then can't all be removed.
 - There's one thread, and not even another that only syncs.
 - A later counting pass may read just a copy of the records around the missed boundaries. The report
   counts that as a pass too.
@@ -37,9 +44,13 @@ None.
 - There are always exactly as many shard files as were asked for, though some may be empty. Each has
   its records in the input's order.
 - The input has to be a regular file, since it's read several times.
-- DIR is made if it's missing. A run is refused if DIR/shards exists, or another run is using DIR.
-- Unfinished shards are in DIR/.unfinished-shards. A killed run leaves that folder, and the next run
-  removes it, or is refused if its input is in there.
+- DIR is made if it's missing. A run is refused if another is using DIR, or if DIR/shards is a file
+  or a link. If that's a folder, a run without `--replace` is refused, and told of the option.
+- `--replace` removes all that was in DIR/shards, keeps no copy, and leaves the rest of DIR alone.
+  It asks and prints nothing about that. A link in there is removed, and not what it leads to.
+- Unfinished shards are in DIR/.unfinished-shards, and so are replaced ones while they're removed. A
+  killed run leaves that folder, and the next run that goes ahead removes it. A run is refused if
+  its input is in there.
 - While it searches, a run may keep up to half of the input's bytes in unnamed files on DIR's disk.
   They're gone before the shards are written, and it does without them if they don't fit.
 - A shard's buffer is an equal share of `--memory`, up to 32 KiB, or 256 KiB if there are too many
