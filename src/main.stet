@@ -16,6 +16,8 @@ claim never uses files except [
   io.lock,
   io.remove_tree,
   io.rename_new,
+  io.swap,
+  io.sync_parent,
   shard_files.open_files,
   shard_files.Writer.reserve,
   shard_files.Writer.flush,
@@ -29,6 +31,7 @@ claim never uses io.remove except [io.remove_tree]
 claim never uses io.remove_folder_if_empty except [io.remove_tree]
 claim never uses io.rename except [io.rename_new]
 claim never uses io.rename_new except [shard_files.save_with]
+claim never uses io.swap except [shard_files.save_with]
 
 const program = "even-shards"
 
@@ -117,6 +120,7 @@ fn main() -> u8 {
     return match failure {
       cli.Error(e) => cli.report(e)
       io.Error(e) => io.report(1, "even-shards: {e}")
+      shard_files.ReplaceError(e) => io.report(1, "even-shards: {e}")
     }
   }
 

@@ -66,46 +66,99 @@ data Shard { next: Size, end: Size, records: Int = 0, written: Size = 0 }
 // The names are all of one width, so that a shell lists them in order.
 pub fn name_of(shard: Size, shards: Size) -> Text { "part-{shard.zero_pad("{shards - 1}".size)}" }
 
-// Makes `parent`/shards from what `fill` writes, and never replaces an earlier one. The buffers
-// take at most `memory_bytes` in all.
+// Why earlier shards weren't replaced, or not fully.
+pub type ReplaceError = not_asked(io.Error) | cant_swap(io.Error) | not_removed(io.Error)
+
+pub ReplaceError is Shown {
+  fn text(self) -> LogLine {
+    match self {
+      :not_asked(e) => "{e}"
+      :cant_swap(e) => "the earlier shards stay, since this disk can't swap two folders: {e}"
+      :not_removed(e) => "the shards are finished, but the earlier ones weren't all removed: {e}"
+    }
+  }
+}
+
+// Makes `parent`/shards from what `fill` writes. The buffers take at most `memory_bytes` in all.
+// An earlier folder of that name stays as it is until the new one is finished.
 pub fn save_with<T: Owned, E>(
   parent: Path,
   shards: ShardCount,
   memory_bytes: Int,
+  may_replace: Bool = false,
   fill: fn(edit Writer) -> T fails E | io.Error,
 ) -> T {
   require memory_bytes >= shards
 
   // The shards get their name only once they're all written and synced.
   claim before io.rename_new(_, _) { Writer.finish returned _ }
-  claim if succeeds { io.rename_new returned _ }
+  claim before io.swap(_, _) { Writer.finish returned _ }
+  claim if succeeds { io.rename_new returned _ or io.swap returned true }
 
   // It removes nothing but the draft, and that only while no other run is using the folder.
   claim before io.remove_tree(path) {
     path.display() == draft_in(parent).display() and io.lock returned _
   }
 
-  finished: Path = "{parent}/shards"
+  finished = finished_in(parent)
   draft = draft_in(parent)
   io.make_folders(parent)
   _lock = io.lock("{parent}/", 0s)
-  if io.stat_no_follow(finished) is not none { fail io.error(finished, :exists) }
-  io.remove_tree(draft)  // A killed run may have left one.
 
-  {
+  // A killed run may have left a draft, even one that it had swapped out and not yet synced.
+  if needs_replacing(finished, may_replace) { io.sync_parent(finished) }
+  io.remove_tree(draft)
+
+  (filled, has_swapped) = {
     var writer = Writer(draft, shards, memory_bytes)
-    filled = fill(edit writer)
+    written = fill(edit writer)
     writer.finish()
-    io.rename_new(draft, finished)
-    filled
+    (written, publish(draft, finished, may_replace))
   } catch failure {
     // The first failure is the one to report, and the next run removes whatever is left.
     io.remove_tree(draft) catch _ {}
     fail failure
   }
+
+  // The draft is now the earlier shards. Until the sync, a power loss could bring back their name.
+  if has_swapped {
+    {
+      io.sync_parent(finished)
+      io.remove_tree(draft)
+    } catch e {
+      fail ReplaceError.not_removed(e)
+    }
+  }
+
+  filled
 }
 
-// The folder that holds unfinished shards. Anything in it is removed by the next run.
+// Whether there's an earlier folder to replace. Fails if the name is taken and has to stay so.
+fn needs_replacing(finished: Path, may_replace: Bool) -> Bool {
+  earlier = io.stat_no_follow(finished) else return false
+  if earlier.kind is not :folder { fail io.error(finished, :exists) }
+  if not may_replace { fail ReplaceError.not_asked(io.error(finished, :exists)) }
+  true
+}
+
+// Gives the draft its name in one step. Returns true if it was swapped with an earlier folder,
+// which isn't synced yet. It looks at the name again, since a run can take minutes.
+fn publish(draft: Path, finished: Path, may_replace: Bool) -> Bool {
+  if not needs_replacing(finished, may_replace) {
+    io.rename_new(draft, finished)
+    return false
+  }
+
+  if not io.swap(draft, finished, durable: false) {
+    fail ReplaceError.cant_swap(io.error(finished, :unsupported))
+  }
+
+  true
+}
+
+pub fn finished_in(parent: Path) -> Path { "{parent}/shards" }
+
+// The folder that holds unfinished or replaced shards. Anything in it is removed by the next run.
 pub fn draft_in(parent: Path) -> Path { "{parent}/.unfinished-shards" }
 
 fn Writer.new(folder: Path, shards: ShardCount, memory_bytes: Int) -> Writer {

@@ -1,3 +1,4 @@
+import file_details
 import random
 import system { FakeDisk }
 import unix { FakeProcess }
@@ -35,14 +36,66 @@ test "each shard gets its records in order, whatever the buffers' size" (
   }
 }
 
-fn save_one(record: Str) {
-  save_with("out", 1, 4, (edit writer) => writer.add(0, record))
+fn save_one(record: Str, may_replace: Bool = false) {
+  save_with("out", 1, 4, may_replace, (edit writer) => writer.add(0, record))
 }
 
-test "earlier shards are never replaced" {
+test "earlier shards are never replaced unasked" {
   save_one("old\n")
-  expect save_one("new\n") fails io.Error { reason: :exists, .. }
+  expect save_one("new\n") fails ReplaceError.not_asked(io.Error { reason: :exists, .. })
   expect io.read_text("out/shards/part-0") == "old\n"
+}
+
+fn expect_only_shard(record: Str) {
+  expect io.list_names("out") == ["shards"]
+  expect io.list_names("out/shards") == ["part-0"]
+  expect io.read_text("out/shards/part-0") == record
+}
+
+test "replacing leaves nothing of the earlier folder, and follows no link in it" {
+  save_one("old\n")
+  Fs.files["out/shards/sorted/part-0"] = "old\n".bytes
+  Fs.files["kept/notes"] = "mine\n".bytes
+  file_details.make_symlink("../../kept", "out/shards/link")
+  save_one("new\n", may_replace: true)
+  expect_only_shard("new\n")
+  expect io.read_text("kept/notes") == "mine\n"
+}
+
+test "a full disk leaves the earlier shards" {
+  save_one("old\n")
+  Fs.free_bytes = 6
+  expect save_one("a long record\n", may_replace: true) fails io.Error { reason: :full, .. }
+  expect_only_shard("old\n")
+}
+
+test "a disk that can't swap folders leaves the earlier shards" {
+  Fs.supports_swaps = false
+  save_one("old\n", may_replace: true)
+  expect save_one("new\n", may_replace: true) fails ReplaceError.cant_swap(_)
+  expect_only_shard("old\n")
+}
+
+test "earlier shards that are removed meanwhile don't fail the run" {
+  save_one("old\n")
+  save_with("out", 1, 4, may_replace: true, (edit writer) => {
+    writer.add(0, "new\n")
+    io.remove_tree("out/shards")
+  })
+
+  expect_only_shard("new\n")
+}
+
+test "a file that takes the earlier shards' name meanwhile isn't replaced" {
+  save_one("old\n")
+  expect save_with("out", 1, 4, may_replace: true, (edit writer) => {
+    writer.add(0, "new\n")
+    io.remove_tree("out/shards")
+    io.save("out/shards", "mine\n")
+  }) fails io.Error { reason: :exists, .. }
+
+  expect io.list_names("out") == ["shards"]
+  expect io.read_text("out/shards") == "mine\n"
 }
 
 test "nothing of a killed run gets into the next one's shards" {
