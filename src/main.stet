@@ -51,6 +51,7 @@ data Options {
   samples: SampleCount = 32,  // the first sample's size, for each shard
   memory: Text = "64M",       // the most that the shards' buffers may take in all
   seed: Int = 1,              // another seed draws other samples
+  replace: Bool,              // replace the folder DIR/shards and all that's in it, if there is one
 }
 
 Options is cli.Cli {
@@ -95,8 +96,11 @@ fn settings_from(options: Options) -> Settings {
     samples_per_shard: options.samples,
     memory_bytes,
     seed: options.seed,
+    may_replace: options.replace,
   }
 }
+
+fn is_folder(path: Path) -> Bool { io.exists(path) and io.stat_no_follow(path)?.kind == :folder }
 
 // Makes the shards, and returns the report.
 fn run(input: Path, out: Path, chosen: Settings) -> Text {
@@ -107,6 +111,11 @@ fn run(input: Path, out: Path, chosen: Settings) -> Text {
       program,
       "FILE is among a killed run's unfinished shards, which would be removed",
     )
+  }
+
+  finished = shard_files.finished_in(out)
+  if chosen.may_replace and is_folder(finished) and io.is_within(input, finished) {
+    fail cli.invalid(program, "FILE is in DIR/shards, so --replace would remove it")
   }
 
   report.text(sharding.run(data, out, chosen), chosen.order, chosen.tolerance)

@@ -472,3 +472,201 @@ test "a shard's start shows every field, each cut at 60 bytes" with scenarios {
       .ends_with("at \"{word[..60]}\"{dots}, {number[..60]}{dots}, 1, \"01\"\n")
   })
 }
+
+// The files below a folder, with their contents, in order of their names.
+fn files_in(folder: Str) -> List<(Text, List<u8>)> {
+  scenarios.main_host()
+    .edit_disk(disk => {
+      disk.files.filter_map((path, bytes) => (Text(try path.strip_prefix("{folder}/")), bytes))
+    })
+    .sorted()
+}
+
+fn names_in(folder: Str) -> List<Text> { files_in(folder).map(file => file.0) }
+
+fn expect_report(arguments: Str, report: Str) {
+  expect run_command(arguments) == CommandResult { stdout: report }
+}
+
+fn expect_refusal(arguments: Str, exit_code: Int, message: Str) {
+  before = files_in("out")
+  run = run_command(arguments)
+  expect run.exit_code == exit_code and run.stdout.is_empty()
+  expect run.stderr == "even-shards: {message}\n"
+  expect files_in("out") == before
+}
+
+test "a folder is cut into again only with --replace" with scenarios {
+  with_input("", () => {
+    write_file("counts.tsv", "owl\t1\nthe\t120\ncat\t9\nant\t2\nand\t30\nelk\t4\ndog\t8\nbee\t5\n")
+    expect_report(
+      "counts.tsv out -n 3 --replace",
+      """
+        Cut 8 records and 51 bytes into 3 shards, in 2 passes.
+        An even shard has 17 bytes, and a boundary may miss by 1% of that, give or take a record.
+
+        method             new keys  missed  worst miss  fullest shard
+        equal key ranges                         82.35%         1.824x  ########################
+        one-shot sampling                        23.53%         1.176x  ###############
+        round 1                   8       0      17.65%         1.176x  ###############
+        as written                               17.65%         1.176x  ###############
+
+        shard   records  bytes    size  starts
+        part-0        3     19  1.118x
+        part-1        2     12  0.706x  after "bee"
+        part-2        3     20  1.176x  at "elk"
+
+        """,
+    )
+
+    expect_refusal(
+      "counts.tsv out -n 2 -k 2nr",
+      1,
+      "\"out/shards\": it already exists, and --replace would replace it",
+    )
+
+    expect_report(
+      "counts.tsv out -n 2 -k 2nr --replace",
+      """
+        Cut 8 records and 51 bytes into 2 shards, in 2 passes.
+        An even shard has 25 bytes, and a boundary may miss by 1% of that, give or take a record.
+
+        method             new keys  missed  worst miss  fullest shard
+        equal key ranges                         68.63%         1.686x  ########################
+        one-shot sampling                        17.65%         1.176x  #################
+        round 1                   8       0       5.88%         1.059x  ###############
+        as written                                5.88%         1.059x  ###############
+
+        shard   records  bytes    size  starts
+        part-0        4     27  1.059x
+        part-1        4     24  0.941x  after 8
+
+        """,
+    )
+
+    expect_report(
+      "out/shards/part-1 look -n 2",
+      """
+        Cut 4 records and 24 bytes into 2 shards, in 2 passes.
+        An even shard has 12 bytes, and a boundary may miss by 1% of that, give or take a record.
+
+        method             new keys  missed  worst miss  fullest shard
+        equal key ranges                         50.00%         1.500x  ########################
+        one-shot sampling                         0.00%         1.000x  ################
+        round 1                   4       0       0.00%         1.000x  ################
+        as written                                0.00%         1.000x  ################
+
+        shard   records  bytes    size  starts
+        part-0        2     12  1.000x
+        part-1        2     12  1.000x  at "elk"
+
+        """,
+    )
+
+    expect_refusal(
+      "out/shards/part-2 look-again -n 2",
+      1,
+      "\"out/shards/part-2\": no such file or folder",
+    )
+  })
+}
+
+test "--replace removes all that was in DIR/shards, and nothing else" with scenarios {
+  with_input("", () => {
+    write_file("ids.tsv", "10\tab\n9\tabc\n100\ta\n2\tabc\n-3\tab\n30\tab\n")
+    write_file("out/shards/part-00", "a\n")
+    write_file("out/shards/part-15", "z\n")
+    write_file("out/shards/sorted/part-00", "a\n")
+    write_file("out/notes.txt", "try 4\ntry 8\nseed 2\nseed 3\n")
+    expect_report(
+      "--replace ids.tsv out -n 2 -k 1n",
+      """
+        Cut 6 records and 36 bytes into 2 shards, in 2 passes.
+        An even shard has 18 bytes, and a boundary may miss by 1% of that, give or take a record.
+
+        method             new keys  missed  worst miss  fullest shard
+        equal key ranges                         66.67%         1.667x  ########################
+        one-shot sampling                         0.00%         1.000x  ##############
+        round 1                   6       0       0.00%         1.000x  ##############
+        as written                                0.00%         1.000x  ##############
+
+        shard   records  bytes    size  starts
+        part-0        3     18  1.000x
+        part-1        3     18  1.000x  at 10
+
+        """,
+    )
+
+    expect names_in("out") == ["notes.txt", "shards/part-0", "shards/part-1"]
+    expect_report(
+      "out/notes.txt look -n 2",
+      """
+        Cut 4 records and 26 bytes into 2 shards, in 2 passes.
+        An even shard has 13 bytes, and a boundary may miss by 1% of that, give or take a record.
+
+        method             new keys  missed  worst miss  fullest shard
+        equal key ranges                          7.69%         1.077x  ##################
+        one-shot sampling                        46.15%         1.462x  ########################
+        round 1                   4       0       7.69%         1.077x  ##################
+        as written                                7.69%         1.077x  ##################
+
+        shard   records  bytes    size  starts
+        part-0        2     14  1.077x
+        part-1        2     12  0.923x  after "seed 3"
+
+        """,
+    )
+  })
+}
+
+test "a file named shards is refused, even if it's the input" with scenarios {
+  with_input("10\tab\n9\tabc\n100\ta\n2\tabc\n-3\tab\n30\tab\n", () => {
+    write_file("out/shards", "not a folder\n")
+    arguments = "{each("in", "out/shards")} out -n 2{each(" --replace", "")}"
+    expect_refusal(arguments, 1, "\"out/shards\": it already exists")
+  })
+}
+
+test "--replace never removes the input" with scenarios {
+  with_input("b\na\n", () => {
+    expect run_command("in out -n 2").exit_code == 0
+    write_file("out/shards/sorted/all", "a\nb\n")
+    write_file("out/shards-old/part-0", "a\n")
+    for input in ["out/shards/part-0", "out/shards/sorted/all", "out/shards-old/../shards/part-1"] {
+      expect_refusal(
+        "{input} out --replace",
+        2,
+        "FILE is in DIR/shards, so --replace would remove it (see --help)",
+      )
+    }
+
+    expect run_command("out/shards-old/part-0 out -n 1 --replace").exit_code == 0
+    expect names_in("out") == ["shards-old/part-0", "shards/part-0"]
+  })
+}
+
+test "--replace takes no value" with scenarios {
+  with_input("a\n", () => {
+    expect run_command("in out --replace{each("=yes", "=false", " no")}").exit_code == 2
+    expect run_command("--help").stdout.contains("--replace ")
+  })
+}
+
+test "replacing gives just what a run into a new folder does" (
+  earlier_shards: Shards,
+  shards: Shards,
+  records: Records,
+  skew: Skew,
+  seed: u16,
+) with scenarios {
+  set_time_limit(120s)
+  var rng = random.new(seed)
+  with_input(make_input(skew, records, edit rng), () => {
+    expect run_command("in out -n {earlier_shards} -k 2nr").exit_code == 0
+    options = "-n {shards} --samples 2 --seed {seed}"
+    fresh = run_command("in new {options}")
+    expect fresh.exit_code == 0
+    expect run_command("in out {options} --replace") == fresh
+    expect files_in("out") == files_in("new")
+  })
+}

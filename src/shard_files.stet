@@ -72,7 +72,7 @@ pub type ReplaceError = not_asked(io.Error) | cant_swap(io.Error) | not_removed(
 pub ReplaceError is Shown {
   fn text(self) -> LogLine {
     match self {
-      :not_asked(e) => "{e}"
+      :not_asked(e) => "{e}, and --replace would replace it"
       :cant_swap(e) => "the earlier shards stay, since this disk can't swap two folders: {e}"
       :not_removed(e) => "the shards are finished, but the earlier ones weren't all removed: {e}"
     }

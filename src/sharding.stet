@@ -19,6 +19,7 @@ pub data Settings {
   samples_per_shard: SampleCount,
   memory_bytes: Int,
   seed: Int,
+  may_replace: Bool = false,
 } where memory_bytes >= shards
 
 // The positions at which the simpler methods would have cut.
@@ -27,8 +28,10 @@ pub data Baselines { equal_ranges: List<Size>, one_shot: List<Size> }
 pub data Outcome { baselines: Baselines, plan: Plan, shards: List<ShardSize> }
 
 pub fn run(data: Dataset, out: Path, settings: Settings) -> Outcome {
+  Settings { shards, memory_bytes, may_replace, .. } = settings
+
   // The search is inside the save, so that an output that can't be used is noticed first.
-  shard_files.save_with(out, settings.shards, settings.memory_bytes, (edit writer) => {
+  shard_files.save_with(out, shards, memory_bytes, may_replace, (edit writer) => {
     (compared, plan) = find_boundaries(data, shard_files.draft_in(out), settings)
     _ = scatter.scatter(data, settings.order, plan, edit writer)
     Outcome { baselines: compared, plan, shards: writer.sizes() }
