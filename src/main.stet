@@ -17,7 +17,10 @@ claim never uses files except [
   io.remove_tree,
   io.rename_new,
   io.swap,
-  io.sync_parent,
+  io.sync,
+  io.Folder.open_to_edit,
+  io.Folder.sync,
+  io.Folder.remove_tree,
   shard_files.open_files,
   shard_files.Writer.reserve,
   shard_files.Writer.flush,
@@ -27,6 +30,7 @@ claim never uses files except [
 ]
 
 claim never uses io.remove_tree except [shard_files.save_with]
+claim never uses io.Folder.remove_tree except [shard_files.save_with]
 claim never uses io.remove except [io.remove_tree]
 claim never uses io.remove_folder_if_empty except [io.remove_tree]
 claim never uses io.rename except [io.rename_new]

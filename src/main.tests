@@ -645,6 +645,14 @@ test "--replace never removes the input" with scenarios {
   })
 }
 
+test "no copy is left if DIR's path leads through the earlier shards" with scenarios {
+  with_input("a\n", () => {
+    write_file("out/shards/sorted/all", "a\nb\n")
+    expect run_command("in out/shards/sorted/../.. -n 1 --replace").exit_code == 0
+    expect names_in("out") == ["shards/part-0"]
+  })
+}
+
 test "--replace takes no value" with scenarios {
   with_input("a\n", () => {
     expect run_command("in out --replace{each("=yes", "=false", " no")}").exit_code == 2

@@ -17,6 +17,8 @@ const max_reopened_buffer_bytes = 256 * 1024
 // This many more files can always be opened beside the shards'.
 const spare_files = 8
 
+const draft_name = ".unfinished-shards"
+
 pub data ShardSize { records: Size = 0, bytes: Size = 0 }
 
 pub type Writer {
@@ -100,20 +102,21 @@ pub fn save_with<T: Owned, E>(
     path.display() == draft_in(parent).display() and io.lock returned _
   }
 
-  finished = finished_in(parent)
+  claim before io.Folder.remove_tree(_, name) { name == draft_name and io.lock returned _ }
+
   draft = draft_in(parent)
   io.make_folders(parent)
   _lock = io.lock("{parent}/", 0s)
 
   // A killed run may have left a draft, even one that it had swapped out and not yet synced.
-  if needs_replacing(finished, may_replace) { io.sync_parent(finished) }
+  if needs_replacing(finished_in(parent), may_replace) { io.sync(parent) }
   io.remove_tree(draft)
 
-  (filled, has_swapped) = {
+  (filled, swapped_in) = {
     var writer = Writer(draft, shards, memory_bytes)
     written = fill(edit writer)
     writer.finish()
-    (written, publish(draft, finished, may_replace))
+    (written, publish(parent, may_replace))
   } catch failure {
     // The first failure is the one to report, and the next run removes whatever is left.
     io.remove_tree(draft) catch _ {}
@@ -121,10 +124,10 @@ pub fn save_with<T: Owned, E>(
   }
 
   // The draft is now the earlier shards. Until the sync, a power loss could bring back their name.
-  if has_swapped {
+  if swapped_in is some(folder) {
     {
-      io.sync_parent(finished)
-      io.remove_tree(draft)
+      folder.sync()
+      folder.remove_tree(draft_name)
     } catch e {
       fail ReplaceError.not_removed(e)
     }
@@ -141,25 +144,28 @@ fn needs_replacing(finished: Path, may_replace: Bool) -> Bool {
   true
 }
 
-// Gives the draft its name in one step. Returns true if it was swapped with an earlier folder,
-// which isn't synced yet. It looks at the name again, since a run can take minutes.
-fn publish(draft: Path, finished: Path, may_replace: Bool) -> Bool {
+// Gives the draft its name in one step, after another look at what has it, since a run can take
+// minutes. If that was a swap, it isn't synced yet, and this returns `parent` open: its path may
+// have led through the earlier folder.
+fn publish(parent: Path, may_replace: Bool) -> io.Folder? {
+  (draft, finished) = (draft_in(parent), finished_in(parent))
   if not needs_replacing(finished, may_replace) {
     io.rename_new(draft, finished)
-    return false
+    return none
   }
 
+  folder = io.Folder.open_to_edit(parent)
   if not io.swap(draft, finished, durable: false) {
     fail ReplaceError.cant_swap(io.error(finished, :unsupported))
   }
 
-  true
+  folder
 }
 
 pub fn finished_in(parent: Path) -> Path { "{parent}/shards" }
 
 // The folder that holds unfinished or replaced shards. Anything in it is removed by the next run.
-pub fn draft_in(parent: Path) -> Path { "{parent}/.unfinished-shards" }
+pub fn draft_in(parent: Path) -> Path { "{parent}/{draft_name}" }
 
 fn Writer.new(folder: Path, shards: ShardCount, memory_bytes: Int) -> Writer {
   require memory_bytes >= shards
