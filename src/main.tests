@@ -678,3 +678,29 @@ test "replacing gives just what a run into a new folder does" (
     expect files_in("out") == files_in("new")
   })
 }
+
+const replacing = "in out -n 2 --memory 6 --replace"
+
+fn with_earlier_shards(scene: fn()) {
+  with_input("c\nb\nd\na\n", () => {
+    write_file("out/notes", "mine\n")
+    expect run_command("in out -n 3").exit_code == 0
+    write_file("out/shards/sorted/all", "a\nb\n")
+    scene()
+  })
+}
+
+test "whatever fails, there are all of the earlier shards or all of the new" with scenarios {
+  set_time_limit(120s)
+  with_earlier_shards(() => check_all_or_nothing(replacing))
+}
+
+test "two runs that replace one folder don't mix their shards" with scenarios {
+  set_time_limit(120s)
+  with_earlier_shards(() => check_concurrent(replacing, "in out -n 4 --replace", busy: ["busy"]))
+}
+
+test "a run without --replace never gets in while another replaces" with scenarios {
+  set_time_limit(120s)
+  with_earlier_shards(() => check_concurrent(replacing, "in out -n 4", busy: ["busy"]))
+}

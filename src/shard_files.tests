@@ -76,6 +76,18 @@ test "a disk that can't swap folders leaves the earlier shards" {
   expect_only_shard("old\n")
 }
 
+test "a save fails if it leaves some of the earlier folder, and the next one removes that" {
+  save_one("old\n")
+  Fs.files["out/shards/sorted/part-0"] = "old\n".bytes
+  file_details.chmod("out/shards/sorted", 0o555)
+  expect save_one("new\n", may_replace: true) fails ReplaceError.not_removed(_)
+  expect io.read_text("out/shards/part-0") == "new\n"
+
+  file_details.chmod("{draft_in("out")}/sorted", 0o755)
+  save_one("newer\n", may_replace: true)
+  expect_only_shard("newer\n")
+}
+
 test "earlier shards that are removed meanwhile don't fail the run" {
   save_one("old\n")
   save_with("out", 1, 4, may_replace: true, (edit writer) => {
