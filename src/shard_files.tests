@@ -88,6 +88,17 @@ test "a save fails if it leaves some of the earlier folder, and the next one rem
   expect_only_shard("newer\n")
 }
 
+test "a kill just after the swap, and a power loss in the next run, leave whole shards" {
+  save_one("old\n")
+  io.make_folders(draft_in("out"))
+  io.save("{draft_in("out")}/part-0", "new\n")
+  expect io.swap(draft_in("out"), "out/shards", durable: false)
+  Disk.power_loss_after = each(0..10)
+  save_one("newer\n", may_replace: true) catch _ {}
+  Disk.restart(each(0..10))
+  expect io.read_text("out/shards/part-0") is "old\n" | "new\n" | "newer\n"
+}
+
 test "earlier shards that are removed meanwhile don't fail the run" {
   save_one("old\n")
   save_with("out", 1, 4, may_replace: true, (edit writer) => {
