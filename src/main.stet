@@ -37,6 +37,11 @@ claim never uses io.rename except [io.rename_new]
 claim never uses io.rename_new except [shard_files.save_with]
 claim never uses io.swap except [shard_files.save_with]
 
+// Nothing is replaced unless the command line has --replace.
+claim before io.swap(_, _) {
+  any cli.read<Options>(_, _, _, _, _) returned options { options.replace }
+}
+
 const program = "even-shards"
 
 // What a shell shows for a program that `| head` has cut short.
@@ -108,6 +113,14 @@ fn is_folder(path: Path) -> Bool { io.exists(path) and io.stat_no_follow(path)?.
 
 // Makes the shards, and returns the report.
 fn run(input: Path, out: Path, chosen: Settings) -> Text {
+  // What's replaced wasn't yet a folder when the run began, or else didn't hold the input.
+  claim before io.swap(_, replaced) {
+    any is_folder(path) returned false { path.display() == replaced.display() }
+      or any io.is_within(file, folder) returned false {
+        file.display() == input.display() and folder.display() == replaced.display()
+      }
+  }
+
   data = dataset.open(input)
   draft = shard_files.draft_in(out)
   if io.exists(draft) and io.is_within(input, draft) {

@@ -97,11 +97,31 @@ pub fn save_with<T: Owned, E>(
   claim before io.swap(_, _) { Writer.finish returned _ }
   claim if succeeds { io.rename_new returned _ or io.swap returned true }
 
+  // Only a folder is swapped out, and only if that was asked for.
+  claim before io.swap(from, to) {
+    may_replace
+      and io.lock returned _
+      and from.display() == draft_in(parent).display()
+      and to.display() == finished_in(parent).display()
+      and last io.stat_no_follow(seen) returned some(earlier)
+      and seen.display() == to.display()
+      and earlier.kind is :folder
+  }
+
+  // Earlier shards are removed only once the swap is synced, and always if the save succeeds.
+  claim before io.Folder.sync(_, _) { io.swap returned true }
+  claim before io.Folder.remove_tree(_, _) { io.Folder.sync returned _ }
+  claim before io.remove_tree(_) { io.swap never returned true }
+  claim if succeeds {
+    io.swap never returned true or io.Folder.remove_tree returned _
+  }
+
   // It removes nothing but the draft, and that only while no other run is using the folder.
   claim before io.remove_tree(path) {
     path.display() == draft_in(parent).display() and io.lock returned _
   }
 
+  claim before io.Folder.open_to_edit(path) { path.display() == parent.display() }
   claim before io.Folder.remove_tree(_, name) { name == draft_name and io.lock returned _ }
 
   draft = draft_in(parent)
