@@ -64,3 +64,71 @@ dataset into a working folder, and cuts it there, meets this.
   folders 3,000 deep.
 
 Not tried: a real power loss, a full disk, NFS, mount points, or a user other than root.
+
+## 2027-01-08, a second review, at 88cfedf
+
+Two more bugs. The first loses records with exit 0. The code hasn't changed since the review above,
+so its two are still open.
+
+### Bugs
+**1. If DIR is removed and used again during a run, that run can succeed with empty or wrong
+shards.** A student who leaves one run in the background, removes the folder by hand and tries
+another setting meets this. The first run here takes about 4 s, and `timeout` stands for Ctrl-C.
+
+    seq 30000000 > in.txt
+    even-shards in.txt out -n 4 -k 1n > report.txt &
+    A=$!; sleep 1; rm -r out
+    timeout -s INT 0.5 even-shards in.txt out -n 4 -k 1n
+    wait $A; echo $?; wc -c out/shards/*
+
+- Right: the first run exits with 1 and leaves no out/shards, as it does when `out` is removed and
+  no second run starts. Exit 0 with all of its own records would do too. By rules 1 and 6 in
+  NOTES.md, no record is lost, and a killed run never leaves shards that look finished.
+- Seen, in six tries of six: exit 0, no message, and a report of 30,000,000 records and 258,888,897
+  bytes. out/shards has four files of 0 bytes. `mv out old` in place of `rm -r out` does the same.
+- The second run needn't be interrupted. Left to run, it fails with `no such file or folder`, and
+  the first still exits with 0. What's in out/shards then depends on the timing:
+  - With `-n 8` for the second, the first reported four shards, and there were eight empty ones.
+  - With `-k 1nr` for the second, the first reported ascending shards, and they were descending.
+  - With `ulimit -n 1024`, `-n 1000` for both and `-k 1nr` for the second, they had 28,951,646
+    lines, only 20,447,803 of them distinct, where the input has 30,000,000 distinct ones.
+
+**2. Under `r`, the row "equal key ranges" is wrong if a key that ends in 0 is exactly on a step.**
+The shards are right.
+
+    printf '%s\n' 10 20 20 20 20 20 20 30 30 30 > tens.txt
+    even-shards tens.txt out -n 2 -k 1r
+
+- Right: `40.00%` and `1.400x`. The one step from 30 down to 10 is at 20, and NOTES.md says that a
+  record exactly on a step goes to the later shard. That makes shards of 3 and 7 records. `-k 1nr`
+  prints those numbers, and so does `-k 1r` if the keys are 1, 2 and 3.
+- Seen: `80.00%` and `1.800x`, as for shards of 9 and 1. That breaks rule 7.
+- It's so for a key that ends in the lowest of the sample's digits, whichever byte that is, and with
+  further `-k` too. Of about 2,800 small generated runs under `r`, 103 had a wrong row, all of this
+  kind.
+
+### For the owner to decide
+- **`--replace` makes private shards readable again.** After `chmod 700 out/shards`, and with an
+  input of mode 600, the new folder has 755 and its files 644, under a umask of 022. Should the new
+  folder keep the earlier one's mode?
+- **`chmod -R a-w out/shards` is enough to block DIR,** as the immutable file did in the review
+  above. `--replace` swaps the write-protected shards out and exits with 1, and the next run fails
+  with `"out/.unfinished-shards": access is denied`.
+
+### Tried, and found right
+- 3,744 runs of the built program in which strace made a file call fail, as for a full disk, a
+  quota or a bad disk, once or from then on. DIR/shards was always as before or whole and new, and
+  exit 0 always came with the right shards and report.
+- 5,700 small runs against exact fractions, with keys compared as bytes: the rows of one-shot
+  sampling, of round 1 and, apart from bug 2, of equal key ranges.
+- About 130 command lines, with odd delimiters, seeds, sizes and paths, links as DIR, and closed
+  standard streams. Unreadable and read-only folders above FILE and DIR, and several umasks.
+- A file of 4.8 GB (19 s), one line of 4.6 GB (34 s), and a million shards (97 s and 8.5 GB, which
+  fits README.md's 10 KB for each). Seven awkward shapes of up to 210 MB at no tolerance, such as
+  keys that are all prefixes of each other and lines of 10,000 fields, each took under 10 s. Only
+  the 4.8 GB file's shards were compared with their input.
+- A run that's suspended for 70 s, a sync that takes 70 s, and a run under valgrind, which has
+  neither AVX-512 nor openat2.
+
+Not tried: a real power loss or full disk, NFS, mount points, or another user. File modes were tried
+as root without the capabilities that override them.
