@@ -463,6 +463,86 @@ test "r reverses only its own field" with scenarios {
   check_case(input, report, 3, "1r 2n")
 }
 
+test "a record on a step goes to the later shard, up or down" with scenarios {
+  input = "10\n20\n20\n20\n20\n20\n20\n30\n30\n30\n"
+  down = """
+    Cut 10 records and 30 bytes into 2 shards, in 2 passes.
+    An even shard has 15 bytes, and a boundary may miss by 1% of that, give or take a record.
+
+    method             new keys  missed  worst miss  fullest shard
+    equal key ranges                         40.00%         1.400x  ########################
+    one-shot sampling                        40.00%         1.400x  ########################
+    round 1                   3       0       0.00%         1.000x  #################
+    as written                                0.00%         1.000x  #################
+
+    shard   records  bytes    size  starts
+    part-0        5     15  1.000x
+    part-1        5     15  1.000x  inside "20", which is divided
+
+    """
+
+  up = """
+    Cut 10 records and 30 bytes into 2 shards, in 2 passes.
+    An even shard has 15 bytes, and a boundary may miss by 1% of that, give or take a record.
+
+    method             new keys  missed  worst miss  fullest shard
+    equal key ranges                         80.00%         1.800x  ########################
+    one-shot sampling                        80.00%         1.800x  ########################
+    round 1                   3       0       0.00%         1.000x  #############
+    as written                                0.00%         1.000x  #############
+
+    shard   records  bytes    size  starts
+    part-0        5     15  1.000x
+    part-1        5     15  1.000x  inside "20", which is divided
+
+    """
+
+  (report, order) = each((down, "1r"), (up, "1"))
+  check_case(input, report, 2, order)
+}
+
+test "keys that read as the same digits are all on one step" with scenarios {
+  input = "2\n30\n200\n10\n201\n20\n12\n23\n"
+  report = """
+    Cut 8 records and 25 bytes into 2 shards, in 2 passes.
+    An even shard has 12 bytes, and a boundary may miss by 1% of that, give or take a record.
+
+    method             new keys  missed  worst miss  fullest shard
+    equal key ranges                         20.00%         1.200x  ########################
+    one-shot sampling                        20.00%         1.200x  ########################
+    round 1                   8       0      20.00%         1.200x  ########################
+    as written                               20.00%         1.200x  ########################
+
+    shard   records  bytes    size  starts
+    part-0        3     10  0.800x
+    part-1        5     15  1.200x  at "200"
+
+    """
+
+  check_case(input, report, 2, "1r")
+}
+
+test "letters are on a step too, whatever the later fields" with scenarios {
+  input = "ca,2\nda,7\nba,5\nca,10\ncb,1\nca,3\nda,4\nbd,9\n"
+  report = """
+    Cut 8 records and 41 bytes into 2 shards, in 2 passes.
+    An even shard has 20 bytes, and a boundary may miss by 1% of that, give or take a record.
+
+    method             new keys  missed  worst miss  fullest shard
+    equal key ranges                         26.83%         1.268x  ########################
+    one-shot sampling                         2.44%         1.024x  ###################
+    round 1                   8       0       2.44%         1.024x  ###################
+    as written                                2.44%         1.024x  ###################
+
+    shard   records  bytes    size  starts
+    part-0        4     20  0.976x
+    part-1        4     21  1.024x  at "ca", 3
+
+    """
+
+  check_case(input, report, 2, "1r 2n", ",")
+}
+
 test "a shard's start shows every field, each cut at 60 bytes" with scenarios {
   size = each(60, 61, 1020, 5000)
   (word, number) = ("w".repeat(size), "-0.{"7".repeat(size - 3)}")
