@@ -305,6 +305,58 @@ test "the promises hold and the report is true in every order" (
   })
 }
 
+// Few digits make it likely that keys are on the steps. Some have more places than are read.
+test "the report is true of keys on and beside the steps" (shards: Shards, seed: u16)
+    with scenarios {
+  set_time_limit(120s)
+  var rng = random.new(seed), same_rng = random.new(seed), input = ""
+  digits = ["01", "0123", "abcde", "!0123456789"][rng.below(4)]
+  for _ in 0..24 {
+    digit = Char(digits[rng.below(digits.size)])
+    zeros = digits[..1].repeat([0, 0, 1, 2, 70][rng.below(5)])
+    last = if rng.chance(0.2) { digits.last_bytes(1) } else { "" }
+    input.add("id{digit}{zeros}{last}\t{rng.below(3)}\n")
+  }
+
+  per_shard = [1, 32][rng.below(2)]
+  offsets = samples.random_offsets(input.size, min(shards * per_shard, input.size), edit same_rng)
+  with_input(input, () => {
+    for order in ["1", "1 2n", "1r", "1r 2"] {
+      options = "-n {shards} --samples {per_shard} --seed {seed} {key_options(order)}"
+      run = run_command("in out {options} --replace")
+      report_model.check_report(run.stdout, input, offsets, shards_in("out", shards), order)
+    }
+  })
+}
+
+fn range_row(arguments: Str) -> List<Text> {
+  report = run_command(arguments).stdout
+  row = report.lines().first_where(line => line.starts_with("equal key")) else panic("no row")
+  row.words().map(cell => "{cell}")
+}
+
+// This needs no model. All of the file is sampled, and it has all ten digits.
+test "decimal keys of one width have the same equal ranges as bytes and as numbers" (
+  shards: Shards,
+  seed: u16,
+) with scenarios {
+  var rng = random.new(seed), input = "00\n12\n34\n56\n78\n90\n"
+  for _ in 0..20 { input.add("{(5 * rng.below(19)).zero_pad(2)}\n") }
+  with_input(input, () => {
+    for direction in ["", "r"] {
+      run = "in out -n {shards} --samples 100 --replace -k 1{direction}"
+      expect range_row(run)[..5] == range_row("{run}n")[..5]
+    }
+  })
+}
+
+test "under r, equal ranges see only a key's first 1,024 bytes" with scenarios {
+  start = "k".repeat(each(1023, 1024))
+  with_input("{start}0\n{start}00\n{start}0z\n{start}01\n", () => {
+    expect range_row("in out -n 2 -k 1r")[3..5] == ["100.00%", "2.000x"]
+  })
+}
+
 test "the promises hold for long fields in every order" (shards: Shards, seed: u16) with scenarios {
   set_time_limit(120s)
   var rng = random.new(seed), input = List<u8>()

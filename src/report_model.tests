@@ -24,7 +24,10 @@ pub fn check_report(
   ranges = List.filled_by(count - 1, i => range_step(sample, i + 1, count, choices[0].is_reversed))
   quantiles = List.filled_by(count - 1, i => sample[sample.size * (i + 1) / count])
   written = List.filled_by(count - 1, i => shards[..=i].sum(shard => shard.size))
-  range_cuts = ranges.map(step => bytes_before(lines, [step], choices[..1]))
+  range_cuts = ranges.map(step => {
+    lines.sum(line => if is_before(line.key[0], step, choices[0]) { line.bytes.size } else { 0 })
+  })
+
   one_shot_cuts = quantiles.map(key => bytes_before(lines, key, choices))
   check_row(row_of(report, "equal key ranges"), range_cuts, total)
   check_row(row_of(report, "one-shot sampling"), one_shot_cuts, total)
@@ -47,21 +50,35 @@ fn bytes_before(lines: [Line], key: [Value], choices: [Choice]) -> Int {
   lines.sum(line => if compare(line.key, key, choices) < 0 { line.bytes.size } else { 0 })
 }
 
+// A step has every value that reads as it. Of a field of bytes, only `read_bytes` are read.
+data Step { spellings: List<Value>, read_bytes: Size = 0 }
+
+// A record on a step goes to the later shard, however it's spelled.
+fn is_before(field: Value, step: Step, choice: Choice) -> Bool {
+  seen = match field {
+    :bytes(bytes) => Value.bytes(bytes.first_items(step.read_bytes))
+    :number(number) => Value.number(number)
+  }
+
+  step.spellings.all(spelling => compare([seen], [spelling], [choice]) < 0)
+}
+
 // The first field's value after `number` out of `shards` steps. A number's isn't rounded at all.
-fn range_step(sample: [List<Value>], number: Int, shards: Int, is_reversed: Bool) -> Value {
+fn range_step(sample: [List<Value>], number: Int, shards: Int, is_reversed: Bool) -> Step {
   if (sample[0][0], sample[sample.size - 1][0]) is (:number(from), :number(to)) {
     top = from.top.mul(to.bottom)
       .mul_int(shards - number)
       .add(to.top.mul(from.bottom).mul_int(number))
-    return :number(Fraction { top, bottom: from.bottom.mul(to.bottom).mul_int(shards) })
+    bottom = from.bottom.mul(to.bottom).mul_int(shards)
+    return Step { spellings: [:number(Fraction { top, bottom })] }
   }
 
   fields = sample.map(key => if key[0] is :bytes(bytes) { copy bytes } else { panic("a number") })
-  :bytes(range_key(fields.sorted(), if is_reversed { shards - number } else { number }, shards))
+  byte_step(fields.sorted(), if is_reversed { shards - number } else { number }, shards)
 }
 
-// The key that's `number` out of `shards` equal steps from the sample's lowest to its highest.
-fn range_key(sample: [List<u8>], number: Int, shards: Int) -> List<u8> {
+// The keys that are `number` out of `shards` equal steps from the sample's lowest to its highest.
+fn byte_step(sample: [List<u8>], number: Int, shards: Int) -> Step {
   (lowest, highest) = (sample[0], sample[sample.size - 1])
   common = lowest.common_prefix(highest)
   var digits = sample.flat_map(key => copy key[common.size..]).sorted()
@@ -77,9 +94,15 @@ fn range_key(sample: [List<u8>], number: Int, shards: Int) -> List<u8> {
   low = value_of(lowest[common.size..], digits, weights)
   high = value_of(highest[common.size..], digits, weights)
   value = (low * (shards - number) + high * number) / shards
-  var rest = weights.map(weight => digits[Int(value / weight % digits.size)])
-  while rest.last() == digits[0] { _ = rest.pop() }
-  concat([common, rest])
+  rest = weights.map(weight => digits[Int(value / weight % digits.size)])
+  var spellings = List<Value>()
+  for size in 0..=rest.size {
+    if value_of(rest[..size], digits, weights) == value {
+      spellings.push(:bytes(concat([common, rest[..size]])))
+    }
+  }
+
+  Step { spellings, read_bytes: common.size + rest.size }
 }
 
 fn value_of(key: [u8], digits: [u8], weights: [i128]) -> i128 {
