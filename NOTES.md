@@ -60,7 +60,8 @@
   field to its highest. For bytes, it reads what follows their common start as digits, using only
   the bytes that the sample has there, to as many places as fit in 63 bits. For a number, they're
   steps in value, rounded as README.md says. Under `r`, the same steps are taken from the top down.
-  A record exactly on a step goes to the later shard.
+  A record exactly on a step goes to the later shard. Keys that read as the same digits, such as 2,
+  20 and 200, are all on one step.
 - "One-shot sampling" takes the quantiles of the same sample that round 1 counts, in the chosen
   order with all of its fields. Neither it nor equal key ranges divides a key, and both see only a
   key's first 1,024 bytes.

@@ -47,10 +47,19 @@ pub fn equal_range_keys(sample: [Drawn], order: Order, shards: ShardCount) -> Li
   }
 
   var fields = sample.map(drawn => sort_keys.first_bytes(drawn.key, is_reversed))
-  if is_reversed { fields.reverse() }
-  var steps = byte_steps(fields.map(field => field[..]), shards)
-  if is_reversed { steps.reverse() }
-  steps.map(step => sort_keys.start_for(:bytes(step), is_reversed))
+  if not is_reversed {
+    steps = byte_steps(fields.map(field => field[..]), shards)
+    return steps.map(step => sort_keys.start_for(:bytes(step), false))
+  }
+
+  // From the top down, the first fields on a step are those that have all of its places and then
+  // go on. So its key is cut before the byte that would end the field.
+  fields.reverse()
+  steps = byte_steps(fields.map(field => field[..]), shards, keeps_zeros: true)
+  steps.reversed().map(step => {
+    key = sort_keys.start_for(:bytes(step), true)
+    copy key.first_items(min(step.size, first_key_bytes))
+  })
 }
 
 // Takes equal steps from the first of these numbers to the last. If they're rounded toward the
@@ -96,7 +105,7 @@ fn number_of(units: Integer, places: Int) -> Number {
 // What follows their common start is read as a fraction, whose digits are the bytes that the sample
 // uses there. In base 256, even evenly spread decimal keys would look skewed, which would be
 // unfair.
-fn byte_steps(sample: [[u8]], shards: ShardCount) -> List<List<u8>> {
+fn byte_steps(sample: [[u8]], shards: ShardCount, keeps_zeros: Bool = false) -> List<List<u8>> {
   lowest = sample[0]
   highest = sample[sample.size - 1]
   common = lowest.common_prefix(highest)
@@ -105,7 +114,7 @@ fn byte_steps(sample: [[u8]], shards: ShardCount) -> List<List<u8>> {
   high = digits.number_of(highest[common.size..])
   List.filled_by(shards - 1, i => {
     step = (high - low).mul_div(i + 1, shards, :floor) else panic("a step is within the range")
-    concat([common, digits.bytes_of(low + step)])
+    concat([common, digits.bytes_of(low + step, keeps_zeros)])
   })
 }
 
@@ -150,12 +159,12 @@ fn Digits.number_of(self, bytes: [u8]) -> Int {
   number
 }
 
-// Trailing zeros are left off, or the key "5" would sort before the equal fraction "500".
-fn Digits.bytes_of(self, number: Int) -> List<u8> {
+// "5" and "500" are one fraction. Without trailing zeros, it's spelled as the lowest such key.
+fn Digits.bytes_of(self, number: Int, keeps_zeros: Bool) -> List<u8> {
   var bytes = List<u8>(), rest = number
   for _ in 0..@places {
     digit = rest % @alphabet.size
-    if digit > 0 or not bytes.is_empty() { bytes.push(@alphabet[digit]) }
+    if keeps_zeros or digit > 0 or not bytes.is_empty() { bytes.push(@alphabet[digit]) }
     rest /= @alphabet.size
   }
 

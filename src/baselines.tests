@@ -64,5 +64,6 @@ test "a step between huge numbers has their size" {
 
 test "in reverse, bytes take the same steps from the top down" {
   keys = range_keys_of(order_of("1r 2"), ["id-0000\tz", "id-1234", "id-5679", "id-8000\tx"], 5)
-  expect joined(keys.map(key => sort_keys.first_bytes(key, true))) == "id-64 id-48 id-32 id-16"
+  expect keys.map(key => sort_keys.first_bytes(key, true).utf8_lossy())
+    == [64, 48, 32, 16].map(step => "id-{step}{"0".repeat(16)}")
 }
