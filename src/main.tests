@@ -836,3 +836,69 @@ test "a run without --replace never gets in while another replaces" with scenari
   set_time_limit(120s)
   with_earlier_shards(() => check_concurrent(replacing, "in out -n 4", busy: ["busy"]))
 }
+
+test "a DIR that ends in /. is cut into, whether or not it exists" with scenarios {
+  with_input("", () => {
+    write_file("in.tsv", "b\t1\na\t2\nd\t3\nc\t4\nf\t5\ne\t6\n")
+    expect_report(
+      "in.tsv work/. -n 3",
+      """
+        Cut 6 records and 24 bytes into 3 shards, in 2 passes.
+        An even shard has 8 bytes, and a boundary may miss by 1% of that, give or take a record.
+
+        method             new keys  missed  worst miss  fullest shard
+        equal key ranges                          0.00%         1.000x  ########################
+        one-shot sampling                         0.00%         1.000x  ########################
+        round 1                   6       0       0.00%         1.000x  ########################
+        as written                                0.00%         1.000x  ########################
+
+        shard   records  bytes    size  starts
+        part-0        2      8  1.000x
+        part-1        2      8  1.000x  at "c"
+        part-2        2      8  1.000x  at "e"
+
+        """,
+    )
+
+    expect_report(
+      "in.tsv work/. -n 2 -k 2nr --replace",
+      """
+        Cut 6 records and 24 bytes into 2 shards, in 2 passes.
+        An even shard has 12 bytes, and a boundary may miss by 1% of that, give or take a record.
+
+        method             new keys  missed  worst miss  fullest shard
+        equal key ranges                          0.00%         1.000x  ########################
+        one-shot sampling                         0.00%         1.000x  ########################
+        round 1                   6       0       0.00%         1.000x  ########################
+        as written                                0.00%         1.000x  ########################
+
+        shard   records  bytes    size  starts
+        part-0        3     12  1.000x
+        part-1        3     12  1.000x  at 3
+
+        """,
+    )
+
+    refused = run_command("work/shards/part-1 work/. -n 2 --replace")
+    expect refused.exit_code == 2 and refused.stdout == "" and refused.stderr.contains("--replace")
+    expect_report(
+      "work/shards/part-1 look/deeper/. -n 3",
+      """
+        Cut 3 records and 12 bytes into 3 shards, in 2 passes.
+        An even shard has 4 bytes, and a boundary may miss by 1% of that, give or take a record.
+
+        method             new keys  missed  worst miss  fullest shard
+        equal key ranges                          0.00%         1.000x  ########################
+        one-shot sampling                         0.00%         1.000x  ########################
+        round 1                   3       0       0.00%         1.000x  ########################
+        as written                                0.00%         1.000x  ########################
+
+        shard   records  bytes    size  starts
+        part-0        1      4  1.000x
+        part-1        1      4  1.000x  at "b"
+        part-2        1      4  1.000x  at "d"
+
+        """,
+    )
+  })
+}
