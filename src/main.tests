@@ -902,3 +902,39 @@ test "a DIR that ends in /. is cut into, whether or not it exists" with scenario
     )
   })
 }
+
+// What a user sees of a first run into DIR, of one that's refused, and of two with --replace.
+fn runs_into(dir: Str) -> List<(CommandResult, List<(Text, List<u8>)>)> {
+  commands = [
+    "in {dir} -n 2",
+    "in {dir}",
+    "in {dir} -n 3 --replace",
+    "top/out/shards/part-0 {dir} --replace",
+  ]
+
+  commands.map(command => (run_command(command), files_in("top")))
+}
+
+test "every spelling of DIR does the same" with scenarios {
+  (start, middle) = (each("", "./", "/here/", "../here/./"), each("/", "//", "/./"))
+  end = each("/", "/.", "/./", "/./.", "//.", "/.//.")
+  with_input("c\nb\nd\na\n", () => {
+    plain = runs_into("top/out")
+    expect plain.map(run => run.0.exit_code) == [0, 1, 0, 2]
+    io.remove_tree("top")
+    for i, (run, files) in runs_into("{start}top{middle}out{end}") {
+      expect (run.exit_code, run.stdout) == (plain[i].0.exit_code, plain[i].0.stdout)
+      expect files == plain[i].1
+    }
+  })
+}
+
+test "a final /. changes no message" with scenarios {
+  with_input("a\n", () => {
+    expect run_command("in out").exit_code == 0
+    for dir in ["out", "in", "in/below", "missing/../other"] {
+      refused = run_command("in {dir}")
+      expect refused.exit_code == 1 and run_command("in {dir}{each("/.", "/./.")}") == refused
+    }
+  })
+}
