@@ -109,6 +109,16 @@ fn settings_from(options: Options) -> Settings {
   }
 }
 
+// "work/." is the folder "work". But a Path that ends so is invalid once a name is added to it.
+fn folder_from(given: cli.File) -> Path {
+  var folder = given.setting()
+  while folder.ends_with("/.") {
+    folder = folder.part_at(0, max(folder.size - 2, 1)) else panic("the cut is beside a slash")
+  }
+
+  "{folder}"
+}
+
 fn is_folder(path: Path) -> Bool { io.exists(path) and io.stat_no_follow(path)?.kind == :folder }
 
 // Makes the shards, and returns the report.
@@ -141,7 +151,7 @@ fn run(input: Path, out: Path, chosen: Settings) -> Text {
 fn main() -> u8 {
   text = {
     options = cli.read<Options>(program)
-    run(options.input.path(), options.out.path(), settings_from(options))
+    run(options.input.path(), folder_from(options.out), settings_from(options))
   } catch failure {
     return match failure {
       cli.Error(e) => cli.report(e)
