@@ -1,6 +1,8 @@
 // These tests run the real main on a simulated machine.
+import file_details
 import random
 import sim
+import system { any_path }
 import server/scenarios {
   CommandResult, check_all_or_nothing, check_concurrent, read_file, read_file_bytes, run_command,
   write_file,
@@ -936,5 +938,25 @@ test "a final /. changes no message" with scenarios {
       refused = run_command("in {dir}")
       expect refused.exit_code == 1 and run_command("in {dir}{each("/.", "/./.")}") == refused
     }
+  })
+}
+
+fn make_link(target: Str, at: Str) { file_details.make_symlink(any_path(target), any_path(at)) }
+
+test "a dataset that's linked into DIR is cut, and the link stays" with scenarios {
+  (link, target, input) = each(
+    ("work/in", "../data/in", "work/in"),
+    ("work/in", "/here/data/in", "work/in"),
+    ("work/dd", "../data", "work/dd/in"),
+  )
+
+  with_input("", () => {
+    write_file("data/in", "b\t1\na\t2\nd\t3\nc\t4\n")
+    io.make_folders("work")
+    make_link(target, link)
+    direct = run_command("data/in direct -n 2")
+    expect direct.exit_code == 0 and run_command("{input} work -n 2") == direct
+    expect files_in("work/shards") == files_in("direct/shards")
+    expect file_details.link_target(any_path(link)) == target.bytes
   })
 }
