@@ -960,3 +960,68 @@ test "a dataset that's linked into DIR is cut, and the link stays" with scenario
     expect file_details.link_target(any_path(link)) == target.bytes
   })
 }
+
+const places: List<Text> = [
+  "top/away", "top/out", "top/out/shards-old", "top/out/shards", "top/out/shards/deep",
+  "top/out/.unfinished-shards",
+]
+
+// Puts a link in `place` that leads to a file or to its folder, and returns the file's new path.
+fn link_from(place: Str, name: Str, file: Str, is_to_folder: Bool, is_absolute: Bool) -> Text {
+  (folder, some(last)) = file.cut_last('/') else panic("no folder")
+  start = if is_absolute { "/here/" } else { "../".repeat(place.count("/") + 1) }
+  io.make_folders(any_path(place))
+  make_link("{start}{if is_to_folder { folder } else { file }}", "{place}/{name}")
+  if is_to_folder { "{place}/{name}/{last}" } else { "{place}/{name}" }
+}
+
+fn is_removable(path: Str) -> Bool {
+  "{path}/".contains("out/shards/") or path.contains("out/.unfinished-shards")
+}
+
+test "however FILE is linked, it's cut unless it or a link to it would be removed" with scenarios {
+  set_time_limit(120s)
+  (home, middle, start) = (each(places), each(places), each(places))
+  (first_is_to_folder, second_is_to_folder) = (each(false, true), each(false, true))
+  is_absolute = each(false, true)
+  with_input("b\na\n", () => {
+    direct = run_command("in direct -n 2")
+    write_file("top/out/shards/part-0", "earlier\n")
+    write_file("{home}/data", "b\na\n")
+    make_link("top/out", "also-out")
+    inner = link_from(middle, "inner", "{home}/data", first_is_to_folder, is_absolute)
+    input = link_from(start, "outer", inner, second_is_to_folder, not is_absolute)
+    before = files_in("top")
+
+    run = run_command("{input} {if is_absolute { "also-out" } else { "top/out" }} -n 2 --replace")
+    expect io.read_text(any_path(input)) == "b\na\n"
+    if [home, middle, start].any(place => is_removable(place)) {
+      expect run.exit_code == 2 and files_in("top") == before
+    } else {
+      expect run == direct and files_in("top/out/shards") == files_in("direct/shards")
+      expect files_in("top").filter(file => not is_removable(file.0))
+        == before.filter(file => not is_removable(file.0))
+    }
+  })
+}
+
+test "a link in DIR never leads a write out of it" with scenarios {
+  (name, option) = (each("shards", ".unfinished-shards"), each("", " --replace"))
+  with_input("b\na\n", () => {
+    write_file("away/part-0", "mine\n")
+    io.make_folders("out")
+    make_link(each("../away", "../away/part-0", "../away/new"), "out/{name}")
+    expect run_command("in out -n 2{option}").exit_code == if name == "shards" { 1 } else { 0 }
+    expect io.list_names("away") == ["part-0"] and read_file("away/part-0") == "mine\n"
+  })
+}
+
+test "an input with the unfinished shards' name stays, even if it's a link" with scenarios {
+  with_input("b\na\n", () => {
+    io.make_folders("out")
+    draft = "out/.unfinished-shards"
+    if each(false, true) { make_link("../in", draft) } else { write_file(draft, "b\na\n") }
+    expect run_command("{draft} out").exit_code == 2
+    expect io.read_text("out/.unfinished-shards") == "b\na\n"
+  })
+}
