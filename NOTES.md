@@ -1,8 +1,6 @@
 # Notes
 
 ## Open questions about the spec
-- Should `--replace` take a FILE that's inside DIR/shards? The ticket has everything in there go,
-  and rule 6 says that no run harms the input. The rule wins, so that run is refused.
 - Should `--replace` work on a disk that can't swap two folders in one step, such as NFS? With two
   renames, a kill between them would leave no DIR/shards. Rule 6 wins here too, so that run fails.
 
@@ -20,6 +18,8 @@
 8. After a run with `--replace` succeeds, its shards and its report are, byte for byte, those of the
    same run into a new folder.
 9. Nothing is replaced unless I give `--replace`.
+10. However FILE and DIR are spelled or linked, no run harms my input or writes outside DIR, apart
+    from making DIR.
 
 ## Other rules
 - A record is a line. Records are compared by the first `-k`, ties by the second, and so on. Each
@@ -44,8 +44,11 @@
 - There are always exactly as many shard files as were asked for, though some may be empty. Each has
   its records in the input's order.
 - The input has to be a regular file, since it's read several times.
-- DIR is made if it's missing. A run is refused if another is using DIR, or if DIR/shards is a file
-  or a link. If that's a folder, a run without `--replace` is refused, and told of the option.
+- DIR is made if it's missing, and `work/.` means `work`. A run is refused if another is using DIR,
+  or if DIR/shards is a file or a link. If that's a folder, a run without `--replace` is refused,
+  and told of the option.
+- FILE may be reached through any links. It counts as in a folder if it's there, or if any link on
+  the way to it is. A path that only goes in and comes out again by `..` doesn't count.
 - `--replace` removes all that was in DIR/shards, keeps no copy, and leaves the rest of DIR alone.
   It asks and prints nothing about that. A link in there is removed, and not what it leads to.
 - Unfinished shards are in DIR/.unfinished-shards, and so are replaced ones while they're removed. A

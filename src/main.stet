@@ -5,6 +5,7 @@ import ./boundaries { ShardCount }
 import ./dataset
 import ./orders { Order, SortField }
 import ./report
+import ./routes
 import ./shard_files
 import ./sharding { SampleCount, Settings }
 import ./shortlists
@@ -126,14 +127,13 @@ fn run(input: Path, out: Path, chosen: Settings) -> Text {
   // What's replaced wasn't yet a folder when the run began, or else didn't hold the input.
   claim before io.swap(_, replaced) {
     any is_folder(path) returned false { path.display() == replaced.display() }
-      or any io.is_within(file, folder) returned false {
+      or any routes.is_lost_with(file, folder) returned false {
         file.display() == input.display() and folder.display() == replaced.display()
       }
   }
 
   data = dataset.open(input)
-  draft = shard_files.draft_in(out)
-  if io.exists(draft) and io.is_within(input, draft) {
+  if routes.is_lost_with(input, shard_files.draft_in(out)) {
     fail cli.invalid(
       program,
       "FILE is among a killed run's unfinished shards, which would be removed",
@@ -141,7 +141,7 @@ fn run(input: Path, out: Path, chosen: Settings) -> Text {
   }
 
   finished = shard_files.finished_in(out)
-  if chosen.may_replace and is_folder(finished) and io.is_within(input, finished) {
+  if chosen.may_replace and is_folder(finished) and routes.is_lost_with(input, finished) {
     fail cli.invalid(program, "FILE is in DIR/shards, so --replace would remove it")
   }
 

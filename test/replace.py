@@ -50,6 +50,23 @@ check_refused("part-00 .. --replace", 2, cwd="out/shards")
 with open("shard") as shard:
     check_refused("/dev/stdin out --replace", 2, stdin=shard)
 
+# So is a link among them on the way to the input, even one whose name isn't UTF-8.
+odd = os.fsdecode(b"out/shards/\xff")
+os.symlink("../../small", odd)
+os.symlink(odd, "by-odd")
+for source in [odd, "by-odd"]:
+    check_refused(f"{source} out --replace", 2)
+
+# Any other link is followed, and stays.
+os.symlink("../small", "out/in")
+direct = run("small direct -n 2")
+with open("small") as small:
+    for source in ["in", "/dev/stdin", "shards/../in"]:
+        linked = run(f"{source} . -n 2 --replace", cwd="out", stdin=small)
+        assert (linked.returncode, linked.stdout, linked.stderr) == (0, direct.stdout, b""), linked
+        assert contents("out") == {**contents("direct"), "in": Path("../small")}
+os.remove("out/in")
+
 # A link among them goes, and what it leads to stays. The run may be started from in there.
 os.symlink("../../linked/real", "out/shards/link")
 assert run("../../small .. -n 1 --replace", cwd="out/shards").returncode == 0
