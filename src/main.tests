@@ -1025,3 +1025,62 @@ test "an input with the unfinished shards' name stays, even if it's a link" with
     expect io.read_text("out/.unfinished-shards") == "b\na\n"
   })
 }
+
+fn is_locked(folder: Path) -> Bool {
+  if not io.exists(folder) { return false }
+  _lock = io.lock(folder, 0s) catch io.Error { reason: :busy, .. } { return true }
+  false
+}
+
+// What has DIR's name once it's been taken away.
+type Successor = nothing | killed_run | finished_run | running_run
+
+const successor_command = "in out -n 3 -k 1r"
+
+// Returns the second run, if that goes on beside the first.
+fn make_successor(successor: Successor) -> scenarios.HostProcess? {
+  match successor {
+    :nothing => {}
+    :killed_run => for shard in 0..3 { write_file("out/.unfinished-shards/part-{shard}", "") }
+    :finished_run => expect run_command(successor_command).exit_code == 0
+    :running_run => return scenarios.start_command(successor_command)
+  }
+
+  none
+}
+
+test "a run whose DIR is taken away at any moment says so, and leaves the new one alone"
+    with scenarios {
+  set_time_limit(120s)
+  (is_replacing, is_moved, successor) = (each(false, true), each(false, true), each(Successor.all))
+  operation = each(1..=130)
+  with_input("c\nb\nd\na\n", () => {
+    alone = run_command(successor_command)
+    io.rename("out", "alone")
+    if is_replacing { write_file("out/shards/part-0", "earlier\n") }
+    (run, interruption) = sim.pause_at_file_operation(
+      operation,
+      1m,
+      () => run_command("in out -n 2 --memory 6{if is_replacing { " --replace" } else { "" }}"),
+      _ => {
+        if not is_locked("out") { return none }  // The run hasn't begun to use DIR, or has ended.
+        if is_moved { io.rename("out", "old") } else { io.remove_tree("out") }
+        some((make_successor(successor), files_in("out")))
+      },
+    )
+
+    if operation == 130 { expect interruption is none }  // So no operation was left out.
+    some(some((second, files))) = interruption else return
+    expect run == CommandResult {
+      exit_code: 1,
+      stderr: "even-shards: \"out\" was removed or moved during the run\n",
+    }
+
+    if second is some(other) {
+      expect other.wait_for_exit(1m) == 0 and other.stdout() == alone.stdout
+      expect files_in("out") == files_in("alone")
+    } else {
+      expect files_in("out") == files and io.exists("out") == (successor is not :nothing)
+    }
+  })
+}
