@@ -1,6 +1,7 @@
 import cli
 import io
 import settings
+import system { Disk }
 import ./boundaries { ShardCount }
 import ./dataset
 import ./orders { Order, SortField }
@@ -28,6 +29,27 @@ claim never uses files except [
   shard_files.Writer.finish,
   shortlists.Keeper.of_known,
   shortlists.Keeper.flush,
+]
+
+// A path can come to mean another run's folder. So DIR is opened once, and every change is made
+// through that open folder or a file in it.
+claim before io.Folder.open_or_create(_) { io.Folder.open_or_create never called }
+claim never uses files except [
+  files.read,
+  io.Folder.open_or_create,
+  io.Folder.lock,
+  io.Folder.make_folders,
+  io.Folder.open_to_write,
+  io.Folder.remove,
+  io.Folder.remove_tree,
+  io.Folder.rename_new,
+  io.Folder.swap,
+  io.Folder.sync,
+  io.Folder.sync_all,
+  io.File.write_at,
+  io.File.resize,
+  io.File.close,
+  Disk.reserve,
 ]
 
 claim never uses io.remove_tree except [shard_files.save_with]
