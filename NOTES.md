@@ -20,6 +20,8 @@
 9. Nothing is replaced unless I give `--replace`.
 10. However FILE and DIR are spelled or linked, no run harms my input or writes outside DIR, apart
     from making DIR.
+11. When a run exits with 0, the shards that it put in DIR/shards are its own, whole, and as its
+    report lists them.
 
 ## Other rules
 - A record is a line. Records are compared by the first `-k`, ties by the second, and so on. Each
@@ -47,6 +49,9 @@
 - DIR is made if it's missing, and `work/.` means `work`. A run is refused if another is using DIR,
   or if DIR/shards is a file or a link. If that's a folder, a run without `--replace` is refused,
   and told of the option.
+- If DIR is removed or moved during a run, the run exits with 1 and says so, and never touches a new
+  folder of that name. It may work to its end before it notices. A moved folder keeps its earlier
+  shards, unless it was moved after the last look before the swap. Then it has the whole new ones.
 - FILE may be reached through any links. It counts as in a folder if it's there, or if any link on
   the way to it is. A path that only goes in and comes out again by `..` doesn't count.
 - `--replace` removes all that was in DIR/shards, keeps no copy, and leaves the rest of DIR alone.

@@ -14,15 +14,13 @@ import ./shortlists
 // Files are changed only by these steps, so new code can't replace or remove one unnoticed.
 claim never uses files except [
   files.read,
-  io.make_folders,
-  io.lock,
-  io.remove_tree,
-  io.rename_new,
-  io.swap,
-  io.sync,
-  io.Folder.open_to_edit,
-  io.Folder.sync,
+  io.Folder.open_or_create,
+  io.Folder.lock,
+  io.Folder.make_folders,
   io.Folder.remove_tree,
+  io.Folder.rename_new,
+  io.Folder.swap,
+  io.Folder.sync,
   shard_files.open_files,
   shard_files.Writer.reserve,
   shard_files.Writer.flush,
@@ -34,6 +32,7 @@ claim never uses files except [
 // A path can come to mean another run's folder. So DIR is opened once, and every change is made
 // through that open folder or a file in it.
 claim before io.Folder.open_or_create(_) { io.Folder.open_or_create never called }
+
 claim never uses files except [
   files.read,
   io.Folder.open_or_create,
@@ -52,16 +51,13 @@ claim never uses files except [
   Disk.reserve,
 ]
 
-claim never uses io.remove_tree except [shard_files.save_with]
 claim never uses io.Folder.remove_tree except [shard_files.save_with]
-claim never uses io.remove except [io.remove_tree]
-claim never uses io.remove_folder_if_empty except [io.remove_tree]
-claim never uses io.rename except [io.rename_new]
-claim never uses io.rename_new except [shard_files.save_with]
-claim never uses io.swap except [shard_files.save_with]
+claim never uses io.Folder.remove except [io.Folder.remove_tree, shortlists.Keeper.of_known]
+claim never uses io.Folder.rename_new except [shard_files.save_with]
+claim never uses io.Folder.swap except [shard_files.save_with]
 
 // Nothing is replaced unless the command line has --replace.
-claim before io.swap(_, _) {
+claim before io.Folder.swap(_, _, _) {
   any cli.read<Options>(_, _, _, _, _) returned options { options.replace }
 }
 
@@ -147,10 +143,12 @@ fn is_folder(path: Path) -> Bool { io.exists(path) and io.stat_no_follow(path)?.
 // Makes the shards, and returns the report.
 fn run(input: Path, out: Path, chosen: Settings) -> Text {
   // What's replaced wasn't yet a folder when the run began, or else didn't hold the input.
-  claim before io.swap(_, replaced) {
-    any is_folder(path) returned false { path.display() == replaced.display() }
+  claim before io.Folder.open_or_create(opened) { opened.display() == out.display() }
+  claim before io.Folder.swap(_, _, _) {
+    any is_folder(path) returned false { path.display() == shard_files.finished_in(out).display() }
       or any routes.is_lost_with(file, folder) returned false {
-        file.display() == input.display() and folder.display() == replaced.display()
+        file.display() == input.display()
+          and folder.display() == shard_files.finished_in(out).display()
       }
   }
 
@@ -178,7 +176,7 @@ fn main() -> u8 {
     return match failure {
       cli.Error(e) => cli.report(e)
       io.Error(e) => io.report(1, "even-shards: {e}")
-      shard_files.ReplaceError(e) => io.report(1, "even-shards: {e}")
+      shard_files.SaveError(e) => io.report(1, "even-shards: {e}")
     }
   }
 

@@ -29,6 +29,12 @@ pub fn is_lost_with(file: Path, doomed: Path) -> Bool {
     or steps_to(file).any(step => step.link is not none and io.is_within(step.folder, doomed))
 }
 
+// A path that leads where this one does, and still will once `doomed` has been removed.
+pub fn avoiding(path: Path, doomed: Path) -> Path {
+  goes_through = steps_to(path).any(step => io.is_within(step.folder, doomed))
+  if goes_through { system.any_path(io.real_path(path)) } else { path }
+}
+
 // The paths here are made from links' targets, and are only ever looked at.
 fn steps_to(path: Path) -> List<Step> {
   var steps = List<Step>(), ahead = names_in(path.display()), folder = "."

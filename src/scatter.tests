@@ -8,7 +8,8 @@ with Fs, Disk, FileInfo, FileControl = FakeDisk.new(), Process = FakeProcess.new
 fn plan_halves(data: Dataset) -> Plan {
   var rng = random.new(1)
   goals = [boundaries.goal(data.total_bytes, 2, 1, 0)]
-  job = search.Job { data, order: Order {}, goals, folder: "." }
+  folder = io.Folder.open_to_edit(".")
+  job = search.Job { data, order: Order {}, goals, folder }
   search.refine(job, search.first_survey(job, [], [], edit rng), edit rng)
 }
 

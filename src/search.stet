@@ -3,6 +3,7 @@
 // It always ends. A gap in which a boundary missed has a mark, whose key is counted in the next
 // round, so the gap loses at least that key. (A very long key may take three rounds, as more of it
 // is counted in each.) In practice a gap shrinks some twentyfold.
+import io
 import random { Rng }
 import ./boundaries { Cut, Goal }
 import ./dataset { Dataset }
@@ -31,7 +32,7 @@ pub type Plan {
   }
 
 // What every round works from. Its temporary files go in `folder`.
-pub data Job { data: read Dataset, order: Order, goals: [Goal], folder: Path }
+pub data Job { data: read Dataset, order: Order, goals: [Goal], folder: read io.Folder }
 
 // What a counting pass found, and what it set aside for the next.
 pub data Counted { survey: Survey, shortlist: Shortlist? }

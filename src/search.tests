@@ -9,7 +9,8 @@ fn plan_for(text: Str, shards: Int, tolerance: Int) -> Plan {
   data = dataset.open("in")
   goals = List.filled_by(shards - 1, i => boundaries.goal(text.size, shards, i + 1, tolerance))
   var rng = random.new(1)
-  job = Job { data, order: Order {}, goals, folder: "." }
+  folder = io.Folder.open_to_edit(".")
+  job = Job { data, order: Order {}, goals, folder }
   refine(job, first_survey(job, [], [], edit rng), edit rng)
 }
 
@@ -34,7 +35,8 @@ test "only the gaps in which a boundary missed are sampled again" {
   data = dataset.open("in")
   var rng = random.new(1)
   goals = [Goal { target: 5, low: 4, high: 6 }, Goal { target: 12, low: 11, high: 13 }]
-  job = Job { data, order: Order {}, goals, folder: "." }
+  folder = io.Folder.open_to_edit(".")
+  job = Job { data, order: Order {}, goals, folder }
   counted = first_survey(job, [splitters.held("d".bytes)], [], edit rng)
   survey = counted.survey
 

@@ -2,11 +2,13 @@
 // all.
 part proofs/buffers
 
+import file_details
 import io
 import system { Disk }
 import unix { Process }
 import cpu/simd512
 import ./boundaries { ShardCount }
+import ./routes
 
 // Larger buffers than this fall out of the processor's cache, and save very little in writes.
 const max_buffer_bytes = 32 * 1024
@@ -18,11 +20,12 @@ const max_reopened_buffer_bytes = 256 * 1024
 const spare_files = 8
 
 const draft_name = ".unfinished-shards"
+const finished_name = "shards"
 
 pub data ShardSize { records: Size = 0, bytes: Size = 0 }
 
 pub type Writer {
-  folder: Path,
+  pub readonly folder: io.Folder,  // The draft, which stays the same folder whatever is renamed.
   buffer_bytes: Size,
   buffers: List<u8>,  // Each shard's buffer in turn.
   shards: List<Shard>,
@@ -68,23 +71,28 @@ data Shard { next: Size, end: Size, records: Int = 0, written: Size = 0 }
 // The names are all of one width, so that a shell lists them in order.
 pub fn name_of(shard: Size, shards: Size) -> Text { "part-{shard.zero_pad("{shards - 1}".size)}" }
 
-// Why earlier shards weren't replaced, or not fully.
-pub type ReplaceError = not_asked(io.Error) | cant_swap(io.Error) | not_removed(io.Error)
+// Why a save failed, where a file's error wouldn't say enough.
+pub type SaveError =
+  | not_asked(io.Error)
+  | cant_swap(io.Error)
+  | not_removed(io.Error)
+  | moved(folder: Text)
 
-pub ReplaceError is Shown {
+pub SaveError is Shown {
   fn text(self) -> LogLine {
     match self {
       :not_asked(e) => "{e}, and --replace would replace it"
       :cant_swap(e) => "the earlier shards stay, since this disk can't swap two folders: {e}"
       :not_removed(e) => "the shards are finished, but the earlier ones weren't all removed: {e}"
+      :moved(folder) => "{quoted_line(folder)} was removed or moved during the run"
     }
   }
 }
 
-// Makes `parent`/shards from what `fill` writes. The buffers take at most `memory_bytes` in all.
+// Makes `path`/shards from what `fill` writes. The buffers take at most `memory_bytes` in all.
 // An earlier folder of that name stays as it is until the new one is finished.
 pub fn save_with<T: Owned, E>(
-  parent: Path,
+  path: Path,
   shards: ShardCount,
   memory_bytes: Int,
   may_replace: Bool = false,
@@ -93,101 +101,157 @@ pub fn save_with<T: Owned, E>(
   require memory_bytes >= shards
 
   // The shards get their name only once they're all written and synced.
-  claim before io.rename_new(_, _) { Writer.finish returned _ }
-  claim before io.swap(_, _) { Writer.finish returned _ }
-  claim if succeeds { io.rename_new returned _ or io.swap returned true }
+  claim before io.Folder.rename_new(_, _, _) { Writer.finish returned _ }
+  claim before io.Folder.swap(_, _, _) { Writer.finish returned _ }
+  claim if succeeds {
+    io.Folder.rename_new returned _ or io.Folder.swap returned true
+  }
 
   // Only a folder is swapped out, and only if that was asked for.
-  claim before io.swap(from, to) {
+  claim before io.Folder.swap(folder, from, to) {
     may_replace
-      and io.lock returned _
-      and from.display() == draft_in(parent).display()
-      and to.display() == finished_in(parent).display()
-      and last io.stat_no_follow(seen) returned some(earlier)
-      and seen.display() == to.display()
+      and is_locked(folder)
+      and from == draft_name
+      and to == finished_name
+      and last io.Folder.stat(seen_in, seen) returned some(earlier)
+      and identical(seen_in, folder)
+      and seen == to
       and earlier.kind is :folder
   }
 
   // Earlier shards are removed only once the swap is synced, and always if the save succeeds.
-  claim before io.Folder.sync(_, _) { io.swap returned true }
-  claim before io.Folder.remove_tree(_, _) { io.Folder.sync returned _ }
-  claim before io.remove_tree(_) { io.swap never returned true }
+  claim before io.Folder.remove_tree(_, _) {
+    io.Folder.swap never returned true
+      or after io.Folder.swap(_, _, _) returned true { io.Folder.sync returned _ }
+  }
+
   claim if succeeds {
-    io.swap never returned true or io.Folder.remove_tree returned _
+    after io.Folder.swap(_, _, _) returned true { io.Folder.remove_tree returned _ }
   }
 
-  // It removes nothing but the draft, and that only while no other run is using the folder.
-  claim before io.remove_tree(path) {
-    path.display() == draft_in(parent).display() and io.lock returned _
+  // It renames and removes only in the folder that it has locked, and removes just the draft.
+  claim before io.Folder.open_or_create(opened) { opened.display() == path.display() }
+  claim before io.Folder.rename_new(folder, _, _) { is_locked(folder) }
+  claim before io.Folder.remove_tree(folder, name) { name == draft_name and is_locked(folder) }
+
+  // The shards are found whole and in their place before they're named, and again afterward.
+  claim before io.Folder.rename_new(_, _, _) { is_checked() }
+  claim before io.Folder.swap(_, _, _) { is_checked() }
+  claim if succeeds {
+    after io.Folder.rename_new(_, _, _) returned _ { is_checked() }
   }
 
-  claim before io.Folder.open_to_edit(path) { path.display() == parent.display() }
-  claim before io.Folder.remove_tree(_, name) { name == draft_name and io.lock returned _ }
+  claim if succeeds {
+    after io.Folder.swap(_, _, _) returned true { is_checked() }
+  }
 
-  draft = draft_in(parent)
-  io.make_folders(parent)
-  _lock = io.lock("{parent}/", 0s)
+  parent = io.Folder.open_or_create(path)
+  _lock = parent.lock(0s)
+  var place = path
+  if needs_replacing(parent, may_replace) {
+    parent.sync()  // A killed run may have swapped out its draft, and not yet synced that.
+    place = routes.avoiding(path, finished_in(path))
+  }
 
-  // A killed run may have left a draft, even one that it had swapped out and not yet synced.
-  if needs_replacing(finished_in(parent), may_replace) { io.sync(parent) }
-  io.remove_tree(draft)
-
-  (filled, swapped_in) = {
-    var writer = Writer(draft, shards, memory_bytes)
-    written = fill(edit writer)
-    writer.finish()
-    (written, publish(parent, may_replace))
-  } catch failure {
-    // The first failure is the one to report, and the next run removes whatever is left.
-    io.remove_tree(draft) catch _ {}
+  filled = save_in(parent, place, shards, memory_bytes, may_replace, fill) catch failure {
+    // If the folder has gone, that's the cause. "." leads even to one that has been removed.
+    check_in_place(parent, place)
+    if file_details.metadata_of(parent).links == 0 { fail SaveError.moved(parent.name) }
     fail failure
   }
 
-  // The draft is now the earlier shards. Until the sync, a power loss could bring back their name.
-  if swapped_in is some(folder) {
-    {
-      folder.sync()
-      folder.remove_tree(draft_name)
-    } catch e {
-      fail ReplaceError.not_removed(e)
-    }
-  }
-
+  check_in_place(parent, place)
   filled
 }
 
+// `parent` is locked, and should stay at `place`.
+fn save_in<T: Owned, E>(
+  parent: io.Folder,
+  place: Path,
+  shards: ShardCount,
+  memory_bytes: Int,
+  may_replace: Bool,
+  fill: fn(edit Writer) -> T fails E | io.Error,
+) -> T {
+  require memory_bytes >= shards
+
+  parent.remove_tree(draft_name)  // A killed run may have left one.
+  (finished, filled, is_swapped) = {
+    var writer = Writer(parent, shards, memory_bytes)
+    written = fill(edit writer)
+    writer.finish()
+    writer.check_named(parent, draft_name)
+    check_in_place(parent, place)
+    (writer, written, publish(parent, may_replace))
+  } catch failure {
+    // The first failure is the one to report, and the next run removes whatever is left.
+    parent.remove_tree(draft_name) catch _ {}
+    fail failure
+  }
+
+  if is_swapped { remove_earlier(parent) }
+  finished.check_named(parent, finished_name)
+  filled
+}
+
+// Whether this is the very folder that the save opened and locked.
+spec fn is_locked(folder: io.Folder) -> Bool {
+  any io.Folder.open_or_create(_) returned opened { identical(opened, folder) }
+    and any io.Folder.lock(locked, _, is_shared) returned _ {
+      identical(locked, folder) and not is_shared
+    }
+}
+
+spec fn is_checked() -> Bool { Writer.check_named returned _ and check_in_place returned _ }
+
+fn check_in_place(folder: io.Folder, place: Path) {
+  is_there =
+    folder.stat() is some(own) and io.stat(place) is some(found) and found.is_same_file(own)
+  if not is_there { fail SaveError.moved(folder.name) }
+}
+
 // Whether there's an earlier folder to replace. Fails if the name is taken and has to stay so.
-fn needs_replacing(finished: Path, may_replace: Bool) -> Bool {
-  earlier = io.stat_no_follow(finished) else return false
-  if earlier.kind is not :folder { fail io.error(finished, :exists) }
-  if not may_replace { fail ReplaceError.not_asked(io.error(finished, :exists)) }
+fn needs_replacing(parent: io.Folder, may_replace: Bool) -> Bool {
+  earlier = parent.stat(finished_name) else return false
+  if earlier.kind is not :folder { fail parent.error(finished_name, :exists) }
+  if not may_replace {
+    fail SaveError.not_asked(parent.error(finished_name, :exists))
+  }
+
   true
 }
 
 // Gives the draft its name in one step, after another look at what has it, since a run can take
-// minutes. If that was a swap, it isn't synced yet, and this returns `parent` open: its path may
-// have led through the earlier folder.
-fn publish(parent: Path, may_replace: Bool) -> io.Folder? {
-  (draft, finished) = (draft_in(parent), finished_in(parent))
-  if not needs_replacing(finished, may_replace) {
-    io.rename_new(draft, finished)
-    return none
+// minutes. Returns whether that was a swap, which isn't synced yet.
+fn publish(parent: io.Folder, may_replace: Bool) -> Bool {
+  if not needs_replacing(parent, may_replace) {
+    parent.rename_new(draft_name, finished_name)
+    return false
   }
 
-  folder = io.Folder.open_to_edit(parent)
-  if not io.swap(draft, finished, durable: false) {
-    fail ReplaceError.cant_swap(io.error(finished, :unsupported))
+  if not parent.swap(draft_name, finished_name, durable: false) {
+    fail SaveError.cant_swap(parent.error(finished_name, :unsupported))
   }
 
-  folder
+  true
 }
 
-pub fn finished_in(parent: Path) -> Path { "{parent}/shards" }
+// The draft is now the earlier shards. Until the sync, a power loss could bring back their name.
+fn remove_earlier(parent: io.Folder) {
+  {
+    parent.sync()
+    parent.remove_tree(draft_name)
+  } catch e {
+    fail SaveError.not_removed(e)
+  }
+}
+
+pub fn finished_in(parent: Path) -> Path { "{parent}/{finished_name}" }
 
 // The folder that holds unfinished or replaced shards. Anything in it is removed by the next run.
 pub fn draft_in(parent: Path) -> Path { "{parent}/{draft_name}" }
 
-fn Writer.new(folder: Path, shards: ShardCount, memory_bytes: Int) -> Writer {
+fn Writer.new(parent: io.Folder, shards: ShardCount, memory_bytes: Int) -> Writer {
   require memory_bytes >= shards
   claim if succeeds { result.buffers.size <= memory_bytes }
   claim if succeeds {
@@ -195,7 +259,8 @@ fn Writer.new(folder: Path, shards: ShardCount, memory_bytes: Int) -> Writer {
       and every shard in 0..shards { result.contents(shard) == [] and result.records(shard) == 0 }
   }
 
-  io.make_folders(folder, durable: false)
+  parent.make_folders(draft_name, durable: false)
+  folder = parent.subfolder(draft_name)
   files = open_files(folder, shards)
   most = if files.size == shards { max_buffer_bytes } else { max_reopened_buffer_bytes }
   buffer_bytes = min(memory_bytes / shards, most)
@@ -212,11 +277,11 @@ fn Writer.new(folder: Path, shards: ShardCount, memory_bytes: Int) -> Writer {
   }
 }
 
-fn open_files(folder: Path, shards: ShardCount) -> List<io.File> {
+fn open_files(folder: io.Folder, shards: ShardCount) -> List<io.File> {
   var files = List<io.File>()
   for shard in 0..min(shards, open_file_limit() / 2 - spare_files) {
-    file = io.open_to_write(
-      "{folder}/{name_of(shard, shards)}",
+    file = folder.open_to_write(
+      name_of(shard, shards),
       durable: false,
     ) catch io.Error { reason: :too_many, .. } {
       files.truncate(max(files.size - spare_files, 0))
@@ -392,7 +457,7 @@ fn Writer.flush(edit self, shard: Size) {
   if @files.get(shard) is some(file) {
     file.write_at(written, @buffers[start..next])
   } else {
-    file = io.open_to_write(@path_of(shard), create: written == 0, durable: false)
+    file = @folder.open_to_write(@name_of(shard), create: written == 0, durable: false)
     file.write_at(written, @buffers[start..next])
     file.close()
   }
@@ -416,10 +481,10 @@ pub fn Writer.sizes(self) -> List<ShardSize> {
 
 fn Writer.finish(edit self) {
   claim if succeeds {
-    any io.sync_all(paths) returned _ { paths.size == old @shards.size + 1 }
+    any io.Folder.sync_all(_, names) returned _ { names.size == old @shards.size + 1 }
   }
 
-  claim before Writer.flush(_, _) { io.sync_all never called }
+  claim before Writer.flush(_, _) { io.Folder.sync_all never called }
   claim if succeeds {
     @count() == (old self).count()
       and every shard in 0..@count() { @sent[shard] == (old self).contents(shard) }
@@ -434,15 +499,26 @@ fn Writer.finish(edit self) {
   while @files.pop() is some(file) {
     shard = @files.size
 
-    // An open file takes writes even after someone has removed it.
-    if not io.exists(@path_of(shard)) { fail file.error(:missing) }
-
     // Beside a divided key, a little too much may have been reserved.
     if file.size() > @shards[shard].written { file.resize(@shards[shard].written) }
     file.close()
   }
 
-  io.sync_all(List.filled_by(@shards.size, shard => @path_of(shard)) + [@folder])
+  @folder.sync_all(List.filled_by(@shards.size, shard => @name_of(shard)) + [""])
 }
 
-fn Writer.path_of(self, shard: Size) -> Path { "{@folder}/{name_of(shard, @shards.size)}" }
+// Fails unless this writer's folder has this name in `parent`, and has all of every shard. What's
+// open takes writes even after someone has removed it.
+fn Writer.check_named(self, parent: io.Folder, name: Str) {
+  (some(own), some(found)) =
+    (@folder.stat(), parent.stat(name)) else fail parent.error(name, :missing)
+  if not found.is_same_file(own) { fail parent.error(name, :changed) }
+
+  for number, shard in @shards {
+    path = "{name}/{@name_of(number)}"
+    file = @folder.stat(@name_of(number)) else fail parent.error(path, :missing)
+    if file.size != shard.written { fail parent.error(path, :changed) }
+  }
+}
+
+fn Writer.name_of(self, shard: Size) -> Text { name_of(shard, @shards.size) }

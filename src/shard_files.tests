@@ -42,7 +42,7 @@ fn save_one(record: Str, may_replace: Bool = false) {
 
 test "earlier shards are never replaced unasked" {
   save_one("old\n")
-  expect save_one("new\n") fails ReplaceError.not_asked(io.Error { reason: :exists, .. })
+  expect save_one("new\n") fails SaveError.not_asked(io.Error { reason: :exists, .. })
   expect io.read_text("out/shards/part-0") == "old\n"
 }
 
@@ -72,7 +72,7 @@ test "a full disk leaves the earlier shards" {
 test "a disk that can't swap folders leaves the earlier shards" {
   Fs.supports_swaps = false
   save_one("old\n", may_replace: true)
-  expect save_one("new\n", may_replace: true) fails ReplaceError.cant_swap(_)
+  expect save_one("new\n", may_replace: true) fails SaveError.cant_swap(_)
   expect_only_shard("old\n")
 }
 
@@ -80,7 +80,7 @@ test "a save fails if it leaves some of the earlier folder, and the next one rem
   save_one("old\n")
   Fs.files["out/shards/sorted/part-0"] = "old\n".bytes
   file_details.chmod("out/shards/sorted", 0o555)
-  expect save_one("new\n", may_replace: true) fails ReplaceError.not_removed(_)
+  expect save_one("new\n", may_replace: true) fails SaveError.not_removed(_)
   expect io.read_text("out/shards/part-0") == "new\n"
 
   file_details.chmod("{draft_in("out")}/sorted", 0o755)
@@ -165,4 +165,40 @@ test "a shard that's removed meanwhile fails the run" {
     writer.add(0, "abc\n")
     io.remove("{draft_in("out")}/part-0")
   }) fails io.Error { reason: :missing, .. }
+}
+
+test "a shard or a draft that's exchanged meanwhile fails the run" {
+  expect save_with("out", 3, 3, (edit writer) => {
+    for shard in 0..3 { writer.add(shard, "abc\n") }
+    if each(false, true) {
+      io.save("{draft_in("out")}/part-{each(0..3)}", "another file\n")
+    } else {
+      io.rename(draft_in("out"), "elsewhere")
+      io.make_folders(draft_in("out"))
+    }
+  }) fails io.Error { reason: :changed, .. }
+
+  expect io.list_names("out").is_empty()
+}
+
+test "a link that led to the folder is watched as its name is" {
+  save_one("old\n")
+  file_details.make_symlink("out", "link")
+  expect save_with("link", 1, 4, may_replace: true, (edit writer) => {
+    writer.add(0, "new\n")
+    io.remove("link")
+    if each(false, true) { io.make_folders("link") }
+  }) fails SaveError.moved("link")
+
+  expect_only_shard("old\n")
+}
+
+test "a folder that's moved and put back gets its shards" {
+  save_with("out", 3, 3, (edit writer) => {
+    io.rename("out", "away")
+    writer.add(2, "abc\n")
+    io.rename("away", "out")
+  })
+
+  expect io.read_text("out/shards/part-2") == "abc\n"
 }

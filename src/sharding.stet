@@ -1,4 +1,5 @@
 // One whole run: sample, refine and scatter.
+import io
 import random
 import ./baselines
 import ./boundaries { ShardCount, Tolerance }
@@ -32,13 +33,13 @@ pub fn run(data: Dataset, out: Path, settings: Settings) -> Outcome {
 
   // The search is inside the save, so that an output that can't be used is noticed first.
   shard_files.save_with(out, shards, memory_bytes, may_replace, (edit writer) => {
-    (compared, plan) = find_boundaries(data, shard_files.draft_in(out), settings)
+    (compared, plan) = find_boundaries(data, writer.folder, settings)
     _ = scatter.scatter(data, settings.order, plan, edit writer)
     Outcome { baselines: compared, plan, shards: writer.sizes() }
   })
 }
 
-fn find_boundaries(data: Dataset, folder: Path, settings: Settings) -> (Baselines, Plan) {
+fn find_boundaries(data: Dataset, folder: io.Folder, settings: Settings) -> (Baselines, Plan) {
   claim if succeeds {
     result.1.goals.size == settings.shards - 1 and every i, goal in result.1.goals {
       goal == boundaries.goal(data.total_bytes, settings.shards, i + 1, settings.tolerance)

@@ -4,7 +4,6 @@
 // The first pass can only guess at them. It starts with every gap, and drops each as the counts so
 // far put it too far from any target. A wrong guess only costs time: a shortlist isn't used unless
 // it has every record of every missed gap.
-import file_changes
 import io
 import ./boundaries { Goal, Span }
 import ./columns { Column, max_batch }
@@ -18,6 +17,9 @@ const least_saving = 3
 const doubt = 4.25
 
 const buffer_bytes = 64 * 1024
+
+// A shortlist has this name only for a moment, as it's made.
+const file_name = "shortlist"
 
 // It has all of the records of these spans, in the input's order, and some others.
 pub type Shortlist { records: Dataset, complete: List<Span> }
@@ -54,17 +56,23 @@ pub type Keeper {
 // Keeps these stretches, which have `bytes` in all. It's none if that wouldn't pay.
 pub fn Keeper.of_known(
   data: Dataset,
-  folder: Path,
+  folder: io.Folder,
   slots: Size,
   take stretches: List<Stretch>,
   bytes: Size,
 ) -> Keeper? {
   if bytes > data.total_bytes / least_saving or data.total_bytes <= data.block_bytes { return none }
 
-  // Another failure may leave the file with a name, and it mustn't end up among the shards.
-  file = file_changes.create_unnamed(folder) catch io.Error { reason: :too_many, .. } {
+  file = folder.open_to_write(
+    file_name,
+    mode: 0o600,
+    durable: false,
+  ) catch io.Error { reason: :too_many, .. } {
     return none
   }
+
+  // If this fails, so does the run, since the file mustn't end up among the shards.
+  folder.remove(file_name, durable: false)
 
   var keeper = Keeper {
     file,
@@ -80,7 +88,7 @@ pub fn Keeper.of_known(
 // Keeps those of these stretches that seem likely to have a target.
 pub fn Keeper.guessing(
   data: Dataset,
-  folder: Path,
+  folder: io.Folder,
   slots: Size,
   take stretches: List<Stretch>,
   goals: [Goal],

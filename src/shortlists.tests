@@ -35,8 +35,9 @@ fn make_input(order: Order, seed: Int) {
   }
 
   io.save("in", text)
-  io.make_folders("temp")
 }
+
+fn temp() -> io.Folder { io.Folder.open_or_create("temp") }
 
 fn goals_of(data: Dataset) -> List<Goal> {
   [1, 2].map(number => boundaries.goal(data.total_bytes, 3, number, 0))
@@ -51,7 +52,7 @@ fn first_round(job: Job, edit rng: random.Rng) -> search.Counted {
 }
 
 // A file of one block gets no shortlist, so with that every round reads all of the input.
-fn plan_with(block_bytes: Size, folder: Path) -> Plan {
+fn plan_with(block_bytes: Size, folder: io.Folder) -> Plan {
   data = dataset.open("in", block_bytes)
   goals = goals_of(data)
   job = Job { data, order: orders.Order {}, goals, folder }
@@ -59,26 +60,27 @@ fn plan_with(block_bytes: Size, folder: Path) -> Plan {
   search.refine(job, first_round(job, edit rng), edit rng)
 }
 
-fn check_same_plan(folder: Path) {
+fn check_same_plan(folder: io.Folder) {
   (quick, plain) = (plan_with(128, folder), plan_with(1 << 20, folder))
   expect quick.rounds.size > 1 and quick.rounds == plain.rounds
   expect quick.survey.keys == plain.survey.keys and quick.survey.spans == plain.survey.spans
-  expect io.list_names("temp").is_empty()
+  expect folder.list_names().is_empty()
 }
 
 test "shortlists change no round, whatever the input's order" (order: Order, seed: u16) {
   set_time_limit(120s)
   make_input(order, seed)
-  check_same_plan("temp")
+  check_same_plan(temp())
 }
 
 test "the search does without a shortlist that can't be made or written" {
   make_input(:shuffled, 1)
   data = dataset.open("in", 128)
+  folder = temp()
   Disk.open.answer_next(:failed(:too_many))
-  expect Keeper.of_known(data, "temp", 1, [], 0) is none
+  expect Keeper.of_known(data, folder, 1, [], 0) is none
   Fs.free_bytes = 100
-  check_same_plan("temp")
+  check_same_plan(folder)
 }
 
 test "a shortlist has the missed gaps of a shuffled input, and is refused if it lacks one" {
@@ -88,7 +90,7 @@ test "a shortlist has the missed gaps of a shuffled input, and is refused if it 
   goals = goals_of(data)
   var rng = random.new(1)
   search.Counted { survey, shortlist } =
-    first_round(Job { data, order: orders.Order {}, goals, folder: "temp" }, edit rng)
+    first_round(Job { data, order: orders.Order {}, goals, folder: temp() }, edit rng)
 
   gaps = goals
     .map(goal => survey.spans[survey.slot_at(goal.target)])
@@ -123,10 +125,10 @@ test "a search that comes to long keys goes back from its shortlist to the input
   }
 
   io.save("in", text)
-  io.make_folders("temp")
   data = dataset.open("in", 4096)
   goals = [boundaries.goal(data.total_bytes, 100, 35, 0)]
-  job = Job { data, order: orders.Order {}, goals, folder: "temp" }
+  folder = temp()
+  job = Job { data, order: orders.Order {}, goals, folder }
   var rng = random.new(1)
   first = first_round(job, edit rng)
   expect first.shortlist is not none
@@ -140,11 +142,10 @@ test "a search that comes to long keys goes back from its shortlist to the input
 test "a pass that meets a long sort key makes no shortlist" {
   size = each(2047, 2048)
   io.save("in", "{"a".repeat(size)}\n" + "z\n".repeat(5000))
-  io.make_folders("temp")
   data = dataset.open("in", 4096)
   order = order_of("1r")
   var rng = random.new(1)
-  var keeper = Keeper.of_known(data, "temp", 3, [Stretch { first: 2, end: 3 }], size + 1)
+  var keeper = Keeper.of_known(data, temp(), 3, [Stretch { first: 2, end: 3 }], size + 1)
   key = splitters.of_sort_key(SortKey(order, "z"), 0)
   proposal = surveys.Proposal { keys: [key], mark_spacings: [none, none] }
   survey = surveys.count(data, order, proposal, edit keeper, edit rng)

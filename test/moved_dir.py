@@ -16,11 +16,10 @@ def few_files():
     resource.setrlimit(resource.RLIMIT_NOFILE, (64, 64))
 
 
-def stopped_run(arguments):
+def stopped_run(arguments, cwd="."):
     """Starts a run, and stops it once it has made its first shard's file."""
-    child = subprocess.Popen(
-        [PROGRAM, *arguments.split()], stdout=subprocess.PIPE, stderr=subprocess.PIPE, preexec_fn=few_files
-    )
+    command = [PROGRAM, *arguments.split()]
+    child = subprocess.Popen(command, cwd=cwd, stdout=subprocess.PIPE, stderr=subprocess.PIPE, preexec_fn=few_files)
     while not any(Path("out/.unfinished-shards").glob("part-*")):
         assert child.poll() is None
         time.sleep(0.001)
@@ -69,3 +68,9 @@ for shards, option, is_moved in [(4, "", False), (100, "", True), (100, "--repla
     if is_moved:
         assert contents("old") == ({"shards": True, "shards/part-0": b"earlier\n"} if option else {})
         shutil.rmtree("old")
+
+# DIR may be the working folder, which "." still leads to once it's removed.
+Path("out").mkdir()
+first = stopped_run("../in . -k 1n", cwd="out")
+shutil.rmtree("out")
+assert finish(first) == (1, b"", b'even-shards: "." was removed or moved during the run\n')
