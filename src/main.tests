@@ -1084,3 +1084,21 @@ test "a run whose DIR is taken away at any moment says so, and leaves the new on
     }
   })
 }
+
+const write_protected = "\"out/shards\" is write-protected, so it isn't replaced"
+const by_hand = "; remove \"out/.unfinished-shards\" by hand"
+
+test "write-protected shards aren't replaced" with scenarios {
+  with_earlier_shards(() => {
+    file_details.chmod("out/shards", 0o555)
+    expect_refusal(replacing, 1, write_protected)
+  })
+}
+
+test "unfinished shards that can't be removed are left to the user" with scenarios {
+  with_input("a\n", () => {
+    write_file("out/.unfinished-shards/part-0", "a\n")
+    file_details.chmod("out/.unfinished-shards", 0o555)
+    expect_refusal("in out", 1, "\"out/.unfinished-shards\": access is denied{by_hand}")
+  })
+}
