@@ -1102,3 +1102,44 @@ test "unfinished shards that can't be removed are left to the user" with scenari
     expect_refusal("in out", 1, "\"out/.unfinished-shards\": access is denied{by_hand}")
   })
 }
+
+test "whoever runs it, --replace goes by whether the owner may write DIR/shards" with scenarios {
+  (owner, others) = (each(0..8), each(0o00, 0o55, 0o77))
+  is_root = each(false, true)
+  with_earlier_shards(() => {
+    write_file("out/.unfinished-shards/part-0", "left over\n")
+    file_details.chmod("out/shards", owner * 0o100 + others)
+    scenarios.main_host().edit_disk(disk => { disk.ignores_modes = is_root })
+    if owner is 0 | 1 | 4 | 5 { return expect_refusal(replacing, 1, write_protected) }
+
+    run = run_command(replacing)
+    expect shards_in("out", 2) == ["b\na\n".bytes, "c\nd\n".bytes]
+    if is_root or owner == 7 {
+      expect run.exit_code == 0 and not io.exists("out/.unfinished-shards")
+    } else {
+      expect run.exit_code == 1 and run.stderr.ends_with("{by_hand}\n")
+    }
+  })
+}
+
+test "a run says to remove the unfinished shards by hand exactly if it leaves them" with scenarios {
+  set_time_limit(120s)
+  (first, more) = (each(0..=40), each(0, 100))  // The disk fails once, or from then on.
+  with_earlier_shards(() => {
+    write_file("out/.unfinished-shards/part-0", "left over\n")
+    io.sync_tree("out")
+    is_stopped_early = each(false, true)
+    scenarios.main_host().edit_disk(disk => {
+      disk.failing_changes = [first] + List.filled(more, 0)
+      if is_stopped_early { disk.max_file_size = 1 }
+    })
+
+    run = run_command(replacing)
+
+    // So no change was left out.
+    if first == 40 { expect (run.exit_code == 0) != is_stopped_early }
+    has_begun = not run.stderr.starts_with("even-shards: \"out\":")
+    expect run.stderr.ends_with("{by_hand}\n")
+      == (has_begun and io.exists("out/.unfinished-shards"))
+  })
+}
