@@ -56,9 +56,11 @@
   the way to it is. A path that only goes in and comes out again by `..` doesn't count.
 - `--replace` removes all that was in DIR/shards, keeps no copy, and leaves the rest of DIR alone.
   It asks and prints nothing about that. A link in there is removed, and not what it leads to.
+- `--replace` goes by the owner's write bit on the folder DIR/shards alone, and not by the modes of
+  what's in it. It looks at the start, and again just before the swap.
 - Unfinished shards are in DIR/.unfinished-shards, and so are replaced ones while they're removed. A
   killed run leaves that folder, and the next run that goes ahead removes it. A run is refused if
-  its input is in there.
+  its input is in there. Whenever a run can't remove it, its message says to do that by hand.
 - While it searches, a run may keep up to half of the input's bytes in unnamed files on DIR's disk.
   They're gone before the shards are written, and it does without them if they don't fit.
 - A shard's buffer is an equal share of `--memory`, up to 32 KiB, or 256 KiB if there are too many

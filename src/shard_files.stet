@@ -22,6 +22,9 @@ const spare_files = 8
 const draft_name = ".unfinished-shards"
 const finished_name = "shards"
 
+// The bit of a mode that lets the owner write.
+const owner_write = 0o200
+
 pub data ShardSize { records: Size = 0, bytes: Size = 0 }
 
 pub type Writer {
@@ -74,29 +77,33 @@ pub fn name_of(shard: Size, shards: Size) -> Text { "part-{shard.zero_pad("{shar
 // Why a save failed, where a file's error wouldn't say enough.
 pub type SaveError =
   | not_asked(io.Error)
+  | write_protected(folder: Text)
   | cant_swap(io.Error)
   | not_removed(io.Error)
   | moved(folder: Text)
+  | draft_left(cause: LogLine, draft: Text)
 
 pub SaveError is Shown {
   fn text(self) -> LogLine {
     match self {
       :not_asked(e) => "{e}, and --replace would replace it"
+      :write_protected(folder) => "{quoted_line(folder)} is write-protected, so it isn't replaced"
       :cant_swap(e) => "the earlier shards stay, since this disk can't swap two folders: {e}"
       :not_removed(e) => "the shards are finished, but the earlier ones weren't all removed: {e}"
       :moved(folder) => "{quoted_line(folder)} was removed or moved during the run"
+      :draft_left(cause, draft) => "{cause}; remove {quoted_line(draft)} by hand"
     }
   }
 }
 
 // Makes `path`/shards from what `fill` writes. The buffers take at most `memory_bytes` in all.
 // An earlier folder of that name stays as it is until the new one is finished.
-pub fn save_with<T: Owned, E>(
+pub fn save_with<T: Owned>(
   path: Path,
   shards: ShardCount,
   memory_bytes: Int,
   may_replace: Bool = false,
-  fill: fn(edit Writer) -> T fails E | io.Error,
+  fill: fn(edit Writer) -> T fails io.Error,
 ) -> T {
   require memory_bytes >= shards
 
@@ -107,16 +114,17 @@ pub fn save_with<T: Owned, E>(
     io.Folder.rename_new returned _ or io.Folder.swap returned true
   }
 
-  // Only a folder is swapped out, and only if that was asked for.
+  // Only a folder that its owner may write is swapped out, and only if that was asked for.
   claim before io.Folder.swap(folder, from, to) {
     may_replace
       and is_locked(folder)
       and from == draft_name
       and to == finished_name
-      and last io.Folder.stat(seen_in, seen) returned some(earlier)
+      and last file_details.metadata_in(seen_in, seen) returned some(earlier)
       and identical(seen_in, folder)
       and seen == to
       and earlier.kind is :folder
+      and (earlier.mode & 0o200) != 0
   }
 
   // Earlier shards are removed only once the swap is synced, and always if the save succeeds.
@@ -157,7 +165,8 @@ pub fn save_with<T: Owned, E>(
     // If the folder has gone, that's the cause. "." leads even to one that has been removed.
     check_in_place(parent, place)
     if file_details.metadata_of(parent).links == 0 { fail SaveError.moved(parent.name) }
-    fail failure
+    if not parent.exists(draft_name) { fail failure }
+    fail SaveError.draft_left("{failure}", parent.name_of(draft_name))
   }
 
   check_in_place(parent, place)
@@ -165,13 +174,13 @@ pub fn save_with<T: Owned, E>(
 }
 
 // `parent` is locked, and should stay at `place`.
-fn save_in<T: Owned, E>(
+fn save_in<T: Owned>(
   parent: io.Folder,
   place: Path,
   shards: ShardCount,
   memory_bytes: Int,
   may_replace: Bool,
-  fill: fn(edit Writer) -> T fails E | io.Error,
+  fill: fn(edit Writer) -> T fails io.Error,
 ) -> T {
   require memory_bytes >= shards
 
@@ -184,7 +193,7 @@ fn save_in<T: Owned, E>(
     check_in_place(parent, place)
     (writer, written, publish(parent, may_replace))
   } catch failure {
-    // The first failure is the one to report, and the next run removes whatever is left.
+    // The first failure is the one to report.
     parent.remove_tree(draft_name) catch _ {}
     fail failure
   }
@@ -212,10 +221,14 @@ fn check_in_place(folder: io.Folder, place: Path) {
 
 // Whether there's an earlier folder to replace. Fails if the name is taken and has to stay so.
 fn needs_replacing(parent: io.Folder, may_replace: Bool) -> Bool {
-  earlier = parent.stat(finished_name) else return false
+  earlier = file_details.metadata_in(parent, finished_name) else return false
   if earlier.kind is not :folder { fail parent.error(finished_name, :exists) }
   if not may_replace {
     fail SaveError.not_asked(parent.error(finished_name, :exists))
+  }
+
+  if (earlier.mode & owner_write) == 0 {
+    fail SaveError.write_protected(parent.name_of(finished_name))
   }
 
   true

@@ -80,7 +80,10 @@ test "a save fails if it leaves some of the earlier folder, and the next one rem
   save_one("old\n")
   Fs.files["out/shards/sorted/part-0"] = "old\n".bytes
   file_details.chmod("out/shards/sorted", 0o555)
-  expect save_one("new\n", may_replace: true) fails SaveError.not_removed(_)
+  var message = ""
+  save_one("new\n", may_replace: true) catch e { message = "{e}" }
+  expect message.starts_with("the shards are finished, but the earlier ones weren't all removed: ")
+  expect message.ends_with("; remove \"out/.unfinished-shards\" by hand")
   expect io.read_text("out/shards/part-0") == "new\n"
 
   file_details.chmod("{draft_in("out")}/sorted", 0o755)
@@ -201,4 +204,14 @@ test "a folder that's moved and put back gets its shards" {
   })
 
   expect io.read_text("out/shards/part-2") == "abc\n"
+}
+
+test "shards that are write-protected meanwhile aren't replaced" {
+  save_one("old\n")
+  expect save_with("out", 1, 4, may_replace: true, (edit writer) => {
+    writer.add(0, "new\n")
+    file_details.chmod("out/shards", 0o555)
+  }) fails SaveError.write_protected("out/shards")
+
+  expect_only_shard("old\n")
 }

@@ -41,6 +41,11 @@ for target in ["real", "real/part-0", "nowhere", "../out/shards"]:
             assert b"--replace" not in check_refused(f"{source} linked {option}", 1)
     os.remove("linked/shards")
 
+# Write-protected shards stay, even if this is run as root.
+os.chmod("out/shards", 0o577)
+assert b'"out/shards" is write-protected' in check_refused("small out --replace", 1)
+os.chmod("out/shards", 0o755)
+
 # An input among the earlier shards is noticed, however it's reached.
 os.symlink("out/shards/part-00", "shard")
 os.symlink("out", "also-out")
