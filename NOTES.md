@@ -1,8 +1,9 @@
 # Notes
 
 ## Open questions about the spec
-- Should `--replace` work on a disk that can't swap two folders in one step, such as NFS? With two
-  renames, a kill between them would leave no DIR/shards. Rule 6 wins here too, so that run fails.
+- Should an upward step of "equal key ranges" stop at a key's 1,024th byte, as one under `r` does?
+  If the sampled keys share nearly all of those bytes, a step's last digits lie beyond them. Records
+  are compared with the whole step, so it can part keys that only differ there.
 
 ## Rules that must always hold
 1. No record is lost, repeated or altered.
@@ -14,7 +15,7 @@
 5. The file is never held in memory, and the shards' buffers stay within the size that I set.
 6. A failed or killed run never leaves shards that look finished, and no run harms my input. Nor
    does one harm my earlier shards, except that `--replace` puts finished ones in their place.
-7. The report's numbers are true, for the other methods as well as for this one.
+7. The report's numbers are true, in every order, for the other methods as well as for this one.
 8. After a run with `--replace` succeeds, its shards and its report are, byte for byte, those of the
    same run into a new folder.
 9. Nothing is replaced unless I give `--replace`.
@@ -45,7 +46,8 @@
 - A missing field is empty, so as a number it's 0.
 - There are always exactly as many shard files as were asked for, though some may be empty. Each has
   its records in the input's order.
-- The input has to be a regular file, since it's read several times.
+- The input has to be a regular file, since it's read several times. Only its size and time show
+  whether it has changed meanwhile.
 - DIR is made if it's missing, and `work/.` means `work`. A run is refused if another is using DIR,
   or if DIR/shards is a file or a link. If that's a folder, a run without `--replace` is refused,
   and told of the option.
@@ -58,6 +60,8 @@
   It asks and prints nothing about that. A link in there is removed, and not what it leads to.
 - `--replace` goes by the owner's write bit on the folder DIR/shards alone, and not by the modes of
   what's in it. It looks at the start, and again just before the swap.
+- `--replace` refuses a FILE in DIR/shards, and fails on a disk that can't swap two folders. New
+  shards don't take the earlier ones' modes.
 - Unfinished shards are in DIR/.unfinished-shards, and so are replaced ones while they're removed. A
   killed run leaves that folder, and the next run that goes ahead removes it. A run is refused if
   its input is in there. Whenever a run can't remove it, its message says to do that by hand.
