@@ -1,10 +1,5 @@
 # Notes
 
-## Open questions about the spec
-- Should an upward step of "equal key ranges" stop at a key's 1,024th byte, as one under `r` does?
-  If the sampled keys share nearly all of those bytes, a step's last digits lie beyond them. Records
-  are compared with the whole step, so it can part keys that only differ there.
-
 ## Rules that must always hold
 1. No record is lost, repeated or altered.
 2. In every order, stably sorting each shard and joining them gives the stably sorted input, byte
@@ -77,8 +72,7 @@
   A record exactly on a step goes to the later shard. Keys that read as the same digits, such as 2,
   20 and 200, are all on one step.
 - "One-shot sampling" takes the quantiles of the same sample that round 1 counts, in the chosen
-  order with all of its fields. Neither it nor equal key ranges divides a key, and both see only a
-  key's first 1,024 bytes.
+  order with all of its fields. Neither it nor equal key ranges divides a key.
 - A round's row counts a missed boundary at the nearest counted position, and a divided key's at its
   target. "As written" has the sizes of the files.
 - With one plain field, a sampled key is cut to 1,024 bytes at first and then to 2,048, so dividing
