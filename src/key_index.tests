@@ -1,3 +1,5 @@
+import ./helpers { plain_slot }
+
 // Keys that are made of these often share a start, and end near the edge of a step.
 table Piece | bytes: List<u8> {
   zero      | [0]
@@ -9,10 +11,6 @@ table Piece | bytes: List<u8> {
 }
 
 fn key_of(pieces: [Piece]) -> List<u8> { pieces.flat_map(piece => piece.bytes) }
-
-fn plain_slot(keys: [List<u8>], key: [u8]) -> Int {
-  2 * keys.count(other => other.less(key)) + keys.count(other => other[..] == key)
-}
 
 fn index_of(keys: [List<u8>]) -> KeyIndex { KeyIndex(keys.map(key => key[..]), '\t') }
 

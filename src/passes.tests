@@ -1,6 +1,6 @@
 import random
 import system { FakeDisk }
-import ./helpers { order_of }
+import ./helpers { order_of, plain_slot }
 import ./order_model
 
 with Fs, Disk, FileInfo, FileControl = FakeDisk.new()
@@ -11,8 +11,7 @@ fn plain_pass(text: [u8], number: Size, keys: [List<u8>]) -> List<(List<u8>, Int
   for record in text.split_inclusive('\n') {
     line = record[..record.size - 1]
     key = if number == 0 { line } else { line.split(',').get(number - 1) else [] }
-    slot = 2 * keys.count(other => other.less(key)) + keys.count(other => other[..] == key)
-    visits.push((record, offset, slot))
+    visits.push((record, offset, plain_slot(keys, key)))
     offset += record.size
   }
 
@@ -85,5 +84,5 @@ test "a pass finds slots by sort keys, long or short" (seed: u16) {
   while pass.next(data) { found.extend(pass.batch().slots) }
 
   whole = counted.map(splitter => splitter.read(data, 0, 1 << 20))
-  expect found == keys.map(key => 2 * whole.count(other => other < key) + Int(whole.has(key)))
+  expect found == keys.map(key => plain_slot(whole, key))
 }

@@ -1,6 +1,6 @@
 import random
 import system { FakeDisk }
-import ./helpers { order_of }
+import ./helpers { order_of, plain_slot }
 import ./order_model
 
 with Fs, Disk, FileInfo, FileControl = FakeDisk.new()
@@ -62,7 +62,7 @@ test "the long index agrees with counting the smaller keys" (pieces: Keys) {
     for kept in [max(near.size - 1, 0), near.size] {
       for ending in ["", "\0", "a", "b"] {
         key = concat([near[..kept], ending])
-        expect index.slot_of(key, data) == 2 * long.count(other => other < key) + Int(long.has(key))
+        expect index.slot_of(key, data) == plain_slot(long, key)
       }
     }
   }
@@ -77,7 +77,7 @@ test "the long index finds slots where many splitters part at one depth" (ends: 
   index = LongIndex(splitters, data)
 
   for key in keys + List.filled_by(256, byte => start + [u8(byte)]) {
-    expect index.slot_of(key, data) == 2 * keys.count(other => other < key) + Int(keys.has(key))
+    expect index.slot_of(key, data) == plain_slot(keys, key)
   }
 }
 
@@ -104,7 +104,6 @@ test "long sort keys are sorted and found as if they were held whole" (seed: u16
   index = LongIndex(splitters, data)
   for line in lines {
     key = SortKey(order, line).read(0, 1 << 20)
-    expect index.slot_of_long(SortKey(order, line), data)
-      == 2 * long.count(other => other < key) + Int(long.has(key))
+    expect index.slot_of_long(SortKey(order, line), data) == plain_slot(long, key)
   }
 }
