@@ -1,16 +1,14 @@
 import io
-import random
 import system { FakeDisk }
 import unix { FakeProcess }
+import ./helpers { with_job }
 
 with Fs, Disk, FileInfo, FileControl = FakeDisk.new(), Process = FakeProcess.new()
 
 fn plan_halves(data: Dataset) -> Plan {
-  var rng = random.new(1)
-  goals = [boundaries.goal(data.total_bytes, 2, 1, 0)]
-  folder = io.Folder.open_to_edit(".")
-  job = search.Job { data, order: Order {}, goals, folder }
-  search.refine(job, search.first_survey(job, [], [], edit rng), edit rng)
+  with_job(data, [boundaries.goal(data.total_bytes, 2, 1, 0)], (job, edit rng) => {
+    search.refine(job, search.first_survey(job, [], [], edit rng), edit rng)
+  })
 }
 
 fn scatter_to_halves(data: Dataset, plan: Plan) {

@@ -1,17 +1,16 @@
 import io
 import system { FakeDisk }
+import ./helpers { with_job }
 
 with Fs, Disk, FileInfo, FileControl = FakeDisk.new()
 
 // Starts from no keys at all, which is the worst that a first sample could do.
 fn plan_for(text: Str, shards: Int, tolerance: Int) -> Plan {
   Fs.files["in"] = text.bytes
-  data = dataset.open("in")
   goals = List.filled_by(shards - 1, i => boundaries.goal(text.size, shards, i + 1, tolerance))
-  var rng = random.new(1)
-  folder = io.Folder.open_to_edit(".")
-  job = Job { data, order: Order {}, goals, folder }
-  refine(job, first_survey(job, [], [], edit rng), edit rng)
+  with_job(dataset.open("in"), goals, (job, edit rng) => {
+    refine(job, first_survey(job, [], [], edit rng), edit rng)
+  })
 }
 
 // Every number below 10,000, shuffled, in five bytes each.
@@ -33,12 +32,10 @@ test "a looser tolerance takes fewer rounds" {
 test "only the gaps in which a boundary missed are sampled again" {
   Fs.files["in"] = "a\nb\nc\nd\ne\nf\ng\nh\ni\n".bytes
   data = dataset.open("in")
-  var rng = random.new(1)
   goals = [Goal { target: 5, low: 4, high: 6 }, Goal { target: 12, low: 11, high: 13 }]
-  folder = io.Folder.open_to_edit(".")
-  job = Job { data, order: Order {}, goals, folder }
-  counted = first_survey(job, [splitters.held("d".bytes)], [], edit rng)
-  survey = counted.survey
+  survey = with_job(data, goals, (job, edit rng) => {
+    first_survey(job, [splitters.held("d".bytes)], [], edit rng).survey
+  })
 
   proposal = sample_again(data, Order {}, goals, survey)
   expect proposal.keys.map(key => key.head).join(" ".bytes) == "d e f g h i".bytes

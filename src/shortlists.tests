@@ -1,8 +1,7 @@
 import random
 import system { FakeDisk }
 import ./boundaries
-import ./helpers { order_of }
-import ./orders
+import ./helpers { order_of, temp_folder, with_job }
 import ./search { Job, Plan }
 import ./sort_keys { SortKey }
 import ./splitters
@@ -10,7 +9,8 @@ import ./surveys
 
 with Fs, Disk, FileInfo, FileControl = FakeDisk.new()
 
-table Order {
+// How the keys come in the input.
+table Arrangement {
   shuffled
   ascending
   descending
@@ -20,10 +20,10 @@ table Order {
 
 const record_count = 4000
 
-fn make_input(order: Order, seed: Int) {
+fn make_input(arrangement: Arrangement, seed: Int) {
   var rng = random.new(seed), text = ""
   for i in 0..record_count {
-    key = match order {
+    key = match arrangement {
       :shuffled => if rng.chance(0.1) { 2000 } else { rng.below(8000) }
       :ascending => 2 * i
       :descending => 8000 - 2 * i
@@ -36,8 +36,6 @@ fn make_input(order: Order, seed: Int) {
 
   io.save("in", text)
 }
-
-fn temp() -> io.Folder { io.Folder.open_or_create("temp") }
 
 fn goals_of(data: Dataset) -> List<Goal> {
   [1, 2].map(number => boundaries.goal(data.total_bytes, 3, number, 0))
@@ -52,52 +50,52 @@ fn first_round(job: Job, edit rng: random.Rng) -> search.Counted {
 }
 
 // A file of one block gets no shortlist, so with that every round reads all of the input.
-fn plan_with(block_bytes: Size, folder: io.Folder) -> Plan {
+fn plan_with(block_bytes: Size) -> Plan {
   data = dataset.open("in", block_bytes)
-  goals = goals_of(data)
-  job = Job { data, order: orders.Order {}, goals, folder }
-  var rng = random.new(1)
-  search.refine(job, first_round(job, edit rng), edit rng)
+  with_job(data, goals_of(data), (job, edit rng) => {
+    search.refine(job, first_round(job, edit rng), edit rng)
+  })
 }
 
-fn check_same_plan(folder: io.Folder) {
-  (quick, plain) = (plan_with(128, folder), plan_with(1 << 20, folder))
+fn check_same_plan() {
+  (quick, plain) = (plan_with(128), plan_with(1 << 20))
   expect quick.rounds.size > 1 and quick.rounds == plain.rounds
   expect quick.survey.keys == plain.survey.keys and quick.survey.spans == plain.survey.spans
-  expect folder.list_names().is_empty()
+  expect temp_folder().list_names().is_empty()
 }
 
-test "shortlists change no round, whatever the input's order" (order: Order, seed: u16) {
+test "shortlists change no round, whatever the input's order" (
+  arrangement: Arrangement,
+  seed: u16,
+) {
   set_time_limit(120s)
-  make_input(order, seed)
-  check_same_plan(temp())
+  make_input(arrangement, seed)
+  check_same_plan()
 }
 
 test "the search does without a shortlist that can't be made or written" {
   make_input(:shuffled, 1)
   data = dataset.open("in", 128)
-  folder = temp()
+  folder = temp_folder()
   Disk.open.answer_next(:failed(:too_many))
   expect Keeper.of_known(data, folder, 1, [], 0) is none
   Fs.free_bytes = 100
-  check_same_plan(folder)
+  check_same_plan()
 }
 
 test "a shortlist has the missed gaps of a shuffled input, and is refused if it lacks one" {
-  order = each(Order.all)
-  make_input(order, 1)
+  arrangement = each(Arrangement.all)
+  make_input(arrangement, 1)
   data = dataset.open("in", 128)
   goals = goals_of(data)
-  var rng = random.new(1)
-  search.Counted { survey, shortlist } =
-    first_round(Job { data, order: orders.Order {}, goals, folder: temp() }, edit rng)
+  search.Counted { survey, shortlist } = with_job(data, goals, first_round)
 
   gaps = goals
     .map(goal => survey.spans[survey.slot_at(goal.target)])
     .filter(span => span.contents is :gap)
   expect not gaps.is_empty()
   subset = if take shortlist is some(list) { list.covering(gaps) } else { none }
-  expect (subset is not none) == (order is :shuffled)
+  expect (subset is not none) == (arrangement is :shuffled)
 }
 
 test "a gap is only covered by one span that has all of it" {
@@ -127,13 +125,12 @@ test "a search that comes to long keys goes back from its shortlist to the input
   io.save("in", text)
   data = dataset.open("in", 4096)
   goals = [boundaries.goal(data.total_bytes, 100, 35, 0)]
-  folder = temp()
-  job = Job { data, order: orders.Order {}, goals, folder }
-  var rng = random.new(1)
-  first = first_round(job, edit rng)
-  expect first.shortlist is not none
+  plan = with_job(data, goals, (job, edit rng) => {
+    first = first_round(job, edit rng)
+    expect first.shortlist is not none
+    search.refine(job, first, edit rng)
+  })
 
-  plan = search.refine(job, first, edit rng)
   keys = plan.survey.keys.map(key => key.read(data, 0, 9999).utf8_lossy())
   expect plan.survey.keys.any(key => key.is_long())
   expect keys.all(key => text.contains("{key}\t"))
@@ -145,7 +142,7 @@ test "a pass that meets a long sort key makes no shortlist" {
   data = dataset.open("in", 4096)
   order = order_of("1r")
   var rng = random.new(1)
-  var keeper = Keeper.of_known(data, temp(), 3, [Stretch { first: 2, end: 3 }], size + 1)
+  var keeper = Keeper.of_known(data, temp_folder(), 3, [Stretch { first: 2, end: 3 }], size + 1)
   key = splitters.of_sort_key(SortKey(order, "z"), 0)
   proposal = surveys.Proposal { keys: [key], mark_spacings: [none, none] }
   survey = surveys.count(data, order, proposal, edit keeper, edit rng)
