@@ -1,5 +1,5 @@
 #!/usr/bin/env python3
-"""Times builds in turn on the tuning ticket's loads: time_loads.py FOLDER PROGRAM...
+"""Times builds in turn on the inputs in README.md's tables of speed: time_loads.py FOLDER PROGRAM...
 
 The first run makes 5 GB of inputs in FOLDER, which takes a few minutes.
 """

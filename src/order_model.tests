@@ -1,4 +1,4 @@
-// Compares lines as the ticket words it, with numbers as exact fractions. It calls none of the
+// Compares lines as README.md words it, with numbers as exact fractions. It calls none of the
 // program's code. Fields are separated by tabs.
 import big { Integer }
 import random

@@ -1,4 +1,4 @@
-"""Makes inputs like the tuning ticket's three, and some unusual ones, of any size."""
+"""Makes inputs of any size: events, a web log and word counts, and some unusual ones."""
 import random
 
 SITES = [f"{host}.{name}.{end}" for host, end in [("www", "com"), ("shop", "net"), ("news", "org"), ("m", "io")]

@@ -8,6 +8,8 @@ import subprocess
 import time
 from pathlib import Path
 
+from folders import contents
+
 PROGRAM = os.environ["PROGRAM"]
 MOVED = (1, b"", b'even-shards: "out" was removed or moved during the run\n')
 
@@ -32,10 +34,6 @@ def finish(child):
     child.send_signal(signal.SIGCONT)
     stdout, stderr = child.communicate()
     return child.returncode, stdout, stderr
-
-
-def contents(folder):
-    return {str(path.relative_to(folder)): path.is_dir() or path.read_bytes() for path in Path(folder).rglob("*")}
 
 
 with open("in", "w") as file:

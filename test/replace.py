@@ -5,19 +5,13 @@ import subprocess
 import time
 from pathlib import Path
 
+from folders import contents
+
 PROGRAM = os.environ["PROGRAM"]
 
 
 def run(arguments, **options):
     return subprocess.run([PROGRAM, *arguments.split()], capture_output=True, **options)
-
-
-def contents(folder):
-    """All that's below a folder, with each file's bytes and each link's target."""
-    return {
-        str(path.relative_to(folder)): path.readlink() if path.is_symlink() else path.is_dir() or path.read_bytes()
-        for path in Path(folder).rglob("*")
-    }
 
 
 def check_refused(arguments, code, **options):
