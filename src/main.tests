@@ -23,6 +23,32 @@ fn shards_in(folder: Str, count: Int) -> List<List<u8>> {
   })
 }
 
+// Returns what a run prints. It has to succeed, with no message.
+fn report_of(arguments: Str) -> Text {
+  run = run_command(arguments)
+  expect run.exit_code == 0 and run.stderr.is_empty()
+  run.stdout
+}
+
+const saved_reports = embed "end_to_end/reports/"
+
+// All of a report, from reports/NAME.txt. A test spells out just the part that it's about.
+fn saved_report(name: Str) -> Text {
+  (_, text) = saved_reports.first_where(file => file.0 == "{name}.txt") else panic("no {name}.txt")
+  text.utf8_lossy()
+}
+
+// Where a report says that the shards start.
+fn starts_in(report: Str) -> List<Text> {
+  rows = report.lines().filter(line => line.starts_with("part-"))
+  rows.filter_map(row => Text(try row.words_n(5).get(4)))
+}
+
+// The worst miss and the fullest shard of "equal key ranges".
+fn equal_ranges_in(report: Str) -> List<Text> {
+  report_model.row_of(report, "equal key ranges")[..2]
+}
+
 type Shards = Int where 1 <= it <= 12
 type Records = Int where 0 <= it <= 250
 
@@ -331,12 +357,6 @@ test "the report is true of keys on and beside the steps" (shards: Shards, seed:
   })
 }
 
-fn range_row(arguments: Str) -> List<Text> {
-  report = run_command(arguments).stdout
-  row = report.lines().first_where(line => line.starts_with("equal key")) else panic("no row")
-  row.words().map(cell => "{cell}")
-}
-
 // This needs no model. All of the file is sampled, and it has all ten digits.
 test "decimal keys of one width have the same equal ranges as bytes and as numbers" (
   shards: Shards,
@@ -347,7 +367,7 @@ test "decimal keys of one width have the same equal ranges as bytes and as numbe
   with_input(input, () => {
     for direction in ["", "r"] {
       run = "in out -n {shards} --samples 100 --replace -k 1{direction}"
-      expect range_row(run)[..5] == range_row("{run}n")[..5]
+      expect equal_ranges_in(report_of(run)) == equal_ranges_in(report_of("{run}n"))
     }
   })
 }
@@ -355,7 +375,7 @@ test "decimal keys of one width have the same equal ranges as bytes and as numbe
 test "under r, equal ranges see only a key's first 1,024 bytes" with scenarios {
   start = "k".repeat(each(1023, 1024))
   with_input("{start}0\n{start}00\n{start}0z\n{start}01\n", () => {
-    expect range_row("in out -n 2 -k 1r")[3..5] == ["100.00%", "2.000x"]
+    expect equal_ranges_in(report_of("in out -n 2 -k 1r")) == ["100.00%", "2.000x"]
   })
 }
 
@@ -375,226 +395,85 @@ test "the promises hold for long fields in every order" (shards: Shards, seed: u
   })
 }
 
-// One of the ticket's cases. The model only knows tabs, so it gets those for the delimiters.
-fn check_case(input: Str, report: Str, shards: Int, order: Str, delimiter: Str = "\t") {
+// Cuts this input, checks the three promises, and returns the report.
+fn checked_cut(input: Str, shards: Int, order: Str, delimiter: Str = "\t") -> Text {
+  var report = ""
   with_input(input, () => {
     option = if delimiter == "\t" { "" } else { " -t {delimiter}" }
-    expect run_command("in out -n {shards} {key_options(order)}{option}")
-      == CommandResult { stdout: report }
+    report = report_of("in out -n {shards} {key_options(order)}{option}")
+
+    // The model only knows tabs, so it gets those for the delimiters.
     written = shards_in("out", shards).map(shard => shard.replace(delimiter, "\t"))
     model.check_shards(input.replace(delimiter, "\t"), written, 1, order)
   })
+
+  report
 }
 
 test "ids are cut by their values" with scenarios {
   input = "10\tab\n9\tabc\n100\ta\n2\tabc\n-3\tab\n30\tab\n1\tabc\n-20\ta\n11\tab\n"
-  report = """
-    Cut 9 records and 54 bytes into 3 shards, in 2 passes.
-    An even shard has 18 bytes, and a boundary may miss by 1% of that, give or take a record.
-
-    method             new keys  missed  worst miss  fullest shard
-    equal key ranges                        133.33%         2.333x  ########################
-    one-shot sampling                         0.00%         1.000x  ##########
-    round 1                   9       0       0.00%         1.000x  ##########
-    as written                                0.00%         1.000x  ##########
-
-    shard   records  bytes    size  starts
-    part-0        3     18  1.000x
-    part-1        3     18  1.000x  at 2
-    part-2        3     18  1.000x  at 11
-
-    """
-
-  check_case(input, report, 3, "1n")
+  report = checked_cut(input, 3, "1n")
+  expect starts_in(report) == ["at 2", "at 11"]
+  expect report == saved_report("ids")
 }
 
 test "word counts are cut by highest count, and then by word" with scenarios {
   input = "owl\t1\nthe\t120\ncat\t9\nant\t1\nand\t30\nelk\t1\ndog\t9\nbee\t1\nyak\t1\nfox\t1\n"
-  report = """
-    Cut 10 records and 63 bytes into 3 shards, in 2 passes.
-    An even shard has 21 bytes, and a boundary may miss by 1% of that, give or take a record.
-
-    method             new keys  missed  worst miss  fullest shard
-    equal key ranges                        161.90%         2.619x  ########################
-    one-shot sampling                        14.29%         1.143x  ##########
-    round 1                  10       0      14.29%         1.143x  ##########
-    as written                               14.29%         1.143x  ##########
-
-    shard   records  bytes    size  starts
-    part-0        3     21  1.000x
-    part-1        3     18  0.857x  at 9, "dog"
-    part-2        4     24  1.143x  at 1, "elk"
-
-    """
-
-  check_case(input, report, 3, "2nr 1")
+  report = checked_cut(input, 3, "2nr 1")
+  expect starts_in(report) == [`at 9, "dog"`, `at 1, "elk"`]
+  expect report == saved_report("word-counts")
 }
 
 test "one number is one key, however it's spelled" with scenarios {
   input = "007\ta\n7.0\tb\n12\tcc\n7\tddd\n 7.\te\n7kg\tf\n3\tggg\n07\thh\n"
-  report = """
-    Cut 8 records and 48 bytes into 2 shards, in 2 passes.
-    An even shard has 24 bytes, and a boundary may miss by 1% of that, give or take a record.
-
-    method             new keys  missed  worst miss  fullest shard
-    equal key ranges                         75.00%         1.750x  ########################
-    one-shot sampling                        75.00%         1.750x  ########################
-    round 1                   3       0       0.00%         1.000x  ##############
-    as written                                0.00%         1.000x  ##############
-
-    shard   records  bytes    size  starts
-    part-0        4     24  1.000x
-    part-1        4     24  1.000x  inside 7, which is divided
-
-    """
-
-  check_case(input, report, 2, "1n")
+  report = checked_cut(input, 2, "1n")
+  expect starts_in(report) == ["inside 7, which is divided"]
+  expect report == saved_report("sevens")
 }
 
 test "a field that isn't a number is 0" with scenarios {
   input = "a,n/a\nb,-0.0\nc\nd,+5\ne,-.50\nf,\ng,1e3\nh,-1.5\ni,0\nj,02.50\nk,-3\n"
-  report = """
-    Cut 11 records and 60 bytes into 3 shards, in 2 passes.
-    An even shard has 20 bytes, and a boundary may miss by 1% of that, give or take a record.
-
-    method             new keys  missed  worst miss  fullest shard
-    equal key ranges                         40.00%         1.700x  ####################
-    one-shot sampling                       105.00%         2.050x  ########################
-    round 1                   6       0       5.00%         1.050x  ############
-    as written                                5.00%         1.050x  ############
-
-    shard   records  bytes    size  starts
-    part-0        3     19  0.950x
-    part-1        4     20  1.000x  at 0
-    part-2        4     21  1.050x  inside 0, which is divided
-
-    """
-
-  check_case(input, report, 3, "2n", ",")
+  report = checked_cut(input, 3, "2n", ",")
+  expect starts_in(report) == ["at 0", "inside 0, which is divided"]
+  expect report == saved_report("not-numbers")
 }
 
 test "numbers beyond 64 bits are told apart" with scenarios {
   input = "18446744073709551617\n18446744073709551615\n5\n18446744073709551616\n"
-  report = """
-    Cut 4 records and 65 bytes into 3 shards, in 2 passes.
-    An even shard has 21 bytes, and a boundary may miss by 1% of that, give or take a record.
-
-    method             new keys  missed  worst miss  fullest shard
-    equal key ranges                        190.77%         2.908x  ########################
-    one-shot sampling                        93.85%         1.938x  ################
-    round 1                   4       0       6.15%         1.062x  #########
-    as written                                6.15%         1.062x  #########
-
-    shard   records  bytes    size  starts
-    part-0        2     23  1.062x
-    part-1        1     21  0.969x  at 18446744073709551616
-    part-2        1     21  0.969x  after 18446744073709551616
-
-    """
-
-  check_case(input, report, 3, "0n")
+  report = checked_cut(input, 3, "0n")
+  expect starts_in(report) == ["at 18446744073709551616", "after 18446744073709551616"]
+  expect report == saved_report("huge-numbers")
 }
 
 test "r reverses only its own field" with scenarios {
   input = "a\t10\nab\t2\nd\t33\na\t-1\nab\t1\na\t09\na\t9.\nab\t3\n\t700\n"
-  report = """
-    Cut 9 records and 45 bytes into 3 shards, in 2 passes.
-    An even shard has 15 bytes, and a boundary may miss by 1% of that, give or take a record.
-
-    method             new keys  missed  worst miss  fullest shard
-    equal key ranges                        166.67%         2.667x  ########################
-    one-shot sampling                        33.33%         1.333x  ############
-    round 1                   8       0      33.33%         1.333x  ############
-    as written                               33.33%         1.333x  ############
-
-    shard   records  bytes    size  starts
-    part-0        3     15  1.000x
-    part-1        2     10  0.667x  at "ab", 3
-    part-2        4     20  1.333x  at "a", 9
-
-    """
-
-  check_case(input, report, 3, "1r 2n")
+  report = checked_cut(input, 3, "1r 2n")
+  expect starts_in(report) == [`at "ab", 3`, `at "a", 9`]
+  expect report == saved_report("reversed-names")
 }
 
 test "a record on a step goes to the later shard, up or down" with scenarios {
   input = "10\n20\n20\n20\n20\n20\n20\n30\n30\n30\n"
-  down = """
-    Cut 10 records and 30 bytes into 2 shards, in 2 passes.
-    An even shard has 15 bytes, and a boundary may miss by 1% of that, give or take a record.
+  (down, up) = (checked_cut(input, 2, "1r"), checked_cut(input, 2, "1"))
 
-    method             new keys  missed  worst miss  fullest shard
-    equal key ranges                         40.00%         1.400x  ########################
-    one-shot sampling                        40.00%         1.400x  ########################
-    round 1                   3       0       0.00%         1.000x  #################
-    as written                                0.00%         1.000x  #################
-
-    shard   records  bytes    size  starts
-    part-0        5     15  1.000x
-    part-1        5     15  1.000x  inside "20", which is divided
-
-    """
-
-  up = """
-    Cut 10 records and 30 bytes into 2 shards, in 2 passes.
-    An even shard has 15 bytes, and a boundary may miss by 1% of that, give or take a record.
-
-    method             new keys  missed  worst miss  fullest shard
-    equal key ranges                         80.00%         1.800x  ########################
-    one-shot sampling                        80.00%         1.800x  ########################
-    round 1                   3       0       0.00%         1.000x  #############
-    as written                                0.00%         1.000x  #############
-
-    shard   records  bytes    size  starts
-    part-0        5     15  1.000x
-    part-1        5     15  1.000x  inside "20", which is divided
-
-    """
-
-  (report, order) = each((down, "1r"), (up, "1"))
-  check_case(input, report, 2, order)
+  // The one step is at 20. That makes shards of 3 and 7 records going down, and of 1 and 9 going
+  // up.
+  expect equal_ranges_in(down) == ["40.00%", "1.400x"] and down == saved_report("tens-down")
+  expect equal_ranges_in(up) == ["80.00%", "1.800x"] and up == saved_report("tens-up")
 }
 
 test "keys that read as the same digits are all on one step" with scenarios {
   input = "2\n30\n200\n10\n201\n20\n12\n23\n"
-  report = """
-    Cut 8 records and 25 bytes into 2 shards, in 2 passes.
-    An even shard has 12 bytes, and a boundary may miss by 1% of that, give or take a record.
-
-    method             new keys  missed  worst miss  fullest shard
-    equal key ranges                         20.00%         1.200x  ########################
-    one-shot sampling                        20.00%         1.200x  ########################
-    round 1                   8       0      20.00%         1.200x  ########################
-    as written                               20.00%         1.200x  ########################
-
-    shard   records  bytes    size  starts
-    part-0        3     10  0.800x
-    part-1        5     15  1.200x  at "200"
-
-    """
-
-  check_case(input, report, 2, "1r")
+  report = checked_cut(input, 2, "1r")
+  expect equal_ranges_in(report) == ["20.00%", "1.200x"]  // 200, 20 and 2 are in the later shard.
+  expect report == saved_report("twos")
 }
 
 test "letters are on a step too, whatever the later fields" with scenarios {
   input = "ca,2\nda,7\nba,5\nca,10\ncb,1\nca,3\nda,4\nbd,9\n"
-  report = """
-    Cut 8 records and 41 bytes into 2 shards, in 2 passes.
-    An even shard has 20 bytes, and a boundary may miss by 1% of that, give or take a record.
-
-    method             new keys  missed  worst miss  fullest shard
-    equal key ranges                         26.83%         1.268x  ########################
-    one-shot sampling                         2.44%         1.024x  ###################
-    round 1                   8       0       2.44%         1.024x  ###################
-    as written                                2.44%         1.024x  ###################
-
-    shard   records  bytes    size  starts
-    part-0        4     20  0.976x
-    part-1        4     21  1.024x  at "ca", 3
-
-    """
-
-  check_case(input, report, 2, "1r 2n", ",")
+  report = checked_cut(input, 2, "1r 2n", ",")
+  expect equal_ranges_in(report) == ["26.83%", "1.268x"]  // Every "ca" is in the later shard.
+  expect report == saved_report("codes")
 }
 
 test "a shard's start shows every field, each cut at 60 bytes" with scenarios {
@@ -618,10 +497,6 @@ fn files_in(folder: Str) -> List<(Text, List<u8>)> {
 
 fn names_in(folder: Str) -> List<Text> { files_in(folder).map(file => file.0) }
 
-fn expect_report(arguments: Str, report: Str) {
-  expect run_command(arguments) == CommandResult { stdout: report }
-}
-
 fn expect_refusal(arguments: Str, exit_code: Int, message: Str) {
   before = files_in("out")
   run = run_command(arguments)
@@ -633,70 +508,15 @@ fn expect_refusal(arguments: Str, exit_code: Int, message: Str) {
 test "a folder is cut into again only with --replace" with scenarios {
   with_input("", () => {
     write_file("counts.tsv", "owl\t1\nthe\t120\ncat\t9\nant\t2\nand\t30\nelk\t4\ndog\t8\nbee\t5\n")
-    expect_report(
-      "counts.tsv out -n 3 --replace",
-      """
-        Cut 8 records and 51 bytes into 3 shards, in 2 passes.
-        An even shard has 17 bytes, and a boundary may miss by 1% of that, give or take a record.
-
-        method             new keys  missed  worst miss  fullest shard
-        equal key ranges                         82.35%         1.824x  ########################
-        one-shot sampling                        23.53%         1.176x  ###############
-        round 1                   8       0      17.65%         1.176x  ###############
-        as written                               17.65%         1.176x  ###############
-
-        shard   records  bytes    size  starts
-        part-0        3     19  1.118x
-        part-1        2     12  0.706x  after "bee"
-        part-2        3     20  1.176x  at "elk"
-
-        """,
-    )
-
+    expect report_of("counts.tsv out -n 3 --replace") == saved_report("counts-by-word")
     expect_refusal(
       "counts.tsv out -n 2 -k 2nr",
       1,
       "\"out/shards\": it already exists, and --replace would replace it",
     )
 
-    expect_report(
-      "counts.tsv out -n 2 -k 2nr --replace",
-      """
-        Cut 8 records and 51 bytes into 2 shards, in 2 passes.
-        An even shard has 25 bytes, and a boundary may miss by 1% of that, give or take a record.
-
-        method             new keys  missed  worst miss  fullest shard
-        equal key ranges                         68.63%         1.686x  ########################
-        one-shot sampling                        17.65%         1.176x  #################
-        round 1                   8       0       5.88%         1.059x  ###############
-        as written                                5.88%         1.059x  ###############
-
-        shard   records  bytes    size  starts
-        part-0        4     27  1.059x
-        part-1        4     24  0.941x  after 8
-
-        """,
-    )
-
-    expect_report(
-      "out/shards/part-1 look -n 2",
-      """
-        Cut 4 records and 24 bytes into 2 shards, in 2 passes.
-        An even shard has 12 bytes, and a boundary may miss by 1% of that, give or take a record.
-
-        method             new keys  missed  worst miss  fullest shard
-        equal key ranges                         50.00%         1.500x  ########################
-        one-shot sampling                         0.00%         1.000x  ################
-        round 1                   4       0       0.00%         1.000x  ################
-        as written                                0.00%         1.000x  ################
-
-        shard   records  bytes    size  starts
-        part-0        2     12  1.000x
-        part-1        2     12  1.000x  at "elk"
-
-        """,
-    )
-
+    expect report_of("counts.tsv out -n 2 -k 2nr --replace") == saved_report("counts-by-count")
+    expect report_of("out/shards/part-1 look -n 2") == saved_report("counts-part")
     expect_refusal(
       "out/shards/part-2 look-again -n 2",
       1,
@@ -712,44 +532,9 @@ test "--replace removes all that was in DIR/shards, and nothing else" with scena
     write_file("out/shards/part-15", "z\n")
     write_file("out/shards/sorted/part-00", "a\n")
     write_file("out/notes.txt", "try 4\ntry 8\nseed 2\nseed 3\n")
-    expect_report(
-      "--replace ids.tsv out -n 2 -k 1n",
-      """
-        Cut 6 records and 36 bytes into 2 shards, in 2 passes.
-        An even shard has 18 bytes, and a boundary may miss by 1% of that, give or take a record.
-
-        method             new keys  missed  worst miss  fullest shard
-        equal key ranges                         66.67%         1.667x  ########################
-        one-shot sampling                         0.00%         1.000x  ##############
-        round 1                   6       0       0.00%         1.000x  ##############
-        as written                                0.00%         1.000x  ##############
-
-        shard   records  bytes    size  starts
-        part-0        3     18  1.000x
-        part-1        3     18  1.000x  at 10
-
-        """,
-    )
-
+    expect report_of("--replace ids.tsv out -n 2 -k 1n") == saved_report("ids-replaced")
     expect names_in("out") == ["notes.txt", "shards/part-0", "shards/part-1"]
-    expect_report(
-      "out/notes.txt look -n 2",
-      """
-        Cut 4 records and 26 bytes into 2 shards, in 2 passes.
-        An even shard has 13 bytes, and a boundary may miss by 1% of that, give or take a record.
-
-        method             new keys  missed  worst miss  fullest shard
-        equal key ranges                          7.69%         1.077x  ##################
-        one-shot sampling                        46.15%         1.462x  ########################
-        round 1                   4       0       7.69%         1.077x  ##################
-        as written                                7.69%         1.077x  ##################
-
-        shard   records  bytes    size  starts
-        part-0        2     14  1.077x
-        part-1        2     12  0.923x  after "seed 3"
-
-        """,
-    )
+    expect report_of("out/notes.txt look -n 2") == saved_report("notes")
   })
 }
 
@@ -842,66 +627,11 @@ test "a run without --replace never gets in while another replaces" with scenari
 test "a DIR that ends in /. is cut into, whether or not it exists" with scenarios {
   with_input("", () => {
     write_file("in.tsv", "b\t1\na\t2\nd\t3\nc\t4\nf\t5\ne\t6\n")
-    expect_report(
-      "in.tsv work/. -n 3",
-      """
-        Cut 6 records and 24 bytes into 3 shards, in 2 passes.
-        An even shard has 8 bytes, and a boundary may miss by 1% of that, give or take a record.
-
-        method             new keys  missed  worst miss  fullest shard
-        equal key ranges                          0.00%         1.000x  ########################
-        one-shot sampling                         0.00%         1.000x  ########################
-        round 1                   6       0       0.00%         1.000x  ########################
-        as written                                0.00%         1.000x  ########################
-
-        shard   records  bytes    size  starts
-        part-0        2      8  1.000x
-        part-1        2      8  1.000x  at "c"
-        part-2        2      8  1.000x  at "e"
-
-        """,
-    )
-
-    expect_report(
-      "in.tsv work/. -n 2 -k 2nr --replace",
-      """
-        Cut 6 records and 24 bytes into 2 shards, in 2 passes.
-        An even shard has 12 bytes, and a boundary may miss by 1% of that, give or take a record.
-
-        method             new keys  missed  worst miss  fullest shard
-        equal key ranges                          0.00%         1.000x  ########################
-        one-shot sampling                         0.00%         1.000x  ########################
-        round 1                   6       0       0.00%         1.000x  ########################
-        as written                                0.00%         1.000x  ########################
-
-        shard   records  bytes    size  starts
-        part-0        3     12  1.000x
-        part-1        3     12  1.000x  at 3
-
-        """,
-    )
-
+    expect report_of("in.tsv work/. -n 3") == saved_report("dot-first")
+    expect report_of("in.tsv work/. -n 2 -k 2nr --replace") == saved_report("dot-replaced")
     refused = run_command("work/shards/part-1 work/. -n 2 --replace")
     expect refused.exit_code == 2 and refused.stdout == "" and refused.stderr.contains("--replace")
-    expect_report(
-      "work/shards/part-1 look/deeper/. -n 3",
-      """
-        Cut 3 records and 12 bytes into 3 shards, in 2 passes.
-        An even shard has 4 bytes, and a boundary may miss by 1% of that, give or take a record.
-
-        method             new keys  missed  worst miss  fullest shard
-        equal key ranges                          0.00%         1.000x  ########################
-        one-shot sampling                         0.00%         1.000x  ########################
-        round 1                   3       0       0.00%         1.000x  ########################
-        as written                                0.00%         1.000x  ########################
-
-        shard   records  bytes    size  starts
-        part-0        1      4  1.000x
-        part-1        1      4  1.000x  at "b"
-        part-2        1      4  1.000x  at "d"
-
-        """,
-    )
+    expect report_of("work/shards/part-1 look/deeper/. -n 3") == saved_report("dot-part")
   })
 }
 

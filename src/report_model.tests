@@ -114,7 +114,8 @@ fn value_of(key: [u8], digits: [u8], weights: [i128]) -> i128 {
   value
 }
 
-fn row_of(report: Str, title: Str) -> List<Text> {
+// The cells that follow a row's title.
+pub fn row_of(report: Str, title: Str) -> List<Text> {
   row = report.lines().first_where(line => line.starts_with(title)) else panic("no row for {title}")
   row[title.size..].words().map(cell => "{cell}")
 }

@@ -1,0 +1,13 @@
+Cut 6 records and 24 bytes into 3 shards, in 2 passes.
+An even shard has 8 bytes, and a boundary may miss by 1% of that, give or take a record.
+
+method             new keys  missed  worst miss  fullest shard
+equal key ranges                          0.00%         1.000x  ########################
+one-shot sampling                         0.00%         1.000x  ########################
+round 1                   6       0       0.00%         1.000x  ########################
+as written                                0.00%         1.000x  ########################
+
+shard   records  bytes    size  starts
+part-0        2      8  1.000x
+part-1        2      8  1.000x  at "c"
+part-2        2      8  1.000x  at "e"

@@ -1,0 +1,13 @@
+Cut 9 records and 54 bytes into 3 shards, in 2 passes.
+An even shard has 18 bytes, and a boundary may miss by 1% of that, give or take a record.
+
+method             new keys  missed  worst miss  fullest shard
+equal key ranges                        133.33%         2.333x  ########################
+one-shot sampling                         0.00%         1.000x  ##########
+round 1                   9       0       0.00%         1.000x  ##########
+as written                                0.00%         1.000x  ##########
+
+shard   records  bytes    size  starts
+part-0        3     18  1.000x
+part-1        3     18  1.000x  at 2
+part-2        3     18  1.000x  at 11
