@@ -49,6 +49,13 @@ fn equal_ranges_in(report: Str) -> List<Text> {
   report_model.row_of(report, "equal key ranges")[..2]
 }
 
+// The offsets of a run's first sample, which is the first thing that it draws.
+fn first_sample(input: [u8], size: Size, seed: Int) -> List<Size> {
+  var rng = random.new(seed)
+  total = input.size + Int(not input.ends_with("\n"))
+  samples.random_offsets(total, min(size, total), edit rng)
+}
+
 type Shards = Int where 1 <= it <= 12
 type Records = Int where 0 <= it <= 250
 
@@ -117,11 +124,7 @@ test "the report's numbers are true for every kind of skew" (
       per_shard = [1, 2, 3, 32][rng.below(4)]
       write_file("in", input)
       run = run_command("in {skew.name} -n {shards} --samples {per_shard} --seed {seed}")
-
-      // The first sample is the first thing that a run draws.
-      var same_rng = random.new(seed)
-      total = input.size + Int(not input.ends_with("\n"))
-      offsets = samples.random_offsets(total, min(shards * per_shard, total), edit same_rng)
+      offsets = first_sample(input, shards * per_shard, seed)
       report_model.check_report(run.stdout, input, offsets, shards_in(skew.name, shards))
     }
   })
@@ -316,7 +319,7 @@ test "the promises hold and the report is true in every order" (
   seed: u16,
 ) with scenarios {
   set_time_limit(120s)
-  var rng = random.new(seed), same_rng = random.new(seed), input = List<u8>()
+  var rng = random.new(seed), input = List<u8>()
   for _ in 0..=records {
     input.extend(concat([order_model.make_line(edit rng), "\n"]))
   }
@@ -324,7 +327,7 @@ test "the promises hold and the report is true in every order" (
   order = order_model.make_order(edit rng)
   (percent, per_shard) = ([0, 1, 10, 100][rng.below(4)], [1, 2, 32][rng.below(3)])
   options = "-n {shards} -e {percent} --samples {per_shard} --seed {seed} {key_options(order)}"
-  offsets = samples.random_offsets(input.size, min(shards * per_shard, input.size), edit same_rng)
+  offsets = first_sample(input, shards * per_shard, seed)
   with_input(input, () => {
     run = run_command("in out {options}")
     expect run.exit_code == 0
@@ -337,7 +340,7 @@ test "the promises hold and the report is true in every order" (
 test "the report is true of keys on and beside the steps" (shards: Shards, seed: u16)
     with scenarios {
   set_time_limit(120s)
-  var rng = random.new(seed), same_rng = random.new(seed), input = ""
+  var rng = random.new(seed), input = ""
   digits = ["01", "0123", "abcde", "!0123456789"][rng.below(4)]
   for _ in 0..24 {
     digit = Char(digits[rng.below(digits.size)])
@@ -347,7 +350,7 @@ test "the report is true of keys on and beside the steps" (shards: Shards, seed:
   }
 
   per_shard = [1, 32][rng.below(2)]
-  offsets = samples.random_offsets(input.size, min(shards * per_shard, input.size), edit same_rng)
+  offsets = first_sample(input, shards * per_shard, seed)
   with_input(input, () => {
     for order in ["1", "1 2n", "1r", "1r 2"] {
       options = "-n {shards} --samples {per_shard} --seed {seed} {key_options(order)}"
