@@ -4,38 +4,21 @@ import random
 import sim
 import system { any_path }
 import server/scenarios {
-  CommandResult, check_all_or_nothing, check_concurrent, read_file, read_file_bytes, run_command,
-  write_file,
+  CommandResult, check_all_or_nothing, check_concurrent, read_file, run_command, write_file,
 }
 import ./model
 import ./order_model
 import ./report_model
 import ./samples
+import ./end_to_end/inputs { Records, Shards, Skew, make_input }
+import ./end_to_end/runs {
+  by_hand, checked_cut, expect_refusal, files_in, key_options, names_in, replacing, report_of,
+  saved_report, shards_in, with_earlier_shards,
+}
 
-fn with_input(input: [u8], scene: fn()) {
+// Runs `scene` on a machine that has the program, and this input in the file "in".
+pub fn with_input(input: [u8], scene: fn()) {
   scenarios.run(main, autostart: false, files: [("in", input)], scene)
-}
-
-fn shards_in(folder: Str, count: Int) -> List<List<u8>> {
-  List.filled_by(count, shard => {
-    name = "{folder}/shards/part-{shard.zero_pad(if count > 10 { 2 } else { 1 })}"
-    read_file_bytes(name) else panic("{name} is missing")
-  })
-}
-
-// Returns what a run prints. It has to succeed, with no message.
-fn report_of(arguments: Str) -> Text {
-  run = run_command(arguments)
-  expect run.exit_code == 0 and run.stderr.is_empty()
-  run.stdout
-}
-
-const saved_reports = embed "end_to_end/reports/"
-
-// All of a report, from reports/NAME.txt. A test spells out just the part that it's about.
-fn saved_report(name: Str) -> Text {
-  (_, text) = saved_reports.first_where(file => file.0 == "{name}.txt") else panic("no {name}.txt")
-  text.utf8_lossy()
 }
 
 // Where a report says that the shards start.
@@ -54,45 +37,6 @@ fn first_sample(input: [u8], size: Size, seed: Int) -> List<Size> {
   var rng = random.new(seed)
   total = input.size + Int(not input.ends_with("\n"))
   samples.random_offsets(total, min(size, total), edit rng)
-}
-
-type Shards = Int where 1 <= it <= 12
-type Records = Int where 0 <= it <= 250
-
-table Skew {
-  distinct
-  few_keys
-  one_hot_key
-  one_key
-  long_common_start
-  ascending
-  odd_bytes
-}
-
-fn make_key(skew: Skew, number: Int, edit rng: random.Rng) -> List<u8> {
-  match skew {
-    :distinct => "{rng.below(100_000)}".bytes
-    :few_keys => "a".repeat(rng.below(4)).bytes
-    :one_hot_key => if rng.chance(0.6) { "5".bytes } else { "{rng.below(100)}".bytes }
-    :one_key => "k".bytes
-    :long_common_start => "https://example.org/{rng.below(3)}/some/long/path/{rng.below(20)}".bytes
-    :ascending => (number / 3).zero_pad(3).bytes
-    :odd_bytes => List.filled_by(rng.below(3), _ => [u8(0), '\r', 255][rng.below(3)])
-  }
-}
-
-// Most records are short, and a few may be longer than a shard.
-fn make_input(skew: Skew, records: Int, edit rng: random.Rng) -> List<u8> {
-  var input = List<u8>()
-  for number in 0..records {
-    input.extend(make_key(skew, number, edit rng))
-    if rng.chance(0.9) { input.extend("\t{number}") }
-    if rng.chance(0.02) { input.extend("\t".repeat(rng.below(600))) }
-    input.push('\n')
-  }
-
-  if rng.chance(0.3) { _ = input.pop() }
-  input
 }
 
 test "the spec's promises hold for every kind of skew" (shards: Shards, records: Records, seed: u16)
@@ -311,8 +255,6 @@ test "a wrong key exits with 2, names --key and makes nothing" with scenarios {
   })
 }
 
-fn key_options(order: Str) -> Text { order.words().map(word => "-k {word}").join(" ") }
-
 test "the promises hold and the report is true in every order" (
   shards: Shards,
   records: Records,
@@ -398,21 +340,6 @@ test "the promises hold for long fields in every order" (shards: Shards, seed: u
   })
 }
 
-// Cuts this input, checks the three promises, and returns the report.
-fn checked_cut(input: Str, shards: Int, order: Str, delimiter: Str = "\t") -> Text {
-  var report = ""
-  with_input(input, () => {
-    option = if delimiter == "\t" { "" } else { " -t {delimiter}" }
-    report = report_of("in out -n {shards} {key_options(order)}{option}")
-
-    // The model only knows tabs, so it gets those for the delimiters.
-    written = shards_in("out", shards).map(shard => shard.replace(delimiter, "\t"))
-    model.check_shards(input.replace(delimiter, "\t"), written, 1, order)
-  })
-
-  report
-}
-
 test "ids are cut by their values" with scenarios {
   input = "10\tab\n9\tabc\n100\ta\n2\tabc\n-3\tab\n30\tab\n1\tabc\n-20\ta\n11\tab\n"
   report = checked_cut(input, 3, "1n")
@@ -487,25 +414,6 @@ test "a shard's start shows every field, each cut at 60 bytes" with scenarios {
     expect run_command("in out -n 2 -k 1r -k 2n -k 3nr -k 3").stdout
       .ends_with("at \"{word[..60]}\"{dots}, {number[..60]}{dots}, 1, \"01\"\n")
   })
-}
-
-// The files below a folder, with their contents, in order of their names.
-fn files_in(folder: Str) -> List<(Text, List<u8>)> {
-  scenarios.main_host()
-    .edit_disk(disk => {
-      disk.files.filter_map((path, bytes) => (Text(try path.strip_prefix("{folder}/")), bytes))
-    })
-    .sorted()
-}
-
-fn names_in(folder: Str) -> List<Text> { files_in(folder).map(file => file.0) }
-
-fn expect_refusal(arguments: Str, exit_code: Int, message: Str) {
-  before = files_in("out")
-  run = run_command(arguments)
-  expect run.exit_code == exit_code and run.stdout.is_empty()
-  expect run.stderr == "even-shards: {message}\n"
-  expect files_in("out") == before
 }
 
 test "a folder is cut into again only with --replace" with scenarios {
@@ -598,17 +506,6 @@ test "replacing gives just what a run into a new folder does" (
     expect fresh.exit_code == 0
     expect run_command("in out {options} --replace") == fresh
     expect files_in("out") == files_in("new")
-  })
-}
-
-const replacing = "in out -n 2 --memory 6 --replace"
-
-fn with_earlier_shards(scene: fn()) {
-  with_input("c\nb\nd\na\n", () => {
-    write_file("out/notes", "mine\n")
-    expect run_command("in out -n 3").exit_code == 0
-    write_file("out/shards/sorted/all", "a\nb\n")
-    scene()
   })
 }
 
@@ -819,7 +716,6 @@ test "a run whose DIR is taken away at any moment says so, and leaves the new on
 }
 
 const write_protected = "\"out/shards\" is write-protected, so it isn't replaced"
-const by_hand = "; remove \"out/.unfinished-shards\" by hand"
 
 test "write-protected shards aren't replaced" with scenarios {
   with_earlier_shards(() => {
