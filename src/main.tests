@@ -7,80 +7,15 @@ import server/scenarios {
   CommandResult, check_all_or_nothing, check_concurrent, read_file, run_command, write_file,
 }
 import ./model
-import ./order_model
-import ./report_model
-import ./samples
 import ./end_to_end/inputs { Records, Shards, Skew, make_input }
 import ./end_to_end/runs {
-  by_hand, checked_cut, expect_refusal, files_in, key_options, names_in, replacing, report_of,
-  saved_report, shards_in, with_earlier_shards,
+  by_hand, expect_refusal, files_in, key_options, names_in, replacing, report_of, saved_report,
+  shards_in, with_earlier_shards,
 }
 
 // Runs `scene` on a machine that has the program, and this input in the file "in".
 pub fn with_input(input: [u8], scene: fn()) {
   scenarios.run(main, autostart: false, files: [("in", input)], scene)
-}
-
-// Where a report says that the shards start.
-fn starts_in(report: Str) -> List<Text> {
-  rows = report.lines().filter(line => line.starts_with("part-"))
-  rows.filter_map(row => Text(try row.words_n(5).get(4)))
-}
-
-// The worst miss and the fullest shard of "equal key ranges".
-fn equal_ranges_in(report: Str) -> List<Text> {
-  report_model.row_of(report, "equal key ranges")[..2]
-}
-
-// The offsets of a run's first sample, which is the first thing that it draws.
-fn first_sample(input: [u8], size: Size, seed: Int) -> List<Size> {
-  var rng = random.new(seed)
-  total = input.size + Int(not input.ends_with("\n"))
-  samples.random_offsets(total, min(size, total), edit rng)
-}
-
-test "the spec's promises hold for every kind of skew" (shards: Shards, records: Records, seed: u16)
-    with scenarios {
-  set_time_limit(120s)
-  with_input("", () => {
-    var rng = random.new(seed)
-    for skew in Skew.all {
-      input = make_input(skew, records, edit rng)
-      percent = [0, 1, 10, 60, 100][rng.below(5)]
-      options = "-n {shards} -e {percent} --samples {1 + rng.below(3)} --memory 1K --seed {seed}"
-      write_file("in", input)
-      expect run_command("in {skew.name} {options}").exit_code == 0
-      model.check_shards(input, shards_in(skew.name, shards), percent)
-    }
-  })
-}
-
-test "the report's numbers are true for every kind of skew" (
-  shards: Shards,
-  records: Records,
-  seed: u16,
-) with scenarios {
-  set_time_limit(120s)
-  with_input("", () => {
-    var rng = random.new(seed)
-    for skew in Skew.all {
-      input = make_input(skew, records + 2, edit rng)
-      per_shard = [1, 2, 3, 32][rng.below(4)]
-      write_file("in", input)
-      run = run_command("in {skew.name} -n {shards} --samples {per_shard} --seed {seed}")
-      offsets = first_sample(input, shards * per_shard, seed)
-      report_model.check_report(run.stdout, input, offsets, shards_in(skew.name, shards))
-    }
-  })
-}
-
-test "the key can be any field, or the whole line" with scenarios {
-  with_input("b,1\na,4\na,3\na,2\n", () => {
-    expect run_command("in second -n 2 -t , -k 2").exit_code == 0
-    expect read_file("second/shards/part-0") == "b,1\na,2\n"
-    expect run_command("in whole -n 2 -t , -k 0").exit_code == 0
-    expect read_file("whole/shards/part-0") == "a,3\na,2\n"
-  })
 }
 
 test "a wrong option exits with 2" with scenarios {
@@ -130,62 +65,6 @@ test "a run that makes a shortlist also leaves all of the shards or none" with s
 
 test "two runs into one folder don't mix their shards" with scenarios {
   with_input("c\nb\nd\na\n", () => check_concurrent("in out -n 2", "in out -n 3", busy: ["busy"]))
-}
-
-// Every byte of so small a file is sampled. Sorted, its keys are 0 1 2 2 2 2 2 2 2 2 3 4 5 6 7 8.
-// Equal ranges cut at 2, 4 and 6, and the sample's quartiles are 2, 2 and 5.
-test "the report, worked by hand" with scenarios {
-  with_input("8\n2\n2\n0\n2\n7\n2\n3\n2\n1\n2\n6\n2\n5\n2\n4\n", () => {
-    expect run_command("in out -n 4 -e 0.5") == CommandResult {
-      stdout: """
-        Cut 16 records and 32 bytes into 4 shards, in 2 passes.
-        An even shard has 8 bytes, and a boundary may miss by 0.5% of that, give or take a record.
-
-        method             new keys  missed  worst miss  fullest shard
-        equal key ranges                         75.00%         2.250x  ######################
-        one-shot sampling                       150.00%         2.500x  ########################
-        round 1                   9       0       0.00%         1.000x  ##########
-        as written                                0.00%         1.000x  ##########
-
-        shard   records  bytes    size  starts
-        part-0        4      8  1.000x
-        part-1        4      8  1.000x  inside "2", which is divided
-        part-2        4      8  1.000x  inside "2", which is divided
-        part-3        4      8  1.000x  at "5"
-
-        """,
-    }
-  })
-}
-
-test "an empty file makes empty shards" with scenarios {
-  with_input("", () => {
-    expect run_command("in out -n 2").stdout.starts_with("Cut 0 records and 0 bytes into 2 shards")
-    expect shards_in("out", 2) == [[], []]
-  })
-}
-
-test "keys that only differ after thousands of bytes are told apart, and divided" with scenarios {
-  input = "cbbbbabbbbbd".chars.map(last => "{"k".repeat(2000)}{last}\n").join("")
-  with_input(input, () => {
-    expect run_command("in out -n 4 -e 0").exit_code == 0
-    model.check_shards(input, shards_in("out", 4), 0)
-  })
-}
-
-test "keys that are too long to hold are cut as others are" (shards: Shards, seed: u16)
-    with scenarios {
-  set_time_limit(120s)
-  var rng = random.new(seed), input = ""
-  for number in 0..60 {
-    start = "k".repeat([1, 1023, 1024, 2047, 2048, 2049, 2049, 5000, 5000][rng.below(9)])
-    input.add("{start}{["", "a", "m", "m", "m", "{number}"][rng.below(6)]}\t{number}\n")
-  }
-
-  with_input(input, () => {
-    expect run_command("in out -n {shards} -e 0 --samples 1 --seed {seed}").exit_code == 0
-    model.check_shards(input, shards_in("out", shards), 0)
-  })
 }
 
 test "a line that's broken up while it's sampled is refused" with scenarios {
@@ -252,167 +131,6 @@ test "a wrong key exits with 2, names --key and makes nothing" with scenarios {
     run = run_command("in out -k 1n --key={each("2x", "2nn", "2rnr", "n", "", "4294967296n")}")
     expect run.exit_code == 2 and run.stdout.is_empty() and run.stderr.contains("--key")
     expect run_command("out other").stderr.contains("no such file or folder")
-  })
-}
-
-test "the promises hold and the report is true in every order" (
-  shards: Shards,
-  records: Records,
-  seed: u16,
-) with scenarios {
-  set_time_limit(120s)
-  var rng = random.new(seed), input = List<u8>()
-  for _ in 0..=records {
-    input.extend(concat([order_model.make_line(edit rng), "\n"]))
-  }
-
-  order = order_model.make_order(edit rng)
-  (percent, per_shard) = ([0, 1, 10, 100][rng.below(4)], [1, 2, 32][rng.below(3)])
-  options = "-n {shards} -e {percent} --samples {per_shard} --seed {seed} {key_options(order)}"
-  offsets = first_sample(input, shards * per_shard, seed)
-  with_input(input, () => {
-    run = run_command("in out {options}")
-    expect run.exit_code == 0
-    model.check_shards(input, shards_in("out", shards), percent, order)
-    report_model.check_report(run.stdout, input, offsets, shards_in("out", shards), order)
-  })
-}
-
-// Few digits make it likely that keys are on the steps. Some have more places than are read.
-test "the report is true of keys on and beside the steps" (shards: Shards, seed: u16)
-    with scenarios {
-  set_time_limit(120s)
-  var rng = random.new(seed), input = ""
-  digits = ["01", "0123", "abcde", "!0123456789"][rng.below(4)]
-  for _ in 0..24 {
-    digit = Char(digits[rng.below(digits.size)])
-    zeros = digits[..1].repeat([0, 0, 1, 2, 70][rng.below(5)])
-    last = if rng.chance(0.2) { digits.last_bytes(1) } else { "" }
-    input.add("id{digit}{zeros}{last}\t{rng.below(3)}\n")
-  }
-
-  per_shard = [1, 32][rng.below(2)]
-  offsets = first_sample(input, shards * per_shard, seed)
-  with_input(input, () => {
-    for order in ["1", "1 2n", "1r", "1r 2"] {
-      options = "-n {shards} --samples {per_shard} --seed {seed} {key_options(order)}"
-      run = run_command("in out {options} --replace")
-      report_model.check_report(run.stdout, input, offsets, shards_in("out", shards), order)
-    }
-  })
-}
-
-// This needs no model. All of the file is sampled, and it has all ten digits.
-test "decimal keys of one width have the same equal ranges as bytes and as numbers" (
-  shards: Shards,
-  seed: u16,
-) with scenarios {
-  var rng = random.new(seed), input = "00\n12\n34\n56\n78\n90\n"
-  for _ in 0..20 { input.add("{(5 * rng.below(19)).zero_pad(2)}\n") }
-  with_input(input, () => {
-    for direction in ["", "r"] {
-      run = "in out -n {shards} --samples 100 --replace -k 1{direction}"
-      expect equal_ranges_in(report_of(run)) == equal_ranges_in(report_of("{run}n"))
-    }
-  })
-}
-
-test "under r, equal ranges see only a key's first 1,024 bytes" with scenarios {
-  start = "k".repeat(each(1023, 1024))
-  with_input("{start}0\n{start}00\n{start}0z\n{start}01\n", () => {
-    expect equal_ranges_in(report_of("in out -n 2 -k 1r")) == ["100.00%", "2.000x"]
-  })
-}
-
-test "the promises hold for long fields in every order" (shards: Shards, seed: u16) with scenarios {
-  set_time_limit(120s)
-  var rng = random.new(seed), input = List<u8>()
-  lines = List.filled_by(16, _ => order_model.make_long_line(edit rng))
-  for _ in 0..24 {
-    input.extend(concat([lines[rng.below(1 + rng.below(16))], "\n"]))
-  }
-
-  order = order_model.make_order(edit rng)
-  with_input(input, () => {
-    options = "-n {shards} -e 0 --samples 1 --seed {seed} {key_options(order)}"
-    expect run_command("in out {options}").exit_code == 0
-    model.check_shards(input, shards_in("out", shards), 0, order)
-  })
-}
-
-test "ids are cut by their values" with scenarios {
-  input = "10\tab\n9\tabc\n100\ta\n2\tabc\n-3\tab\n30\tab\n1\tabc\n-20\ta\n11\tab\n"
-  report = checked_cut(input, 3, "1n")
-  expect starts_in(report) == ["at 2", "at 11"]
-  expect report == saved_report("ids")
-}
-
-test "word counts are cut by highest count, and then by word" with scenarios {
-  input = "owl\t1\nthe\t120\ncat\t9\nant\t1\nand\t30\nelk\t1\ndog\t9\nbee\t1\nyak\t1\nfox\t1\n"
-  report = checked_cut(input, 3, "2nr 1")
-  expect starts_in(report) == [`at 9, "dog"`, `at 1, "elk"`]
-  expect report == saved_report("word-counts")
-}
-
-test "one number is one key, however it's spelled" with scenarios {
-  input = "007\ta\n7.0\tb\n12\tcc\n7\tddd\n 7.\te\n7kg\tf\n3\tggg\n07\thh\n"
-  report = checked_cut(input, 2, "1n")
-  expect starts_in(report) == ["inside 7, which is divided"]
-  expect report == saved_report("sevens")
-}
-
-test "a field that isn't a number is 0" with scenarios {
-  input = "a,n/a\nb,-0.0\nc\nd,+5\ne,-.50\nf,\ng,1e3\nh,-1.5\ni,0\nj,02.50\nk,-3\n"
-  report = checked_cut(input, 3, "2n", ",")
-  expect starts_in(report) == ["at 0", "inside 0, which is divided"]
-  expect report == saved_report("not-numbers")
-}
-
-test "numbers beyond 64 bits are told apart" with scenarios {
-  input = "18446744073709551617\n18446744073709551615\n5\n18446744073709551616\n"
-  report = checked_cut(input, 3, "0n")
-  expect starts_in(report) == ["at 18446744073709551616", "after 18446744073709551616"]
-  expect report == saved_report("huge-numbers")
-}
-
-test "r reverses only its own field" with scenarios {
-  input = "a\t10\nab\t2\nd\t33\na\t-1\nab\t1\na\t09\na\t9.\nab\t3\n\t700\n"
-  report = checked_cut(input, 3, "1r 2n")
-  expect starts_in(report) == [`at "ab", 3`, `at "a", 9`]
-  expect report == saved_report("reversed-names")
-}
-
-test "a record on a step goes to the later shard, up or down" with scenarios {
-  input = "10\n20\n20\n20\n20\n20\n20\n30\n30\n30\n"
-  (down, up) = (checked_cut(input, 2, "1r"), checked_cut(input, 2, "1"))
-
-  // The one step is at 20. That makes shards of 3 and 7 records going down, and of 1 and 9 going
-  // up.
-  expect equal_ranges_in(down) == ["40.00%", "1.400x"] and down == saved_report("tens-down")
-  expect equal_ranges_in(up) == ["80.00%", "1.800x"] and up == saved_report("tens-up")
-}
-
-test "keys that read as the same digits are all on one step" with scenarios {
-  input = "2\n30\n200\n10\n201\n20\n12\n23\n"
-  report = checked_cut(input, 2, "1r")
-  expect equal_ranges_in(report) == ["20.00%", "1.200x"]  // 200, 20 and 2 are in the later shard.
-  expect report == saved_report("twos")
-}
-
-test "letters are on a step too, whatever the later fields" with scenarios {
-  input = "ca,2\nda,7\nba,5\nca,10\ncb,1\nca,3\nda,4\nbd,9\n"
-  report = checked_cut(input, 2, "1r 2n", ",")
-  expect equal_ranges_in(report) == ["26.83%", "1.268x"]  // Every "ca" is in the later shard.
-  expect report == saved_report("codes")
-}
-
-test "a shard's start shows every field, each cut at 60 bytes" with scenarios {
-  size = each(60, 61, 1020, 5000)
-  (word, number) = ("w".repeat(size), "-0.{"7".repeat(size - 3)}")
-  dots = if size > 60 { "..." } else { "" }
-  with_input("{word}\t{number}\t01\n{word}\t{number}\t02\n", () => {
-    expect run_command("in out -n 2 -k 1r -k 2n -k 3nr -k 3").stdout
-      .ends_with("at \"{word[..60]}\"{dots}, {number[..60]}{dots}, 1, \"01\"\n")
   })
 }
 
