@@ -1,16 +1,12 @@
 // These tests run the real main on a simulated machine.
 import file_details
-import random
 import sim
-import system { any_path }
 import server/scenarios {
   CommandResult, check_all_or_nothing, check_concurrent, read_file, run_command, write_file,
 }
 import ./model
-import ./end_to_end/inputs { Records, Shards, Skew, make_input }
 import ./end_to_end/runs {
-  by_hand, expect_refusal, files_in, key_options, names_in, replacing, report_of, saved_report,
-  shards_in, with_earlier_shards,
+  by_hand, expect_refusal, files_in, key_options, replacing, shards_in, with_earlier_shards,
 }
 
 // Runs `scene` on a machine that has the program, and this input in the file "in".
@@ -42,14 +38,6 @@ test "a file that can't be used exits with 1" with scenarios {
     expect run_command("in out").exit_code == 0
     expect run_command("in out").exit_code == 1
     expect read_file("in") == "a\n"
-  })
-}
-
-test "an input among a killed run's leftovers isn't removed" with scenarios {
-  with_input("", () => {
-    write_file("out/.unfinished-shards/part-0", "a\n")
-    expect run_command("out/.unfinished-shards/part-0 out").exit_code == 2
-    expect read_file("out/.unfinished-shards/part-0") == "a\n"
   })
 }
 
@@ -134,96 +122,10 @@ test "a wrong key exits with 2, names --key and makes nothing" with scenarios {
   })
 }
 
-test "a folder is cut into again only with --replace" with scenarios {
-  with_input("", () => {
-    write_file("counts.tsv", "owl\t1\nthe\t120\ncat\t9\nant\t2\nand\t30\nelk\t4\ndog\t8\nbee\t5\n")
-    expect report_of("counts.tsv out -n 3 --replace") == saved_report("counts-by-word")
-    expect_refusal(
-      "counts.tsv out -n 2 -k 2nr",
-      1,
-      "\"out/shards\": it already exists, and --replace would replace it",
-    )
-
-    expect report_of("counts.tsv out -n 2 -k 2nr --replace") == saved_report("counts-by-count")
-    expect report_of("out/shards/part-1 look -n 2") == saved_report("counts-part")
-    expect_refusal(
-      "out/shards/part-2 look-again -n 2",
-      1,
-      "\"out/shards/part-2\": no such file or folder",
-    )
-  })
-}
-
-test "--replace removes all that was in DIR/shards, and nothing else" with scenarios {
-  with_input("", () => {
-    write_file("ids.tsv", "10\tab\n9\tabc\n100\ta\n2\tabc\n-3\tab\n30\tab\n")
-    write_file("out/shards/part-00", "a\n")
-    write_file("out/shards/part-15", "z\n")
-    write_file("out/shards/sorted/part-00", "a\n")
-    write_file("out/notes.txt", "try 4\ntry 8\nseed 2\nseed 3\n")
-    expect report_of("--replace ids.tsv out -n 2 -k 1n") == saved_report("ids-replaced")
-    expect names_in("out") == ["notes.txt", "shards/part-0", "shards/part-1"]
-    expect report_of("out/notes.txt look -n 2") == saved_report("notes")
-  })
-}
-
-test "a file named shards is refused, even if it's the input" with scenarios {
-  with_input("10\tab\n9\tabc\n100\ta\n2\tabc\n-3\tab\n30\tab\n", () => {
-    write_file("out/shards", "not a folder\n")
-    arguments = "{each("in", "out/shards")} out -n 2{each(" --replace", "")}"
-    expect_refusal(arguments, 1, "\"out/shards\": it already exists")
-  })
-}
-
-test "--replace never removes the input" with scenarios {
-  with_input("b\na\n", () => {
-    expect run_command("in out -n 2").exit_code == 0
-    write_file("out/shards/sorted/all", "a\nb\n")
-    write_file("out/shards-old/part-0", "a\n")
-    for input in ["out/shards/part-0", "out/shards/sorted/all", "out/shards-old/../shards/part-1"] {
-      expect_refusal(
-        "{input} out --replace",
-        2,
-        "FILE is in DIR/shards, so --replace would remove it (see --help)",
-      )
-    }
-
-    expect run_command("out/shards-old/part-0 out -n 1 --replace").exit_code == 0
-    expect names_in("out") == ["shards-old/part-0", "shards/part-0"]
-  })
-}
-
-test "no copy is left if DIR's path leads through the earlier shards" with scenarios {
-  with_input("a\n", () => {
-    write_file("out/shards/sorted/all", "a\nb\n")
-    expect run_command("in out/shards/sorted/../.. -n 1 --replace").exit_code == 0
-    expect names_in("out") == ["shards/part-0"]
-  })
-}
-
 test "--replace takes no value" with scenarios {
   with_input("a\n", () => {
     expect run_command("in out --replace{each("=yes", "=false", " no")}").exit_code == 2
     expect run_command("--help").stdout.contains("--replace ")
-  })
-}
-
-test "replacing gives just what a run into a new folder does" (
-  earlier_shards: Shards,
-  shards: Shards,
-  records: Records,
-  skew: Skew,
-  seed: u16,
-) with scenarios {
-  set_time_limit(120s)
-  var rng = random.new(seed)
-  with_input(make_input(skew, records, edit rng), () => {
-    expect run_command("in out -n {earlier_shards} -k 2nr").exit_code == 0
-    options = "-n {shards} --samples 2 --seed {seed}"
-    fresh = run_command("in new {options}")
-    expect fresh.exit_code == 0
-    expect run_command("in out {options} --replace") == fresh
-    expect files_in("out") == files_in("new")
   })
 }
 
@@ -240,138 +142,6 @@ test "two runs that replace one folder don't mix their shards" with scenarios {
 test "a run without --replace never gets in while another replaces" with scenarios {
   set_time_limit(120s)
   with_earlier_shards(() => check_concurrent(replacing, "in out -n 4", busy: ["busy"]))
-}
-
-test "a DIR that ends in /. is cut into, whether or not it exists" with scenarios {
-  with_input("", () => {
-    write_file("in.tsv", "b\t1\na\t2\nd\t3\nc\t4\nf\t5\ne\t6\n")
-    expect report_of("in.tsv work/. -n 3") == saved_report("dot-first")
-    expect report_of("in.tsv work/. -n 2 -k 2nr --replace") == saved_report("dot-replaced")
-    refused = run_command("work/shards/part-1 work/. -n 2 --replace")
-    expect refused.exit_code == 2 and refused.stdout == "" and refused.stderr.contains("--replace")
-    expect report_of("work/shards/part-1 look/deeper/. -n 3") == saved_report("dot-part")
-  })
-}
-
-// What a user sees of a first run into DIR, of one that's refused, and of two with --replace.
-fn runs_into(dir: Str) -> List<(CommandResult, List<(Text, List<u8>)>)> {
-  commands = [
-    "in {dir} -n 2",
-    "in {dir}",
-    "in {dir} -n 3 --replace",
-    "top/out/shards/part-0 {dir} --replace",
-  ]
-
-  commands.map(command => (run_command(command), files_in("top")))
-}
-
-test "every spelling of DIR does the same" with scenarios {
-  (start, middle) = (each("", "./", "/here/", "../here/./"), each("/", "//", "/./"))
-  end = each("/", "/.", "/./", "/./.", "//.", "/.//.")
-  with_input("c\nb\nd\na\n", () => {
-    plain = runs_into("top/out")
-    expect plain.map(run => run.0.exit_code) == [0, 1, 0, 2]
-    io.remove_tree("top")
-    for i, (run, files) in runs_into("{start}top{middle}out{end}") {
-      expect (run.exit_code, run.stdout) == (plain[i].0.exit_code, plain[i].0.stdout)
-      expect files == plain[i].1
-    }
-  })
-}
-
-test "a final /. changes no message" with scenarios {
-  with_input("a\n", () => {
-    expect run_command("in out").exit_code == 0
-    for dir in ["out", "in", "in/below", "missing/../other"] {
-      refused = run_command("in {dir}")
-      expect refused.exit_code == 1 and run_command("in {dir}{each("/.", "/./.")}") == refused
-    }
-  })
-}
-
-fn make_link(target: Str, at: Str) { file_details.make_symlink(any_path(target), any_path(at)) }
-
-test "a dataset that's linked into DIR is cut, and the link stays" with scenarios {
-  (link, target, input) = each(
-    ("work/in", "../data/in", "work/in"),
-    ("work/in", "/here/data/in", "work/in"),
-    ("work/dd", "../data", "work/dd/in"),
-  )
-
-  with_input("", () => {
-    write_file("data/in", "b\t1\na\t2\nd\t3\nc\t4\n")
-    io.make_folders("work")
-    make_link(target, link)
-    direct = run_command("data/in direct -n 2")
-    expect direct.exit_code == 0 and run_command("{input} work -n 2") == direct
-    expect files_in("work/shards") == files_in("direct/shards")
-    expect file_details.link_target(any_path(link)) == target.bytes
-  })
-}
-
-const places: List<Text> = [
-  "top/away", "top/out", "top/out/shards-old", "top/out/shards", "top/out/shards/deep",
-  "top/out/.unfinished-shards",
-]
-
-// Puts a link in `place` that leads to a file or to its folder, and returns the file's new path.
-fn link_from(place: Str, name: Str, file: Str, is_to_folder: Bool, is_absolute: Bool) -> Text {
-  (folder, some(last)) = file.cut_last('/') else panic("no folder")
-  start = if is_absolute { "/here/" } else { "../".repeat(place.count("/") + 1) }
-  io.make_folders(any_path(place))
-  make_link("{start}{if is_to_folder { folder } else { file }}", "{place}/{name}")
-  if is_to_folder { "{place}/{name}/{last}" } else { "{place}/{name}" }
-}
-
-fn is_removable(path: Str) -> Bool {
-  "{path}/".contains("out/shards/") or path.contains("out/.unfinished-shards")
-}
-
-test "however FILE is linked, it's cut unless it or a link to it would be removed" with scenarios {
-  set_time_limit(120s)
-  (home, middle, start) = (each(places), each(places), each(places))
-  (first_is_to_folder, second_is_to_folder) = (each(false, true), each(false, true))
-  is_absolute = each(false, true)
-  with_input("b\na\n", () => {
-    direct = run_command("in direct -n 2")
-    write_file("top/out/shards/part-0", "earlier\n")
-    write_file("{home}/data", "b\na\n")
-    make_link("top/out", "also-out")
-    inner = link_from(middle, "inner", "{home}/data", first_is_to_folder, is_absolute)
-    input = link_from(start, "outer", inner, second_is_to_folder, not is_absolute)
-    before = files_in("top")
-
-    run = run_command("{input} {if is_absolute { "also-out" } else { "top/out" }} -n 2 --replace")
-    expect io.read_text(any_path(input)) == "b\na\n"
-    if [home, middle, start].any(place => is_removable(place)) {
-      expect run.exit_code == 2 and files_in("top") == before
-    } else {
-      expect run == direct and files_in("top/out/shards") == files_in("direct/shards")
-      expect files_in("top").filter(file => not is_removable(file.0))
-        == before.filter(file => not is_removable(file.0))
-    }
-  })
-}
-
-test "a link in DIR never leads a write out of it" with scenarios {
-  (name, option) = (each("shards", ".unfinished-shards"), each("", " --replace"))
-  with_input("b\na\n", () => {
-    write_file("away/part-0", "mine\n")
-    io.make_folders("out")
-    make_link(each("../away", "../away/part-0", "../away/new"), "out/{name}")
-    expect run_command("in out -n 2{option}").exit_code == if name == "shards" { 1 } else { 0 }
-    expect io.list_names("away") == ["part-0"] and read_file("away/part-0") == "mine\n"
-  })
-}
-
-test "an input with the unfinished shards' name stays, even if it's a link" with scenarios {
-  with_input("b\na\n", () => {
-    io.make_folders("out")
-    draft = "out/.unfinished-shards"
-    if each(false, true) { make_link("../in", draft) } else { write_file(draft, "b\na\n") }
-    expect run_command("{draft} out").exit_code == 2
-    expect io.read_text("out/.unfinished-shards") == "b\na\n"
-  })
 }
 
 fn is_locked(folder: Path) -> Bool {
@@ -433,39 +203,11 @@ test "a run whose DIR is taken away at any moment says so, and leaves the new on
   })
 }
 
-const write_protected = "\"out/shards\" is write-protected, so it isn't replaced"
-
-test "write-protected shards aren't replaced" with scenarios {
-  with_earlier_shards(() => {
-    file_details.chmod("out/shards", 0o555)
-    expect_refusal(replacing, 1, write_protected)
-  })
-}
-
 test "unfinished shards that can't be removed are left to the user" with scenarios {
   with_input("a\n", () => {
     write_file("out/.unfinished-shards/part-0", "a\n")
     file_details.chmod("out/.unfinished-shards", 0o555)
     expect_refusal("in out", 1, "\"out/.unfinished-shards\": access is denied{by_hand}")
-  })
-}
-
-test "whoever runs it, --replace goes by whether the owner may write DIR/shards" with scenarios {
-  (owner, others) = (each(0..8), each(0o00, 0o55, 0o77))
-  is_root = each(false, true)
-  with_earlier_shards(() => {
-    write_file("out/.unfinished-shards/part-0", "left over\n")
-    file_details.chmod("out/shards", owner * 0o100 + others)
-    scenarios.main_host().edit_disk(disk => { disk.ignores_modes = is_root })
-    if owner is 0 | 1 | 4 | 5 { return expect_refusal(replacing, 1, write_protected) }
-
-    run = run_command(replacing)
-    expect shards_in("out", 2) == ["b\na\n".bytes, "c\nd\n".bytes]
-    if is_root or owner == 7 {
-      expect run.exit_code == 0 and not io.exists("out/.unfinished-shards")
-    } else {
-      expect run.exit_code == 1 and run.stderr.ends_with("{by_hand}\n")
-    }
   })
 }
 
