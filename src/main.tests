@@ -27,6 +27,13 @@ test "a wrong key exits with 2, names --key and makes nothing" with scenarios {
   })
 }
 
+test "--memory needs a byte for each shard" with scenarios {
+  with_input("a\n", () => {
+    run = run_command("in out -n 3 -k 2 --memory 2")
+    expect run.exit_code == 2 and run.stdout.is_empty() and run.stderr.contains("--memory")
+  })
+}
+
 test "--replace takes no value" with scenarios {
   with_input("a\n", () => {
     expect run_command("in out --replace{each("=yes", "=false", " no")}").exit_code == 2

@@ -5,13 +5,7 @@ import ../main { with_input }
 import ../model
 import ../order_model
 import ./inputs { Shards }
-import ./runs { checked_cut, key_options, saved_report, shards_in }
-
-// Where a report says that the shards start.
-fn starts_in(report: Str) -> List<Text> {
-  rows = report.lines().filter(line => line.starts_with("part-"))
-  rows.filter_map(row => Text(try row.words_n(5).get(4)))
-}
+import ./runs { checked_cut, key_options, report_of, saved_report, shards_in, starts_in }
 
 test "the key can be any field, or the whole line" with scenarios {
   with_input("b,1\na,4\na,3\na,2\n", () => {
@@ -19,6 +13,14 @@ test "the key can be any field, or the whole line" with scenarios {
     expect read_file("second/shards/part-0") == "b,1\na,2\n"
     expect run_command("in whole -n 2 -t , -k 0").exit_code == 0
     expect read_file("whole/shards/part-0") == "a,3\na,2\n"
+  })
+}
+
+test "a missing field is empty, and a carriage return is part of its field" with scenarios {
+  with_input("ann\tred\nbo\ncy\tblue\r\ndi\tblue\ned\tgreen\nflo\tamber", () => {
+    expect report_of("in out -n 3 -k 2 --memory 3") == saved_report("ragged")
+    expect shards_in("out", 3).map(shard => shard.utf8_lossy())
+      == ["bo\nflo\tamber\n", "cy\tblue\r\ndi\tblue\n", "ann\tred\ned\tgreen\n"]
   })
 }
 

@@ -75,9 +75,16 @@ test "a final /. changes no message" with scenarios {
 
 test "an input among a killed run's leftovers isn't removed" with scenarios {
   with_input("", () => {
-    write_file("out/.unfinished-shards/part-0", "a\n")
-    expect run_command("out/.unfinished-shards/part-0 out").exit_code == 2
-    expect read_file("out/.unfinished-shards/part-0") == "a\n"
+    input = "out/.unfinished-shards/part-0"
+    write_file(input, "b\na\nd\nc\n")
+    expect_refusal(
+      "{input} out -n 2",
+      2,
+      "FILE is among a killed run's unfinished shards, which would be removed (see --help)",
+    )
+
+    expect report_of("{input} saved -n 1") == saved_report("rescued")
+    expect read_file(input) == "b\na\nd\nc\n"
   })
 }
 

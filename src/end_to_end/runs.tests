@@ -71,6 +71,12 @@ pub fn files_in(folder: Str) -> List<(Text, List<u8>)> {
 
 pub fn names_in(folder: Str) -> List<Text> { files_in(folder).map(file => file.0) }
 
+// Where a report says that the shards start.
+pub fn starts_in(report: Str) -> List<Text> {
+  rows = report.lines().filter(line => line.starts_with("part-"))
+  rows.filter_map(row => Text(try row.words_n(5).get(4)))
+}
+
 const saved_reports = embed "reports/"
 
 // All of a report, from reports/NAME.txt. A test spells out just the part that it's about.

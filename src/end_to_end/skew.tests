@@ -4,7 +4,7 @@ import server/scenarios { run_command, write_file }
 import ../main { with_input }
 import ../model
 import ./inputs { Records, Shards, Skew, make_input }
-import ./runs { shards_in }
+import ./runs { report_of, saved_report, shards_in, starts_in }
 
 test "the spec's promises hold for every kind of skew" (shards: Shards, records: Records, seed: u16)
     with scenarios {
@@ -22,10 +22,31 @@ test "the spec's promises hold for every kind of skew" (shards: Shards, records:
   })
 }
 
+test "a common key is divided only if the tolerance calls for it" with scenarios {
+  with_input("m\na\nm\nz\nm\nm\nb\nm\ny\nm\nx\nm\nm\nw\nm\nv\n", () => {
+    exact = report_of("in out -n 2 -e 0")
+    expect starts_in(exact) == [`inside "m", which is divided`]
+    expect exact == saved_report("hot-key-divided")
+
+    loose = report_of("in wide -n 2 -e 25")
+    expect starts_in(loose) == [`after "m"`]
+    expect loose == saved_report("hot-key-whole")
+  })
+}
+
+test "with too few records, some shards are empty" with scenarios {
+  with_input("pear\nfig\n", () => {
+    expect report_of("in out -n 4") == saved_report("two-records")
+    expect shards_in("out", 4) == [[], "fig\n".bytes, [], "pear\n".bytes]
+  })
+}
+
 test "an empty file makes empty shards" with scenarios {
+  shards = each(2, 3)
   with_input("", () => {
-    expect run_command("in out -n 2").stdout.starts_with("Cut 0 records and 0 bytes into 2 shards")
-    expect shards_in("out", 2) == [[], []]
+    expect report_of("in out -n {shards}")
+      == "Cut 0 records and 0 bytes into {shards} shards, in 2 passes.\n"
+    expect shards_in("out", shards).all(shard => shard.is_empty())
   })
 }
 

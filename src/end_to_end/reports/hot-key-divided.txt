@@ -1,0 +1,12 @@
+Cut 16 records and 32 bytes into 2 shards, in 2 passes.
+An even shard has 16 bytes, and a boundary may miss by 0% of that, give or take a record.
+
+method             new keys  missed  worst miss  fullest shard
+equal key ranges                         50.00%         1.500x  #####################
+one-shot sampling                        75.00%         1.750x  ########################
+round 1                   8       0       0.00%         1.000x  ##############
+as written                                0.00%         1.000x  ##############
+
+shard   records  bytes    size  starts
+part-0        8     16  1.000x
+part-1        8     16  1.000x  inside "m", which is divided
