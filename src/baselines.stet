@@ -3,7 +3,7 @@
 import big { Integer }
 import ./boundaries { ShardCount }
 import ./numbers { Number }
-import ./orders { Order }
+import ./orders { Order, SortField }
 import ./samples { Drawn, first_key_bytes }
 import ./sort_keys
 
@@ -32,39 +32,52 @@ pub fn one_shot_keys(sample: [Drawn], shards: ShardCount) -> List<List<u8>> {
 // Ignores how common keys are: takes equal steps through the range of the sample's first field.
 pub fn equal_range_keys(sample: [Drawn], order: Order, shards: ShardCount) -> List<List<u8>> {
   if sample.is_empty() { return List.filled(shards - 1, []) }
+  steps_through(sample, order, shards).map(step => step.first_key(order))
+}
+
+// A value of the first field at which a shard would start.
+type Step = number(Number) | bytes(Spelling)
+
+// "5", "50" and "500" read as one fraction, so they're all on one step. `full` has all of that
+// step's places, and its first `shortest` bytes are what's left without the trailing zeros.
+data Spelling { full: List<u8>, shortest: Size }
+
+// A record that's on a step goes to the later shard. So that shard starts at the first key,
+// in the chosen order, that such a record could have.
+fn Step.first_key(self, order: Order) -> List<u8> {
+  match self {
+    // A huge step lacks its last digits, so its key is cut before it would end too soon.
+    :number(number) => sort_keys.start_for(order, :number(number), first_key_bytes)
+
+    // From the top down, the first fields on a step are those that have all of its places and then
+    // go on. So its key is cut before the byte that would end the field.
+    :bytes(Spelling { full, .. }) if order.fields[0].is_reversed =>
+      sort_keys.start_for(order, :bytes(full), min(full.size, first_key_bytes))
+
+    // From the bottom up, the shortest is first. It's kept whole, even beyond `first_key_bytes`.
+    :bytes(Spelling { full, shortest }) => sort_keys.start_for(order, :bytes(full[..shortest]))
+  }
+}
+
+// The steps from the sample's first key to its last, so under r they go from the top down.
+fn steps_through(sample: [Drawn], order: Order, shards: ShardCount) -> List<Step> {
   if order.is_plain() {
     return byte_steps(sample.map(drawn => drawn.key[..]), shards)
   }
 
-  is_reversed = order.fields[0].is_reversed
-  if order.fields[0].is_numeric {
+  SortField { is_numeric, is_reversed, .. } = order.fields[0]
+  if is_numeric {
     values = sample.map(drawn => sort_keys.first_number(drawn.key, is_reversed))
-
-    // A huge step lacks its last digits, so its key is cut before it would end too soon.
-    return number_steps(values, shards, if is_reversed { :floor } else { :ceiling }).map(
-      step => copy sort_keys.start_for(:number(step), is_reversed).first_items(first_key_bytes)
-    )
+    number_steps(values, shards, if is_reversed { :floor } else { :ceiling })
+  } else {
+    fields = sample.map(drawn => sort_keys.first_bytes(drawn.key, is_reversed))
+    byte_steps(fields.map(field => field[..]), shards)
   }
-
-  var fields = sample.map(drawn => sort_keys.first_bytes(drawn.key, is_reversed))
-  if not is_reversed {
-    steps = byte_steps(fields.map(field => field[..]), shards)
-    return steps.map(step => sort_keys.start_for(:bytes(step), false))
-  }
-
-  // From the top down, the first fields on a step are those that have all of its places and then
-  // go on. So its key is cut before the byte that would end the field.
-  fields.reverse()
-  steps = byte_steps(fields.map(field => field[..]), shards, keeps_zeros: true)
-  steps.reversed().map(step => {
-    key = sort_keys.start_for(:bytes(step), true)
-    copy key.first_items(min(step.size, first_key_bytes))
-  })
 }
 
 // Takes equal steps from the first of these numbers to the last. If they're rounded toward the
 // last, a number with no more places than theirs is on the same side of each as of the exact step.
-fn number_steps(sample: [Number], shards: ShardCount, rounding: Round) -> List<Number> {
+fn number_steps(sample: [Number], shards: ShardCount, rounding: Round) -> List<Step> {
   (first, last) = (sample[0], sample[sample.size - 1])
   finest = sample.map(number => number.places()).max() else never
   places = min(finest + extra_places, first_key_bytes - max(first.whole_digits, last.whole_digits))
@@ -73,7 +86,7 @@ fn number_steps(sample: [Number], shards: ShardCount, rounding: Round) -> List<N
   List.filled_by(shards - 1, i => {
     step = range.mul_int(i + 1).div_rounded(Integer.from_int(shards), rounding)
       else panic("there's at least one shard")
-    number_of(from.add(step), places)
+    Step.number(number_from_units(from.add(step), places))
   })
 }
 
@@ -85,7 +98,8 @@ fn units_of(number: Number, places: Int) -> Integer {
     else panic("a number has only digits")
 }
 
-fn number_of(units: Integer, places: Int) -> Number {
+// Undoes `units_of`.
+fn number_from_units(units: Integer, places: Int) -> Number {
   if units.is_zero() {
     return Number { is_negative: false, whole_digits: 0, digits: [] }
   }
@@ -100,21 +114,20 @@ fn number_of(units: Integer, places: Int) -> Number {
   }
 }
 
-// Takes equal steps from the lowest of these sorted keys to the highest.
+// Takes equal steps from the first of these fields to the last. They're sorted, up or down.
 //
 // What follows their common start is read as a fraction, whose digits are the bytes that the sample
 // uses there. In base 256, even evenly spread decimal keys would look skewed, which would be
 // unfair.
-fn byte_steps(sample: [[u8]], shards: ShardCount, keeps_zeros: Bool = false) -> List<List<u8>> {
-  lowest = sample[0]
-  highest = sample[sample.size - 1]
-  common = lowest.common_prefix(highest)
+fn byte_steps(sample: [[u8]], shards: ShardCount) -> List<Step> {
+  (first, last) = (sample[0], sample[sample.size - 1])
+  common = first.common_prefix(last)
   digits = Digits.used_in(sample, common.size)
-  low = digits.number_of(lowest[common.size..])
-  high = digits.number_of(highest[common.size..])
+  from = digits.read(first[common.size..])
+  range = digits.read(last[common.size..]) - from
   List.filled_by(shards - 1, i => {
-    step = (high - low).mul_div(i + 1, shards, :floor) else panic("a step is within the range")
-    concat([common, digits.bytes_of(low + step, keeps_zeros)])
+    step = range.mul_div(i + 1, shards, :floor) else panic("a step is within the range")
+    Step.bytes(digits.spell(from + step, common))
   })
 }
 
@@ -144,7 +157,8 @@ fn Digits.used_in(sample: [[u8]], from: Size) -> Digits {
   Digits { alphabet, places }
 }
 
-fn Digits.number_of(self, bytes: [u8]) -> Int {
+// Reads a fraction, in units of its last place.
+fn Digits.read(self, bytes: [u8]) -> Int {
   var number = 0
   for place in 0..@places {
     digit = if bytes.get(place) is some(byte) {
@@ -159,15 +173,16 @@ fn Digits.number_of(self, bytes: [u8]) -> Int {
   number
 }
 
-// "5" and "500" are one fraction. Without trailing zeros, it's spelled as the lowest such key.
-fn Digits.bytes_of(self, number: Int, keeps_zeros: Bool) -> List<u8> {
-  var bytes = List<u8>(), rest = number
-  for _ in 0..@places {
+// Spells such a fraction, after the common start.
+fn Digits.spell(self, fraction: Int, common: [u8]) -> Spelling {
+  var full = copy common, shortest: Size = common.size, rest = fraction
+  full.grow_by(@places, 0)
+  for at in reverse common.size..full.size {
     digit = rest % @alphabet.size
-    if keeps_zeros or digit > 0 or not bytes.is_empty() { bytes.push(@alphabet[digit]) }
+    full[at] = @alphabet[digit]
+    if digit > 0 { shortest = max(shortest, at + 1) }
     rest /= @alphabet.size
   }
 
-  bytes.reverse()
-  bytes
+  Spelling { full, shortest }
 }

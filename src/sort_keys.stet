@@ -246,15 +246,19 @@ pub fn first_number(key: [u8], is_reversed: Bool) -> Number {
   take_number(key, edit at, is_reversed)
 }
 
-// What every key starts with if its first field has this value. So none of them sorts before it.
-pub fn start_for(value: Value, is_reversed: Bool) -> List<u8> {
+// What every key starts with if its first field has this value, cut to at most `size` bytes. So
+// none of them sorts before it.
+pub fn start_for(order: Order, value: Value, size: Size = Size.largest()) -> List<u8> {
+  if order.is_plain() and value is :bytes(bytes) { return bytes.first_items(size) }
+
+  is_reversed = order.fields[0].is_reversed
   (line, whole_digits, is_flipped): ([u8], Size?, Bool) = match value {
     :bytes(bytes) => (bytes, none, is_reversed)
     :number(number) => (number.digits, number.whole_digits, is_reversed != number.is_negative)
   }
 
   key = SortKey { line, parts: [Part { start: 0, end: line.size, whole_digits, is_flipped }] }
-  key.read(0, key.size())
+  key.read(0, size)
 }
 
 fn take_number(key: [u8], edit at: Size, is_reversed: Bool) -> Number {

@@ -168,3 +168,11 @@ test "under r, equal ranges see only a key's first 1,024 bytes" with scenarios {
     expect equal_ranges_in(report_of("in out -n 2 -k 1r")) == ["100.00%", "2.000x"]
   })
 }
+
+// The sample has only "a" and "b" after the common start, and the step halfway between is "ab".
+test "an upward step may reach beyond a key's 1,024th byte" with scenarios {
+  start = "k".repeat(1023)
+  with_input("{start}aa\n{start}aa\n{start}ab\n{start}ba\n", () => {
+    expect equal_ranges_in(report_of("in out -n 2")) == ["0.00%", "1.000x"]
+  })
+}
