@@ -1,13 +1,14 @@
 import io
 import system { FakeDisk }
 import unix { FakeProcess }
+import ./first_round
 import ./helpers { with_job }
 
 with Fs, Disk, FileInfo, FileControl = FakeDisk.new(), Process = FakeProcess.new()
 
 fn plan_halves(data: Dataset) -> Plan {
   with_job(data, [boundaries.goal(data.total_bytes, 2, 1, 0)], (job, edit rng) => {
-    search.refine(job, search.first_survey(job, [], [], edit rng), edit rng)
+    search.refine(job, first_round.count(job, [], [], edit rng).0, edit rng)
   })
 }
 

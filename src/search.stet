@@ -37,30 +37,17 @@ pub data Job { data: read Dataset, order: Order, goals: [Goal], folder: read io.
 // What a counting pass found, and what it set aside for the next.
 pub data Counted { survey: Survey, shortlist: Shortlist? }
 
-// The first round's counting pass. Its sorted, distinct keys are spread over the whole file. Those
-// that are `made_up` may be forgotten afterward, so the gaps on their two sides are kept together.
-pub fn first_survey(
-  job: Job,
-  take keys: List<Splitter>,
-  made_up: [List<u8>],
-  edit rng: Rng,
-) -> Counted {
-  gaps = keys.size + 1
-  var stretches = List<Stretch>(), first: Size = 0
-  for gap in 0..gaps {
-    if keys.get(gap) is some(key) and surveys.is_among(key.head, made_up) { continue }
-    stretches.push(Stretch { first, end: 2 * gap + 1 })
-    first = 2 * gap + 2
+pub fn Counted.new(job: Job, take survey: Survey, take keeper: Keeper?) -> Counted {
+  shortlist = if take keeper is some(kept) {
+    kept.finish(survey.spans, job.data.block_bytes)
+  } else {
+    none
   }
 
-  var keeper = Keeper.guessing(job.data, job.folder, 2 * gaps - 1, stretches, job.goals)
-  spacing: Size? = mark_spacing(job.data.total_bytes, gaps)
-  proposal = Proposal { keys, mark_spacings: List.filled(gaps, spacing) }
-  survey = surveys.count(job.data, job.order, proposal, edit keeper, edit rng)
-  finished(job, survey, keeper)
+  Counted { survey, shortlist }
 }
 
-// Adds rounds until no boundary misses.
+// Adds rounds to the one from first_round.stet, until no boundary misses.
 pub fn refine(job: Job, take first: Counted, edit rng: Rng) -> Plan {
   claim if succeeds { result.goals == job.goals }
 
@@ -126,17 +113,7 @@ fn count_again(
 
   counted = surveys.count(source, job.order, proposal, edit keeper, edit rng)
   survey = counted.completed_from(earlier) else fail job.data.changed()
-  finished(job, survey, keeper)
-}
-
-fn finished(job: Job, take survey: Survey, take keeper: Keeper?) -> Counted {
-  shortlist = if take keeper is some(kept) {
-    kept.finish(survey.spans, job.data.block_bytes)
-  } else {
-    none
-  }
-
-  Counted { survey, shortlist }
+  Counted(job, survey, keeper)
 }
 
 // Proposes the survey's keys again, and new ones from each gap in which a boundary missed.
@@ -172,4 +149,4 @@ fn sample_again(data: Dataset, order: Order, goals: [Goal], survey: Survey) -> P
   Proposal { keys, mark_spacings }
 }
 
-fn mark_spacing(bytes: Size, gaps: Size) -> Size { bytes / (gaps * marks_per_gap) }
+pub fn mark_spacing(bytes: Size, gaps: Size) -> Size { bytes / (gaps * marks_per_gap) }

@@ -1,5 +1,6 @@
 import io
 import system { FakeDisk }
+import ./first_round
 import ./helpers { with_job }
 
 with Fs, Disk, FileInfo, FileControl = FakeDisk.new()
@@ -9,7 +10,7 @@ fn plan_for(text: Str, shards: Int, tolerance: Int) -> Plan {
   Fs.files["in"] = text.bytes
   goals = List.filled_by(shards - 1, i => boundaries.goal(text.size, shards, i + 1, tolerance))
   with_job(dataset.open("in"), goals, (job, edit rng) => {
-    refine(job, first_survey(job, [], [], edit rng), edit rng)
+    refine(job, first_round.count(job, [], [], edit rng).0, edit rng)
   })
 }
 
@@ -34,7 +35,7 @@ test "only the gaps in which a boundary missed are sampled again" {
   data = dataset.open("in")
   goals = [Goal { target: 5, low: 4, high: 6 }, Goal { target: 12, low: 11, high: 13 }]
   survey = with_job(data, goals, (job, edit rng) => {
-    first_survey(job, [splitters.held("d".bytes)], [], edit rng).survey
+    first_round.count(job, [splitters.held("d".bytes)], [], edit rng).0.survey
   })
 
   proposal = sample_again(data, Order {}, goals, survey)

@@ -1,6 +1,7 @@
 import random
 import system { FakeDisk }
 import ./boundaries
+import ./first_round
 import ./helpers { order_of, temp_folder, with_job }
 import ./search { Job, Plan }
 import ./sort_keys { SortKey }
@@ -41,19 +42,17 @@ fn goals_of(data: Dataset) -> List<Goal> {
   [1, 2].map(number => boundaries.goal(data.total_bytes, 3, number, 0))
 }
 
-fn first_round(job: Job, edit rng: random.Rng) -> search.Counted {
+fn count_first(job: Job, edit rng: random.Rng) -> search.Counted {
   made_up = List.filled_by(20, i => copy "{(400 * i + 50).zero_pad(4)}x".bytes)
-  keys = List.filled_by(80, i => copy (100 * i).zero_pad(4).bytes) + made_up
-  var first = search.first_survey(job, keys.sorted().map(splitters.held), made_up, edit rng)
-  first.survey = first.survey.without_absent_keys(made_up)
-  first
+  sampled = List.filled_by(80, i => splitters.held((100 * i).zero_pad(4).bytes))
+  first_round.count(job, sampled, made_up, edit rng).0
 }
 
 // A file of one block gets no shortlist, so with that every round reads all of the input.
 fn plan_with(block_bytes: Size) -> Plan {
   data = dataset.open("in", block_bytes)
   with_job(data, goals_of(data), (job, edit rng) => {
-    search.refine(job, first_round(job, edit rng), edit rng)
+    search.refine(job, count_first(job, edit rng), edit rng)
   })
 }
 
@@ -88,7 +87,7 @@ test "a shortlist has the missed gaps of a shuffled input, and is refused if it 
   make_input(arrangement, 1)
   data = dataset.open("in", 128)
   goals = goals_of(data)
-  search.Counted { survey, shortlist } = with_job(data, goals, first_round)
+  search.Counted { survey, shortlist } = with_job(data, goals, count_first)
 
   gaps = goals
     .map(goal => survey.spans[survey.slot_at(goal.target)])
@@ -126,7 +125,7 @@ test "a search that comes to long keys goes back from its shortlist to the input
   data = dataset.open("in", 4096)
   goals = [boundaries.goal(data.total_bytes, 100, 35, 0)]
   plan = with_job(data, goals, (job, edit rng) => {
-    first = first_round(job, edit rng)
+    first = count_first(job, edit rng)
     expect first.shortlist is not none
     search.refine(job, first, edit rng)
   })

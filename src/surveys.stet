@@ -16,7 +16,7 @@ pub data Proposal { keys: List<Splitter>, mark_spacings: List<Size?> }
 
 pub type Survey {
   pub readonly keys: List<Splitter>,
-  pub readonly spans: List<Span>,  // One for each slot, as key_index numbers them.
+  pub readonly spans: List<Span>,  // One for each slot, as slots.stet numbers them.
   pub readonly marks: List<Mark>,  // In the input's order.
 }
   claim @spans.size == 2 * @keys.size + 1, are_end_to_end(@spans)
@@ -180,20 +180,17 @@ pub fn Survey.narrowed_to(take self, goals: [Goal]) -> Survey {
   @keeping(is_kept)
 }
 
-// Forgets those of these sorted keys that no record has.
-pub fn Survey.without_absent_keys(take self, made_up: [List<u8>]) -> Survey {
+// Forgets each key that no record has, if `may_forget` allows it.
+pub fn Survey.without_absent_keys(take self, may_forget: [Bool]) -> Survey {
+  require may_forget.size == @keys.size
   claim result.agrees_with(old self)
 
   is_kept = List.filled_by(@keys.size, i => {
     span = @spans[2 * i + 1]
-    span.start < span.end or not is_among(@keys[i].head, made_up)
+    span.start < span.end or not may_forget[i]
   })
 
   @keeping(is_kept)
-}
-
-pub fn is_among(key: [u8], sorted: [List<u8>]) -> Bool {
-  sorted.get(sorted.partition_point(other => other.less(key))) is some(found) and found[..] == key
 }
 
 // Keeps some of the keys. Each of the others joins the gaps on its two sides.

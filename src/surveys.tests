@@ -48,9 +48,8 @@ test "narrowing keeps the span of each target, and the keys beside it" {
 
 test "a key that no record has can be forgotten, and its gaps' marks are kept" {
   survey = survey_of("a\nc\ne\n", ["b", "c", "d"], [0, 0, 0, 0])
-  expect keys_of(survey.without_absent_keys(["b".bytes, "c".bytes])) == "c d"
-  all = survey.keys.map(key => key.head)
-  expect survey.without_absent_keys(all).marks.map(mark => mark.slot) == [0, 2]
+  expect keys_of(survey.without_absent_keys([true, true, false])) == "c d"
+  expect survey.without_absent_keys([true; 3]).marks.map(mark => mark.slot) == [0, 2]
 }
 
 test "a slot or a record may have more bytes than a countdown holds" {
