@@ -25,7 +25,7 @@ claim never uses files except [
   shard_files.Writer.reserve,
   shard_files.Writer.flush,
   shard_files.Writer.finish,
-  shortlists.Keeper.of_known,
+  shortlists.make_unnamed_file,
   shortlists.Keeper.flush,
 ]
 
@@ -52,7 +52,7 @@ claim never uses files except [
 ]
 
 claim never uses io.Folder.remove_tree except [shard_files.save_with]
-claim never uses io.Folder.remove except [io.Folder.remove_tree, shortlists.Keeper.of_known]
+claim never uses io.Folder.remove except [io.Folder.remove_tree, shortlists.make_unnamed_file]
 claim never uses io.Folder.rename_new except [shard_files.save_with]
 claim never uses io.Folder.swap except [shard_files.save_with]
 

@@ -63,6 +63,31 @@ pub fn Keeper.of_known(
 ) -> Keeper? {
   if bytes > data.total_bytes / least_saving or data.total_bytes <= data.block_bytes { return none }
 
+  file = try make_unnamed_file(folder)
+  var keeper = Keeper {
+    file,
+    stretches: [],
+    is_kept: List.filled(slots, false),
+    total_bytes: data.total_bytes,
+  }
+
+  keeper.keep_only(stretches)
+  keeper
+}
+
+// It's none if too many files are open.
+fn make_unnamed_file(folder: io.Folder) -> io.File? {
+  // It removes only the shortlist that it has just made, and never returns one that has a name.
+  claim before io.Folder.remove(from, name, _) {
+    name == "shortlist"
+      and last io.Folder.open_to_write(made_in, made, creates, _, _) returned _
+      and identical(made_in, from)
+      and made == name
+      and creates
+  }
+
+  claim if succeeds and result is not none { io.Folder.remove returned _ }
+
   file = folder.open_to_write(
     file_name,
     mode: 0o600,
@@ -73,16 +98,7 @@ pub fn Keeper.of_known(
 
   // If this fails, so does the run, since the file mustn't end up among the shards.
   folder.remove(file_name, durable: false)
-
-  var keeper = Keeper {
-    file,
-    stretches: [],
-    is_kept: List.filled(slots, false),
-    total_bytes: data.total_bytes,
-  }
-
-  keeper.keep_only(stretches)
-  keeper
+  file
 }
 
 // Keeps those of these stretches that seem likely to have a target.

@@ -82,6 +82,15 @@ test "the search does without a shortlist that can't be made or written" {
   check_same_plan()
 }
 
+test "making a shortlist leaves the folder's files as they were" {
+  make_input(:shuffled, 1)
+  folder = temp_folder()
+  for name in ["part-0", "shortlist-0"] { folder.save(name, "mine\n") }
+  expect Keeper.of_known(dataset.open("in", 128), folder, 1, [], 0) is not none
+  expect folder.list_names() == ["part-0", "shortlist-0"]
+  expect folder.list_names().all(name => folder.read_text(name) == "mine\n")
+}
+
 test "a shortlist has the missed gaps of a shuffled input, and is refused if it lacks one" {
   arrangement = each(Arrangement.all)
   make_input(arrangement, 1)
