@@ -5,6 +5,7 @@ import system { Disk }
 import ./boundaries { ShardCount }
 import ./dataset
 import ./orders { Order, SortField }
+import ./output
 import ./report
 import ./routes
 import ./shard_files
@@ -51,10 +52,10 @@ claim never uses files except [
   Disk.reserve,
 ]
 
-claim never uses io.Folder.remove_tree except [shard_files.save_with]
+claim never uses io.Folder.remove_tree except [output.save_with]
 claim never uses io.Folder.remove except [io.Folder.remove_tree, shortlists.make_unnamed_file]
-claim never uses io.Folder.rename_new except [shard_files.save_with]
-claim never uses io.Folder.swap except [shard_files.save_with]
+claim never uses io.Folder.rename_new except [output.save_with]
+claim never uses io.Folder.swap except [output.save_with]
 
 // Nothing is replaced unless the command line has --replace.
 claim before io.Folder.swap(_, _, _) {
@@ -145,22 +146,21 @@ fn run(input: Path, out: Path, chosen: Settings) -> Text {
   // What's replaced wasn't yet a folder when the run began, or else didn't hold the input.
   claim before io.Folder.open_or_create(opened) { opened.display() == out.display() }
   claim before io.Folder.swap(_, _, _) {
-    any is_folder(path) returned false { path.display() == shard_files.finished_in(out).display() }
+    any is_folder(path) returned false { path.display() == output.finished_in(out).display() }
       or any routes.is_lost_with(file, folder) returned false {
-        file.display() == input.display()
-          and folder.display() == shard_files.finished_in(out).display()
+        file.display() == input.display() and folder.display() == output.finished_in(out).display()
       }
   }
 
   data = dataset.open(input)
-  if routes.is_lost_with(input, shard_files.draft_in(out)) {
+  if routes.is_lost_with(input, output.draft_in(out)) {
     fail cli.invalid(
       program,
       "FILE is among a killed run's unfinished shards, which would be removed",
     )
   }
 
-  finished = shard_files.finished_in(out)
+  finished = output.finished_in(out)
   if chosen.may_replace and is_folder(finished) and routes.is_lost_with(input, finished) {
     fail cli.invalid(program, "FILE is in DIR/shards, so --replace would remove it")
   }
@@ -176,7 +176,7 @@ fn main() -> u8 {
     return match failure {
       cli.Error(e) => cli.report(e)
       io.Error(e) => io.report(1, "even-shards: {e}")
-      shard_files.SaveError(e) => io.report(1, "even-shards: {e}")
+      output.SaveError(e) => io.report(1, "even-shards: {e}")
     }
   }
 

@@ -3,6 +3,7 @@ import system { FakeDisk }
 import unix { FakeProcess }
 import ./first_round
 import ./helpers { with_job }
+import ./output
 
 with Fs, Disk, FileInfo, FileControl = FakeDisk.new(), Process = FakeProcess.new()
 
@@ -13,7 +14,7 @@ fn plan_halves(data: Dataset) -> Plan {
 }
 
 fn scatter_to_halves(data: Dataset, plan: Plan) {
-  shard_files.save_with("out", 2, 64, (edit writer) => {
+  output.save_with("out", 2, 64, (edit writer) => {
     _ = scatter(data, Order {}, plan, edit writer)
   })
 }

@@ -5,6 +5,7 @@ import ./boundaries { ShardCount, Tolerance }
 import ./dataset { Dataset }
 import ./first_round { Baselines }
 import ./orders { Order }
+import ./output
 import ./scatter
 import ./search { Job, Plan }
 import ./shard_files { ShardSize }
@@ -27,7 +28,7 @@ pub fn run(data: Dataset, out: Path, settings: Settings) -> Outcome {
   Settings { shards, memory_bytes, may_replace, .. } = settings
 
   // The search is inside the save, so that an output that can't be used is noticed first.
-  shard_files.save_with(out, shards, memory_bytes, may_replace, (edit writer) => {
+  output.save_with(out, shards, memory_bytes, may_replace, (edit writer) => {
     (baselines, plan) = find_boundaries(data, writer.folder, settings)
     _ = scatter.scatter(data, settings.order, plan, edit writer)
     Outcome { baselines, plan, shards: writer.sizes() }
