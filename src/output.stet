@@ -1,6 +1,8 @@
-// Looks after DIR, so that the folder DIR/shards appears whole or not at all.
+// Looks after DIR, so that the folder DIR/shards appears whole or not at all. The shards are
+// written in another folder, the *draft*, which then gets that name in one step.
 import file_details
 import io
+import unix { Metadata }
 import ./boundaries { ShardCount }
 import ./routes
 import ./shard_files { Writer }
@@ -90,54 +92,29 @@ pub fn save_with<T: Owned>(
     after io.Folder.swap(_, _, _) returned true { is_checked() }
   }
 
-  parent = io.Folder.open_or_create(path)
-  _lock = parent.lock(0s)
-  var place = path
-  if needs_replacing(parent, may_replace) {
-    parent.sync()  // A killed run may have swapped out its draft, and not yet synced that.
-    place = routes.avoiding(path, finished_in(path))
-  }
-
-  filled = save_in(parent, place, shards, memory_bytes, may_replace, fill) catch failure {
-    // If the folder has gone, that's the cause. "." leads even to one that has been removed.
-    check_in_place(parent, place)
-    if file_details.metadata_of(parent).links == 0 { fail SaveError.moved(parent.name) }
-    if not parent.exists(draft_name) { fail failure }
-    fail SaveError.draft_left("{failure}", parent.name_of(draft_name))
-  }
-
-  check_in_place(parent, place)
-  filled
-}
-
-// `parent` is locked, and should stay at `place`.
-fn save_in<T: Owned>(
-  parent: io.Folder,
-  place: Path,
-  shards: ShardCount,
-  memory_bytes: Int,
-  may_replace: Bool,
-  fill: fn(edit Writer) -> T fails io.Error,
-) -> T {
-  require memory_bytes >= shards
-
-  parent.remove_tree(draft_name)  // A killed run may have left one.
-  (finished, filled, is_swapped) = {
-    parent.make_folders(draft_name, durable: false)
-    var writer = Writer(parent.subfolder(draft_name), shards, memory_bytes)
+  dir = Dir.open(path, may_replace)
+  var is_draft_ours = false  // If it isn't, it has a killed run's shards or the replaced ones.
+  filled = {
+    dir.remove_draft()
+    is_draft_ours = true
+    var writer = Writer(dir.make_draft(), shards, memory_bytes)
     written = fill(edit writer)
-    writer.finish()
-    writer.check_named(parent, draft_name)
-    check_in_place(parent, place)
-    (writer, written, publish(parent, may_replace))
+    is_swapped = dir.publish(edit writer)
+    is_draft_ours = false
+    if is_swapped { dir.remove_earlier() }
+    writer.check_named(dir.folder, finished_name)
+    written
   } catch failure {
-    // The first failure is the one to report.
-    parent.remove_tree(draft_name) catch _ {}
-    fail failure
+    if is_draft_ours {
+      dir.remove_draft() catch _ {}  // The first failure is the one to report.
+    }
+
+    dir.check_not_gone()
+    if not dir.folder.exists(draft_name) { fail failure }
+    fail SaveError.draft_left("{failure}", dir.folder.name_of(draft_name))
   }
 
-  if is_swapped { remove_earlier(parent) }
-  finished.check_named(parent, finished_name)
+  dir.check_in_place()
   filled
 }
 
@@ -149,51 +126,97 @@ spec fn is_locked(folder: io.Folder) -> Bool {
     }
 }
 
-spec fn is_checked() -> Bool { Writer.check_named returned _ and check_in_place returned _ }
-
-fn check_in_place(folder: io.Folder, place: Path) {
-  is_there =
-    folder.stat() is some(own) and io.stat(place) is some(found) and found.is_same_file(own)
-  if not is_there { fail SaveError.moved(folder.name) }
+spec fn is_checked() -> Bool {
+  Writer.check_named returned _ and Dir.check_in_place returned _
 }
 
-// Whether there's an earlier folder to replace. Fails if the name is taken and has to stay so.
-fn needs_replacing(parent: io.Folder, may_replace: Bool) -> Bool {
-  earlier = file_details.metadata_in(parent, finished_name) else return false
-  if earlier.kind is not :folder { fail parent.error(finished_name, :exists) }
-  if not may_replace {
-    fail SaveError.not_asked(parent.error(finished_name, :exists))
-  }
+// DIR, open and locked. `place` is a path that should lead to it until the run ends.
+type Dir { folder: io.Folder, lock: io.Lock, place: Path, may_replace: Bool }
 
-  if (earlier.mode & owner_write) == 0 {
-    fail SaveError.write_protected(parent.name_of(finished_name))
-  }
+fn Dir.open(path: Path, may_replace: Bool) -> Dir {
+  folder = io.Folder.open_or_create(path)
+  lock = folder.lock(0s)
+  earlier = earlier_in(folder)
+  refuse_if_it_stays(earlier, folder, may_replace)
+  if earlier is :nothing { return Dir { folder, lock, place: path, may_replace } }
 
-  true
+  folder.sync()  // A killed run may have swapped out its draft, and not yet synced that.
+
+  // A path such as out/shards/sorted/../.. will lead nowhere once the earlier shards have gone.
+  Dir { folder, lock, place: routes.avoiding(path, finished_in(path)), may_replace }
 }
 
-// Gives the draft its name in one step, after another look at what has it, since a run can take
-// minutes. Returns whether that was a swap, which isn't synced yet.
-fn publish(parent: io.Folder, may_replace: Bool) -> Bool {
-  if not needs_replacing(parent, may_replace) {
-    parent.rename_new(draft_name, finished_name)
+fn Dir.make_draft(self) -> io.Folder {
+  @folder.make_folders(draft_name, durable: false)
+  @folder.subfolder(draft_name)
+}
+
+fn Dir.remove_draft(self) { @folder.remove_tree(draft_name) }
+
+// Finishes the draft, and gives it its name. Returns whether that was a swap, which isn't synced
+// yet.
+fn Dir.publish(self, edit writer: Writer) -> Bool {
+  writer.finish()
+  writer.check_named(@folder, draft_name)
+  @check_in_place()
+
+  // It looks again, since a run can take minutes.
+  earlier = earlier_in(@folder)
+  refuse_if_it_stays(earlier, @folder, @may_replace)
+  if earlier is :nothing {
+    @folder.rename_new(draft_name, finished_name)
     return false
   }
 
-  if not parent.swap(draft_name, finished_name, durable: false) {
-    fail SaveError.cant_swap(parent.error(finished_name, :unsupported))
+  if not @folder.swap(draft_name, finished_name, durable: false) {
+    fail SaveError.cant_swap(@folder.error(finished_name, :unsupported))
   }
 
   true
 }
 
 // The draft is now the earlier shards. Until the sync, a power loss could bring back their name.
-fn remove_earlier(parent: io.Folder) {
+fn Dir.remove_earlier(self) {
   {
-    parent.sync()
-    parent.remove_tree(draft_name)
+    @folder.sync()
+    @remove_draft()
   } catch e {
     fail SaveError.not_removed(e)
+  }
+}
+
+fn Dir.check_in_place(self) {
+  is_there =
+    @folder.stat() is some(own) and io.stat(@place) is some(found) and found.is_same_file(own)
+  if not is_there { fail SaveError.moved(@folder.name) }
+}
+
+// After a failure: if DIR has gone, that's the cause. "." leads even to a folder that's removed.
+fn Dir.check_not_gone(self) {
+  @check_in_place()
+  if file_details.metadata_of(@folder).links == 0 { fail SaveError.moved(@folder.name) }
+}
+
+// What has the name DIR/shards before this run's shards get it. A link isn't a folder here.
+type Earlier = nothing | not_folder | protected_folder | writable_folder
+
+fn earlier_from(found: Metadata?) -> Earlier {
+  some(entry) = found else return :nothing
+  if entry.kind is not :folder { return :not_folder }
+  if (entry.mode & owner_write) == 0 { :protected_folder } else { :writable_folder }
+}
+
+fn earlier_in(dir: io.Folder) -> Earlier {
+  earlier_from(file_details.metadata_in(dir, finished_name))
+}
+
+fn refuse_if_it_stays(earlier: Earlier, dir: io.Folder, may_replace: Bool) {
+  match (earlier, may_replace) {
+    (:nothing, _) | (:writable_folder, true) => {}
+    (:not_folder, _) => fail dir.error(finished_name, :exists)
+    (:protected_folder, true) => fail SaveError.write_protected(dir.name_of(finished_name))
+    (:protected_folder | :writable_folder, false) =>
+      fail SaveError.not_asked(dir.error(finished_name, :exists))
   }
 }
 
