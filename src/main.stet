@@ -7,7 +7,6 @@ import ./dataset
 import ./orders { Order, SortField }
 import ./output
 import ./report
-import ./routes
 import ./shard_files
 import ./sharding { SampleCount, Settings }
 import ./shortlists
@@ -139,32 +138,18 @@ fn folder_from(given: cli.File) -> Path {
   "{folder}"
 }
 
-fn is_folder(path: Path) -> Bool { io.exists(path) and io.stat_no_follow(path)?.kind == :folder }
-
 // Makes the shards, and returns the report.
 fn run(input: Path, out: Path, chosen: Settings) -> Text {
-  // What's replaced wasn't yet a folder when the run began, or else didn't hold the input.
+  // Nothing is replaced unless the input was found to be safe from that, in this very DIR.
   claim before io.Folder.open_or_create(opened) { opened.display() == out.display() }
   claim before io.Folder.swap(_, _, _) {
-    any is_folder(path) returned false { path.display() == output.finished_in(out).display() }
-      or any routes.is_lost_with(file, folder) returned false {
-        file.display() == input.display() and folder.display() == output.finished_in(out).display()
-      }
+    any output.check_spares(file, dir, may_replace) returned _ {
+      may_replace and file.display() == input.display() and dir.display() == out.display()
+    }
   }
 
   data = dataset.open(input)
-  if routes.is_lost_with(input, output.draft_in(out)) {
-    fail cli.invalid(
-      program,
-      "FILE is among a killed run's unfinished shards, which would be removed",
-    )
-  }
-
-  finished = output.finished_in(out)
-  if chosen.may_replace and is_folder(finished) and routes.is_lost_with(input, finished) {
-    fail cli.invalid(program, "FILE is in DIR/shards, so --replace would remove it")
-  }
-
+  output.check_spares(input, out, chosen.may_replace)
   report.text(sharding.run(data, out, chosen), chosen.order, chosen.tolerance)
 }
 
@@ -175,6 +160,7 @@ fn main() -> u8 {
   } catch failure {
     return match failure {
       cli.Error(e) => cli.report(e)
+      output.InputAtRisk(risk) => cli.report(cli.invalid(program, risk.message))
       io.Error(e) => io.report(1, "even-shards: {e}")
       output.SaveError(e) => io.report(1, "even-shards: {e}")
     }

@@ -35,6 +35,35 @@ pub SaveError is Shown {
   }
 }
 
+// Why FILE can't be cut into DIR.
+pub table InputAtRisk | message: LogLine {
+  in_draft            | "FILE is among a killed run's unfinished shards, which would be removed"
+  in_earlier          | "FILE is in DIR/shards, so --replace would remove it"
+}
+
+// Fails if a save in `path` would remove the input. It goes by paths, as DIR isn't made or opened
+// yet.
+pub fn check_spares(input: Path, path: Path, may_replace: Bool) {
+  // What may be replaced isn't yet a folder, or else doesn't hold the input.
+  claim if succeeds and may_replace {
+    any file_details.metadata(seen, follows) returned found {
+      seen.display() == finished_in(path).display() and not follows and found?.kind != :folder
+    }
+      or any routes.is_lost_with(file, folder) returned false {
+        file.display() == input.display() and folder.display() == finished_in(path).display()
+      }
+  }
+
+  if routes.is_lost_with(input, draft_in(path)) { fail InputAtRisk.in_draft }
+  if not may_replace { return }
+
+  earlier = earlier_from(file_details.metadata(finished_in(path), follow: false))
+  if earlier is :protected_folder | :writable_folder
+      and routes.is_lost_with(input, finished_in(path)) {
+    fail InputAtRisk.in_earlier
+  }
+}
+
 // Makes `path`/shards from what `fill` writes. The buffers take at most `memory_bytes` in all.
 // An earlier folder of that name stays as it is until the new one is finished.
 pub fn save_with<T: Owned>(
@@ -220,7 +249,7 @@ fn refuse_if_it_stays(earlier: Earlier, dir: io.Folder, may_replace: Bool) {
   }
 }
 
-pub fn finished_in(parent: Path) -> Path { "{parent}/{finished_name}" }
+fn finished_in(parent: Path) -> Path { "{parent}/{finished_name}" }
 
 // The folder that holds unfinished or replaced shards. Anything in it is removed by the next run.
-pub fn draft_in(parent: Path) -> Path { "{parent}/{draft_name}" }
+fn draft_in(parent: Path) -> Path { "{parent}/{draft_name}" }
