@@ -7,30 +7,14 @@ import ./dataset
 import ./orders { Order, SortField }
 import ./output
 import ./report
-import ./shard_files
+import ./shard_files { Writer }
 import ./sharding { SampleCount, Settings }
-import ./shortlists
+import ./shortlists { Keeper }
 
-// Files are changed only by these steps, so new code can't replace or remove one unnoticed.
-claim never uses files except [
-  files.read,
-  io.Folder.open_or_create,
-  io.Folder.lock,
-  io.Folder.make_folders,
-  io.Folder.remove_tree,
-  io.Folder.rename_new,
-  io.Folder.swap,
-  io.Folder.sync,
-  shard_files.open_files,
-  shard_files.Writer.reserve,
-  shard_files.Writer.flush,
-  shard_files.Writer.finish,
-  shortlists.make_unnamed_file,
-  shortlists.Keeper.flush,
-]
+// These claims cover the whole program, so new code can't replace or remove a file unnoticed.
 
-// A path can come to mean another run's folder. So DIR is opened once, and every change is made
-// through that open folder or a file in it.
+// How files are changed. A path can come to mean another run's folder, so DIR is opened once, and
+// every change is made through that open folder or a file in it.
 claim before io.Folder.open_or_create(_) { io.Folder.open_or_create never called }
 
 claim never uses files except [
@@ -51,14 +35,48 @@ claim never uses files except [
   Disk.reserve,
 ]
 
-claim never uses io.Folder.remove_tree except [output.save_with]
-claim never uses io.Folder.remove except [io.Folder.remove_tree, shortlists.make_unnamed_file]
-claim never uses io.Folder.rename_new except [output.save_with]
-claim never uses io.Folder.swap except [output.save_with]
+// Who writes: only the shards' Writer and the shortlists' Keeper.
+claim never uses io.Folder.open_to_write except [
+  shard_files.open_files,
+  Writer.flush,
+  shortlists.make_unnamed_file,
+]
 
-// Nothing is replaced unless the command line has --replace.
+claim never uses io.File.write_at except [Writer.flush, Keeper.flush]
+claim never uses Disk.reserve except [Writer.reserve]
+claim never uses io.File.resize except [Writer.finish]
+claim never uses io.File.close except [Writer.flush, Writer.finish]
+claim never uses io.Folder.sync_all except [Writer.finish]
+
+// Who renames and removes. Each of these functions has claims of its own.
+claim never uses io.Folder.rename_new except [output.Dir.publish]
+claim never uses io.Folder.swap except [output.Dir.publish]
+claim never uses io.Folder.remove_tree except [output.Dir.remove_draft]
+claim never uses io.Folder.remove except [io.Folder.remove_tree, shortlists.make_unnamed_file]
+claim never uses output.Dir.publish except [output.save_with]
+claim never uses output.Dir.remove_draft except [output.save_with]
+
+// Where: folders are renamed and removed only in the very DIR that the run has opened and locked.
+claim before io.Folder.rename_new(folder, _, _) { is_locked(folder) }
+claim before io.Folder.swap(folder, _, _) { is_locked(folder) }
+claim before io.Folder.remove_tree(folder, _) { is_locked(folder) }
+
+spec fn is_locked(folder: io.Folder) -> Bool {
+  any io.Folder.open_or_create(_) returned opened { identical(opened, folder) }
+    and any io.Folder.lock(locked, _, is_shared) returned _ {
+      identical(locked, folder) and not is_shared
+    }
+}
+
+// When: earlier shards are swapped out only if the command line has --replace, and removed only
+// once that swap is synced.
 claim before io.Folder.swap(_, _, _) {
   any cli.read<Options>(_, _, _, _, _) returned options { options.replace }
+}
+
+claim before io.Folder.remove_tree(_, _) {
+  io.Folder.swap never returned true
+    or after io.Folder.swap(_, _, _) returned true { io.Folder.sync returned _ }
 }
 
 const program = "even-shards"
@@ -143,13 +161,13 @@ fn run(input: Path, out: Path, chosen: Settings) -> Text {
   // Nothing is replaced unless the input was found to be safe from that, in this very DIR.
   claim before io.Folder.open_or_create(opened) { opened.display() == out.display() }
   claim before io.Folder.swap(_, _, _) {
-    any output.check_spares(file, dir, may_replace) returned _ {
+    any output.check_input_is_safe(file, dir, may_replace) returned _ {
       may_replace and file.display() == input.display() and dir.display() == out.display()
     }
   }
 
   data = dataset.open(input)
-  output.check_spares(input, out, chosen.may_replace)
+  output.check_input_is_safe(input, out, chosen.may_replace)
   report.text(sharding.run(data, out, chosen), chosen.order, chosen.tolerance)
 }
 

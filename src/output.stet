@@ -1,5 +1,6 @@
 // Looks after DIR, so that the folder DIR/shards appears whole or not at all. The shards are
-// written in another folder, the *draft*, which then gets that name in one step.
+// written in another folder, the *draft*, which then gets that name in one step. main.stet has the
+// claims that span the whole run.
 import file_details
 import io
 import unix { Metadata }
@@ -41,9 +42,8 @@ pub table InputAtRisk | message: LogLine {
   in_earlier          | "FILE is in DIR/shards, so --replace would remove it"
 }
 
-// Fails if a save in `path` would remove the input. It goes by paths, as DIR isn't made or opened
-// yet.
-pub fn check_spares(input: Path, path: Path, may_replace: Bool) {
+// Fails if a save in `path` would remove the input. It goes by paths, since DIR isn't open yet.
+pub fn check_input_is_safe(input: Path, path: Path, may_replace: Bool) {
   // What may be replaced isn't yet a folder, or else doesn't hold the input.
   claim if succeeds and may_replace {
     any file_details.metadata(seen, follows) returned found {
@@ -75,50 +75,13 @@ pub fn save_with<T: Owned>(
 ) -> T {
   require memory_bytes >= shards
 
-  // The shards get their name only once they're all written and synced.
-  claim before io.Folder.rename_new(_, _, _) { Writer.finish returned _ }
-  claim before io.Folder.swap(_, _, _) { Writer.finish returned _ }
+  // A save that succeeds has named its shards, checked them again and removed any earlier ones.
   claim if succeeds {
-    io.Folder.rename_new returned _ or io.Folder.swap returned true
-  }
-
-  // Only a folder that its owner may write is swapped out, and only if that was asked for.
-  claim before io.Folder.swap(folder, from, to) {
-    may_replace
-      and is_locked(folder)
-      and from == draft_name
-      and to == finished_name
-      and last file_details.metadata_in(seen_in, seen) returned some(earlier)
-      and identical(seen_in, folder)
-      and seen == to
-      and earlier.kind is :folder
-      and (earlier.mode & 0o200) != 0
-  }
-
-  // Earlier shards are removed only once the swap is synced, and always if the save succeeds.
-  claim before io.Folder.remove_tree(_, _) {
-    io.Folder.swap never returned true
-      or after io.Folder.swap(_, _, _) returned true { io.Folder.sync returned _ }
+    Dir.publish returned _ and after Dir.publish returned _ { is_checked() }
   }
 
   claim if succeeds {
-    after io.Folder.swap(_, _, _) returned true { io.Folder.remove_tree returned _ }
-  }
-
-  // It renames and removes only in the folder that it has locked, and removes just the draft.
-  claim before io.Folder.open_or_create(opened) { opened.display() == path.display() }
-  claim before io.Folder.rename_new(folder, _, _) { is_locked(folder) }
-  claim before io.Folder.remove_tree(folder, name) { name == draft_name and is_locked(folder) }
-
-  // The shards are found whole and in their place before they're named, and again afterward.
-  claim before io.Folder.rename_new(_, _, _) { is_checked() }
-  claim before io.Folder.swap(_, _, _) { is_checked() }
-  claim if succeeds {
-    after io.Folder.rename_new(_, _, _) returned _ { is_checked() }
-  }
-
-  claim if succeeds {
-    after io.Folder.swap(_, _, _) returned true { is_checked() }
+    after Dir.publish returned true { Dir.remove_earlier returned _ }
   }
 
   dir = Dir.open(path, may_replace)
@@ -147,14 +110,7 @@ pub fn save_with<T: Owned>(
   filled
 }
 
-// Whether this is the very folder that the save opened and locked.
-spec fn is_locked(folder: io.Folder) -> Bool {
-  any io.Folder.open_or_create(_) returned opened { identical(opened, folder) }
-    and any io.Folder.lock(locked, _, is_shared) returned _ {
-      identical(locked, folder) and not is_shared
-    }
-}
-
+// Whether the shards have been found whole, and DIR in its place.
 spec fn is_checked() -> Bool {
   Writer.check_named returned _ and Dir.check_in_place returned _
 }
@@ -163,6 +119,8 @@ spec fn is_checked() -> Bool {
 type Dir { folder: io.Folder, lock: io.Lock, place: Path, may_replace: Bool }
 
 fn Dir.open(path: Path, may_replace: Bool) -> Dir {
+  claim before io.Folder.open_or_create(opened) { opened.display() == path.display() }
+
   folder = io.Folder.open_or_create(path)
   lock = folder.lock(0s)
   earlier = earlier_in(folder)
@@ -180,11 +138,36 @@ fn Dir.make_draft(self) -> io.Folder {
   @folder.subfolder(draft_name)
 }
 
-fn Dir.remove_draft(self) { @folder.remove_tree(draft_name) }
+fn Dir.remove_draft(self) {
+  claim before io.Folder.remove_tree(_, name) { name == draft_name }
 
-// Finishes the draft, and gives it its name. Returns whether that was a swap, which isn't synced
-// yet.
+  @folder.remove_tree(draft_name)
+}
+
+// Finishes the draft and names it. Returns whether that was a swap, which isn't synced yet.
 fn Dir.publish(self, edit writer: Writer) -> Bool {
+  claim if succeeds {
+    io.Folder.rename_new returned _ or io.Folder.swap returned true
+  }
+
+  claim io.Folder.swap never returned true or (succeeds and result)
+
+  // The shards get their name only once they're all written, synced and checked.
+  claim before io.Folder.rename_new(_, _, _) { Writer.finish returned _ and is_checked() }
+  claim before io.Folder.swap(_, _, _) { Writer.finish returned _ and is_checked() }
+
+  // Only a folder that its owner may write is swapped out, and only if that was asked for.
+  claim before io.Folder.swap(folder, from, to) {
+    @may_replace
+      and from == draft_name
+      and to == finished_name
+      and last file_details.metadata_in(seen_in, seen) returned some(found)
+      and identical(seen_in, folder)
+      and seen == to
+      and found.kind is :folder
+      and (found.mode & 0o200) != 0
+  }
+
   writer.finish()
   writer.check_named(@folder, draft_name)
   @check_in_place()
@@ -206,6 +189,8 @@ fn Dir.publish(self, edit writer: Writer) -> Bool {
 
 // The draft is now the earlier shards. Until the sync, a power loss could bring back their name.
 fn Dir.remove_earlier(self) {
+  claim if succeeds { io.Folder.remove_tree returned _ }
+
   {
     @folder.sync()
     @remove_draft()
