@@ -1,5 +1,5 @@
-// Works out a report's numbers from the input, the shards and the rules in NOTES.md. It calls none
-// of the program's code.
+// Works out a report's numbers from the input, the shards and the rules in README.md and NOTES.md.
+// It calls none of the program's code.
 import ./model { Line }
 import ./order_model { Choice, Fraction, Value, choices_in, compare, key_of }
 
