@@ -59,4 +59,5 @@ These are the ones that neither SPEC.md nor README.md gives.
   shards to keep them all open. `--memory` needs at least a byte for each shard.
 - While it searches, a run may keep up to half of the input's bytes in shortlists, which are unnamed
   files on DIR's disk. They're gone before the shards are written. It does without them if they
-  don't fit, or once it meets a sort key, or samples a plain one, of over 2,048 bytes.
+  don't fit, if any sort key has over 2,048 bytes, or once a plain key has to be counted beyond
+  that.

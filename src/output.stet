@@ -115,7 +115,8 @@ spec fn is_checked() -> Bool {
   Writer.check_named returned _ and Dir.check_in_place returned _
 }
 
-// DIR, open and locked. `place` is a path that should lead to it until the run ends.
+// DIR, which stays open and locked until this is dropped. `place` is a path that should lead to it
+// for all of that time.
 type Dir { folder: io.Folder, lock: io.Lock, place: Path, may_replace: Bool }
 
 fn Dir.open(path: Path, may_replace: Bool) -> Dir {
